@@ -1,0 +1,162 @@
+// Sets of whole minutes. The rules about a rider's time are all written as operations on these.
+
+// A minute, counted from the start of 1970 by the clock in India. The range is that of the
+// calendar, from January 1 of the year 1 to December 31, 9999.
+pub type Minute = Int where first_minute <= it <= last_minute
+
+pub const minutes_per_day = 1440
+pub const first_minute = -719_162 * minutes_per_day
+pub const last_minute = 2_932_896 * minutes_per_day
+
+// The minutes from `start` up to `end`, which isn't one of them.
+pub data Span { start: Minute, end: Minute } where start < end
+
+pub fn Span.has(self, minute: Minute) -> Bool { @start <= minute < @end }
+
+pub fn Span.size(self) -> Int { @end - @start }
+
+// Whether any of the spans has this minute.
+pub spec fn covers(spans: [Span], minute: Int) -> Bool {
+  any span in spans { span.start <= minute < span.end }
+}
+
+// Whether the spans are in order, with at least a minute between any two.
+pub spec fn are_apart(spans: [Span]) -> Bool {
+  every j in 0..spans.size {
+    every i in 0..j { spans[i].end < spans[j].start }
+  }
+}
+
+// A set of minutes, held as its unbroken runs.
+pub type Minutes { pub readonly runs: List<Span> }
+  claim are_apart(@runs)
+
+pub spec fn Minutes.has(self, minute: Int) -> Bool { covers(@runs, minute) }
+
+// The spans may overlap, and be in any order.
+pub fn Minutes.of(spans: [Span]) -> Minutes {
+  claim every minute: Int { result.has(minute) == covers(spans, minute) }
+
+  sorted = spans.sorted_by(span => span.start)
+  var runs = List<Span>()
+  for at, span in sorted {
+    invariant are_apart(runs)
+    invariant every run in runs {
+      every later in sorted[at..] { run.start <= later.start }
+    }
+
+    invariant every minute: Int { covers(runs, minute) == covers(sorted[..at], minute) }
+
+    add_run(edit runs, span)
+  }
+
+  Minutes { runs }
+}
+
+// Adds a span that starts no earlier than any of the runs, and joins it to the last if they meet.
+fn add_run(edit runs: List<Span>, span: Span) {
+  proved require are_apart(runs), every run in runs { run.start <= span.start }
+  claim are_apart(runs), every run in runs { run.start <= span.start }
+  claim every minute: Int {
+    covers(runs, minute) == (covers(old runs, minute) or span.start <= minute < span.end)
+  }
+
+  if runs.last() is some(last) and span.start <= last.end {
+    runs[runs.size - 1] = Span { start: last.start, end: max(last.end, span.end) }
+  } else {
+    runs.push(span)
+  }
+}
+
+pub fn Minutes.union(self, other: Minutes) -> Minutes {
+  claim every minute: Int { result.has(minute) == (@has(minute) or other.has(minute)) }
+
+  Minutes.of(@runs + other.runs)
+}
+
+pub fn Minutes.intersection(self, other: Minutes) -> Minutes {
+  claim every minute: Int { result.has(minute) == (@has(minute) and other.has(minute)) }
+
+  var shared = List<Span>(), mine = 0, theirs = 0
+  while mine < @runs.size and theirs < other.runs.size {
+    invariant 0 <= mine <= @runs.size and 0 <= theirs <= other.runs.size
+    invariant every minute: Int {
+      (@has(minute) and other.has(minute))
+        == (covers(shared, minute)
+          or (covers(@runs[mine..], minute) and covers(other.runs[theirs..], minute)))
+    }
+
+    a = @runs[mine]
+    b = other.runs[theirs]
+    start = max(a.start, b.start)
+    end = min(a.end, b.end)
+    if start < end { shared.push(Span { start, end }) }
+    if a.end <= b.end { mine += 1 } else { theirs += 1 }
+  }
+
+  Minutes.of(shared)
+}
+
+pub fn Minutes.without(self, other: Minutes) -> Minutes {
+  claim every minute: Int {
+    result.has(minute) == (@has(minute) and not other.has(minute))
+  }
+
+  @intersection(other.complement())
+}
+
+fn Minutes.complement(self) -> Minutes {
+  claim every minute in first_minute..last_minute { result.has(minute) == not @has(minute) }
+
+  var gaps = List<Span>(), start: Minute = first_minute
+  for at, run in @runs {
+    invariant start == if at == 0 { first_minute } else { @runs[at - 1].end }
+    invariant every minute: Int {
+      covers(gaps, minute) == (first_minute <= minute < start and not @has(minute))
+    }
+
+    if start < run.start { gaps.push(Span { start, end: run.start }) }
+    start = run.end
+  }
+
+  if start < last_minute { gaps.push(Span { start, end: last_minute }) }
+  Minutes.of(gaps)
+}
+
+pub fn Minutes.count(self) -> Int {
+  claim result == covered_before(@runs, last_minute)
+
+  proof sizes_add_up(@runs, last_minute)
+  @runs.sum(run => run.end - run.start)
+}
+
+// Counts the minutes before `end` that the spans cover, one minute at a time.
+pub spec fn covered_before(spans: [Span], end: Int) -> Int {
+  decreases end - first_minute
+  claim 0 <= result <= max(end - first_minute, 0)
+
+  if end <= first_minute { return 0 }
+  covered_before(spans, end - 1) + Int(covers(spans, end - 1))
+}
+
+proof fn sizes_add_up(runs: [Span], end: Int) {
+  decreases (runs.size, end - first_minute)
+  require are_apart(runs), first_minute <= end <= last_minute, every run in runs { run.end <= end }
+  claim covered_before(runs, end) == runs.sum(run => run.end - run.start)
+
+  if runs.size > 0 {
+    sizes_add_up(runs[..runs.size - 1], end)
+    last_run_adds_its_minutes(runs, end)
+  }
+}
+
+proof fn last_run_adds_its_minutes(runs: [Span], end: Int) {
+  decreases end - first_minute
+  require are_apart(runs), runs.size > 0
+
+  spec last = runs[runs.size - 1]
+  claim covered_before(runs, end)
+    == covered_before(runs[..runs.size - 1], end) + max(min(end, last.end) - last.start, 0)
+
+  if end > first_minute { last_run_adds_its_minutes(runs, end - 1) }
+}
