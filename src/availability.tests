@@ -1,0 +1,67 @@
+import ./samples { set, span }
+
+// A rider who booked minutes 100 to 200, and did nothing.
+fn absent() -> Activity {
+  nothing = set([])
+  Activity {
+    booked: set([(100, 200)]),
+    connected: nothing,
+    delivering: nothing,
+    on_break: nothing,
+    suspended: nothing,
+  }
+}
+
+test "being connected counts only in a slot" {
+  activity = Activity { ..absent(), connected: set([(90, 210)]) }
+  expect activity.qualifying(5).runs == [span(100, 200)]
+}
+
+test "a signal loss is forgiven up to the limit, and a longer one is lost whole" {
+  activity = Activity { ..absent(), connected: set([(100, 120), (125, 150), (156, 200)]) }
+  expect activity.qualifying(5).runs == [span(100, 150), span(156, 200)]
+  expect activity.qualifying(6).runs == [span(100, 200)]
+  expect activity.qualifying(0) == activity.connected
+}
+
+test "coming late or leaving early isn't a signal loss" {
+  activity = Activity { ..absent(), connected: set([(101, 199)]) }
+  expect activity.qualifying(5).runs == [span(101, 199)]
+}
+
+test "a signal loss across the edge of a slot is measured whole" {
+  activity = Activity { ..absent(), connected: set([(90, 98), (102, 198), (205, 210)]) }
+  expect activity.qualifying(5).runs == [span(100, 198)]
+}
+
+test "a delivery counts with no signal, in a break, and outside the slot" {
+  delivering = set([(10, 20), (90, 110), (140, 150), (190, 230)])
+  activity = Activity { ..absent(), delivering, on_break: set([(130, 160)]) }
+  expect activity.qualifying(5) == delivering
+}
+
+test "a break doesn't count, even if it's connected or brief" {
+  activity = Activity {
+    ..absent(),
+    connected: set([(100, 150), (153, 200)]),
+    on_break: set([(110, 120), (150, 152)]),
+  }
+
+  expect activity.qualifying(5).runs == [span(100, 110), span(120, 150), span(152, 200)]
+}
+
+test "a suspension counts in a slot, whatever the rider did" {
+  activity = Activity { ..absent(), suspended: set([(150, 250)]), on_break: set([(140, 160)]) }
+  expect activity.qualifying(5).runs == [span(150, 200)]
+}
+
+test "reconnecting just after a delivery or a suspension is forgiven" {
+  activity = Activity {
+    ..absent(),
+    connected: set([(100, 110), (133, 140), (185, 200)]),
+    delivering: set([(110, 130)]),
+    suspended: set([(142, 180)]),
+  }
+
+  expect activity.qualifying(5).runs == [span(100, 200)]
+}
