@@ -123,6 +123,32 @@ fn Minutes.complement(self) -> Minutes {
   Minutes.of(gaps)
 }
 
+// Returns the earliest minute of the set that isn't before `from`.
+pub fn Minutes.first_from(self, from: Minute) -> Minute? {
+  claim if result is some(first) { first >= from and @has(first) }
+  claim every minute: Int {
+    if minute >= from and @has(minute) { result is some(first) and first <= minute }
+  }
+
+  run = try @runs.get(@runs_ended_by(from))
+  max(run.start, from)
+}
+
+pub fn Minutes.run_at(self, minute: Minute) -> Span? {
+  claim (result is not none) == @has(minute)
+  claim if result is some(run) { run.has(minute) }
+
+  run = try @runs.get(@runs_ended_by(minute))
+  if run.has(minute) { run } else { none }
+}
+
+fn Minutes.runs_ended_by(self, minute: Minute) -> Int {
+  claim 0 <= result <= @runs.size
+  claim every i, run in @runs { (run.end <= minute) == (i < result) }
+
+  @runs.partition_point(run => run.end <= minute)
+}
+
 pub fn Minutes.count(self) -> Int {
   claim result == covered_before(@runs, last_minute)
 

@@ -1,0 +1,67 @@
+// Splits a rider's time into working days. Each day has its own guarantee, so the days never
+// overlap.
+import time
+import ./minutes { Minute, Minutes, Span, covers, first_minute, last_minute, minutes_per_day }
+
+// When a working day starts, in minutes after midnight.
+pub type DayStart = Int where 0 <= it < minutes_per_day
+
+// The span begins with the day's first minute of a slot or a delivery.
+pub data WorkingDay { date: time.Date, span: Span }
+
+pub spec fn are_in_order(days: [WorkingDay]) -> Bool {
+  every j in 0..days.size {
+    every i in 0..j { days[i].span.end <= days[j].span.start }
+  }
+}
+
+pub spec fn is_in_a_day(days: [WorkingDay], minute: Int) -> Bool {
+  any day in days { day.span.start <= minute < day.span.end }
+}
+
+// Returns the days that have a slot or a delivery, earliest first.
+pub fn split(slots: [Span], delivering: Minutes, day_start: DayStart) -> List<WorkingDay> {
+  claim are_in_order(result)
+  claim every minute: Int {
+    if covers(slots, minute) or delivering.has(minute) { is_in_a_day(result, minute) }
+  }
+
+  booked = Minutes.of(slots)
+  work = booked.union(delivering)
+  overtime = delivering.without(booked)
+  var days = List<WorkingDay>(), from: Minute = first_minute
+  while work.first_from(from) is some(start) {
+    invariant are_in_order(days), every day in days { day.span.end <= from }
+    invariant every minute: Int {
+      if work.has(minute) and minute < from { is_in_a_day(days, minute) }
+    }
+
+    day_number = (start - day_start).floor_div(minutes_per_day)
+    usual_end = min((day_number + 1) * minutes_per_day + day_start, last_minute)
+    end = after_overtime(after_slots(usual_end, slots), delivering, overtime)
+    days.push(WorkingDay { date: time.Date.from_day_number(day_number), span: Span { start, end } })
+    from = end
+  }
+
+  days
+}
+
+// A slot that has begun keeps its day open, even if the next day has a slot that overlaps it.
+fn after_slots(usual_end: Minute, slots: [Span]) -> Minute {
+  claim result >= usual_end
+
+  var end = usual_end
+  for slot in slots {
+    if slot.start < usual_end { end = max(end, slot.end) }
+  }
+
+  end
+}
+
+// Deliveries that are under way keep their day open until they stop, or until a slot begins.
+fn after_overtime(end: Minute, delivering: Minutes, overtime: Minutes) -> Minute {
+  claim result >= end
+
+  run = overtime.run_at(end) else return end
+  if end > first_minute and delivering.run_at(end - 1) is not none { run.end } else { end }
+}
