@@ -1,6 +1,7 @@
 // Helpers that the tests share.
 import time
 import ./minutes { Minute, Minutes, Span }
+import ./tiers { Tier }
 
 pub fn span(start: Minute, end: Minute) -> Span { Span { start, end } }
 
@@ -12,4 +13,20 @@ pub fn set(pairs: [(Minute, Minute)]) -> Minutes {
 pub fn at(day: Int, hour: Int, minute: Int = 0) -> Minute {
   date = time.Date.of(2027, 1, day) else panic("that's a day in January")
   (date.day_number() * 24 + hour) * 60 + minute
+}
+
+pub fn bronze() -> Tier { Tier { name: "Bronze", guarantee: 300, min_minutes: 240 } }
+
+pub fn silver() -> Tier {
+  Tier { name: "Silver", guarantee: 550, min_minutes: 360, min_peak_minutes: 120 }
+}
+
+pub fn gold() -> Tier {
+  Tier {
+    name: "Gold",
+    guarantee: 800,
+    min_minutes: 480,
+    min_peak_minutes: 240,
+    min_booked_percent: 90,
+  }
 }

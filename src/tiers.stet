@@ -1,0 +1,68 @@
+// Chooses the guarantee that a day earned, and works out its top-up.
+
+pub type Rupees = Decimal(2)
+pub type Amount = Rupees where it >= 0
+pub type Threshold = Int where it >= 0
+pub type Percent = Int where 0 <= it <= 100
+
+// A guarantee, and what a day needs in order to earn it. All three conditions have to be met.
+pub data Tier {
+  name: Text,
+  guarantee: Amount,
+  min_minutes: Threshold,
+  min_peak_minutes: Threshold = 0,
+  // Qualifying minutes, as a share of the minutes that were booked.
+  min_booked_percent: Percent = 0,
+}
+
+// A day's minutes. `peak` counts the qualifying ones that are in a peak period.
+pub data Tally { booked: Size, qualifying: Size, peak: Size }
+
+// The rule for earning a tier. A day with nothing booked was promised nothing.
+pub spec fn earns(tier: Tier, booked: Int, qualifying: Int, peak: Int) -> Bool {
+  booked > 0
+    and qualifying >= tier.min_minutes
+    and peak >= tier.min_peak_minutes
+    and qualifying * 100 >= tier.min_booked_percent * booked
+}
+
+// How many more qualifying minutes the tier needs.
+pub fn Tier.minutes_short(self, tally: Tally) -> Int {
+  share = (@min_booked_percent * tally.booked).ceil_div(100)
+  max(max(@min_minutes, share) - tally.qualifying, 0)
+}
+
+pub fn Tier.peak_minutes_short(self, tally: Tally) -> Int { max(@min_peak_minutes - tally.peak, 0) }
+
+pub fn Tier.is_earned(self, tally: Tally) -> Bool {
+  claim result == earns(self, tally.booked, tally.qualifying, tally.peak)
+
+  tally.booked > 0 and @minutes_short(tally) == 0 and @peak_minutes_short(tally) == 0
+}
+
+// Whether `choice` is an earned tier that no earned tier beats, or is none because none was earned.
+pub spec fn is_best(choice: Tier?, tiers: [Tier], tally: Tally) -> Bool {
+  chosen = choice
+    else return every tier in tiers { not earns(tier, tally.booked, tally.qualifying, tally.peak) }
+
+  tiers.has(chosen)
+    and earns(chosen, tally.booked, tally.qualifying, tally.peak)
+    and every tier in tiers {
+      if earns(tier, tally.booked, tally.qualifying, tally.peak) {
+        tier.guarantee <= chosen.guarantee
+      }
+    }
+}
+
+// The tiers may be in any order. Of two that pay the same, the one that's listed first wins.
+pub fn best_earned(tiers: [Tier], tally: Tally) -> Tier? {
+  claim is_best(result, tiers, tally)
+
+  tiers.filter(tier => tier.is_earned(tally)).max_by(tier => tier.guarantee)
+}
+
+pub fn top_up(guarantee: Amount, earnings: Amount) -> Amount {
+  claim if earnings < guarantee { earnings + result == guarantee } else { result == 0 }
+
+  if earnings < guarantee { guarantee - earnings } else { 0 }
+}
