@@ -11,7 +11,7 @@ pub const last_minute = 2_932_896 * minutes_per_day
 // The minutes from `start` up to `end`, which isn't one of them.
 pub data Span { start: Minute, end: Minute } where start < end
 
-pub fn Span.has(self, minute: Minute) -> Bool { @start <= minute < @end }
+pub fn Span.has(self, minute: Int) -> Bool { @start <= minute < @end }
 
 pub fn Span.size(self) -> Int { @end - @start }
 
@@ -97,6 +97,14 @@ pub fn Minutes.intersection(self, other: Minutes) -> Minutes {
   Minutes.of(shared)
 }
 
+pub fn Minutes.inside(self, span: Span) -> Minutes {
+  claim every minute: Int { result.has(minute) == (@has(minute) and span.has(minute)) }
+
+  // Binary searches skip the other runs, since this is called for every day of a long history.
+  nearby = Minutes { runs: @runs[@runs_ended_by(span.start)..@runs_begun_before(span.end)] }
+  nearby.intersection(Minutes { runs: [span] })
+}
+
 pub fn Minutes.without(self, other: Minutes) -> Minutes {
   claim every minute: Int {
     result.has(minute) == (@has(minute) and not other.has(minute))
@@ -149,7 +157,14 @@ fn Minutes.runs_ended_by(self, minute: Minute) -> Int {
   @runs.partition_point(run => run.end <= minute)
 }
 
-pub fn Minutes.count(self) -> Int {
+fn Minutes.runs_begun_before(self, minute: Minute) -> Int {
+  claim 0 <= result <= @runs.size
+  claim every i, run in @runs { (run.start < minute) == (i < result) }
+
+  @runs.partition_point(run => run.start < minute)
+}
+
+pub fn Minutes.count(self) -> Size {
   claim result == covered_before(@runs, last_minute)
 
   proof sizes_add_up(@runs, last_minute)

@@ -40,4 +40,5 @@ test "each operation agrees with a look at every minute" (
   expect_members(set_of(a).union(set_of(b)), m => is_drawn(a, m) or is_drawn(b, m))
   expect_members(set_of(a).intersection(set_of(b)), m => is_drawn(a, m) and is_drawn(b, m))
   expect_members(set_of(a).without(set_of(b)), m => is_drawn(a, m) and not is_drawn(b, m))
+  expect_members(set_of(a).inside(span(10, 20)), m => is_drawn(a, m) and 10 <= m < 20)
 }

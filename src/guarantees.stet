@@ -1,0 +1,195 @@
+// The library's entry point. `settle` turns a rider's records into a statement for each working
+// day.
+import time
+import ./availability { Activity, GapLimit }
+import ./days { DayStart, WorkingDay }
+import ./minutes { Minutes, Span, covers }
+import ./tiers { Amount, Tally, Tier, best_earned, is_best, top_up }
+
+pub const default_forgiven_gap = 5
+
+// The company's terms, which are the same for all the riders of one area.
+pub data Scheme {
+  tiers: List<Tier>,
+  peaks: Minutes,
+  suspensions: Minutes,
+  forgiven_gap: GapLimit = default_forgiven_gap,
+  day_start: DayStart = 0,
+}
+
+pub data Delivery { span: Span, pay: Amount }
+
+// One rider's records. The spans in each list may overlap, and be in any order.
+pub data Rider {
+  slots: List<Span>,
+  connections: List<Span> = [],
+  deliveries: List<Delivery> = [],
+  breaks: List<Span> = [],
+}
+
+// What one working day earned.
+pub data Statement {
+  day: WorkingDay,
+  booked: Minutes,
+  qualifying: Minutes,
+  qualifying_peak: Minutes,
+  tier: Tier?,
+  earnings: Amount,
+  top_up: Amount,
+}
+
+pub fn Statement.tally(self) -> Tally {
+  Tally { booked: @booked.count(), qualifying: @qualifying.count(), peak: @qualifying_peak.count() }
+}
+
+// The guaranteed minimum, which is 0 if no tier was earned.
+pub fn Statement.guarantee(self) -> Amount { @tier?.guarantee else 0 }
+
+// A day's pay adds up to more than an Amount holds.
+pub data EarningsOverflow { date: time.Date }
+
+EarningsOverflow is Shown {
+  fn text(self) -> Text { "the pay for {@date} is too large to add up" }
+}
+
+// Returns a statement for each day on which the rider has a slot or a delivery, earliest first.
+pub fn settle(scheme: Scheme, rider: Rider) -> List<Statement> fails EarningsOverflow {
+  // Only an absurd amount of pay is refused.
+  claim if rider.deliveries.sum(delivery => delivery.pay.units) <= Int.max_value() { succeeds }
+
+  // There's a statement for each working day, and it follows the rules.
+  claim if succeeds {
+    result.map(statement => statement.day) == working_days(scheme, rider)
+      and every statement in result {
+        has_right_minutes(statement, scheme, rider) and has_right_money(statement, scheme, rider)
+      }
+  }
+
+  // Every minute of a delivery counts, and so does every booked minute of a suspension.
+  claim if succeeds {
+    every minute: Int {
+      if is_delivering(rider, minute)
+          or (covers(rider.slots, minute) and scheme.suspensions.has(minute)) {
+        any statement in result { statement.qualifying.has(minute) }
+      }
+    }
+  }
+
+  // No minute supports two top-ups.
+  claim if succeeds {
+    every j in 0..result.size {
+      every i in 0..j {
+        every minute: Int {
+          not (result[i].qualifying.has(minute) and result[j].qualifying.has(minute))
+        }
+      }
+    }
+  }
+
+  activity = activity_of(scheme, rider)
+  qualifying = activity.qualifying(scheme.forgiven_gap)
+  working_days(scheme, rider).map(day => {
+    earnings = earnings_in(day.span, rider.deliveries) else fail EarningsOverflow { date: day.date }
+    statement_for(
+      day,
+      scheme,
+      activity.booked.inside(day.span),
+      qualifying.inside(day.span),
+      earnings,
+    )
+  })
+}
+
+pub spec fn is_delivering(rider: Rider, minute: Int) -> Bool {
+  any delivery in rider.deliveries { delivery.span.start <= minute < delivery.span.end }
+}
+
+pub spec fn has_right_minutes(statement: Statement, scheme: Scheme, rider: Rider) -> Bool {
+  every minute: Int {
+    statement.booked.has(minute) == (statement.day.span.has(minute) and covers(rider.slots, minute))
+      and statement.qualifying.has(minute)
+        == (statement.day.span.has(minute)
+          and activity_of(scheme, rider).qualifies(minute, scheme.forgiven_gap))
+      and statement.qualifying_peak.has(minute)
+        == (statement.qualifying.has(minute) and scheme.peaks.has(minute))
+  }
+}
+
+pub spec fn has_right_money(statement: Statement, scheme: Scheme, rider: Rider) -> Bool {
+  is_best(statement.tier, scheme.tiers, statement.tally())
+    and statement.earnings.units == paise_earned(statement.day.span, rider.deliveries)
+    and if statement.tier is some(tier) and statement.earnings < tier.guarantee {
+      statement.earnings + statement.top_up == tier.guarantee
+    } else {
+      statement.top_up == 0
+    }
+}
+
+pub spec fn paise_earned(day: Span, deliveries: [Delivery]) -> Int {
+  deliveries.sum(delivery => if day.has(delivery.span.start) { delivery.pay.units } else { 0 })
+}
+
+fn activity_of(scheme: Scheme, rider: Rider) -> Activity {
+  claim every minute: Int {
+    result.booked.has(minute) == covers(rider.slots, minute)
+      and result.connected.has(minute) == covers(rider.connections, minute)
+      and result.delivering.has(minute) == is_delivering(rider, minute)
+      and result.on_break.has(minute) == covers(rider.breaks, minute)
+      and result.suspended.has(minute) == scheme.suspensions.has(minute)
+  }
+
+  Activity {
+    booked: Minutes.of(rider.slots),
+    connected: Minutes.of(rider.connections),
+    delivering: rider.delivering(),
+    on_break: Minutes.of(rider.breaks),
+    suspended: scheme.suspensions,
+  }
+}
+
+fn Rider.delivering(self) -> Minutes {
+  claim every minute: Int { result.has(minute) == is_delivering(self, minute) }
+
+  Minutes.of(@deliveries.map(delivery => delivery.span))
+}
+
+fn working_days(scheme: Scheme, rider: Rider) -> List<WorkingDay> {
+  days.split(rider.slots, rider.delivering(), scheme.day_start)
+}
+
+// A delivery's pay goes to the day that it starts in. Returns none if the total overflows.
+fn earnings_in(day: Span, deliveries: [Delivery]) -> Amount? {
+  claim if result is some(total) {
+    total.units == paise_earned(day, deliveries)
+  } else {
+    paise_earned(day, deliveries) > Int.max_value()
+  }
+
+  var total: Amount = 0
+  for at, delivery in deliveries {
+    invariant total.units == paise_earned(day, deliveries[..at])
+
+    if day.has(delivery.span.start) { total = try total.checked_add(delivery.pay) }
+  }
+
+  total
+}
+
+fn statement_for(
+  day: WorkingDay,
+  scheme: Scheme,
+  take booked: Minutes,
+  take qualifying: Minutes,
+  earnings: Amount,
+) -> Statement {
+  qualifying_peak = qualifying.intersection(scheme.peaks.inside(day.span))
+  tally = Tally {
+    booked: booked.count(),
+    qualifying: qualifying.count(),
+    peak: qualifying_peak.count(),
+  }
+
+  tier = best_earned(scheme.tiers, tally)
+  owed = top_up(tier?.guarantee else 0, earnings)
+  Statement { day, booked, qualifying, qualifying_peak, tier, earnings, top_up: owed }
+}

@@ -1,0 +1,93 @@
+import ./samples { at, bronze, gold, set, silver, span }
+
+// Lunch is from 12:00 to 14:00 on the 5th, and dinner from 19:00 to 22:00.
+fn usual_scheme() -> Scheme {
+  Scheme {
+    tiers: [bronze(), silver(), gold()],
+    peaks: set([(at(5, 12), at(5, 14)), (at(5, 19), at(5, 22))]),
+    suspensions: set([]),
+  }
+}
+
+// Books eight hours on the 5th, and is connected throughout.
+fn reliable_rider() -> Rider {
+  slots: List<Span> = [span(at(5, 11), at(5, 15)), span(at(5, 18), at(5, 22))]
+  Rider { slots, connections: slots }
+}
+
+fn only_statement(scheme: Scheme, rider: Rider) -> Statement {
+  [statement] = settle(scheme, rider) else panic("expected one day")
+  statement
+}
+
+fn delivery(start: Int, end: Int, pay: Amount) -> Delivery {
+  Delivery { span: span(start, end), pay }
+}
+
+test "a full day is topped up to the highest guarantee" {
+  deliveries: List<Delivery> = [
+    delivery(at(5, 12), at(5, 13), 310.25),
+    delivery(at(5, 12), at(5, 13), 40),
+  ]
+  statement = only_statement(usual_scheme(), Rider { ..reliable_rider(), deliveries })
+  expect statement.tally() == Tally { booked: 480, qualifying: 480, peak: 300 }
+  expect (statement.tier, statement.earnings, statement.top_up) == (gold(), 350.25, 449.75)
+}
+
+test "a rider who earned more than the guarantee gets no top-up" {
+  rider = Rider { ..reliable_rider(), deliveries: [delivery(at(5, 12), at(5, 13), 800.01)] }
+  statement = only_statement(usual_scheme(), rider)
+  expect (statement.tier, statement.top_up) == (gold(), 0)
+}
+
+test "a delivery that runs past the slot makes up for a break" {
+  rested = Rider { ..reliable_rider(), breaks: [span(at(5, 14), at(5, 14, 20))] }
+  expect only_statement(usual_scheme(), rested).tier == silver()
+
+  late = Rider { ..rested, deliveries: [delivery(at(5, 21, 50), at(5, 22, 20), 60)] }
+  expect only_statement(usual_scheme(), late).tier == gold()
+}
+
+test "an evening that's rained off doesn't cost the guarantee" {
+  went_home = Rider { ..reliable_rider(), connections: [span(at(5, 11), at(5, 15))] }
+  expect only_statement(usual_scheme(), went_home).tier == bronze()
+
+  rain = Scheme { ..usual_scheme(), suspensions: set([(at(5, 17), at(5, 23))]) }
+  expect only_statement(rain, went_home).tier == gold()
+}
+
+test "a delivery that runs into the next day's slot counts once, and is paid once" {
+  slots: List<Span> = [span(at(5, 20), at(6, 0)), span(at(6, 0, 10), at(6, 4, 10))]
+  rider = Rider {
+    slots,
+    connections: slots,
+    deliveries: [delivery(at(5, 23, 50), at(6, 0, 30), 70)],
+  }
+
+  expect settle(usual_scheme(), rider)
+      .map(day => (day.qualifying.count(), day.earnings, day.top_up))
+    == [(250, 70, 230), (240, 0, 300)]
+}
+
+test "a slot that's booked twice counts once" {
+  slot = span(at(5, 8), at(5, 10))
+  statement =
+    only_statement(usual_scheme(), Rider { slots: [slot, slot], connections: [slot, slot] })
+  expect statement.tally() == Tally { booked: 120, qualifying: 120, peak: 0 }
+  expect statement.tier is none
+}
+
+test "deliveries on a day with no booking qualify, but earn no guarantee" {
+  rider = Rider { slots: [], deliveries: [delivery(at(5, 8), at(5, 22), 10)] }
+  statement = only_statement(usual_scheme(), rider)
+  expect statement.qualifying.count() == 840
+  expect statement.tier is none and statement.top_up == 0
+}
+
+test "pay that's too large to add up is refused" {
+  huge = delivery(at(5, 12), at(5, 13), 90_000_000_000_000_000)
+  expect settle(usual_scheme(), Rider {
+    slots: [],
+    deliveries: [huge, huge],
+  }) fails EarningsOverflow { .. }
+}
