@@ -4,7 +4,8 @@ import time
 import ./availability { Activity, GapLimit }
 import ./days { DayStart, WorkingDay }
 import ./minutes { Minutes, Span, covers }
-import ./tiers { Amount, Tally, Tier, best_earned, is_best, top_up }
+import ./shortfalls { Missed, Shortfall, blames_fairly, explain }
+import ./tiers { Amount, Tally, Tier, best_earned, is_best, tiers_above, top_up }
 
 pub const default_forgiven_gap = 5
 
@@ -33,9 +34,12 @@ pub data Statement {
   booked: Minutes,
   qualifying: Minutes,
   qualifying_peak: Minutes,
+  missed: Missed,
   tier: Tier?,
   earnings: Amount,
   top_up: Amount,
+  // Why each tier with a larger guarantee wasn't earned, smallest first.
+  higher_tiers: List<Shortfall>,
 }
 
 pub fn Statement.tally(self) -> Tally {
@@ -65,6 +69,10 @@ pub fn settle(scheme: Scheme, rider: Rider) -> List<Statement> fails EarningsOve
       }
   }
 
+  claim if succeeds {
+    every statement in result { has_right_reasons(statement, scheme) }
+  }
+
   // Every minute of a delivery counts, and so does every booked minute of a suspension.
   claim if succeeds {
     every minute: Int {
@@ -90,13 +98,7 @@ pub fn settle(scheme: Scheme, rider: Rider) -> List<Statement> fails EarningsOve
   qualifying = activity.qualifying(scheme.forgiven_gap)
   working_days(scheme, rider).map(day => {
     earnings = earnings_in(day.span, rider.deliveries) else fail EarningsOverflow { date: day.date }
-    statement_for(
-      day,
-      scheme,
-      activity.booked.inside(day.span),
-      qualifying.inside(day.span),
-      earnings,
-    )
+    statement_for(day, scheme, activity, qualifying, earnings)
   })
 }
 
@@ -122,6 +124,19 @@ pub spec fn has_right_money(statement: Statement, scheme: Scheme, rider: Rider) 
       statement.earnings + statement.top_up == tier.guarantee
     } else {
       statement.top_up == 0
+    }
+}
+
+pub spec fn has_right_reasons(statement: Statement, scheme: Scheme) -> Bool {
+  every minute: Int {
+    is_missed = statement.booked.has(minute) and not statement.qualifying.has(minute)
+    statement.missed.peak.has(minute) == (is_missed and scheme.peaks.has(minute))
+      and statement.missed.off_peak.has(minute) == (is_missed and not scheme.peaks.has(minute))
+  }
+    and statement.higher_tiers.map(shortfall => shortfall.tier)
+      == tiers_above(statement.guarantee(), scheme.tiers)
+    and every shortfall in statement.higher_tiers {
+      blames_fairly(shortfall, statement.tally(), statement.missed)
     }
 }
 
@@ -178,11 +193,14 @@ fn earnings_in(day: Span, deliveries: [Delivery]) -> Amount? {
 fn statement_for(
   day: WorkingDay,
   scheme: Scheme,
-  take booked: Minutes,
-  take qualifying: Minutes,
+  activity: Activity,
+  all_qualifying: Minutes,
   earnings: Amount,
 ) -> Statement {
-  qualifying_peak = qualifying.intersection(scheme.peaks.inside(day.span))
+  booked = activity.booked.inside(day.span)
+  qualifying = all_qualifying.inside(day.span)
+  peaks = scheme.peaks.inside(day.span)
+  qualifying_peak = qualifying.intersection(peaks)
   tally = Tally {
     booked: booked.count(),
     qualifying: qualifying.count(),
@@ -190,6 +208,23 @@ fn statement_for(
   }
 
   tier = best_earned(scheme.tiers, tally)
-  owed = top_up(tier?.guarantee else 0, earnings)
-  Statement { day, booked, qualifying, qualifying_peak, tier, earnings, top_up: owed }
+  guarantee = tier?.guarantee else 0
+
+  lost = booked.without(qualifying)
+  missed = Missed { peak: lost.intersection(peaks), off_peak: lost.without(peaks) }
+  on_break = activity.on_break.inside(day.span)
+  higher_tiers =
+    tiers_above(guarantee, scheme.tiers).map(higher => explain(higher, tally, missed, on_break))
+
+  Statement {
+    day,
+    booked,
+    qualifying,
+    qualifying_peak,
+    missed,
+    tier,
+    earnings,
+    top_up: top_up(guarantee, earnings),
+    higher_tiers,
+  }
 }

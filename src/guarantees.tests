@@ -91,3 +91,19 @@ test "pay that's too large to add up is refused" {
     deliveries: [huge, huge],
   }) fails EarningsOverflow { .. }
 }
+
+test "each higher tier is explained, smallest first" {
+  rider = Rider {
+    ..reliable_rider(),
+    connections: [span(at(5, 11), at(5, 15)), span(at(5, 18), at(5, 19))],
+  }
+
+  statement =
+    only_statement(Scheme { ..usual_scheme(), tiers: [gold(), bronze(), silver()] }, rider)
+  dinner = shortfalls.Absence { span: span(at(5, 19), at(5, 22)), reason: :offline, is_peak: true }
+  expect statement.higher_tiers == [
+    Shortfall { tier: silver(), minutes_short: 60, peak_minutes_short: 0, absences: [dinner] },
+    Shortfall { tier: gold(), minutes_short: 180, peak_minutes_short: 120, absences: [dinner] },
+  ]
+  expect only_statement(usual_scheme(), reliable_rider()).higher_tiers == []
+}

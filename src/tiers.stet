@@ -61,6 +61,15 @@ pub fn best_earned(tiers: [Tier], tally: Tally) -> Tier? {
   tiers.filter(tier => tier.is_earned(tally)).max_by(tier => tier.guarantee)
 }
 
+// Returns the tiers with a larger guarantee than this, smallest first.
+pub fn tiers_above(guarantee: Amount, tiers: [Tier]) -> List<Tier> {
+  claim every tier: Tier {
+    result.has(tier) == (tiers.has(tier) and tier.guarantee > guarantee)
+  }
+
+  tiers.filter(tier => tier.guarantee > guarantee).sorted_by(tier => tier.guarantee)
+}
+
 pub fn top_up(guarantee: Amount, earnings: Amount) -> Amount {
   claim if earnings < guarantee { earnings + result == guarantee } else { result == 0 }
 

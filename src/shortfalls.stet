@@ -1,0 +1,74 @@
+// Explains why a day didn't earn a tier.
+import ./minutes { Minutes, Span }
+import ./tiers { Tally, Tier, earns }
+
+pub type Reason = on_break | offline
+
+// Booked minutes in a row that didn't qualify, for one reason.
+pub data Absence { span: Span, reason: Reason, is_peak: Bool }
+
+// The booked minutes of a day that didn't qualify.
+pub data Missed { peak: Minutes, off_peak: Minutes }
+
+pub data Shortfall {
+  tier: Tier,
+  minutes_short: Int,
+  peak_minutes_short: Int,
+  // The absences that cost the tier, earliest first. There are none if the slots were too few to
+  // earn it, even with every booked minute.
+  absences: List<Absence>,
+}
+
+pub spec fn is_absent(absences: [Absence], minute: Int) -> Bool {
+  any absence in absences { absence.span.has(minute) }
+}
+
+// Whether the day would earn the tier, if this many of its missed minutes had qualified.
+pub spec fn would_earn(tier: Tier, tally: Tally, peak: Int, off_peak: Int) -> Bool {
+  earns(tier, tally.booked, tally.qualifying + peak + off_peak, tally.peak + peak)
+}
+
+// Whether the shortfall names just the missed minutes that mattered. If it leaves out the off-peak
+// ones, then the peak ones are enough, and no off-peak minute could take the place of one.
+pub spec fn blames_fairly(shortfall: Shortfall, tally: Tally, missed: Missed) -> Bool {
+  tier = shortfall.tier
+  if not would_earn(tier, tally, missed.peak.count(), missed.off_peak.count()) {
+    return shortfall.absences.size == 0
+  }
+
+  is_peak_enough = would_earn(tier, tally, max(tier.min_peak_minutes - tally.peak, 0), 0)
+  every minute: Int {
+    is_absent(shortfall.absences, minute)
+      == (missed.peak.has(minute) or (missed.off_peak.has(minute) and not is_peak_enough))
+  }
+}
+
+pub fn explain(tier: Tier, tally: Tally, missed: Missed, on_break: Minutes) -> Shortfall {
+  claim result.tier == tier and blames_fairly(result, tally, missed)
+
+  minutes_short = tier.minutes_short(tally)
+  peak_minutes_short = tier.peak_minutes_short(tally)
+  was_in_reach = tally.booked > 0
+    and peak_minutes_short <= missed.peak.count()
+    and minutes_short <= missed.peak.count() + missed.off_peak.count()
+
+  var absences = List<Absence>()
+  if was_in_reach {
+    absences = absences_in(missed.peak, on_break, is_peak: true)
+
+    // Peak minutes count toward the total too, so making them up may leave nothing else to make up.
+    if minutes_short > peak_minutes_short {
+      absences += absences_in(missed.off_peak, on_break, is_peak: false)
+    }
+  }
+
+  absences.sort_by(absence => absence.span.start)
+  Shortfall { tier, minutes_short, peak_minutes_short, absences }
+}
+
+fn absences_in(missed: Minutes, on_break: Minutes, is_peak: Bool) -> List<Absence> {
+  claim every minute: Int { is_absent(result, minute) == missed.has(minute) }
+
+  missed.intersection(on_break).runs.map(span => Absence { span, reason: :on_break, is_peak })
+    + missed.without(on_break).runs.map(span => Absence { span, reason: :offline, is_peak })
+}
