@@ -1,5 +1,7 @@
 // The library's entry point. `settle` turns a rider's records into a statement for each working
 // day.
+part suspensions
+
 import time
 import ./availability { Activity, GapLimit }
 import ./days { DayStart, WorkingDay }

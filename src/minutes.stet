@@ -201,3 +201,25 @@ proof fn last_run_adds_its_minutes(runs: [Span], end: Int) {
 
   if end > first_minute { last_run_adds_its_minutes(runs, end - 1) }
 }
+
+pub proof fn subset_is_no_larger(part: Minutes, whole: Minutes) {
+  require every minute: Int {
+    if part.has(minute) { whole.has(minute) }
+  }
+
+  claim part.count() <= whole.count()
+
+  subset_covers_no_more(part, whole, last_minute)
+}
+
+proof fn subset_covers_no_more(part: Minutes, whole: Minutes, end: Int) {
+  decreases end - first_minute
+  require end <= last_minute,
+    every minute: Int {
+      if part.has(minute) { whole.has(minute) }
+    }
+
+  claim covered_before(part.runs, end) <= covered_before(whole.runs, end)
+
+  if end > first_minute { subset_covers_no_more(part, whole, end - 1) }
+}

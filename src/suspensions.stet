@@ -1,0 +1,65 @@
+// The proof that a company suspension never costs a rider a guarantee.
+part of guarantees
+
+// Takes a rider's records in two worlds, a dry one and a wet one that has more suspensions. The
+// slots and deliveries are the same. While work is suspended, the rider may do anything in either
+// world, such as stay online in the dry one and go home in the wet one. Every day's guarantee and
+// top-up are at least as large in the wet one.
+pub proof fn suspension_never_costs(dry: Scheme, wet: Scheme, stayed: Rider, left: Rider) {
+  require differ_by_suspensions(dry, wet, stayed, left)
+
+  claim if settle(dry, stayed) returns before {
+    if settle(wet, left) returns after {
+      after.size == before.size and every i in 0..before.size {
+        after[i].day == before[i].day
+          and after[i].guarantee() >= before[i].guarantee()
+          and after[i].top_up >= before[i].top_up
+      }
+    }
+  }
+
+  if settle(dry, stayed) returns before {
+    if settle(wet, left) returns after {
+      prove working_days(dry, stayed) == working_days(wet, left)
+      prove after.size == before.size
+      prove every i in 0..before.size {
+        after[i].day == before[i].day
+          and after[i].guarantee() >= before[i].guarantee()
+          and after[i].top_up >= before[i].top_up
+      } by {
+        day_is_no_worse(dry, wet, stayed, left, before[i], after[i])
+      }
+    }
+  }
+}
+
+pub spec fn differ_by_suspensions(dry: Scheme, wet: Scheme, stayed: Rider, left: Rider) -> Bool {
+  wet == Scheme { ..dry, suspensions: wet.suspensions }
+    and left.slots == stayed.slots
+    and left.deliveries == stayed.deliveries
+    and every minute: Int {
+      wet.suspensions.has(minute)
+        or (not dry.suspensions.has(minute)
+          and covers(left.connections, minute) == covers(stayed.connections, minute)
+          and covers(left.breaks, minute) == covers(stayed.breaks, minute))
+    }
+}
+
+proof fn day_is_no_worse(
+  dry: Scheme,
+  wet: Scheme,
+  stayed: Rider,
+  left: Rider,
+  before: Statement,
+  after: Statement,
+) {
+  require differ_by_suspensions(dry, wet, stayed, left), after.day == before.day
+  require has_right_minutes(before, dry, stayed), has_right_money(before, dry, stayed)
+  require has_right_minutes(after, wet, left), has_right_money(after, wet, left)
+  claim after.guarantee() >= before.guarantee() and after.top_up >= before.top_up
+
+  minutes.subset_is_no_larger(before.booked, after.booked)
+  minutes.subset_is_no_larger(after.booked, before.booked)
+  minutes.subset_is_no_larger(before.qualifying, after.qualifying)
+  minutes.subset_is_no_larger(before.qualifying_peak, after.qualifying_peak)
+}
