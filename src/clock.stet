@@ -1,0 +1,58 @@
+// Converts between real times and whole minutes. India has one time zone, and no clock changes.
+import time
+import ./minutes { Minute, Span, first_minute, last_minute, minutes_per_day }
+
+const india_offset = 330  // minutes east of UTC
+const micros_per_minute = 60_000_000
+
+// A time that's within the calendar.
+pub type Instant = Moment
+  where first_minute * micros_per_minute <= local_micros(it) <= last_minute * micros_per_minute,
+    "must be in the years 1 to 9999"
+
+pub fn local_micros(moment: Moment) -> Int { moment.micros() + india_offset * micros_per_minute }
+
+pub fn is_whole_minute(instant: Instant) -> Bool { local_micros(instant) % micros_per_minute == 0 }
+
+fn rounded_down(instant: Instant) -> Minute { local_micros(instant).floor_div(micros_per_minute) }
+
+fn rounded_up(instant: Instant) -> Minute { -(-local_micros(instant)).floor_div(micros_per_minute) }
+
+// Returns the minutes that have any of the time from `start` up to `end`. It's for a connection, a
+// delivery or a suspension, so that rounding is in the rider's favor.
+pub fn minutes_touched(start: Instant, end: Instant) -> Span? {
+  claim every minute: Minute {
+    (result is some(span) and span.has(minute))
+      == (max(local_micros(start), minute * micros_per_minute)
+        < min(local_micros(end), (minute + 1) * micros_per_minute))
+  }
+
+  if start < end { Span { start: rounded_down(start), end: rounded_up(end) } } else { none }
+}
+
+// Returns the minutes that lie wholly between `start` and `end`. It's for a break, so that rounding
+// is in the rider's favor.
+pub fn minutes_filled(start: Instant, end: Instant) -> Span? {
+  claim every minute: Minute {
+    (result is some(span) and span.has(minute))
+      == (local_micros(start) <= minute * micros_per_minute
+        and (minute + 1) * micros_per_minute <= local_micros(end))
+  }
+
+  first = rounded_up(start)
+  after = rounded_down(end)
+  if first < after { Span { start: first, end: after } } else { none }
+}
+
+pub fn date(minute: Minute) -> time.Date {
+  time.Date.from_day_number(minute.floor_div(minutes_per_day))
+}
+
+// As in 14:05.
+pub fn time_text(minute: Minute) -> Text {
+  since_midnight = minute.floor_mod(minutes_per_day)
+  "{(since_midnight / 60).zero_pad(2)}:{(since_midnight % 60).zero_pad(2)}"
+}
+
+// As in 2027-01-05T14:05:00+05:30.
+pub fn timestamp(minute: Minute) -> Text { "{date(minute)}T{time_text(minute)}:00+05:30" }
