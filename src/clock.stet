@@ -8,7 +8,7 @@ const micros_per_minute = 60_000_000
 // A time that's within the calendar.
 pub type Instant = Moment
   where first_minute * micros_per_minute <= local_micros(it) <= last_minute * micros_per_minute,
-    "must be in the years 1 to 9999"
+    "must be from 0001-01-01 to 9999-12-30"
 
 pub fn local_micros(moment: Moment) -> Int { moment.micros() + india_offset * micros_per_minute }
 

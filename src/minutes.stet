@@ -1,7 +1,7 @@
 // Sets of whole minutes. The rules about a rider's time are all written as operations on these.
 
 // A minute, counted from the start of 1970 by the clock in India. The range is that of the
-// calendar, from January 1 of the year 1 to December 31, 9999.
+// calendar, from January 1 of the year 1 to the end of December 30, 9999.
 pub type Minute = Int where first_minute <= it <= last_minute
 
 pub const minutes_per_day = 1440

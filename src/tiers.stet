@@ -1,4 +1,5 @@
 // Chooses the guarantee that a day earned, and works out its top-up.
+import json { Json }
 
 pub type Rupees = Decimal(2)
 pub type Amount = Rupees where it >= 0
@@ -6,7 +7,7 @@ pub type Threshold = Int where it >= 0
 pub type Percent = Int where 0 <= it <= 100
 
 // A guarantee, and what a day needs in order to earn it. All three conditions have to be met.
-pub data Tier {
+pub data Tier is Json {
   name: Text,
   guarantee: Amount,
   min_minutes: Threshold,
