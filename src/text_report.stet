@@ -1,0 +1,64 @@
+// Writes statements for people to read.
+import printf
+import time
+import ./clock
+import ./guarantees { Statement }
+import ./minutes { Minute }
+import ./shortfalls { Absence, Shortfall }
+import ./tiers { Amount, Tier }
+
+// One rider's day, as lines that each end with a line break.
+pub fn describe(rider_id: Str, statement: Statement) -> Text {
+  tally = statement.tally()
+  earned = if statement.tier is some(tier) { title(tier) } else { "no guarantee" }
+  var text = "{printf.replace_control_chars(rider_id)}, {statement.day.date}: {earned}, "
+  text.add("earned {rupees(statement.earnings)}, top-up {rupees(statement.top_up)}\n")
+  text.add(
+    "  {tally.booked} min booked, {tally.qualifying} min qualified, {tally.peak} of them at peak\n"
+  )
+  for shortfall in statement.higher_tiers {
+    text.add(describe_shortfall(shortfall, statement.day.date))
+  }
+
+  text
+}
+
+fn describe_shortfall(shortfall: Shortfall, today: time.Date) -> Text {
+  name = title(shortfall.tier)
+  if shortfall.absences.is_empty() { return "  {name} was out of reach of the slots booked\n" }
+
+  var text = "  {name} needed {minutes_needed(shortfall)}. It was lost in:\n"
+  for absence in shortfall.absences { text.add("    {describe_absence(absence, today)}\n") }
+  text
+}
+
+// Peak minutes count toward the total too, so the two shortfalls aren't added.
+fn minutes_needed(shortfall: Shortfall) -> Text {
+  total = shortfall.minutes_short
+  peak = shortfall.peak_minutes_short
+  if peak >= total { return "{peak} min more at peak" }
+  if peak == 0 { "{total} min more" } else { "{total} min more, {peak} of them at peak" }
+}
+
+fn describe_absence(absence: Absence, today: time.Date) -> Text {
+  span = absence.span
+  reason = match absence.reason {
+    :on_break => "on a break"
+    :offline => "offline"
+  }
+
+  peak = if absence.is_peak { " at peak" } else { "" }
+  "{time_on(today, span.start)} to {time_on(today, span.end)}, {span.size()} min {reason}{peak}"
+}
+
+// The date is shown only if it isn't the statement's own.
+fn time_on(today: time.Date, minute: Minute) -> Text {
+  date = clock.date(minute)
+  if date == today { clock.time_text(minute) } else { "{date} {clock.time_text(minute)}" }
+}
+
+fn title(tier: Tier) -> Text {
+  "{printf.replace_control_chars(tier.name)} ({rupees(tier.guarantee)})"
+}
+
+fn rupees(amount: Amount) -> Text { "₹{amount}" }
