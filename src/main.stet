@@ -1,4 +1,4 @@
-// guarantees [FILE]
+// guarantees [--json] [FILE]
 //
 // Reads a scheme and its riders' records, and prints a statement for each rider's working day.
 import cli
@@ -6,18 +6,22 @@ import io
 import system
 import ./guarantees
 import ./input
+import ./json_report
 import ./text_report
 
 // Works out riders' guarantees and top-ups from a JSON file, or from standard input.
-data Options { file: cli.File? }
+data Options {
+  file: cli.File?,
+  as_json: Bool,  // print a line of JSON for each rider's day
+}
 
-Options is cli.Cli { file as "FILE" }
+Options is cli.Cli { file as "FILE", as_json as "--json" }
 
 // The ways that a run can fail. Each one holds the message for the user.
 type Failure = invalid_input(Text) | read_failed(Text) | write_failed(Text)
 
 // The whole report is made before any is printed, so bad input never leaves part of a payout.
-fn report(source: [u8]) -> Text {
+fn report(source: [u8], describe: fn(Str, guarantees.Statement) -> Text) -> Text {
   given = input.parse(source) catch e { fail Failure.invalid_input("{e}") }
   var text = ""
   for id, rider in given.riders {
@@ -25,7 +29,7 @@ fn report(source: [u8]) -> Text {
       fail Failure.invalid_input("{id}: {e}")
     }
 
-    for statement in statements { text.add(text_report.describe(id, statement)) }
+    for statement in statements { text.add(describe(id, statement)) }
   }
 
   text
@@ -36,7 +40,12 @@ fn run(options: Options) {
     fail Failure.read_failed("{e}")
   }
 
-  output = report(source)
+  output = if options.as_json {
+    report(source, json_report.describe)
+  } else {
+    report(source, text_report.describe)
+  }
+
   io.with_stdout(print => print(output)) catch e {
     fail Failure.write_failed("the output is incomplete: {e.text()}")
   }

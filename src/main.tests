@@ -28,6 +28,31 @@ test "the example is settled, from a file or from standard input" with scenarios
   })
 }
 
+test "--json prints a line for each rider's day" with scenarios {
+  imran = `{"rider":"imran","date":"2027-01-05","booked_minutes":480,"qualifying_minutes":435,`
+    + `"peak_minutes":265,"tier":"Silver","guarantee":550.00,"earnings":410.00,"top_up":140.00,`
+    + `"higher_tiers":[{"tier":"Gold","guarantee":800.00,"minutes_short":15,`
+    + `"peak_minutes_short":15,"absences":[`
+    + `{"start":"2027-01-05T12:30:00+05:30","end":"2027-01-05T12:50:00+05:30",`
+    + `"reason":"offline","is_peak":true},`
+    + `{"start":"2027-01-05T20:00:00+05:30","end":"2027-01-05T20:15:00+05:30",`
+    + `"reason":"on_break","is_peak":true}]}]}`
+  with_tool(() => {
+    output = run_command("--json in").stdout
+    expect output.lines().size == 3 and output.lines()[1] == imran
+  })
+}
+
+test "a day that earned nothing says so" with scenarios {
+  harder = tuesday.replace(`"min_minutes": 240`, `"min_minutes": 251`)
+  with_tool(() => {
+    expect run_command("", input: harder).stdout
+      .contains("meena, 2027-01-05: no guarantee, earned ₹320.00, top-up ₹0.00\n")
+    expect run_command("--json", input: harder).stdout
+      .contains(`"tier":null,"guarantee":0.00,"earnings":320.00,"top_up":0.00,`)
+  })
+}
+
 test "bad input prints no statement, even for the riders before it" with scenarios {
   twice = tuesday.replace("meena", "asha")
   huge = tuesday.replace(": 170", ": 90000000000000000").replace(": 150", ": 90000000000000000")
@@ -62,5 +87,5 @@ test "damaged input is settled or refused, and never panics" (position: u16, new
   var source = copy tuesday.bytes
   index = Int(position) % source.size
   if new_byte is some(byte) { source[index] = byte } else { source.truncate(index) }
-  _ = report(source) catch e { expect e is :invalid_input(_) }
+  _ = report(source, text_report.describe) catch e { expect e is :invalid_input(_) }
 }
