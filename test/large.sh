@@ -1,0 +1,32 @@
+#!/bin/sh
+# Settles a week for 2,000 riders, which is about 50 MB of input, and checks every statement.
+set -eu
+
+awk -v riders=2000 '
+  function at(day, minute) {
+    return sprintf("\"2027-01-%02dT%02d:%02d:00+05:30\"", day, minute / 60, minute % 60)
+  }
+
+  # Lists spans of `size` minutes, one every `step` minutes from `first` until `last`, for each day.
+  function spans(first, last, step, size, extra,    day, minute, list) {
+    for (day = 1; day <= 7; day++) for (minute = first; minute < last; minute += step) {
+      list = list (list == "" ? "" : ",")
+      list = list "{\"start\":" at(day, minute) ",\"end\":" at(day, minute + size) extra "}"
+    }
+    return "[" list "]"
+  }
+
+  BEGIN {
+    records = "\"slots\":" spans(660, 1260, 120, 120, "")
+    records = records ",\"connections\":" spans(660, 1290, 30, 27, "")
+    records = records ",\"deliveries\":" spans(680, 1260, 30, 20, ",\"pay\":30")
+    printf "{\"tiers\":[{\"name\":\"Gold\",\"guarantee\":800,\"min_minutes\":600}],"
+    printf "\"peaks\":%s,\"riders\":[", spans(720, 1260, 420, 120, "")
+    for (i = 1; i <= riders; i++) printf "%s{\"id\":\"r%d\",%s}", (i > 1 ? "," : ""), i, records
+    print "]}"
+  }' > in
+
+"$PROGRAM" in > out
+[ "$(grep -c 'Gold (₹800.00), earned ₹600.00, top-up ₹200.00$' out)" = 14000 ]
+[ "$(grep -c '600 min booked, 610 min qualified, 240 of them at peak$' out)" = 14000 ]
+[ "$(wc -l < out)" -eq 28000 ]
