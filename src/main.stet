@@ -1,6 +1,9 @@
 // guarantees [--json] [FILE]
 //
 // Reads a scheme and its riders' records, and prints a statement for each rider's working day.
+
+must only panic explicitly
+
 import cli
 import io
 import system
