@@ -15,3 +15,16 @@
 5. I get the best guarantee that I earned, and none that I didn't.
 6. A brief signal loss doesn't count against me.
 7. The minutes that I'm told cost me a higher tier are ones that I booked and missed, and with them I'd have earned it.
+
+## Other rules
+- A working day runs for 24 hours from `day_starts_at`, by the clock in India. It stays open for a slot that started in it, and then for an unbroken run of deliveries, until they stop or another slot begins.
+- A minute that's booked twice counts once, for the earlier day.
+- A delivery's whole pay goes to the day that it starts in. Each listed delivery is paid, even if two have the same times, since orders can be batched.
+- A rider gets a statement for each day that has a slot or a delivery.
+- A signal loss is forgiven only if the rider is connected, delivering or under suspension on both sides of it. So coming late or leaving early isn't forgiven. A loss that's over the limit is lost whole.
+- Seconds are rounded in the rider's favor. A connection, a delivery or a suspension has every minute that it touches, and a break only those that it fills. A signal loss is measured in the whole minutes that are left.
+- Slots and peaks have to be on whole minutes. A slot, a peak or a delivery that takes no time is refused, and any other such span is ignored.
+- A delivery's minutes outside a slot count toward the peak and the share of the booking too. That share is rounded up to a whole minute.
+- A tier doesn't need the ones below it. Of two earned tiers that pay the same, the first listed is named.
+- The minutes listed for a higher tier are all those that could have made the difference, so they may add up to more than the rider was short.
+- An unknown field, or a rider's id that's listed twice, is refused. Ids are compared exactly as they're written.
