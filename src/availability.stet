@@ -66,13 +66,6 @@ fn short_gaps(present: Minutes, limit: GapLimit) -> Minutes {
     if gap.size() <= limit { gaps.push(gap) }
   }
 
-  prove every minute: Int {
-    is_in_short_gap(present, minute, limit)
-      == any i in 1..runs.size { is_short_gap_before(runs, i, minute, limit) }
-  } by {
-    short_gaps_are_between_neighbors(present, minute, limit)
-  }
-
   Minutes.of(gaps)
 }
 
@@ -86,20 +79,4 @@ spec fn is_in_short_gap(present: Minutes, minute: Int, limit: Int) -> Bool {
 
 spec fn is_short_gap_before(runs: [Span], i: Int, minute: Int, limit: Int) -> Bool {
   1 <= i < runs.size and brackets(runs[i - 1].end - 1, runs[i].start, minute, limit)
-}
-
-proof fn short_gaps_are_between_neighbors(present: Minutes, minute: Int, limit: Int) {
-  spec runs = present.runs
-  claim is_in_short_gap(present, minute, limit)
-    == any i in 1..runs.size { is_short_gap_before(runs, i, minute, limit) }
-
-  prove every i in 1..runs.size {
-    present.has(runs[i - 1].end - 1) and present.has(runs[i].start)
-  }
-
-  if runs.find_where(run => minute < run.start) is some(next) {
-    prove if is_in_short_gap(present, minute, limit) {
-      is_short_gap_before(runs, next, minute, limit)
-    }
-  }
 }

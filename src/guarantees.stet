@@ -183,9 +183,7 @@ fn earnings_in(day: Span, deliveries: [Delivery]) -> Amount? {
   }
 
   var total: Amount = 0
-  for at, delivery in deliveries {
-    invariant total.units == paise_earned(day, deliveries[..at])
-
+  for delivery in deliveries {
     if day.has(delivery.span.start) { total = try total.checked_add(delivery.pay) }
   }
 

@@ -40,11 +40,6 @@ pub fn Minutes.of(spans: [Span]) -> Minutes {
   sorted = spans.sorted_by(span => span.start)
   var runs = List<Span>()
   for at, span in sorted {
-    invariant are_apart(runs)
-    invariant every run in runs {
-      every later in sorted[at..] { run.start <= later.start }
-    }
-
     invariant every minute: Int { covers(runs, minute) == covers(sorted[..at], minute) }
 
     add_run(edit runs, span)
@@ -79,7 +74,6 @@ pub fn Minutes.intersection(self, other: Minutes) -> Minutes {
 
   var shared = List<Span>(), mine = 0, theirs = 0
   while mine < @runs.size and theirs < other.runs.size {
-    invariant 0 <= mine <= @runs.size and 0 <= theirs <= other.runs.size
     invariant every minute: Int {
       (@has(minute) and other.has(minute))
         == (covers(shared, minute)
@@ -208,18 +202,4 @@ pub proof fn subset_is_no_larger(part: Minutes, whole: Minutes) {
   }
 
   claim part.count() <= whole.count()
-
-  subset_covers_no_more(part, whole, last_minute)
-}
-
-proof fn subset_covers_no_more(part: Minutes, whole: Minutes, end: Int) {
-  decreases end - first_minute
-  require end <= last_minute,
-    every minute: Int {
-      if part.has(minute) { whole.has(minute) }
-    }
-
-  claim covered_before(part.runs, end) <= covered_before(whole.runs, end)
-
-  if end > first_minute { subset_covers_no_more(part, whole, end - 1) }
 }

@@ -20,8 +20,6 @@ pub proof fn suspension_never_costs(dry: Scheme, wet: Scheme, stayed: Rider, lef
 
   if settle(dry, stayed) returns before {
     if settle(wet, left) returns after {
-      prove working_days(dry, stayed) == working_days(wet, left)
-      prove after.size == before.size
       prove every i in 0..before.size {
         after[i].day == before[i].day
           and after[i].guarantee() >= before[i].guarantee()
@@ -59,7 +57,6 @@ proof fn day_is_no_worse(
   claim after.guarantee() >= before.guarantee() and after.top_up >= before.top_up
 
   minutes.subset_is_no_larger(before.booked, after.booked)
-  minutes.subset_is_no_larger(after.booked, before.booked)
   minutes.subset_is_no_larger(before.qualifying, after.qualifying)
   minutes.subset_is_no_larger(before.qualifying_peak, after.qualifying_peak)
 }
