@@ -19,12 +19,42 @@ pub spec fn is_in_a_day(days: [WorkingDay], minute: Int) -> Bool {
   any day in days { day.span.start <= minute < day.span.end }
 }
 
+// The minute after the 24 hours that have this date.
+pub spec fn due_to_end(date: time.Date, day_start: Int) -> Int {
+  (date.day_number() + 1) * minutes_per_day + day_start
+}
+
+// Whether a day that was due to end at `due` stays open for this minute, having got that far.
+pub spec fn stays_open(minute: Int, due: Int, slots: [Span], delivering: Minutes) -> Bool {
+  minute < min(due, last_minute)
+    or any slot in slots { slot.start < due and slot.start <= minute < slot.end }
+    or (delivering.has(minute - 1) and delivering.has(minute) and not covers(slots, minute))
+}
+
+// The rule for one day. It begins with work, has the date of that minute, and ends at the first
+// minute that it doesn't stay open for.
+pub spec fn is_whole_day(
+  day: WorkingDay,
+  slots: [Span],
+  delivering: Minutes,
+  day_start: Int,
+) -> Bool {
+  due = due_to_end(day.date, day_start)
+  (covers(slots, day.span.start) or delivering.has(day.span.start))
+    and due - minutes_per_day <= day.span.start < due
+    and every minute in day.span.start..day.span.end { stays_open(minute, due, slots, delivering) }
+    and not stays_open(day.span.end, due, slots, delivering)
+}
+
 // Returns the days that have a slot or a delivery, earliest first.
 pub fn split(slots: [Span], delivering: Minutes, day_start: DayStart) -> List<WorkingDay> {
   claim are_in_order(result)
   claim every minute: Int {
     if covers(slots, minute) or delivering.has(minute) { is_in_a_day(result, minute) }
   }
+
+  claim every day in result { is_whole_day(day, slots, delivering, day_start) }
+  claim terminates
 
   booked = Minutes.of(slots)
   work = booked.union(delivering)
@@ -35,6 +65,9 @@ pub fn split(slots: [Span], delivering: Minutes, day_start: DayStart) -> List<Wo
     invariant every minute: Int {
       if work.has(minute) and minute < from { is_in_a_day(days, minute) }
     }
+
+    invariant every day in days { is_whole_day(day, slots, delivering, day_start) }
+    decreases last_minute - from
 
     day_number = (start - day_start).floor_div(minutes_per_day)
     usual_end = min((day_number + 1) * minutes_per_day + day_start, last_minute)
@@ -49,6 +82,11 @@ pub fn split(slots: [Span], delivering: Minutes, day_start: DayStart) -> List<Wo
 // A slot that has begun keeps its day open, even if the next day has a slot that overlaps it.
 fn after_slots(usual_end: Minute, slots: [Span]) -> Minute {
   claim result >= usual_end
+  claim every slot in slots {
+    if slot.start < usual_end { slot.end <= result }
+  }
+
+  claim result == usual_end or any slot in slots { slot.start < usual_end and slot.end == result }
 
   var end = usual_end
   for slot in slots {

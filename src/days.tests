@@ -43,3 +43,20 @@ test "the ends of the calendar have days" {
   slots = [span(first_minute, first_minute + 1), span(last_minute - 1, last_minute)]
   expect split(slots, set([]), 240).map(day => "{day.date}") == ["0000-12-31", "9999-12-30"]
 }
+
+test "a slot that's longer than a day is one day, and the next has the date that it begins on" {
+  slots = [span(at(5, 22), at(7, 2)), span(at(6, 10), at(7, 5))]
+  expect days_of(slots) == [(5, span(at(5, 22), at(7, 2))), (7, span(at(7, 2), at(8, 0)))]
+}
+
+test "a delivery that's longer than a day is only cut where a slot begins" {
+  delivery = span(at(5, 23), at(8, 1))
+  expect days_of([], [delivery]) == [(5, delivery)]
+  expect days_of([span(at(7, 10), at(7, 14))], [delivery])
+    == [(5, span(at(5, 23), at(7, 10))), (7, span(at(7, 10), at(8, 1)))]
+}
+
+test "a day may start in the last minute before midnight" {
+  slots = [span(at(5, 23, 58), at(5, 23, 59)), span(at(5, 23, 59), at(6, 0))]
+  expect days_of(slots, day_start: 1439) == [(4, slots[0]), (5, span(at(5, 23, 59), at(6, 23, 59)))]
+}

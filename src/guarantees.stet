@@ -1,10 +1,10 @@
 // The library's entry point. `settle` turns a rider's records into a statement for each working
 // day.
-part suspensions
+part day_rules, suspensions
 
 import time
 import ./availability { Activity, GapLimit }
-import ./days { DayStart, WorkingDay }
+import ./days { DayStart, WorkingDay, is_whole_day }
 import ./minutes { Minutes, Span, covers }
 import ./shortfalls { Missed, Shortfall, blames_fairly, explain }
 import ./tiers { Amount, Tally, Tier, best_earned, is_best, tiers_above, top_up }
@@ -73,6 +73,13 @@ pub fn settle(scheme: Scheme, rider: Rider) -> List<Statement> fails EarningsOve
 
   claim if succeeds {
     every statement in result { has_right_reasons(statement, scheme) }
+  }
+
+  // Each statement is for one whole working day, and has that day's date.
+  claim if succeeds {
+    every statement in result {
+      is_whole_day(statement.day, rider.slots, rider.delivering(), scheme.day_start)
+    }
   }
 
   // Every minute of a delivery counts, and so does every booked minute of a suspension.

@@ -138,7 +138,9 @@ pub fn Minutes.first_from(self, from: Minute) -> Minute? {
 
 pub fn Minutes.run_at(self, minute: Minute) -> Span? {
   claim (result is not none) == @has(minute)
-  claim if result is some(run) { run.has(minute) }
+  claim if result is some(run) {
+    run.has(minute) and not @has(run.end) and every inner in run.start..run.end { @has(inner) }
+  }
 
   run = try @runs.get(@runs_ended_by(minute))
   if run.has(minute) { run } else { none }
