@@ -1,19 +1,17 @@
-// Compares `settle` with a slow model that walks through the minutes one at a time. The world is
-// the hour around one midnight, so that records often overlap each other and the change of day.
+// Compares `settle` with a slow model that walks through the minutes one at a time. Some worlds are
+// the hour around one midnight, and others last for days.
 import random
 import ./guarantees { Delivery, Rider, Scheme, Statement, settle }
 import ./minutes { Minutes, Span }
 import ./samples { span }
 import ./tiers { Amount, Tier }
 
-type Start = Int where -20 <= it <= 20
-type Length = Int where 1 <= it <= 15
 type Few = Int where 0 <= it <= 20
 type Percent = Int where 0 <= it <= 100
 type Kind = slot | connection | delivery(pay: Few) | rest | peak | suspension
-data Record { kind: Kind, start: Start, length: Length }
-data Terms { guarantee: Few, minutes: Few, peak: Few, percent: Percent }
-data World { records: List<Record>, terms: List<Terms>, gap: Few, day_start: Few }
+data Record { kind: Kind, start: Int, length: Int }
+data Terms { guarantee: Few, minutes: Int, peak: Int, percent: Percent }
+data World { records: List<Record>, terms: List<Terms>, gap: Int, day_start: Int }
 
 // What the model and the library are compared on.
 data Outcome {
@@ -43,24 +41,33 @@ fn World.is_seen(self, minute: Int) -> Bool {
 
 fn World.is_in_brief_loss(self, minute: Int) -> Bool {
   var before = minute, after = minute
-  while before > -99 and not @is_seen(before) { before -= 1 }
-  while after < 99 and not @is_seen(after) { after += 1 }
+  while minute - before <= @gap and not @is_seen(before) { before -= 1 }
+  while after - minute <= @gap and not @is_seen(after) { after += 1 }
   after - before - 1 <= @gap
 }
 
 fn World.qualifies(self, minute: Int) -> Bool {
-  is_available =
-    (@has(:connection, minute) or @is_in_brief_loss(minute)) and not @has(:rest, minute)
-  @is_delivering(minute) or (@has(:slot, minute) and (is_available or @has(:suspension, minute)))
+  @is_delivering(minute)
+    or (@has(:slot, minute)
+      and (@has(:suspension, minute)
+        or ((@has(:connection, minute) or @is_in_brief_loss(minute)) and not @has(:rest, minute))))
 }
 
-// The minutes of slots and deliveries for day -1, which ends at `day_start`, and for day 0.
+fn World.day_by_clock(self, minute: Int) -> Int { (minute - @day_start).floor_div(24 * 60) }
+
+fn World.is_still_open(self, day: Int, minute: Int) -> Bool {
+  @day_by_clock(minute) == day
+    or @records.any(it => it.kind == :slot and it.has(minute) and @day_by_clock(it.start) <= day)
+    or (@is_delivering(minute - 1) and @is_delivering(minute) and not @has(:slot, minute))
+}
+
+// The minutes of slots and deliveries, by the number of the day that they belong to.
 fn World.work_by_day(self) -> Map<Int, List<Int>> {
-  var work = Map<Int, List<Int>>(), day = -1
-  for minute in -20..40 {
-    in_old_slot = @records.any(it => it.kind == :slot and it.start < @day_start and it.has(minute))
-    in_overtime = @is_delivering(minute - 1) and @is_delivering(minute) and not @has(:slot, minute)
-    if minute >= @day_start and not in_old_slot and not in_overtime { day = 0 }
+  first = @records.map(record => record.start).min() else 0
+  end = @records.map(record => record.start + record.length).max() else 0
+  var work = Map<Int, List<Int>>(), day = @day_by_clock(first)
+  for minute in first..end {
+    if not @is_still_open(day, minute) { day = @day_by_clock(minute) }
     if @has(:slot, minute) or @is_delivering(minute) { work.get_or_insert(day, []).push(minute) }
   }
 
@@ -72,25 +79,32 @@ fn Terms.are_met(self, booked: Int, total: Int, peak: Int) -> Bool {
 }
 
 // A missed minute cost the tier if, with some of the other missed minutes made up, it alone would
-// have decided whether the tier was earned.
+// have decided whether the tier was earned. Minutes of one kind, peak or not, are alike. So one of
+// them decides if the tier is earned with all of them, and isn't with none.
 fn World.decisive_minutes(self, terms: Terms, work: [Int]) -> List<(Int, Bool, Bool)> {
-  booked = work.count(m => @has(:slot, m))
-  total = work.count(m => @qualifies(m))
-  peak = work.count(m => @qualifies(m) and @has(:peak, m))
   missed = work.filter(m => not @qualifies(m)).map(m => (m, @has(:rest, m), @has(:peak, m)))
-  missed_at_peak = missed.count(it => it.2)
-  missed.filter(((_, _, is_peak)) => {
-    for more_peak in 0..=missed_at_peak - Int(is_peak) {
-      for more in 0..=missed.size - missed_at_peak - Int(not is_peak) {
-        without = terms.are_met(booked, total + more + more_peak, peak + more_peak)
-        with_it =
-          terms.are_met(booked, total + more + more_peak + 1, peak + more_peak + Int(is_peak))
-        if with_it and not without { return true }
-      }
-    }
+  at_peak = missed.count(it => it.2)
+  off_peak = missed.size - at_peak
+  booked = work.count(m => @has(:slot, m))
+  total = work.size - missed.size
+  peak = work.count(m => @has(:peak, m)) - at_peak
 
-    false
-  })
+  var peak_decides = false, off_peak_decides = false
+  for more in 0..=off_peak {
+    if terms.are_met(booked, total + more + at_peak, peak + at_peak)
+        and not terms.are_met(booked, total + more, peak) {
+      peak_decides = true
+    }
+  }
+
+  for more in 0..=at_peak {
+    if terms.are_met(booked, total + more + off_peak, peak + more)
+        and not terms.are_met(booked, total + more, peak + more) {
+      off_peak_decides = true
+    }
+  }
+
+  missed.filter(((_, _, is_peak)) => if is_peak { peak_decides } else { off_peak_decides })
 }
 
 fn World.expected(self, day: Int, work: [Int]) -> Outcome {
@@ -186,37 +200,99 @@ fn expect_agreement(world: World) {
     == world.work_by_day().map((day, work) => world.expected(day, work))
 }
 
-test "settling agrees with the model" (world: World) { expect_agreement(world) }
+// These are short and close together, so that records often overlap each other and the change of
+// day.
+type Start = Int where -20 <= it <= 20
+type Length = Int where 1 <= it <= 15
 
-// Generated worlds are often nearly empty, so these always have a dozen records and three tiers.
+test "settling agrees with the model" (
+  records: List<(Kind, Start, Length)>,
+  terms: List<(Few, Few, Few, Percent)>,
+  gap: Few,
+  day_start: Few,
+) {
+  expect_agreement(World {
+    records: records.map(((kind, start, length)) => Record { kind, start, length }),
+    terms: terms.map(((guarantee, minutes, peak, percent)) => Terms {
+      guarantee,
+      minutes,
+      peak,
+      percent,
+    }),
+    gap,
+    day_start,
+  })
+}
+
+fn draw_kind(edit rng: random.Rng) -> Kind {
+  kinds: List<Kind> = [
+    :slot,
+    :slot,
+    :connection,
+    :connection,
+    :delivery(rng.below(6)),
+    :rest,
+    :peak,
+    :suspension,
+  ]
+  kinds[rng.below(kinds.size)]
+}
+
+// Generated worlds are often nearly empty, so this always has a dozen records and three tiers.
+fn draw_busy_hour(edit rng: random.Rng) -> World {
+  records = List.filled_by(12, _ => Record {
+    kind: draw_kind(edit rng),
+    start: rng.below(41) - 20,
+    length: 1 + rng.below(15),
+  })
+
+  terms = List.filled_by(3, _ => Terms {
+    guarantee: rng.below(21),
+    minutes: rng.below(21),
+    peak: rng.below(6),
+    percent: rng.below(101),
+  })
+
+  World { records, terms, gap: rng.below(6), day_start: rng.below(6) }
+}
+
+// Records start in four days, and one in four may last for two. They start and end within a minute
+// of marks that are four hours apart, so they still often meet each other and the change of day.
+fn draw_long_weekend(edit rng: random.Rng) -> World {
+  day_start = [0, 1439, rng.below(1440), rng.below(1440)][rng.below(4)]
+  first_mark = (rng.below(40_000) - 20_000) * 1440 + day_start
+  records = List.filled_by(16, _ => {
+    mark = first_mark + 240 * rng.below(24)
+    marks = 1 + rng.below(if rng.below(4) == 0 { 12 } else { 2 })
+    start = mark + rng.below(3) - 1
+    end = mark + 240 * marks + rng.below(3) - 1
+    Record { kind: draw_kind(edit rng), start, length: end - start }
+  })
+
+  terms = List.filled_by(3, _ => Terms {
+    guarantee: rng.below(21),
+    minutes: 240 * rng.below(4),
+    peak: 240 * rng.below(3) / 2,
+    percent: rng.below(101),
+  })
+
+  World { records, terms, gap: rng.below(4), day_start }
+}
+
 test "settling agrees with the model in busy worlds" {
   var rng = random.new(1)
-  for _ in 0..1000 {
-    records = List.filled_by(12, _ => {
-      kinds: List<Kind> = [
-        :slot,
-        :slot,
-        :connection,
-        :connection,
-        :delivery(rng.below(6)),
-        :rest,
-        :peak,
-        :suspension,
-      ]
-      Record {
-        kind: kinds[rng.below(kinds.size)],
-        start: rng.below(41) - 20,
-        length: 1 + rng.below(15),
-      }
-    })
+  for _ in 0..1000 { expect_agreement(draw_busy_hour(edit rng)) }
+}
 
-    terms = List.filled_by(3, _ => Terms {
-      guarantee: rng.below(21),
-      minutes: rng.below(21),
-      peak: rng.below(6),
-      percent: rng.below(101),
-    })
+test "settling agrees with the model over several days" {
+  var rng = random.new(2)
+  worlds = List.filled_by(200, _ => draw_long_weekend(edit rng))
+  for world in worlds { expect_agreement(world) }
 
-    expect_agreement(World { records, terms, gap: rng.below(6), day_start: rng.below(6) })
-  }
+  // The draws have to keep reaching the cases that this test is for.
+  expect worlds.count(world => world.settled().size >= 3) >= 50
+  expect worlds.count(world => world.day_start >= 12 * 60) >= 50
+  records = worlds.flat_map(world => world.records.filter(it => it.length > 24 * 60))
+  expect records.count(it => it.kind == :slot) >= 20
+  expect records.count(it => it.kind is :delivery(_)) >= 20
 }
