@@ -6,7 +6,7 @@ import time
 import ./availability { Activity, GapLimit }
 import ./days { DayStart, WorkingDay, is_whole_day }
 import ./minutes { Minutes, Span, covers }
-import ./shortfalls { Missed, Shortfall, blames_fairly, explain }
+import ./shortfalls { Absence, Missed, Shortfall, blames_fairly, counts_exactly, explain }
 import ./tiers { Amount, Tally, Tier, best_earned, is_best, tiers_above, top_up }
 
 pub const default_forgiven_gap = 5
@@ -73,6 +73,16 @@ pub fn settle(scheme: Scheme, rider: Rider) -> List<Statement> fails EarningsOve
 
   claim if succeeds {
     every statement in result { has_right_reasons(statement, scheme) }
+  }
+
+  // A rider is told just how many minutes they lacked, and truly why each one was missed.
+  claim if succeeds {
+    every statement in result {
+      every shortfall in statement.higher_tiers {
+        counts_exactly(shortfall, statement.tally())
+          and every absence in shortfall.absences { has_right_labels(absence, scheme, rider) }
+      }
+    }
   }
 
   // Each statement is for one whole working day, and has that day's date.
@@ -147,6 +157,13 @@ pub spec fn has_right_reasons(statement: Statement, scheme: Scheme) -> Bool {
     and every shortfall in statement.higher_tiers {
       blames_fairly(shortfall, statement.tally(), statement.missed)
     }
+}
+
+pub spec fn has_right_labels(absence: Absence, scheme: Scheme, rider: Rider) -> Bool {
+  every minute in absence.span.start..absence.span.end {
+    absence.is_peak == scheme.peaks.has(minute)
+      and (absence.reason == :on_break) == covers(rider.breaks, minute)
+  }
 }
 
 pub spec fn paise_earned(day: Span, deliveries: [Delivery]) -> Int {

@@ -20,9 +20,16 @@ data Outcome {
   tier: Text?,
   earnings: Amount,
   top_up: Amount,
-  // Each higher tier's name, and the minutes that cost it, with whether they were in a break and a
-  // peak.
-  costs: List<(Text, List<(Int, Bool, Bool)>)>,
+  costs: List<Cost>,
+}
+
+// Why a higher tier wasn't earned.
+data Cost {
+  tier: Text,
+  minutes_short: Int,
+  peak_minutes_short: Int,
+  // The minutes that cost it, with whether they were in a break and a peak.
+  minutes: List<(Int, Bool, Bool)>,
 }
 
 fn Record.has(self, minute: Int) -> Bool { @start <= minute < @start + @length }
@@ -74,8 +81,18 @@ fn World.work_by_day(self) -> Map<Int, List<Int>> {
   work
 }
 
+fn Terms.has_enough_minutes(self, booked: Int, total: Int) -> Bool {
+  total >= @minutes and total * 100 >= booked * @percent
+}
+
 fn Terms.are_met(self, booked: Int, total: Int, peak: Int) -> Bool {
-  booked > 0 and total >= @minutes and peak >= @peak and total * 100 >= booked * @percent
+  booked > 0 and @has_enough_minutes(booked, total) and peak >= @peak
+}
+
+fn fewest(is_enough: fn(Int) -> Bool) -> Int {
+  var count = 0
+  while not is_enough(count) { count += 1 }
+  count
 }
 
 // A missed minute cost the tier if, with some of the other missed minutes made up, it alone would
@@ -124,10 +141,16 @@ fn World.expected(self, day: Int, work: [Int]) -> Outcome {
     if record.kind is :delivery(pay) and work.has(record.start) { earnings += pay }
   }
 
-  var costs = List<(Text, List<(Int, Bool, Bool)>)>()
+  var costs = List<Cost>()
   for amount in guarantee + 1..=20 {
     for index, terms in @terms {
-      if terms.guarantee == amount { costs.push(("{index}", @decisive_minutes(terms, work))) }
+      if terms.guarantee != amount { continue }
+      costs.push(Cost {
+        tier: "{index}",
+        minutes_short: fewest(more => terms.has_enough_minutes(booked, qualifying.size + more)),
+        peak_minutes_short: fewest(more => peak + more >= terms.peak),
+        minutes: @decisive_minutes(terms, work),
+      })
     }
   }
 
@@ -184,14 +207,14 @@ fn outcome_of(statement: Statement) -> Outcome {
     tier: statement.tier?.name,
     earnings: statement.earnings,
     top_up: statement.top_up,
-    costs: statement.higher_tiers.map(
-      shortfall => (
-        shortfall.tier.name,
-        shortfall.absences.flat_map(
-          it => minutes_in(it.span).map(m => (m, it.reason == :on_break, it.is_peak))
-        ),
-      )
-    ),
+    costs: statement.higher_tiers.map(shortfall => Cost {
+      tier: shortfall.tier.name,
+      minutes_short: shortfall.minutes_short,
+      peak_minutes_short: shortfall.peak_minutes_short,
+      minutes: shortfall.absences.flat_map(
+        it => minutes_in(it.span).map(m => (m, it.reason == :on_break, it.is_peak))
+      ),
+    }),
   }
 }
 

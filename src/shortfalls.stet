@@ -43,8 +43,32 @@ pub spec fn blames_fairly(shortfall: Shortfall, tally: Tally, missed: Missed) ->
   }
 }
 
+// Whether the two counts are just what the day lacked. With that many more minutes, and that many
+// more at peak, it would earn the tier, and with fewer of either it wouldn't. No number of minutes
+// earns a tier on a day with nothing booked.
+pub spec fn counts_exactly(shortfall: Shortfall, tally: Tally) -> Bool {
+  shortfall.minutes_short >= 0 and shortfall.peak_minutes_short >= 0 and every more: Size {
+    every more_at_peak: Size {
+      earns(shortfall.tier, tally.booked, tally.qualifying + more, tally.peak + more_at_peak)
+        == (tally.booked > 0
+          and more >= shortfall.minutes_short
+          and more_at_peak >= shortfall.peak_minutes_short)
+    }
+  }
+}
+
+// Whether each of the absence's minutes has the reason that's given, and is at peak if it says so.
+pub spec fn is_labeled_truly(absence: Absence, missed: Missed, on_break: Minutes) -> Bool {
+  every minute in absence.span.start..absence.span.end {
+    (absence.reason == :on_break) == on_break.has(minute)
+      and if absence.is_peak { missed.peak.has(minute) } else { missed.off_peak.has(minute) }
+  }
+}
+
 pub fn explain(tier: Tier, tally: Tally, missed: Missed, on_break: Minutes) -> Shortfall {
   claim result.tier == tier and blames_fairly(result, tally, missed)
+  claim counts_exactly(result, tally)
+  claim every absence in result.absences { is_labeled_truly(absence, missed, on_break) }
 
   minutes_short = tier.minutes_short(tally)
   peak_minutes_short = tier.peak_minutes_short(tally)
@@ -68,6 +92,11 @@ pub fn explain(tier: Tier, tally: Tally, missed: Missed, on_break: Minutes) -> S
 
 fn absences_in(missed: Minutes, on_break: Minutes, is_peak: Bool) -> List<Absence> {
   claim every minute: Int { is_absent(result, minute) == missed.has(minute) }
+  claim every absence in result {
+    absence.is_peak == is_peak and every minute in absence.span.start..absence.span.end {
+      missed.has(minute) and (absence.reason == :on_break) == on_break.has(minute)
+    }
+  }
 
   missed.intersection(on_break).runs.map(span => Absence { span, reason: :on_break, is_peak })
     + missed.without(on_break).runs.map(span => Absence { span, reason: :offline, is_peak })
