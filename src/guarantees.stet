@@ -1,13 +1,15 @@
 // The library's entry point. `settle` turns a rider's records into a statement for each working
 // day.
-part day_rules, suspensions
+part day_rules, making_up, suspensions
 
 import time
 import ./availability { Activity, GapLimit }
 import ./days { DayStart, WorkingDay, is_whole_day }
 import ./minutes { Minutes, Span, covers }
-import ./shortfalls { Absence, Missed, Shortfall, blames_fairly, counts_exactly, explain }
-import ./tiers { Amount, Tally, Tier, best_earned, is_best, tiers_above, top_up }
+import ./shortfalls {
+  Absence, Missed, Shortfall, blames_fairly, counts_exactly, explain, is_absent, would_earn,
+}
+import ./tiers { Amount, Tally, Tier, best_earned, earns, is_best, tiers_above, top_up }
 
 pub const default_forgiven_gap = 5
 

@@ -205,3 +205,20 @@ pub proof fn subset_is_no_larger(part: Minutes, whole: Minutes) {
 
   claim part.count() <= whole.count()
 }
+
+// Three sets that share no minute fit in any set that holds them all.
+pub proof fn parts_are_no_larger(a: Minutes, b: Minutes, c: Minutes, whole: Minutes) {
+  require every minute: Int {
+    Int(a.has(minute)) + Int(b.has(minute)) + Int(c.has(minute)) <= Int(whole.has(minute))
+  }
+
+  claim a.count() + b.count() + c.count() <= whole.count()
+}
+
+pub proof fn cover_is_no_smaller(a: Minutes, b: Minutes, c: Minutes, whole: Minutes) {
+  require every minute: Int {
+    if whole.has(minute) { a.has(minute) or b.has(minute) or c.has(minute) }
+  }
+
+  claim a.count() + b.count() + c.count() >= whole.count()
+}

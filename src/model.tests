@@ -162,8 +162,8 @@ fn World.spans(self, kind: Kind) -> List<Span> {
   @records.filter(it => it.kind == kind).map(it => span(it.start, it.start + it.length))
 }
 
-fn World.settled(self) -> List<Statement> {
-  var tiers = List<Tier>(), deliveries = List<Delivery>()
+fn World.scheme(self) -> Scheme {
+  var tiers = List<Tier>()
   for index, terms in @terms {
     tiers.push(Tier {
       name: "{index}",
@@ -174,6 +174,17 @@ fn World.settled(self) -> List<Statement> {
     })
   }
 
+  Scheme {
+    tiers,
+    peaks: Minutes.of(@spans(:peak)),
+    suspensions: Minutes.of(@spans(:suspension)),
+    forgiven_gap: @gap,
+    day_start: @day_start,
+  }
+}
+
+fn World.rider(self) -> Rider {
+  var deliveries = List<Delivery>()
   for record in @records {
     :delivery(pay) = record.kind else continue
     deliveries.push(Delivery {
@@ -182,21 +193,15 @@ fn World.settled(self) -> List<Statement> {
     })
   }
 
-  scheme = Scheme {
-    tiers,
-    peaks: Minutes.of(@spans(:peak)),
-    suspensions: Minutes.of(@spans(:suspension)),
-    forgiven_gap: @gap,
-    day_start: @day_start,
-  }
-
-  settle(scheme, Rider {
+  Rider {
     slots: @spans(:slot),
     connections: @spans(:connection),
     deliveries,
     breaks: @spans(:rest),
-  })
+  }
 }
+
+fn World.settled(self) -> List<Statement> { settle(@scheme(), @rider()) }
 
 fn minutes_in(run: Span) -> List<Int> { List.filled_by(run.size(), i => run.start + i) }
 
@@ -318,4 +323,39 @@ test "settling agrees with the model over several days" {
   records = worlds.flat_map(world => world.records.filter(it => it.length > 24 * 60))
   expect records.count(it => it.kind == :slot) >= 20
   expect records.count(it => it.kind is :delivery(_)) >= 20
+}
+
+// Settles each day again for each higher tier, with the rider online and off their break through
+// the minutes that were listed. Returns how many tiers had minutes listed.
+fn expect_making_up_to_earn(scheme: Scheme, rider: Rider) -> Int {
+  var tried = 0
+  for index, statement in settle(scheme, rider) {
+    for shortfall in statement.higher_tiers {
+      listed = shortfall.absences.map(absence => absence.span)
+      made_up = if listed.is_empty() { rider.slots } else { listed }
+      retry = Rider {
+        ..rider,
+        connections: rider.connections + made_up,
+        breaks: Minutes.of(rider.breaks).without(Minutes.of(made_up)).runs,
+      }
+
+      // With only this tier on offer, a better one can't hide whether it was earned.
+      again = settle(Scheme { ..scheme, tiers: [shortfall.tier] }, retry)[index]
+      expect (again.tier is not none) == not listed.is_empty()
+      tried += Int(not listed.is_empty())
+    }
+  }
+
+  tried
+}
+
+test "the listed minutes earn the tier, and if none are listed the whole booking doesn't" {
+  var rng = random.new(3), tried = 0
+  for _ in 0..500 {
+    for world in [draw_busy_hour(edit rng), draw_long_weekend(edit rng)] {
+      tried += expect_making_up_to_earn(world.scheme(), world.rider())
+    }
+  }
+
+  expect tried >= 500
 }
