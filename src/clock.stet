@@ -18,13 +18,23 @@ fn rounded_down(instant: Instant) -> Minute { local_micros(instant).floor_div(mi
 
 fn rounded_up(instant: Instant) -> Minute { -(-local_micros(instant)).floor_div(micros_per_minute) }
 
+// Whether the minute has any of the time from `start` up to `end`.
+pub spec fn touches(start: Instant, end: Instant, minute: Int) -> Bool {
+  max(local_micros(start), minute * micros_per_minute)
+    < min(local_micros(end), (minute + 1) * micros_per_minute)
+}
+
+// Whether all of the minute is between `start` and `end`.
+pub spec fn fills(start: Instant, end: Instant, minute: Int) -> Bool {
+  local_micros(start) <= minute * micros_per_minute
+    and (minute + 1) * micros_per_minute <= local_micros(end)
+}
+
 // Returns the minutes that have any of the time from `start` up to `end`. It's for a connection, a
 // delivery or a suspension, so that rounding is in the rider's favor.
 pub fn minutes_touched(start: Instant, end: Instant) -> Span? {
-  claim every minute: Minute {
-    (result is some(span) and span.has(minute))
-      == (max(local_micros(start), minute * micros_per_minute)
-        < min(local_micros(end), (minute + 1) * micros_per_minute))
+  claim every minute: Int {
+    (result is some(span) and span.has(minute)) == touches(start, end, minute)
   }
 
   if start < end { Span { start: rounded_down(start), end: rounded_up(end) } } else { none }
@@ -33,10 +43,8 @@ pub fn minutes_touched(start: Instant, end: Instant) -> Span? {
 // Returns the minutes that lie wholly between `start` and `end`. It's for a break, so that rounding
 // is in the rider's favor.
 pub fn minutes_filled(start: Instant, end: Instant) -> Span? {
-  claim every minute: Minute {
-    (result is some(span) and span.has(minute))
-      == (local_micros(start) <= minute * micros_per_minute
-        and (minute + 1) * micros_per_minute <= local_micros(end))
+  claim every minute: Int {
+    (result is some(span) and span.has(minute)) == fills(start, end, minute)
   }
 
   first = rounded_up(start)

@@ -2,9 +2,9 @@
 import json { Json }
 import time
 import ./availability { GapLimit }
-import ./clock { Instant, is_whole_minute, minutes_filled, minutes_touched }
+import ./clock { Instant, fills, is_whole_minute, minutes_filled, minutes_touched, touches }
 import ./guarantees { Delivery, Rider, Scheme, default_forgiven_gap }
-import ./minutes { Minutes, Span }
+import ./minutes { Minutes, Span, covers }
 import ./tiers { Amount, Tier }
 
 // The riders are by id, in the order that they were listed.
@@ -51,9 +51,22 @@ data DeliveryRecord is Json { start: Instant, end: Instant, pay: Amount }
 
 // An unknown field is refused, since a misspelled "suspensions" would cost riders their guarantees.
 pub fn parse(source: [u8]) -> Input fails json.Error | RepeatedRider {
+  // A file is accepted unless it's malformed or repeats a rider, and then nothing in it is lost.
+  claim if json.decode_strict<File>(source) returns file {
+    if has_distinct_ids(file.riders) {
+      succeeds and is_input_for(result, file)
+    } else {
+      fails RepeatedRider
+    }
+  }
+
+  claim if json.decode_strict<File>(source) fails { fails }
+
   file = json.decode_strict<File>(source)
   var riders = Map<Text, Rider>()
-  for record in file.riders {
+  for at, record in file.riders {
+    invariant has_distinct_ids(file.riders[..at]), are_riders_for(riders, file.riders[..at])
+
     if riders.has(record.id) { fail RepeatedRider { id: record.id } }
     riders[record.id] = record.rider()
   }
@@ -61,7 +74,61 @@ pub fn parse(source: [u8]) -> Input fails json.Error | RepeatedRider {
   Input { scheme: file.scheme(), riders }
 }
 
+spec fn has_distinct_ids(records: [RiderRecord]) -> Bool {
+  every j in 0..records.size {
+    every i in 0..j { records[i].id != records[j].id }
+  }
+}
+
+spec fn is_input_for(input: Input, file: File) -> Bool {
+  is_scheme_for(input.scheme, file) and are_riders_for(input.riders, file.riders)
+}
+
+spec fn are_riders_for(riders: Map<Text, Rider>, records: [RiderRecord]) -> Bool {
+  entries = riders.entry_list()
+  entries.size == records.size and every i, record in records {
+    entries[i].key == record.id and is_rider_for(entries[i].value, record)
+  }
+}
+
+// A suspension has every minute that it touches. A peak is on whole minutes, so it isn't rounded.
+spec fn is_scheme_for(scheme: Scheme, file: File) -> Bool {
+  scheme.tiers == file.tiers
+    and scheme.forgiven_gap == file.forgiven_gap_minutes
+    and scheme.day_start == file.day_starts_at.hour * 60 + file.day_starts_at.minute
+    and every minute: Int {
+      scheme.peaks.has(minute) == any it in file.peaks { fills(it.start, it.end, minute) }
+        and scheme.suspensions.has(minute)
+          == any it in file.suspensions { touches(it.start, it.end, minute) }
+    }
+}
+
+// A connection or a delivery has every minute that it touches, and a break only those that it
+// fills. A slot is on whole minutes, so it isn't rounded.
+spec fn is_rider_for(rider: Rider, record: RiderRecord) -> Bool {
+  rider.slots.size == record.slots.size
+    and every i, slot in record.slots {
+      every minute: Int {
+        rider.slots[i].has(minute) == fills(slot.start, slot.end, minute)
+      }
+    }
+    and rider.deliveries.size == record.deliveries.size
+    and every i, delivery in record.deliveries {
+      rider.deliveries[i].pay == delivery.pay and every minute: Int {
+        rider.deliveries[i].span.has(minute) == touches(delivery.start, delivery.end, minute)
+      }
+    }
+    and every minute: Int {
+      covers(rider.connections, minute)
+          == any it in record.connections { touches(it.start, it.end, minute) }
+        and covers(rider.breaks, minute)
+          == any it in record.breaks { fills(it.start, it.end, minute) }
+    }
+}
+
 fn File.scheme(self) -> Scheme {
+  claim is_scheme_for(result, self)
+
   Scheme {
     tiers: @tiers,
     peaks: Minutes.of(@peaks.map(peak => span_of(peak.start, peak.end))),
@@ -72,6 +139,8 @@ fn File.scheme(self) -> Scheme {
 }
 
 fn RiderRecord.rider(self) -> Rider {
+  claim is_rider_for(result, self)
+
   Rider {
     slots: @slots.map(slot => span_of(slot.start, slot.end)),
     connections: @connections.filter_map(it => minutes_touched(it.start, it.end)),
