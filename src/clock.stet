@@ -3,7 +3,7 @@ import time
 import ./minutes { Minute, Span, first_minute, last_minute, minutes_per_day }
 
 const india_offset = 330  // minutes east of UTC
-const micros_per_minute = 60_000_000
+pub const micros_per_minute = 60_000_000
 
 // A time that's within the calendar.
 pub type Instant = Moment

@@ -123,6 +123,32 @@ pub fn settle(scheme: Scheme, rider: Rider) -> List<Statement> fails EarningsOve
   })
 }
 
+// A booked minute outside a break counts if the rider is connected in it, or is connected on both
+// sides of it with no more than the forgiven gap between.
+pub proof fn brief_loss_is_forgiven(
+  scheme: Scheme,
+  rider: Rider,
+  last_seen: Int,
+  back: Int,
+  minute: Int,
+) {
+  require covers(rider.slots, minute), not covers(rider.breaks, minute)
+  require covers(rider.connections, last_seen), covers(rider.connections, back)
+  require back - last_seen - 1 <= scheme.forgiven_gap
+  require covers(rider.connections, minute) or last_seen < minute < back
+
+  claim if settle(scheme, rider) returns statements {
+    any statement in statements { statement.qualifying.has(minute) }
+  }
+
+  spec activity = activity_of(scheme, rider)
+  prove activity.is_present(last_seen) and activity.is_present(back)
+  prove covers(rider.connections, minute)
+    or availability.brackets(last_seen, back, minute, scheme.forgiven_gap)
+  prove activity.qualifies(minute, scheme.forgiven_gap)
+  statements_are_for_work(scheme, rider)
+}
+
 pub spec fn is_delivering(rider: Rider, minute: Int) -> Bool {
   any delivery in rider.deliveries { delivery.span.start <= minute < delivery.span.end }
 }

@@ -1,4 +1,6 @@
 // Reads a scheme and its riders' records from JSON.
+part real_time
+
 import json { Json }
 import time
 import ./availability { GapLimit }

@@ -1,0 +1,71 @@
+// Proofs that rounding to minutes never takes time from a rider. They go from the times in the
+// file, to the microsecond, to the statements.
+part of input
+
+// Every instant of a delivery is in a minute that qualifies.
+pub proof fn delivery_time_counts(file: File, record: RiderRecord, now: Instant) {
+  require any it in record.deliveries { it.start <= now < it.end }
+
+  claim if guarantees.settle(file.scheme(), record.rider()) returns statements {
+    is_counted(statements, now)
+  }
+
+  prove guarantees.is_delivering(record.rider(), minute_of(now))
+}
+
+// So is every booked instant of a suspension.
+pub proof fn suspended_time_counts(file: File, record: RiderRecord, now: Instant) {
+  require any it in record.slots { it.start <= now < it.end }
+  require any it in file.suspensions { it.start <= now < it.end }
+
+  claim if guarantees.settle(file.scheme(), record.rider()) returns statements {
+    is_counted(statements, now)
+  }
+
+  prove covers(record.rider().slots, minute_of(now))
+  prove file.scheme().suspensions.has(minute_of(now))
+}
+
+// So is every booked instant outside a break, from the start of one connection to the end of the
+// next, if the signal was lost for no longer than the limit in between.
+pub proof fn brief_loss_counts(
+  file: File,
+  record: RiderRecord,
+  lost: Logged,
+  found: Logged,
+  now: Instant,
+) {
+  require record.connections.has(lost), lost.start < lost.end
+  require record.connections.has(found), found.start < found.end
+  require found.start.micros() - lost.end.micros() <= file.forgiven_gap_minutes * 60_000_000
+  require lost.start <= now < found.end
+  require any it in record.slots { it.start <= now < it.end }
+  require not any it in record.breaks { it.start <= now < it.end }
+
+  claim if guarantees.settle(file.scheme(), record.rider()) returns statements {
+    is_counted(statements, now)
+  }
+
+  spec rider = record.rider()
+  spec minute = minute_of(now)
+  spec last_seen = (clock.local_micros(lost.end) - 1).floor_div(clock.micros_per_minute)
+  spec back = minute_of(found.start)
+  prove covers(rider.slots, minute)
+  prove not covers(rider.breaks, minute)
+  prove touches(lost.start, lost.end, last_seen) and touches(found.start, found.end, back)
+  prove covers(rider.connections, last_seen) and covers(rider.connections, back)
+  prove touches(lost.start, lost.end, minute)
+    or touches(found.start, found.end, minute)
+    or availability.brackets(last_seen, back, minute, file.forgiven_gap_minutes)
+  prove covers(rider.connections, minute) or last_seen < minute < back
+  prove back - last_seen - 1 <= file.forgiven_gap_minutes
+  guarantees.brief_loss_is_forgiven(file.scheme(), rider, last_seen, back, minute)
+}
+
+spec fn is_counted(statements: [guarantees.Statement], now: Instant) -> Bool {
+  any statement in statements { statement.qualifying.has(minute_of(now)) }
+}
+
+spec fn minute_of(now: Instant) -> Int {
+  clock.local_micros(now).floor_div(clock.micros_per_minute)
+}
