@@ -33,6 +33,12 @@ data AbsenceRecord is Json { start: Text, end: Text, reason: Reason, is_peak: Bo
 
 // One rider's day, as one line of JSON that ends with a line break.
 pub fn describe(rider_id: Str, statement: Statement) -> Text {
+  // A reader of the line gets the statement's own amounts, counts and reasons.
+  claim json.try_decode<DayRecord>(result) is some(record)
+    and record.rider == rider_id
+    and is_record_for(record, statement)
+  claim result.bytes.last() == '\n' and not result.bytes[..result.size - 1].has('\n')
+
   tally = statement.tally()
   json.encode(DayRecord {
     rider: rider_id,
@@ -46,6 +52,35 @@ pub fn describe(rider_id: Str, statement: Statement) -> Text {
     top_up: statement.top_up,
     higher_tiers: statement.higher_tiers.map(shortfall_record),
   }) + "\n"
+}
+
+spec fn is_record_for(record: DayRecord, statement: Statement) -> Bool {
+  record.date == statement.day.date
+    and record.booked_minutes == statement.booked.count()
+    and record.qualifying_minutes == statement.qualifying.count()
+    and record.peak_minutes == statement.qualifying_peak.count()
+    and if statement.tier is some(tier) {
+      record.tier == tier.name and record.guarantee == tier.guarantee
+    } else {
+      record.tier is none and record.guarantee == 0
+    }
+    and record.earnings == statement.earnings
+    and record.top_up == statement.top_up
+    and record.higher_tiers.size == statement.higher_tiers.size
+    and every i, shortfall in statement.higher_tiers {
+      is_shortfall_record_for(record.higher_tiers[i], shortfall)
+    }
+}
+
+spec fn is_shortfall_record_for(record: ShortfallRecord, shortfall: Shortfall) -> Bool {
+  record.tier == shortfall.tier.name
+    and record.guarantee == shortfall.tier.guarantee
+    and record.minutes_short == shortfall.minutes_short
+    and record.peak_minutes_short == shortfall.peak_minutes_short
+    and record.absences.size == shortfall.absences.size
+    and every i, absence in shortfall.absences {
+      record.absences[i].reason == absence.reason and record.absences[i].is_peak == absence.is_peak
+    }
 }
 
 fn shortfall_record(shortfall: Shortfall) -> ShortfallRecord {

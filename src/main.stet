@@ -25,6 +25,21 @@ type Failure = invalid_input(Text) | read_failed(Text) | write_failed(Text)
 
 // The whole report is made before any is printed, so bad input never leaves part of a payout.
 fn report(source: [u8], describe: fn(Str, guarantees.Statement) -> Text) -> Text {
+  // It has each rider's statements once, in order, and nothing else. It only fails if the input or
+  // a rider is refused.
+  claim if input.parse(source) returns given {
+    riders = given.riders.entry_list()
+    succeeds == every rider in riders { guarantees.settle(given.scheme, rider.value) succeeds }
+      and if succeeds {
+        result.bytes == riders.flat_map(rider => {
+          statements = guarantees.settle(given.scheme, rider.value) catch _ { [] }
+          statements.flat_map(statement => describe(rider.key, statement).bytes)
+        })
+      }
+  }
+
+  claim if input.parse(source) fails { fails }
+
   given = input.parse(source) catch e { fail Failure.invalid_input("{e}") }
   var text = ""
   for id, rider in given.riders {
@@ -39,6 +54,21 @@ fn report(source: [u8], describe: fn(Str, guarantees.Statement) -> Text) -> Text
 }
 
 fn run(options: Options) {
+  // What's printed is the whole report for the input that was read, once.
+  claim if succeeds {
+    any io.Reader.read_all(_, _) returned source {
+      if options.as_json {
+        if report(source, json_report.describe) returns lines { io.printed() == lines.bytes }
+      } else {
+        if report(source, text_report.describe) returns text { io.printed() == text.bytes }
+      }
+    }
+  }
+
+  // Bad input always fails the run, and nothing is printed for it.
+  claim if succeeds { report never failed }
+  claim if fails :invalid_input(_) { io.with_stdout never called }
+
   source = io.reader_or_stdin(options.file?.path()).read_all() catch e {
     fail Failure.read_failed("{e}")
   }

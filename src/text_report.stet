@@ -9,6 +9,9 @@ import ./tiers { Amount, Tier }
 
 // One rider's day, as lines that each end with a line break.
 pub fn describe(rider_id: Str, statement: Statement) -> Text {
+  // The amounts are the statement's own.
+  claim result.contains("earned ₹{statement.earnings}, top-up ₹{statement.top_up}\n")
+
   tally = statement.tally()
   earned = if statement.tier is some(tier) { title(tier) } else { "no guarantee" }
   var text = "{printf.replace_control_chars(rider_id)}, {statement.day.date}: {earned}, "
