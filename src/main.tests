@@ -1,5 +1,8 @@
 // These tests run the real main on a simulated machine.
+import random
 import server/scenarios { CommandResult, run_command, start_command }
+import ./model { World, draw_busy_hour, draw_long_weekend }
+import ./payroll { expect_json_line, input_for, summary_of }
 
 const tuesday: Str = embed "../examples/tuesday.json"
 
@@ -88,4 +91,33 @@ test "damaged input is settled or refused, and never panics" (position: u16, new
   index = Int(position) % source.size
   if new_byte is some(byte) { source[index] = byte } else { source.truncate(index) }
   _ = report(source, text_report.describe) catch e { expect e is :invalid_input(_) }
+}
+
+// The second rider is the first with no signal at all, so that mixing them up would show.
+fn expect_payroll_to_agree(world: World, edit rng: random.Rng) {
+  offline = World { ..world, records: world.records.filter(record => record.kind != :connection) }
+  riders: List<(Text, World)> = [("zoya", world), ("asha", offline)]
+  days = riders.flat_map(((id, own)) => own.outcomes().map(outcome => (copy id, outcome)))
+  source = input_for(riders, edit rng)
+
+  as_json = run_command("--json", input: source)
+  expect (as_json.exit_code, as_json.stderr, as_json.stdout.lines().size) == (0, "", days.size)
+  for index, line in as_json.stdout.lines() { expect_json_line(line, days[index].0, days[index].1) }
+
+  as_text = run_command("", input: source)
+  expect (as_text.exit_code, as_text.stderr) == (0, "")
+  summaries =
+    as_text.stdout.lines().filter(line => not line.starts_with(" ") or line.contains("min booked"))
+  expect summaries.map(line => copy line)
+    == days.flat_map(((id, outcome)) => summary_of(id, outcome))
+}
+
+test "what's printed for a file with odd seconds agrees with the model" with scenarios {
+  with_tool(() => {
+    var rng = random.new(4)
+    for _ in 0..100 { expect_payroll_to_agree(draw_busy_hour(edit rng), edit rng) }
+    for _ in 0..20 {
+      expect_payroll_to_agree(draw_long_weekend(edit rng), edit rng)
+    }
+  })
 }

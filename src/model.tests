@@ -6,26 +6,30 @@ import ./minutes { Minutes, Span }
 import ./samples { span }
 import ./tiers { Amount, Tier }
 
-type Few = Int where 0 <= it <= 20
-type Percent = Int where 0 <= it <= 100
-type Kind = slot | connection | delivery(pay: Few) | rest | peak | suspension
-data Record { kind: Kind, start: Int, length: Int }
-data Terms { guarantee: Few, minutes: Int, peak: Int, percent: Percent }
-data World { records: List<Record>, terms: List<Terms>, gap: Int, day_start: Int }
+pub type Few = Int where 0 <= it <= 20
+pub type Percent = Int where 0 <= it <= 100
+pub type Kind = slot | connection | delivery(pay: Few) | rest | peak | suspension
+pub data Record { kind: Kind, start: Int, length: Int }
+pub data Terms { guarantee: Few, minutes: Int, peak: Int, percent: Percent }
+pub data World { records: List<Record>, terms: List<Terms>, gap: Int, day_start: Int }
 
 // What the model and the library are compared on.
-data Outcome {
+pub data Outcome {
   day: Int,
+  booked: Int,
   qualifying: List<Int>,
+  peak: Int,
   tier: Text?,
+  guarantee: Amount,
   earnings: Amount,
   top_up: Amount,
   costs: List<Cost>,
 }
 
 // Why a higher tier wasn't earned.
-data Cost {
+pub data Cost {
   tier: Text,
+  guarantee: Amount,
   minutes_short: Int,
   peak_minutes_short: Int,
   // The minutes that cost it, with whether they were in a break and a peak.
@@ -147,6 +151,7 @@ fn World.expected(self, day: Int, work: [Int]) -> Outcome {
       if terms.guarantee != amount { continue }
       costs.push(Cost {
         tier: "{index}",
+        guarantee: Amount(amount),
         minutes_short: fewest(more => terms.has_enough_minutes(booked, qualifying.size + more)),
         peak_minutes_short: fewest(more => peak + more >= terms.peak),
         minutes: @decisive_minutes(terms, work),
@@ -155,7 +160,21 @@ fn World.expected(self, day: Int, work: [Int]) -> Outcome {
   }
 
   top_up = Amount(max(guarantee - earnings, 0))
-  Outcome { day, qualifying, tier, earnings: Amount(earnings), top_up, costs }
+  Outcome {
+    day,
+    booked,
+    qualifying,
+    peak,
+    tier,
+    guarantee: Amount(guarantee),
+    earnings: Amount(earnings),
+    top_up,
+    costs,
+  }
+}
+
+pub fn World.outcomes(self) -> List<Outcome> {
+  @work_by_day().map((day, work) => @expected(day, work))
 }
 
 fn World.spans(self, kind: Kind) -> List<Span> {
@@ -208,12 +227,16 @@ fn minutes_in(run: Span) -> List<Int> { List.filled_by(run.size(), i => run.star
 fn outcome_of(statement: Statement) -> Outcome {
   Outcome {
     day: statement.day.date.day_number(),
+    booked: statement.booked.count(),
     qualifying: statement.qualifying.runs.flat_map(minutes_in),
+    peak: statement.qualifying_peak.count(),
     tier: statement.tier?.name,
+    guarantee: statement.guarantee(),
     earnings: statement.earnings,
     top_up: statement.top_up,
     costs: statement.higher_tiers.map(shortfall => Cost {
       tier: shortfall.tier.name,
+      guarantee: shortfall.tier.guarantee,
       minutes_short: shortfall.minutes_short,
       peak_minutes_short: shortfall.peak_minutes_short,
       minutes: shortfall.absences.flat_map(
@@ -223,10 +246,7 @@ fn outcome_of(statement: Statement) -> Outcome {
   }
 }
 
-fn expect_agreement(world: World) {
-  expect world.settled().map(outcome_of)
-    == world.work_by_day().map((day, work) => world.expected(day, work))
-}
+fn expect_agreement(world: World) { expect world.settled().map(outcome_of) == world.outcomes() }
 
 // These are short and close together, so that records often overlap each other and the change of
 // day.
@@ -267,7 +287,7 @@ fn draw_kind(edit rng: random.Rng) -> Kind {
 }
 
 // Generated worlds are often nearly empty, so this always has a dozen records and three tiers.
-fn draw_busy_hour(edit rng: random.Rng) -> World {
+pub fn draw_busy_hour(edit rng: random.Rng) -> World {
   records = List.filled_by(12, _ => Record {
     kind: draw_kind(edit rng),
     start: rng.below(41) - 20,
@@ -286,7 +306,7 @@ fn draw_busy_hour(edit rng: random.Rng) -> World {
 
 // Records start in four days, and one in four may last for two. They start and end within a minute
 // of marks that are four hours apart, so they still often meet each other and the change of day.
-fn draw_long_weekend(edit rng: random.Rng) -> World {
+pub fn draw_long_weekend(edit rng: random.Rng) -> World {
   day_start = [0, 1439, rng.below(1440), rng.below(1440)][rng.below(4)]
   first_mark = (rng.below(40_000) - 20_000) * 1440 + day_start
   records = List.filled_by(16, _ => {

@@ -1,0 +1,113 @@
+// Writes the model's worlds as input for the command, and reads its output as a payroll system
+// would. It shares no code with the clock, the reader or the reports.
+import json
+import random
+import time
+import ./model { Cost, Kind, Outcome, Record, World }
+import ./tiers { Amount }
+
+// India is five and a half hours ahead of UTC.
+fn in_utc(minute: Int, ms: Int) -> Text {
+  time.format(Moment.from_ms((minute - 330) * 60_000 + ms))
+}
+
+fn minute_at(node: json.Node) -> Int {
+  moment = time.parse(node.text()) else panic("that's a timestamp")
+  expect moment.ms() % 60_000 == 0
+  moment.ms() / 60_000 + 330
+}
+
+// Moves each end by less than a minute, so that only rounding in the rider's favor puts it back.
+fn record_json(record: Record, edit rng: random.Rng) -> Text {
+  most = if record.length == 1 { 29_999 } else { 59_999 }
+  inward = match record.kind {
+    :slot | :peak => 0
+    :connection | :delivery(_) | :suspension => 1
+    :rest => -1
+  }
+
+  start = in_utc(record.start, inward * [0, 1, most / 2, most][rng.below(4)])
+  end = in_utc(record.start + record.length, -inward * [0, 1, most / 2, most][rng.below(4)])
+  pay = if record.kind is :delivery(rupees) { ",\"pay\":{rupees}" } else { "" }
+  "\{\"start\":\"{start}\",\"end\":\"{end}\"{pay}}"
+}
+
+fn records_json(world: World, edit rng: random.Rng, is_wanted: fn(Kind) -> Bool) -> Text {
+  wanted = world.records.filter(record => is_wanted(record.kind))
+  "[" + wanted.map(record => record_json(record, edit rng)).join(",") + "]"
+}
+
+// The scheme is that of the first rider's world.
+pub fn input_for(riders: [(Text, World)], edit rng: random.Rng) -> Text {
+  world = riders[0].1
+  var tiers = List<Text>(), records = List<Text>()
+  for index, terms in world.terms {
+    tiers.push("""
+      \{"name": "{index}", "guarantee": {terms.guarantee}, "min_minutes": {terms.minutes},
+        "min_peak_minutes": {terms.peak}, "min_booked_percent": {terms.percent}}
+      """)
+  }
+
+  for (id, own) in riders {
+    records.push("""
+      \{"id": "{id}",
+        "slots": {records_json(own, edit rng, kind => kind == :slot)},
+        "connections": {records_json(own, edit rng, kind => kind == :connection)},
+        "deliveries": {records_json(own, edit rng, kind => kind is :delivery(_))},
+        "breaks": {records_json(own, edit rng, kind => kind == :rest)}}
+      """)
+  }
+
+  """
+    \{"tiers": [{tiers.join(",")}],
+      "peaks": {records_json(world, edit rng, kind => kind == :peak)},
+      "suspensions": {records_json(world, edit rng, kind => kind == :suspension)},
+      "forgiven_gap_minutes": {world.gap},
+      "day_starts_at": "{(world.day_start / 60).zero_pad(2)}:{(world.day_start % 60).zero_pad(2)}",
+      "riders": [{records.join(",")}]}
+    """
+}
+
+fn cost_at(node: json.Node) -> Cost {
+  var minutes = List<(Int, Bool, Bool)>()
+  for absence in node.at("absences").items() {
+    reason = absence.at("reason").text()
+    expect reason == "on_break" or reason == "offline"
+    for minute in minute_at(absence.at("start"))..minute_at(absence.at("end")) {
+      minutes.push((minute, reason == "on_break", absence.at("is_peak").bool()))
+    }
+  }
+
+  Cost {
+    tier: node.at("tier").text(),
+    guarantee: node.at("guarantee").decode<Amount>(),
+    minutes_short: node.at("minutes_short").int(),
+    peak_minutes_short: node.at("peak_minutes_short").int(),
+    minutes,
+  }
+}
+
+pub fn expect_json_line(line: Str, id: Str, outcome: Outcome) {
+  printed = json.parse(line)
+  expect printed.at("rider").text() == id
+  expect printed.at("date").text() == "{time.Date.from_day_number(outcome.day)}"
+  expect printed.at("booked_minutes").int() == outcome.booked
+  expect printed.at("qualifying_minutes").int() == outcome.qualifying.size
+  expect printed.at("peak_minutes").int() == outcome.peak
+  expect printed.at("tier").opt_text() == outcome.tier
+  expect printed.at("guarantee").decode<Amount>() == outcome.guarantee
+  expect printed.at("earnings").decode<Amount>() == outcome.earnings
+  expect printed.at("top_up").decode<Amount>() == outcome.top_up
+  expect printed.at("higher_tiers").list(f: cost_at) == outcome.costs
+}
+
+// The first two lines of a day's text.
+pub fn summary_of(id: Str, outcome: Outcome) -> List<Text> {
+  date = time.Date.from_day_number(outcome.day)
+  earned = if outcome.tier is some(name) { "{name} (₹{outcome.guarantee})" } else { "no guarantee" }
+  counted = outcome.qualifying.size
+  [
+    "{id}, {date}: {earned}, earned ₹{outcome.earnings}, top-up ₹{outcome.top_up}",
+    "  {outcome.booked} min booked, {counted} min qualified, {outcome.peak} of them at peak",
+  ]
+}
