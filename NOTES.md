@@ -4,6 +4,7 @@
 - **What does one guarantee cover?** The spec doesn't say. Here it's one rider's working day, with all of that day's slots together.
 - **Does a delivery that touches no slot count?** "Always qualifies" is taken at its word, so its time counts, and so does its pay. But a day with nothing booked earns no guarantee.
 - **Does a suspension help a rider who never came?** Yes. Nobody can tell whether they'd have come had it been dry, and a suspension must never cost a guarantee.
+- **Should a suspension make up for deliveries that it stopped outside a slot?** Here it doesn't, since the records can't show them, and only booked minutes are credited. So a rider who needed such minutes for a tier can still miss it after rain. That includes one whose slot is rained off up to the change of day, and who starts a delivery at that very minute: with no delivery before it to keep the day open, it goes to the next day.
 - **Should forgiven signal losses have a daily cap?** The spec gives none, so there's none. A rider whose app connects briefly every few minutes qualifies throughout.
 - **Is any break time paid?** The spec gives no allowance, so a break doesn't qualify. A tier allows for breaks by asking for less than the whole booking.
 

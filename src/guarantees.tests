@@ -56,6 +56,35 @@ test "an evening that's rained off doesn't cost the guarantee" {
   expect only_statement(rain, went_home).tier == gold()
 }
 
+test "deliveries that the rain stopped don't cost the guarantee" {
+  dinner = delivery(at(5, 19), at(5, 22), 500)
+  busy = Rider {
+    ..reliable_rider(),
+    connections: [span(at(5, 11), at(5, 19))],
+    deliveries: [dinner],
+  }
+
+  expect only_statement(usual_scheme(), busy).tier == gold()
+
+  rain = Scheme { ..usual_scheme(), suspensions: set([(at(5, 19), at(5, 22))]) }
+  statement = only_statement(rain, Rider { ..busy, deliveries: [] })
+  expect (statement.tier, statement.top_up) == (gold(), 800)
+}
+
+// NOTES.md lists this as an open question.
+test "a suspension doesn't stand in for the delivery that would have kept a day open" {
+  last = delivery(at(5, 23, 30), at(6, 0), 40)
+  extra = delivery(at(6, 0), at(6, 0, 30), 40)
+  slots: List<Span> = [span(at(5, 20, 30), at(6, 0))]
+  rider = Rider { slots, connections: slots, deliveries: [last, extra] }
+  expect only_statement(usual_scheme(), rider).tier == bronze()
+
+  rain = Scheme { ..usual_scheme(), suspensions: Minutes.of([last.span]) }
+  expect settle(rain, Rider { ..rider, deliveries: [extra] })
+      .map(day => (day.qualifying.count(), day.guarantee()))
+    == [(210, 0), (30, 0)]
+}
+
 test "a delivery that runs into the next day's slot counts once, and is paid once" {
   slots: List<Span> = [span(at(5, 20), at(6, 0)), span(at(6, 0, 10), at(6, 4, 10))]
   rider = Rider {

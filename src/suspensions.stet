@@ -1,4 +1,4 @@
-// The proof that a company suspension never costs a rider a guarantee.
+// The proofs that a company suspension never costs a rider a guarantee.
 part of guarantees
 
 // Takes a rider's records in two worlds, a dry one and a wet one that has more suspensions. The
@@ -57,6 +57,63 @@ proof fn day_is_no_worse(
   claim after.guarantee() >= before.guarantee() and after.top_up >= before.top_up
 
   minutes.subset_is_no_larger(before.booked, after.booked)
+  minutes.subset_is_no_larger(before.qualifying, after.qualifying)
+  minutes.subset_is_no_larger(before.qualifying_peak, after.qualifying_peak)
+}
+
+// Rain also stops deliveries. So here the two worlds may differ in those too, in any minute that's
+// booked and suspended. A day that begins and ends at the same times in both keeps its guarantee.
+pub proof fn lost_deliveries_never_cost(dry: Scheme, wet: Scheme, stayed: Rider, left: Rider) {
+  require differ_by_suspensions(dry, wet, stayed, Rider { ..left, deliveries: stayed.deliveries })
+  require deliver_alike_in_dry_time(wet, stayed, left)
+
+  claim if settle(dry, stayed) returns dry_days {
+    if settle(wet, left) returns wet_days {
+      every before in dry_days {
+        every after in wet_days {
+          if after.day.span == before.day.span { after.guarantee() >= before.guarantee() }
+        }
+      }
+    }
+  }
+
+  if settle(dry, stayed) returns dry_days {
+    if settle(wet, left) returns wet_days {
+      prove every before in dry_days {
+        every after in wet_days {
+          if after.day.span == before.day.span { after.guarantee() >= before.guarantee() }
+        }
+      } by {
+        guarantee_is_no_worse(dry, wet, stayed, left, before, after)
+      }
+    }
+  }
+}
+
+// Whether the deliveries differ only in minutes that are booked and suspended.
+pub spec fn deliver_alike_in_dry_time(wet: Scheme, stayed: Rider, left: Rider) -> Bool {
+  every minute: Int {
+    (wet.suspensions.has(minute) and covers(stayed.slots, minute))
+      or is_delivering(left, minute) == is_delivering(stayed, minute)
+  }
+}
+
+proof fn guarantee_is_no_worse(
+  dry: Scheme,
+  wet: Scheme,
+  stayed: Rider,
+  left: Rider,
+  before: Statement,
+  after: Statement,
+) {
+  require differ_by_suspensions(dry, wet, stayed, Rider { ..left, deliveries: stayed.deliveries })
+  require deliver_alike_in_dry_time(wet, stayed, left), after.day.span == before.day.span
+  require has_right_minutes(before, dry, stayed), has_right_money(before, dry, stayed)
+  require has_right_minutes(after, wet, left), has_right_money(after, wet, left)
+  claim after.guarantee() >= before.guarantee()
+
+  minutes.subset_is_no_larger(before.booked, after.booked)
+  minutes.subset_is_no_larger(after.booked, before.booked)
   minutes.subset_is_no_larger(before.qualifying, after.qualifying)
   minutes.subset_is_no_larger(before.qualifying_peak, after.qualifying_peak)
 }
