@@ -44,5 +44,14 @@ expect_text err tiers
 expect_exit 2 "$PROGRAM" missing
 expect_text err 'no such file or folder'
 
+expect_exit 2 "$PROGRAM" --jsno in
+expect_text err 'unknown option --jsno'
+
+# A payroll run mustn't look finished if its output was lost. Only some systems have /dev/full.
+if [ -c /dev/full ]; then
+  expect_exit 3 sh -c '"$0" --json in > /dev/full' "$PROGRAM"
+  expect_text err 'the output is incomplete'
+fi
+
 expect_exit 0 "$PROGRAM" --help
 expect_text out usage
