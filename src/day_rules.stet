@@ -69,7 +69,6 @@ pub proof fn pay_is_counted_once(scheme: Scheme, rider: Rider) {
       is_on_a_statement(statements, delivery.span.start)
     } by {
       prove is_delivering(rider, delivery.span.start)
-      prove any statement in statements { statement.qualifying.has(delivery.span.start) }
     }
   }
 }

@@ -141,11 +141,6 @@ pub proof fn brief_loss_is_forgiven(
     any statement in statements { statement.qualifying.has(minute) }
   }
 
-  spec activity = activity_of(scheme, rider)
-  prove activity.is_present(last_seen) and activity.is_present(back)
-  prove covers(rider.connections, minute)
-    or availability.brackets(last_seen, back, minute, scheme.forgiven_gap)
-  prove activity.qualifies(minute, scheme.forgiven_gap)
   statements_are_for_work(scheme, rider)
 }
 

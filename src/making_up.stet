@@ -39,7 +39,6 @@ pub proof fn listed_minutes_earn_the_tier(scheme: Scheme, rider: Rider, retry: R
           comes_true(shortfall, rider, retry, after[i])
         }
       } by {
-        prove after[i].day == before[i].day
         prove every shortfall in before[i].higher_tiers {
           comes_true(shortfall, rider, retry, after[i])
         } by {
@@ -92,7 +91,10 @@ proof fn shortfall_comes_true(
   minutes.subset_is_no_larger(before.booked, after.booked)
   minutes.subset_is_no_larger(after.booked, before.booked)
   if shortfall.absences.size == 0 {
+    // The retry can gain no more than the missed minutes, and those weren't enough.
     minutes.cover_is_no_smaller(before.qualifying, missed.peak, missed.off_peak, after.qualifying)
+
+    // Nor can it gain more at peak than it missed there.
     minutes.cover_is_no_smaller(before.qualifying_peak, missed.peak, nothing, after.qualifying_peak)
     prove not would_earn(tier, tally, missed.peak.count(), missed.off_peak.count())
   } else if makes_up(shortfall.absences, rider, retry) {
@@ -103,6 +105,8 @@ proof fn shortfall_comes_true(
     }
 
     minutes.parts_are_no_larger(before.qualifying_peak, missed.peak, nothing, after.qualifying_peak)
+
+    // The listed minutes add to the total. They're the peak ones if those are enough, or else all.
     if would_earn(tier, tally, max(tier.min_peak_minutes - tally.peak, 0), 0) {
       minutes.parts_are_no_larger(before.qualifying, missed.peak, nothing, after.qualifying)
     } else {

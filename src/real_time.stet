@@ -48,17 +48,11 @@ pub proof fn brief_loss_counts(
 
   spec rider = record.rider()
   spec minute = minute_of(now)
+
+  // Rounding leaves no more whole minutes between these two than the loss really lasted.
   spec last_seen = (clock.local_micros(lost.end) - 1).floor_div(clock.micros_per_minute)
   spec back = minute_of(found.start)
   prove covers(rider.slots, minute)
-  prove not covers(rider.breaks, minute)
-  prove touches(lost.start, lost.end, last_seen) and touches(found.start, found.end, back)
-  prove covers(rider.connections, last_seen) and covers(rider.connections, back)
-  prove touches(lost.start, lost.end, minute)
-    or touches(found.start, found.end, minute)
-    or availability.brackets(last_seen, back, minute, file.forgiven_gap_minutes)
-  prove covers(rider.connections, minute) or last_seen < minute < back
-  prove back - last_seen - 1 <= file.forgiven_gap_minutes
   guarantees.brief_loss_is_forgiven(file.scheme(), rider, last_seen, back, minute)
 }
 

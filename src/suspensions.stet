@@ -58,6 +58,8 @@ proof fn day_is_no_worse(
 
   minutes.subset_is_no_larger(before.booked, after.booked)
   minutes.subset_is_no_larger(before.qualifying, after.qualifying)
+
+  // A tier may also ask for peak minutes, and none of those is lost either.
   minutes.subset_is_no_larger(before.qualifying_peak, after.qualifying_peak)
 }
 
@@ -113,7 +115,8 @@ proof fn guarantee_is_no_worse(
   claim after.guarantee() >= before.guarantee()
 
   minutes.subset_is_no_larger(before.booked, after.booked)
-  minutes.subset_is_no_larger(after.booked, before.booked)
   minutes.subset_is_no_larger(before.qualifying, after.qualifying)
+
+  // A tier may also ask for peak minutes, and none of those is lost either.
   minutes.subset_is_no_larger(before.qualifying_peak, after.qualifying_peak)
 }
