@@ -68,6 +68,8 @@ fn run(options: Options) {
   // Bad input always fails the run, and nothing is printed for it.
   claim if succeeds { report never failed }
   claim if fails :invalid_input(_) { io.with_stdout never called }
+  claim before io.with_stdout(_) { report returned _ }
+  claim never uses Stdout except [io.with_stdout]
 
   source = io.reader_or_stdin(options.file?.path()).read_all() catch e {
     fail Failure.read_failed("{e}")
