@@ -19,7 +19,7 @@
 
 ## Other rules
 - A working day runs for 24 hours from `day_starts_at`, by the clock in India. It stays open for a slot that started in it, and then for an unbroken run of deliveries, until they stop or another slot begins.
-- A minute that's booked twice counts once, for the earlier day.
+- A minute that's booked twice counts once, for the earlier day. What's left of the later slot goes to the date on which that earlier day ends.
 - A delivery's whole pay goes to the day that it starts in. Each listed delivery is paid, even if two have the same times, since orders can be batched.
 - A rider gets a statement for each day that has a slot or a delivery.
 - A signal loss is forgiven only if the rider is connected, delivering or under suspension on both sides of it. So coming late or leaving early isn't forgiven. A loss that's over the limit is lost whole.
@@ -28,4 +28,5 @@
 - A delivery's minutes outside a slot count toward the peak and the share of the booking too. That share is rounded up to a whole minute.
 - A tier doesn't need the ones below it. Of two earned tiers that pay the same, the first listed is named.
 - The minutes listed for a higher tier are all those that could have made the difference, so they may add up to more than the rider was short.
+- The minutes short of a tier are given as two counts, in all and at peak, and a peak minute goes toward both. On a day with nothing booked no number of minutes earns a tier, so it's out of reach even if `--json` shows both counts as 0.
 - An unknown field, or a rider's id that's listed twice, is refused. Ids are compared exactly as they're written.

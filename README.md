@@ -53,20 +53,46 @@ fn main() {
 Every minute of a delivery qualifies. Any other minute has to be booked, and then qualifies if work was suspended, or if the rider wasn't on a break and was connected or in a brief signal loss. [NOTES.md](NOTES.md) has the finer points, and the open questions.
 
 ## What's proved
-These hold for every call of `settle`:
-- A day's qualifying minutes are exactly those of the rule above. Every minute of a delivery, and every booked minute of a suspension, qualifies on some day.
-- No minute qualifies on two of a rider's days.
-- With the same slots and deliveries, adding a suspension never lowers a day's guarantee or top-up, whether or not the rider stays online through it.
-- The tier is one that the day earned, and no tier that it earned pays more.
-- A day's earnings are the pay of the deliveries that start in it. If they fall short of the guarantee, the top-up brings them to exactly that. Otherwise it's 0.
-- Every tier with a larger guarantee is explained. If the booking could have earned it, the minutes listed are the missed peak minutes, and the other missed minutes too unless making up the peak would have been enough. If it couldn't, none are listed.
-- It refuses a rider only if their pay is too large to add up.
+These hold for every call of `settle` that returns. It refuses a rider only if their pay is too large to add up.
 
-It's also proved that the two ways of rounding seconds to minutes are exact, and that no sum or index in this project's code goes out of range.
+**Days**
+- Each statement is for one whole working day. It begins with a slot or a delivery, has the date of that minute, and ends just where [NOTES.md](NOTES.md) says. No date is repeated, and every booked minute is on a statement.
+- A day only ends inside a slot where an earlier slot that overlaps it ends, and only ends inside a delivery if the next minute is booked. It only lasts over 24 hours while the rider is booked or delivering.
+
+**Minutes**
+- A day's qualifying minutes are exactly those of the rule above. Every minute of a delivery, and every booked minute of a suspension, qualifies on some day. So does every booked minute of a brief signal loss, unless it's in a break.
+- No minute qualifies on two of a rider's days.
+
+**Money**
+- The tier is one that the day earned, and no tier that it earned pays more.
+- A day's earnings are the pay of the deliveries that start in it, and the days' earnings add up to all the pay. If they fall short of the guarantee, the top-up brings them to exactly that. Otherwise it's 0.
+- With the same slots and deliveries, adding a suspension never lowers a day's guarantee or top-up, whether or not the rider stays online through it.
+- If the suspension also stops deliveries in the booked minutes that it covers, a day that still begins and ends at the same times keeps its guarantee. This says nothing of deliveries that were stopped outside those minutes, or of a day whose ends move (see the open questions).
+
+**Higher tiers**
+- Every tier with a larger guarantee is explained. If the booking could have earned it, the minutes listed are the missed peak minutes, and the other missed minutes too unless making up the peak would have been enough.
+- Each listed minute was booked and didn't qualify, and is rightly called a break or offline, and at peak or not.
+- Settling again, with the rider connected and off their break in the listed minutes, earns the tier. If none are listed, no connections or breaks would have earned it with those slots and deliveries.
+- On a day with a booking, the minutes short, in all and at peak, are exact. That many more would earn the tier, and one fewer of either wouldn't.
+
+These hold for reading a file, from the values that Stet's JSON reader finds in it:
+- A well-formed file is refused by `input.parse` just when it lists a rider twice. Otherwise every rider, tier, pay and setting is kept.
+- A connection, a delivery or a suspension has just the minutes that it touches, a break just those that it fills, and a slot or a peak isn't rounded.
+- So, to the microsecond, all the time of a delivery is in minutes that qualify. So is booked time in a suspension, or outside a break in a signal loss that's within the limit.
+
+And these hold for the command:
+- A run that succeeds prints each rider's statements once, in order, and nothing else. Invalid input prints none.
+- A line of `--json` reads back with the statement's own rider, date, minute counts, tier, guarantee, earnings and top-up, and each higher tier's name, guarantee, counts and labels.
+- A day's text has the statement's own earnings and top-up.
+
+It's also proved that no sum or index in this project's code goes out of range.
 
 These are only tested:
-- Where one working day ends and the next begins, and so which day a minute goes to.
-- How many minutes short a day was, whether an absence is called a break or offline, at peak or not, and the order of ties and lists.
-- Reading the input, which includes refusing a rider who's listed twice and choosing which way to round each record, and writing the reports.
+- The JSON fields' names and defaults, which files are malformed, and that India is five and a half hours ahead of UTC.
+- The times printed for an absence, and the rest of the text report.
+- Which of two tiers that pay the same is named, the order of higher tiers and of absences, and that no absence is listed twice.
+- The options, which file is read, and the exit codes.
 
-The tests also compare `settle` with a separate minute-by-minute model, on generated records.
+The tests compare `settle` with a separate minute-by-minute model, in the hour around a midnight and over several days. They also write those records as files with odd seconds, and compare what the command prints with the model.
+
+Nothing checks across runs that a day is paid only once, or that two ids aren't the same person.
