@@ -71,18 +71,18 @@ test "deliveries that the rain stopped don't cost the guarantee" {
   expect (statement.tier, statement.top_up) == (gold(), 800)
 }
 
-// NOTES.md lists this as an open question.
-test "a suspension doesn't stand in for the delivery that would have kept a day open" {
-  last = delivery(at(5, 23, 30), at(6, 0), 40)
-  extra = delivery(at(6, 0), at(6, 0, 30), 40)
-  slots: List<Span> = [span(at(5, 20, 30), at(6, 0))]
+test "rain at the end of a night's slot doesn't cost the delivery that follows it" {
+  end = each(at(6, 0), at(6, 1))
+  last = delivery(end - 30, end, 40)
+  extra = delivery(end, end + 30, 40)
+  slots: List<Span> = [span(end - 210, end)]
   rider = Rider { slots, connections: slots, deliveries: [last, extra] }
   expect only_statement(usual_scheme(), rider).tier == bronze()
 
   rain = Scheme { ..usual_scheme(), suspensions: Minutes.of([last.span]) }
   expect settle(rain, Rider { ..rider, deliveries: [extra] })
       .map(day => (day.qualifying.count(), day.guarantee()))
-    == [(210, 0), (30, 0)]
+    == [(240, 300)]
 }
 
 test "a delivery that runs into the next day's slot counts once, and is paid once" {
