@@ -64,29 +64,25 @@ proof fn day_is_no_worse(
 }
 
 // Rain also stops deliveries. So here the two worlds may differ in those too, in any minute that's
-// booked and suspended. A day that begins and ends at the same times in both keeps its guarantee.
+// booked and suspended. Every day still has the same times, and keeps its guarantee.
 pub proof fn lost_deliveries_never_cost(dry: Scheme, wet: Scheme, stayed: Rider, left: Rider) {
   require differ_by_suspensions(dry, wet, stayed, Rider { ..left, deliveries: stayed.deliveries })
   require deliver_alike_in_dry_time(wet, stayed, left)
 
-  claim if settle(dry, stayed) returns dry_days {
-    if settle(wet, left) returns wet_days {
-      every before in dry_days {
-        every after in wet_days {
-          if after.day.span == before.day.span { after.guarantee() >= before.guarantee() }
-        }
+  claim if settle(dry, stayed) returns before {
+    if settle(wet, left) returns after {
+      after.size == before.size and every i in 0..before.size {
+        after[i].day.span == before[i].day.span and after[i].guarantee() >= before[i].guarantee()
       }
     }
   }
 
-  if settle(dry, stayed) returns dry_days {
-    if settle(wet, left) returns wet_days {
-      prove every before in dry_days {
-        every after in wet_days {
-          if after.day.span == before.day.span { after.guarantee() >= before.guarantee() }
-        }
+  if settle(dry, stayed) returns before {
+    if settle(wet, left) returns after {
+      prove every i in 0..before.size {
+        after[i].day.span == before[i].day.span and after[i].guarantee() >= before[i].guarantee()
       } by {
-        guarantee_is_no_worse(dry, wet, stayed, left, before, after)
+        guarantee_is_no_worse(dry, wet, stayed, left, before[i], after[i])
       }
     }
   }
