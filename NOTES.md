@@ -4,7 +4,7 @@
 - **What does one guarantee cover?** The spec doesn't say. Here it's one rider's working day, with all of that day's slots together.
 - **Does a delivery that touches no slot count?** "Always qualifies" is taken at its word, so its time counts, and so does its pay. But a day with nothing booked earns no guarantee.
 - **Does a suspension help a rider who never came?** Yes. Nobody can tell whether they'd have come had it been dry, and a suspension must never cost a guarantee.
-- **Should a suspension make up for deliveries that it stopped outside a slot?** Here it doesn't, since the records can't show them, and only booked minutes are credited. So a rider who needed such minutes for a tier can still miss it after rain. That includes one whose slot is rained off up to the change of day, and who starts a delivery at that very minute: with no delivery before it to keep the day open, it goes to the next day.
+- **Should a suspension make up for deliveries that it stopped outside a slot?** Here it doesn't, since the records can't show them, and only booked minutes are credited. So a rider who needed such minutes for a tier can still miss it after rain. That includes the end of a rained-off delivery that would have run past the slot. The alternative is a fixed credit for a slot that ends in a suspension.
 - **Should forgiven signal losses have a daily cap?** The spec gives none, so there's none. A rider whose app connects briefly every few minutes qualifies throughout.
 - **Is any break time paid?** The spec gives no allowance, so a break doesn't qualify. A tier allows for breaks by asking for less than the whole booking.
 
@@ -18,7 +18,7 @@
 7. The minutes that I'm told cost me a higher tier are ones that I booked and missed, and with them I'd have earned it.
 
 ## Other rules
-- A working day runs for 24 hours from `day_starts_at`, by the clock in India. It stays open for a slot that started in it, and then for an unbroken run of deliveries, until they stop or another slot begins.
+- A working day runs for 24 hours from `day_starts_at`, by the clock in India. It stays open for a slot that started in it, and then for an unbroken run of deliveries, until they stop or another slot begins. That run may start in the minute that the slot ends.
 - A minute that's booked twice counts once, for the earlier day. What's left of the later slot goes to the date on which that earlier day ends.
 - A delivery's whole pay goes to the day that it starts in. Each listed delivery is paid, even if two have the same times, since orders can be batched.
 - A rider gets a statement for each day that has a slot or a delivery.

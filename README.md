@@ -67,7 +67,7 @@ These hold for every call of `settle` that returns. It refuses a rider only if t
 - The tier is one that the day earned, and no tier that it earned pays more.
 - A day's earnings are the pay of the deliveries that start in it, and the days' earnings add up to all the pay. If they fall short of the guarantee, the top-up brings them to exactly that. Otherwise it's 0.
 - With the same slots and deliveries, adding a suspension never lowers a day's guarantee or top-up, whether or not the rider stays online through it.
-- If the suspension also stops deliveries in the booked minutes that it covers, a day that still begins and ends at the same times keeps its guarantee. This says nothing of deliveries that were stopped outside those minutes, or of a day whose ends move (see the open questions).
+- If the suspension also stops deliveries in the booked minutes that it covers, every day still has the same times and keeps its guarantee. This says nothing of deliveries that were stopped outside those minutes (see the open questions).
 
 **Higher tiers**
 - Every tier with a larger guarantee is explained. If the booking could have earned it, the minutes listed are the missed peak minutes, and the other missed minutes too unless making up the peak would have been enough.

@@ -28,7 +28,9 @@ pub spec fn due_to_end(date: time.Date, day_start: Int) -> Int {
 pub spec fn stays_open(minute: Int, due: Int, slots: [Span], delivering: Minutes) -> Bool {
   minute < min(due, last_minute)
     or any slot in slots { slot.start < due and slot.start <= minute < slot.end }
-    or (delivering.has(minute - 1) and delivering.has(minute) and not covers(slots, minute))
+    or (delivering.has(minute)
+      and not covers(slots, minute)
+      and (covers(slots, minute - 1) or delivering.has(minute - 1)))
 }
 
 // The rule for one day. It begins with work, has the date of that minute, and ends at the first
@@ -71,7 +73,7 @@ pub fn split(slots: [Span], delivering: Minutes, day_start: DayStart) -> List<Wo
 
     day_number = (start - day_start).floor_div(minutes_per_day)
     usual_end = min((day_number + 1) * minutes_per_day + day_start, last_minute)
-    end = after_overtime(after_slots(usual_end, slots), delivering, overtime)
+    end = after_overtime(after_slots(usual_end, slots), work, overtime)
     days.push(WorkingDay { date: time.Date.from_day_number(day_number), span: Span { start, end } })
     from = end
   }
@@ -96,10 +98,68 @@ fn after_slots(usual_end: Minute, slots: [Span]) -> Minute {
   end
 }
 
-// Deliveries that are under way keep their day open until they stop, or until a slot begins.
-fn after_overtime(end: Minute, delivering: Minutes, overtime: Minutes) -> Minute {
+// Deliveries that carry straight on from a day's work keep it open until they stop, or until a slot
+// begins. A booked minute is work with or without a delivery, since rain may have stopped one.
+fn after_overtime(end: Minute, work: Minutes, overtime: Minutes) -> Minute {
   claim result >= end
 
   run = overtime.run_at(end) else return end
-  if end > first_minute and delivering.run_at(end - 1) is not none { run.end } else { end }
+  if end > first_minute and work.run_at(end - 1) is not none { run.end } else { end }
+}
+
+// Deliveries in booked minutes have no say in where a day begins or ends.
+pub proof fn booked_deliveries_move_no_day(
+  slots: [Span],
+  busy: Minutes,
+  idle: Minutes,
+  day_start: DayStart,
+) {
+  require every minute: Int {
+    covers(slots, minute) or busy.has(minute) == idle.has(minute)
+  }
+
+  spec before = split(slots, busy, day_start)
+  spec after = split(slots, idle, day_start)
+  claim after.size == before.size and every i in 0..before.size { after[i].span == before[i].span }
+
+  prove is_split(before, slots, busy, day_start)
+  prove is_split(after, slots, busy, day_start)
+  splits_start_alike(before, after, slots, busy, day_start, before.size)
+  splits_start_alike(after, before, slots, busy, day_start, after.size)
+}
+
+spec fn is_split(days: [WorkingDay], slots: [Span], delivering: Minutes, day_start: Int) -> Bool {
+  are_in_order(days)
+    and every day in days { is_whole_day(day, slots, delivering, day_start) }
+    and every minute: Int {
+      if covers(slots, minute) or delivering.has(minute) { is_in_a_day(days, minute) }
+    }
+}
+
+// The rules leave no choice, so two splits of the same work have the same first `count` days.
+proof fn splits_start_alike(
+  a: [WorkingDay],
+  b: [WorkingDay],
+  slots: [Span],
+  delivering: Minutes,
+  day_start: Int,
+  count: Int,
+) {
+  decreases count
+  require 0 <= count <= a.size
+  require is_split(a, slots, delivering, day_start), is_split(b, slots, delivering, day_start)
+  claim count <= b.size and every i in 0..count { a[i].span == b[i].span }
+
+  if count > 0 {
+    spec last = count - 1
+    splits_start_alike(a, b, slots, delivering, day_start, last)
+    prove is_whole_day(a[last], slots, delivering, day_start)
+    prove is_in_a_day(b, a[last].span.start)
+    prove last < b.size and b[last].span.start <= a[last].span.start
+    prove is_whole_day(b[last], slots, delivering, day_start)
+    prove is_in_a_day(a, b[last].span.start)
+    prove a[last].span.start == b[last].span.start
+    prove due_to_end(a[last].date, day_start) == due_to_end(b[last].date, day_start)
+    prove a[last].span.end == b[last].span.end
+  }
 }

@@ -28,9 +28,11 @@ test "a delivery keeps its day open past midnight, until the next day's slot" {
     == [(5, span(at(5, 20), at(6, 0, 15))), (6, span(at(6, 0, 15), at(7, 0)))]
 }
 
-test "a delivery that starts at midnight is the new day's" {
-  expect days_of([span(at(5, 20), at(6, 0))], [span(at(6, 0), at(6, 0, 20))])
+test "a delivery that starts at midnight is the new day's, unless a slot has just ended" {
+  delivery = span(at(6, 0), at(6, 0, 20))
+  expect days_of([span(at(5, 20), at(5, 23, 59))], [delivery])
     == [(5, span(at(5, 20), at(6, 0))), (6, span(at(6, 0), at(7, 0)))]
+  expect days_of([span(at(5, 20), at(6, 0))], [delivery]) == [(5, span(at(5, 20), at(6, 0, 20)))]
 }
 
 test "a later start of day keeps a night's slots together" {

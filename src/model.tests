@@ -46,6 +46,8 @@ fn World.is_delivering(self, minute: Int) -> Bool {
   @records.any(record => record.kind is :delivery(_) and record.has(minute))
 }
 
+fn World.is_work(self, minute: Int) -> Bool { @has(:slot, minute) or @is_delivering(minute) }
+
 fn World.is_seen(self, minute: Int) -> Bool {
   @has(:connection, minute) or @has(:suspension, minute) or @is_delivering(minute)
 }
@@ -69,7 +71,7 @@ fn World.day_by_clock(self, minute: Int) -> Int { (minute - @day_start).floor_di
 fn World.is_still_open(self, day: Int, minute: Int) -> Bool {
   @day_by_clock(minute) == day
     or @records.any(it => it.kind == :slot and it.has(minute) and @day_by_clock(it.start) <= day)
-    or (@is_delivering(minute - 1) and @is_delivering(minute) and not @has(:slot, minute))
+    or (@is_work(minute - 1) and @is_delivering(minute) and not @has(:slot, minute))
 }
 
 // The minutes of slots and deliveries, by the number of the day that they belong to.
@@ -79,7 +81,7 @@ fn World.work_by_day(self) -> Map<Int, List<Int>> {
   var work = Map<Int, List<Int>>(), day = @day_by_clock(first)
   for minute in first..end {
     if not @is_still_open(day, minute) { day = @day_by_clock(minute) }
-    if @has(:slot, minute) or @is_delivering(minute) { work.get_or_insert(day, []).push(minute) }
+    if @is_work(minute) { work.get_or_insert(day, []).push(minute) }
   }
 
   work

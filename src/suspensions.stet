@@ -79,6 +79,12 @@ pub proof fn lost_deliveries_never_cost(dry: Scheme, wet: Scheme, stayed: Rider,
 
   if settle(dry, stayed) returns before {
     if settle(wet, left) returns after {
+      days.booked_deliveries_move_no_day(
+        stayed.slots,
+        stayed.delivering(),
+        left.delivering(),
+        dry.day_start,
+      )
       prove every i in 0..before.size {
         after[i].day.span == before[i].day.span and after[i].guarantee() >= before[i].guarantee()
       } by {
