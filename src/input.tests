@@ -41,6 +41,37 @@ test "every field is read, and seconds are rounded in the rider's favor" {
   }
 }
 
+// The minutes on a break, for records with these times of day.
+fn minutes_on_break(breaks: [(Str, Str)]) -> Minutes {
+  records = breaks.map(((start, end)) => {
+    "\{\"start\": \"2027-01-05T{start}+05:30\", \"end\": \"2027-01-05T{end}+05:30\"}"
+  })
+
+  source = """
+    \{"tiers": [], "peaks": [], "riders": [
+      \{"id": "asha", "slots": [], "connections": [], "deliveries": [], "breaks": [{records.join(",")}]}
+    ]}
+    """
+  Minutes.of(parse(source).riders["asha"].breaks)
+}
+
+test "a break has the same minutes, however many records it's logged in" {
+  whole = set([(at(5, 12), at(5, 12, 20))])
+  expect minutes_on_break([("12:00:00", "12:20:00")]) == whole
+  expect minutes_on_break([("12:00:00", "12:10:30"), ("12:10:30", "12:20:00")]) == whole
+  expect minutes_on_break([("12:10:20", "12:20:00"), ("12:00:00", "12:10:40")]) == whole
+  expect minutes_on_break([
+    ("12:00:30", "12:01:30"),
+    ("12:01:30", "12:02:30"),
+    ("12:01:40", "12:01:40"),
+  ]) == set([(at(5, 12, 1), at(5, 12, 2))])
+}
+
+test "any time between two breaks keeps its minute out of both" {
+  expect minutes_on_break([("12:00:00", "12:10:30"), ("12:10:30.000001", "12:20:00")])
+    == set([(at(5, 12), at(5, 12, 10)), (at(5, 12, 11), at(5, 12, 20))])
+}
+
 test "by default, five minutes are forgiven and a day starts at midnight" {
   scheme = parse(`{"tiers": [], "peaks": [], "riders": []}`).scheme
   expect (scheme.forgiven_gap, scheme.day_start) == (5, 0)
