@@ -4,7 +4,10 @@ part real_time
 import json { Json }
 import time
 import ./availability { GapLimit }
-import ./clock { Instant, fills, is_whole_minute, minutes_filled, minutes_touched, touches }
+import ./clock {
+  Instant, fills, is_whole_minute, local_micros, micros_per_minute, minutes_filled, minutes_touched,
+  touches,
+}
 import ./guarantees { Delivery, Rider, Scheme, default_forgiven_gap }
 import ./minutes { Minutes, Span, covers }
 import ./tiers { Amount, Tier }
@@ -105,8 +108,8 @@ spec fn is_scheme_for(scheme: Scheme, file: File) -> Bool {
     }
 }
 
-// A connection or a delivery has every minute that it touches, and a break only those that it
-// fills. A slot is on whole minutes, so it isn't rounded.
+// A connection or a delivery has every minute that it touches. A minute is in a break if all of it
+// is, in however many records. A slot is on whole minutes, so it isn't rounded.
 spec fn is_rider_for(rider: Rider, record: RiderRecord) -> Bool {
   rider.slots.size == record.slots.size
     and every i, slot in record.slots {
@@ -123,9 +126,19 @@ spec fn is_rider_for(rider: Rider, record: RiderRecord) -> Bool {
     and every minute: Int {
       covers(rider.connections, minute)
           == any it in record.connections { touches(it.start, it.end, minute) }
-        and covers(rider.breaks, minute)
-          == any it in record.breaks { fills(it.start, it.end, minute) }
+        and covers(rider.breaks, minute) == is_all_logged(record.breaks, minute)
     }
+}
+
+// Whether any of the records has this microsecond, by the clock in India.
+spec fn is_logged(records: [Logged], micro: Int) -> Bool {
+  any it in records { local_micros(it.start) <= micro < local_micros(it.end) }
+}
+
+spec fn is_all_logged(records: [Logged], minute: Int) -> Bool {
+  every micro in minute * micros_per_minute..(minute + 1) * micros_per_minute {
+    is_logged(records, micro)
+  }
 }
 
 fn File.scheme(self) -> Scheme {
