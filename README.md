@@ -77,7 +77,7 @@ These hold for every call of `settle` that returns. It refuses a rider only if t
 
 These hold for reading a file, from the values that Stet's JSON reader finds in it:
 - A well-formed file is refused by `input.parse` just when it lists a rider twice. Otherwise every rider, tier, pay and setting is kept.
-- A connection, a delivery or a suspension has just the minutes that it touches, a break just those that it fills, and a slot or a peak isn't rounded.
+- A connection, a delivery or a suspension has just the minutes that it touches, and a slot or a peak isn't rounded. A minute is in a break just when all of it is, in however many records.
 - So, to the microsecond, all the time of a delivery is in minutes that qualify. So is booked time in a suspension, or outside a break in a signal loss that's within the limit.
 
 And these hold for the command:

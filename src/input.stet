@@ -160,8 +160,62 @@ fn RiderRecord.rider(self) -> Rider {
     slots: @slots.map(slot => span_of(slot.start, slot.end)),
     connections: @connections.filter_map(it => minutes_touched(it.start, it.end)),
     deliveries: @deliveries.map(it => Delivery { span: span_of(it.start, it.end), pay: it.pay }),
-    breaks: @breaks.filter_map(it => minutes_filled(it.start, it.end)),
+    breaks: minutes_filled_by(@breaks),
   }
+}
+
+// The records are joined before they're rounded, since several may fill a minute between them.
+fn minutes_filled_by(records: [Logged]) -> List<Span> {
+  claim every minute: Int { covers(result, minute) == is_all_logged(records, minute) }
+
+  sorted = records.sorted_by(it => it.start)
+  var runs = List<Logged>()
+  for at, record in sorted {
+    invariant are_apart(runs), every run in runs { at > 0 and run.start <= sorted[at - 1].start }
+    invariant every micro: Int { is_logged(runs, micro) == is_logged(sorted[..at], micro) }
+
+    add_run(edit runs, record)
+  }
+
+  prove every minute: Int {
+    is_all_logged(records, minute) == any run in runs { fills(run.start, run.end, minute) }
+  } by {
+    one_run_fills(runs, minute)
+  }
+
+  runs.filter_map(run => minutes_filled(run.start, run.end))
+}
+
+spec fn are_apart(runs: [Logged]) -> Bool {
+  every j in 0..runs.size {
+    every i in 0..j { runs[i].end < runs[j].start }
+  }
+}
+
+// Adds a record that starts no earlier than any of the runs, and joins it to the last if they meet.
+fn add_run(edit runs: List<Logged>, record: Logged) {
+  proved require are_apart(runs), every run in runs { run.start <= record.start }
+  claim are_apart(runs), every run in runs { run.start <= record.start }
+  claim every micro: Int {
+    is_logged(runs, micro)
+      == (is_logged(old runs, micro)
+        or local_micros(record.start) <= micro < local_micros(record.end))
+  }
+
+  if runs.last() is some(last) and record.start <= last.end {
+    runs[runs.size - 1] = Logged { start: last.start, end: max(last.end, record.end) }
+  } else {
+    runs.push(record)
+  }
+}
+
+// No run has the microsecond at which another ends, so it takes a single run to fill a minute.
+proof fn one_run_fills(runs: [Logged], minute: Int) {
+  require are_apart(runs)
+  claim is_all_logged(runs, minute) == any run in runs { fills(run.start, run.end, minute) }
+
+  prove every run in runs { not is_logged(runs, local_micros(run.end)) }
+  prove if is_all_logged(runs, minute) { is_logged(runs, minute * micros_per_minute) }
 }
 
 fn span_of(start: Instant, end: Instant) -> Span {

@@ -18,8 +18,18 @@ fn minute_at(node: json.Node) -> Int {
 }
 
 // Moves each end by less than a minute, so that only rounding in the rider's favor puts it back.
-fn record_json(record: Record, edit rng: random.Rng) -> Text {
-  most = if record.length == 1 { 29_999 } else { 59_999 }
+// Ends that move into the same minute mustn't meet there.
+fn record_json(record: Record, alike: [Record], edit rng: random.Rng) -> Text {
+  is_just_before_a_break =
+    record.kind == :rest and alike.any(next => next.start == record.start + record.length + 1)
+  is_just_after_a_break =
+    record.kind == :rest and alike.any(last => record.start == last.start + last.length + 1)
+  most = if record.length == 1 or is_just_before_a_break or is_just_after_a_break {
+    29_999
+  } else {
+    59_999
+  }
+
   inward = match record.kind {
     :slot | :peak => 0
     :connection | :delivery(_) | :suspension => 1
@@ -34,7 +44,7 @@ fn record_json(record: Record, edit rng: random.Rng) -> Text {
 
 fn records_json(world: World, edit rng: random.Rng, is_wanted: fn(Kind) -> Bool) -> Text {
   wanted = world.records.filter(record => is_wanted(record.kind))
-  "[" + wanted.map(record => record_json(record, edit rng)).join(",") + "]"
+  "[" + wanted.map(record => record_json(record, wanted, edit rng)).join(",") + "]"
 }
 
 // The scheme is that of the first rider's world.

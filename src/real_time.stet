@@ -53,6 +53,8 @@ pub proof fn brief_loss_counts(
   spec last_seen = (clock.local_micros(lost.end) - 1).floor_div(clock.micros_per_minute)
   spec back = minute_of(found.start)
   prove covers(rider.slots, minute)
+  prove not is_logged(record.breaks, local_micros(now))
+  prove not is_all_logged(record.breaks, minute)
   guarantees.brief_loss_is_forgiven(file.scheme(), rider, last_seen, back, minute)
 }
 
