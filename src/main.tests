@@ -56,6 +56,23 @@ test "a day that earned nothing says so" with scenarios {
   })
 }
 
+test "a day with nothing booked isn't said to be 0 minutes short of a tier" with scenarios {
+  unbooked = `
+    {
+      "tiers": [{"name": "Bronze", "guarantee": 300, "min_minutes": 240}],
+      "peaks": [],
+      "riders": [{"id": "asha", "slots": [], "connections": [], "deliveries": [
+        {"start": "2027-01-05T08:00:00+05:30", "end": "2027-01-05T14:00:00+05:30", "pay": 10}
+      ]}]
+    }
+    `
+  with_tool(() => {
+    expect run_command("--json", input: unbooked).stdout
+      .contains(`"minutes_short":null,"peak_minutes_short":null,"absences":[]`)
+    expect run_command("", input: unbooked).stdout.contains("Bronze (₹300.00) was out of reach")
+  })
+}
+
 test "bad input prints no statement, even for the riders before it" with scenarios {
   twice = tuesday.replace("meena", "asha")
   huge = tuesday.replace(": 170", ": 90000000000000000").replace(": 150", ": 90000000000000000")
