@@ -44,15 +44,12 @@ pub spec fn blames_fairly(shortfall: Shortfall, tally: Tally, missed: Missed) ->
 }
 
 // Whether the two counts are just what the day lacked. With that many more minutes, and that many
-// more at peak, it would earn the tier, and with fewer of either it wouldn't. No number of minutes
-// earns a tier on a day with nothing booked.
+// more at peak, it would earn the tier, and with fewer of either it wouldn't.
 pub spec fn counts_exactly(shortfall: Shortfall, tally: Tally) -> Bool {
   shortfall.minutes_short >= 0 and shortfall.peak_minutes_short >= 0 and every more: Size {
     every more_at_peak: Size {
       earns(shortfall.tier, tally.booked, tally.qualifying + more, tally.peak + more_at_peak)
-        == (tally.booked > 0
-          and more >= shortfall.minutes_short
-          and more_at_peak >= shortfall.peak_minutes_short)
+        == (more >= shortfall.minutes_short and more_at_peak >= shortfall.peak_minutes_short)
     }
   }
 }
