@@ -28,5 +28,5 @@
 - A delivery's minutes outside a slot count toward the peak and the share of the booking too. That share is rounded up to a whole minute.
 - A tier doesn't need the ones below it. Of two earned tiers that pay the same, the first listed is named.
 - The minutes listed for a higher tier are all those that could have made the difference, so they may add up to more than the rider was short.
-- The minutes short of a tier are given as two counts, in all and at peak, and a peak minute goes toward both. On a day with nothing booked no number of minutes earns a tier, so it's out of reach even if `--json` shows both counts as 0.
+- The minutes short of a tier are given as two counts, in all and at peak, and a peak minute goes toward both. On a day with nothing booked no number of minutes earns a tier, so there are no counts, and `--json` shows both as null.
 - An unknown field, or a rider's id that's listed twice, is refused. Ids are compared exactly as they're written.

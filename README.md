@@ -73,7 +73,7 @@ These hold for every call of `settle` that returns. It refuses a rider only if t
 - Every tier with a larger guarantee is explained. If the booking could have earned it, the minutes listed are the missed peak minutes, and the other missed minutes too unless making up the peak would have been enough.
 - Each listed minute was booked and didn't qualify, and is rightly called a break or offline, and at peak or not.
 - Settling again, with the rider connected and off their break in the listed minutes, earns the tier. If none are listed, no connections or breaks would have earned it with those slots and deliveries.
-- On a day with a booking, the minutes short, in all and at peak, are exact. That many more would earn the tier, and one fewer of either wouldn't.
+- The minutes short, in all and at peak, are exact. That many more qualifying minutes would earn the tier, and one fewer of either wouldn't. They're left out just when no number would do, which is on a day with no booking.
 
 These hold for reading a file, from the values that Stet's JSON reader finds in it:
 - A well-formed file is refused by `input.parse` just when it lists a rider twice. Otherwise every rider, tier, pay and setting is kept.

@@ -1,4 +1,5 @@
 import ./samples { at, bronze, gold, set, silver, span }
+import ./shortfalls { Needed }
 
 // Lunch is from 12:00 to 14:00 on the 5th, and dinner from 19:00 to 22:00.
 fn usual_scheme() -> Scheme {
@@ -131,8 +132,16 @@ test "each higher tier is explained, smallest first" {
     only_statement(Scheme { ..usual_scheme(), tiers: [gold(), bronze(), silver()] }, rider)
   dinner = shortfalls.Absence { span: span(at(5, 19), at(5, 22)), reason: :offline, is_peak: true }
   expect statement.higher_tiers == [
-    Shortfall { tier: silver(), minutes_short: 60, peak_minutes_short: 0, absences: [dinner] },
-    Shortfall { tier: gold(), minutes_short: 180, peak_minutes_short: 120, absences: [dinner] },
+    Shortfall {
+      tier: silver(),
+      needed: Needed { minutes: 60, peak_minutes: 0 },
+      absences: [dinner],
+    },
+    Shortfall {
+      tier: gold(),
+      needed: Needed { minutes: 180, peak_minutes: 120 },
+      absences: [dinner],
+    },
   ]
   expect only_statement(usual_scheme(), reliable_rider()).higher_tiers == []
 }

@@ -21,13 +21,15 @@ data DayRecord {
 
 DayRecord is Json { writes_null = true }
 
-data ShortfallRecord is Json {
+data ShortfallRecord {
   tier: Text,
   guarantee: Amount,
-  minutes_short: Int,
-  peak_minutes_short: Int,
+  minutes_short: Int?,
+  peak_minutes_short: Int?,
   absences: List<AbsenceRecord>,
 }
+
+ShortfallRecord is Json { writes_null = true }
 
 data AbsenceRecord is Json { start: Text, end: Text, reason: Reason, is_peak: Bool }
 
@@ -75,8 +77,8 @@ spec fn is_record_for(record: DayRecord, statement: Statement) -> Bool {
 spec fn is_shortfall_record_for(record: ShortfallRecord, shortfall: Shortfall) -> Bool {
   record.tier == shortfall.tier.name
     and record.guarantee == shortfall.tier.guarantee
-    and record.minutes_short == shortfall.minutes_short
-    and record.peak_minutes_short == shortfall.peak_minutes_short
+    and record.minutes_short == shortfall.needed?.minutes
+    and record.peak_minutes_short == shortfall.needed?.peak_minutes
     and record.absences.size == shortfall.absences.size
     and every i, absence in shortfall.absences {
       record.absences[i].reason == absence.reason and record.absences[i].is_peak == absence.is_peak
@@ -87,8 +89,8 @@ fn shortfall_record(shortfall: Shortfall) -> ShortfallRecord {
   ShortfallRecord {
     tier: shortfall.tier.name,
     guarantee: shortfall.tier.guarantee,
-    minutes_short: shortfall.minutes_short,
-    peak_minutes_short: shortfall.peak_minutes_short,
+    minutes_short: shortfall.needed?.minutes,
+    peak_minutes_short: shortfall.needed?.peak_minutes,
     absences: shortfall.absences.map(absence_record),
   }
 }

@@ -30,8 +30,8 @@ pub data Outcome {
 pub data Cost {
   tier: Text,
   guarantee: Amount,
-  minutes_short: Int,
-  peak_minutes_short: Int,
+  minutes_short: Int?,
+  peak_minutes_short: Int?,
   // The minutes that cost it, with whether they were in a break and a peak.
   minutes: List<(Int, Bool, Bool)>,
 }
@@ -151,11 +151,14 @@ fn World.expected(self, day: Int, work: [Int]) -> Outcome {
   for amount in guarantee + 1..=20 {
     for index, terms in @terms {
       if terms.guarantee != amount { continue }
+      minutes_short = fewest(more => terms.has_enough_minutes(booked, qualifying.size + more))
+      peak_minutes_short = fewest(more => peak + more >= terms.peak)
+      would_do = terms.are_met(booked, qualifying.size + minutes_short, peak + peak_minutes_short)
       costs.push(Cost {
         tier: "{index}",
         guarantee: Amount(amount),
-        minutes_short: fewest(more => terms.has_enough_minutes(booked, qualifying.size + more)),
-        peak_minutes_short: fewest(more => peak + more >= terms.peak),
+        minutes_short: if would_do { minutes_short } else { none },
+        peak_minutes_short: if would_do { peak_minutes_short } else { none },
         minutes: @decisive_minutes(terms, work),
       })
     }
@@ -239,8 +242,8 @@ fn outcome_of(statement: Statement) -> Outcome {
     costs: statement.higher_tiers.map(shortfall => Cost {
       tier: shortfall.tier.name,
       guarantee: shortfall.tier.guarantee,
-      minutes_short: shortfall.minutes_short,
-      peak_minutes_short: shortfall.peak_minutes_short,
+      minutes_short: shortfall.needed?.minutes,
+      peak_minutes_short: shortfall.needed?.peak_minutes,
       minutes: shortfall.absences.flat_map(
         it => minutes_in(it.span).map(m => (m, it.reason == :on_break, it.is_peak))
       ),

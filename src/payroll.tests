@@ -91,8 +91,8 @@ fn cost_at(node: json.Node) -> Cost {
   Cost {
     tier: node.at("tier").text(),
     guarantee: node.at("guarantee").decode<Amount>(),
-    minutes_short: node.at("minutes_short").int(),
-    peak_minutes_short: node.at("peak_minutes_short").int(),
+    minutes_short: node.at("minutes_short").opt_int(),
+    peak_minutes_short: node.at("peak_minutes_short").opt_int(),
     minutes,
   }
 }

@@ -1,6 +1,6 @@
 // Explains why a day didn't earn a tier.
 import ./minutes { Minutes, Span }
-import ./tiers { Tally, Tier, earns }
+import ./tiers { Tally, Threshold, Tier, earns }
 
 pub type Reason = on_break | offline
 
@@ -10,10 +10,13 @@ pub data Absence { span: Span, reason: Reason, is_peak: Bool }
 // The booked minutes of a day that didn't qualify.
 pub data Missed { peak: Minutes, off_peak: Minutes }
 
+// How many more qualifying minutes a tier needed. A peak minute goes toward both counts.
+pub data Needed { minutes: Threshold, peak_minutes: Threshold }
+
 pub data Shortfall {
   tier: Tier,
-  minutes_short: Int,
-  peak_minutes_short: Int,
+  // This is none on a day with nothing booked, since no number of minutes earns a tier then.
+  needed: Needed?,
   // The absences that cost the tier, earliest first. There are none if the slots were too few to
   // earn it, even with every booked minute.
   absences: List<Absence>,
@@ -44,12 +47,15 @@ pub spec fn blames_fairly(shortfall: Shortfall, tally: Tally, missed: Missed) ->
 }
 
 // Whether the two counts are just what the day lacked. With that many more minutes, and that many
-// more at peak, it would earn the tier, and with fewer of either it wouldn't.
+// more at peak, it would earn the tier, and with fewer of either it wouldn't. If there are no
+// counts, no number of minutes would.
 pub spec fn counts_exactly(shortfall: Shortfall, tally: Tally) -> Bool {
-  shortfall.minutes_short >= 0 and shortfall.peak_minutes_short >= 0 and every more: Size {
+  every more: Size {
     every more_at_peak: Size {
       earns(shortfall.tier, tally.booked, tally.qualifying + more, tally.peak + more_at_peak)
-        == (more >= shortfall.minutes_short and more_at_peak >= shortfall.peak_minutes_short)
+        == (shortfall.needed is some(needed)
+          and more >= needed.minutes
+          and more_at_peak >= needed.peak_minutes)
     }
   }
 }
@@ -67,24 +73,28 @@ pub fn explain(tier: Tier, tally: Tally, missed: Missed, on_break: Minutes) -> S
   claim counts_exactly(result, tally)
   claim every absence in result.absences { is_labeled_truly(absence, missed, on_break) }
 
-  minutes_short = tier.minutes_short(tally)
-  peak_minutes_short = tier.peak_minutes_short(tally)
-  was_in_reach = tally.booked > 0
-    and peak_minutes_short <= missed.peak.count()
-    and minutes_short <= missed.peak.count() + missed.off_peak.count()
+  if tally.booked == 0 { return Shortfall { tier, needed: none, absences: [] } }
+
+  needed = Needed {
+    minutes: tier.minutes_short(tally),
+    peak_minutes: tier.peak_minutes_short(tally),
+  }
+
+  was_in_reach = needed.peak_minutes <= missed.peak.count()
+    and needed.minutes <= missed.peak.count() + missed.off_peak.count()
 
   var absences = List<Absence>()
   if was_in_reach {
     absences = absences_in(missed.peak, on_break, is_peak: true)
 
     // Peak minutes count toward the total too, so making them up may leave nothing else to make up.
-    if minutes_short > peak_minutes_short {
+    if needed.minutes > needed.peak_minutes {
       absences += absences_in(missed.off_peak, on_break, is_peak: false)
     }
   }
 
   absences.sort_by(absence => absence.span.start)
-  Shortfall { tier, minutes_short, peak_minutes_short, absences }
+  Shortfall { tier, needed, absences }
 }
 
 fn absences_in(missed: Minutes, on_break: Minutes, is_peak: Bool) -> List<Absence> {

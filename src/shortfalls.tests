@@ -13,8 +13,7 @@ fn spans_blamed(qualifying: Size, peak: Size) -> List<Span> {
 test "when the total is short, every absence is listed in order, with its reason" {
   expect shortfall_with(470, 240) == Shortfall {
     tier: gold(),
-    minutes_short: 10,
-    peak_minutes_short: 0,
+    needed: Needed { minutes: 10, peak_minutes: 0 },
     absences: [
       Absence { span: span(70, 90), reason: :offline, is_peak: false },
       Absence { span: span(90, 100), reason: :on_break, is_peak: false },

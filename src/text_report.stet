@@ -4,7 +4,7 @@ import time
 import ./clock
 import ./guarantees { Statement }
 import ./minutes { Minute }
-import ./shortfalls { Absence, Shortfall }
+import ./shortfalls { Absence, Needed, Shortfall }
 import ./tiers { Amount, Tier }
 
 // One rider's day, as lines that each end with a line break.
@@ -28,17 +28,19 @@ pub fn describe(rider_id: Str, statement: Statement) -> Text {
 
 fn describe_shortfall(shortfall: Shortfall, today: time.Date) -> Text {
   name = title(shortfall.tier)
-  if shortfall.absences.is_empty() { return "  {name} was out of reach of the slots booked\n" }
+  if shortfall.needed is some(needed) and not shortfall.absences.is_empty() {
+    var text = "  {name} needed {minutes_needed(needed)}. It was lost in:\n"
+    for absence in shortfall.absences { text.add("    {describe_absence(absence, today)}\n") }
+    return text
+  }
 
-  var text = "  {name} needed {minutes_needed(shortfall)}. It was lost in:\n"
-  for absence in shortfall.absences { text.add("    {describe_absence(absence, today)}\n") }
-  text
+  "  {name} was out of reach of the slots booked\n"
 }
 
 // Peak minutes count toward the total too, so the two shortfalls aren't added.
-fn minutes_needed(shortfall: Shortfall) -> Text {
-  total = shortfall.minutes_short
-  peak = shortfall.peak_minutes_short
+fn minutes_needed(needed: Needed) -> Text {
+  total = needed.minutes
+  peak = needed.peak_minutes
   if peak >= total { return "{peak} min more at peak" }
   if peak == 0 { "{total} min more" } else { "{total} min more, {peak} of them at peak" }
 }

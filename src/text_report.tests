@@ -1,8 +1,13 @@
 import ./samples { at, gold, span }
 
-fn late_night(minutes_short: Int, peak_minutes_short: Int) -> Text {
+fn late_night(minutes: Int, peak_minutes: Int) -> Text {
   absence = Absence { span: span(at(5, 23, 30), at(6, 0, 10)), reason: :offline, is_peak: true }
-  shortfall = Shortfall { tier: gold(), minutes_short, peak_minutes_short, absences: [absence] }
+  shortfall = Shortfall {
+    tier: gold(),
+    needed: Needed { minutes, peak_minutes },
+    absences: [absence],
+  }
+
   describe_shortfall(shortfall, clock.date(at(5, 12)))
 }
 
