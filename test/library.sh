@@ -1,0 +1,54 @@
+#!/bin/sh
+# Adds the library to a new project, as its users would, and calls it from there.
+set -eu
+
+library=$(cd "$(dirname "$0")/.." && pwd)
+stet new payroll tool empty
+cd payroll
+stet add "$library" acme/guarantees
+cp "$library/examples/tuesday.json" src/
+
+cat > src/main.stet <<'END'
+import time
+import acme/guarantees { Delivery, Instant, Minutes, Rider, Scheme, Tier }
+
+const tuesday: Str = embed "tuesday.json"
+
+fn at(time_of_day: Str) -> Instant {
+  time.parse("2027-01-05T{time_of_day}+05:30") else panic("that's a timestamp")
+}
+
+fn main() {
+  given = guarantees.parse(tuesday)
+  for id, rider in given.riders {
+    for statement in guarantees.settle(given.scheme, rider) {
+      Console.print("{id} is owed {statement.top_up} for {statement.day.date}")
+    }
+  }
+
+  // A caller can also build the records without any JSON.
+  slot = guarantees.minutes_touched(at("11:00:00"), at("15:00:00")) else panic("it takes time")
+  trip = guarantees.minutes_touched(at("14:40:30"), at("15:04:30")) else panic("it takes time")
+  rest = guarantees.minutes_filled(at("11:59:30"), at("12:20:30")) else panic("it fills a minute")
+  scheme = Scheme {
+    tiers: [Tier { name: "Bronze", guarantee: 300, min_minutes: 240 }],
+    peaks: Minutes.of([]),
+    suspensions: Minutes.of([]),
+  }
+
+  deliveries: List<Delivery> = [Delivery { span: trip, pay: 80 }]
+  rider = Rider { slots: [slot], connections: [slot], deliveries, breaks: [rest] }
+  statement = guarantees.settle(scheme, rider)[0]
+  absence = statement.higher_tiers[0].absences[0].span
+  Console.print("{statement.qualifying.count()} min, away at {guarantees.timestamp(absence.start)}")
+}
+END
+
+cat > expected <<'END'
+asha is owed 374.50 for 2027-01-05
+imran is owed 140.00 for 2027-01-05
+meena is owed 0.00 for 2027-01-05
+225 min, away at 2027-01-05T12:00:00+05:30
+END
+stet run src/main.stet > out
+diff expected out
