@@ -32,15 +32,14 @@ Nothing is remembered between runs. So give each run whole working days, pay eac
 A week of 10,000 riders (270 MB) takes about a second and 420 MB of memory. One rider's time grows with the square of their history, from 0.3 seconds for ten years to 40 for a hundred.
 
 ## The library
-Call `settle(scheme, rider)` in [src/guarantees.stet](src/guarantees.stet), which returns a `Statement` for each working day. [src/clock.stet](src/clock.stet) turns real times into spans of minutes, or `input.parse` reads the JSON above:
+Add it to a project with `stet add DIR acme/guarantees`, using any scope in place of `acme`. [guarantees.stet](guarantees.stet) lists what it offers. `settle(scheme, rider)` returns a `Statement` for each working day. `minutes_touched` and `minutes_filled` turn real times into spans of minutes, or `parse` reads the JSON above:
 
 ```stet
 import io
-import /src/guarantees
-import /src/input
+import acme/guarantees
 
 fn main() {
-  given = input.parse(io.read("examples/tuesday.json"))
+  given = guarantees.parse(io.read("tuesday.json"))
   for id, rider in given.riders {
     for statement in guarantees.settle(given.scheme, rider) {
       Console.print("{id} is owed {statement.top_up} for {statement.day.date}")
@@ -76,7 +75,7 @@ These hold for every call of `settle` that returns. It refuses a rider only if t
 - The minutes short, in all and at peak, are exact. That many more qualifying minutes would earn the tier, and one fewer of either wouldn't. They're left out just when no number would do, which is on a day with no booking.
 
 These hold for reading a file, from the values that Stet's JSON reader finds in it:
-- A well-formed file is refused by `input.parse` just when it lists a rider twice. Otherwise every rider, tier, pay and setting is kept.
+- A well-formed file is refused by `parse` just when it lists a rider twice. Otherwise every rider, tier, pay and setting is kept.
 - A connection, a delivery or a suspension has just the minutes that it touches, and a slot or a peak isn't rounded. A minute is in a break just when all of it is, in however many records.
 - So, to the microsecond, all the time of a delivery is in minutes that qualify. So is booked time in a suspension, or outside a break in a signal loss that's within the limit.
 

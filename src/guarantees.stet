@@ -1,5 +1,4 @@
-// The library's entry point. `settle` turns a rider's records into a statement for each working
-// day.
+// Turns a rider's records into a statement for each working day.
 part day_rules, making_up, suspensions
 
 import time
