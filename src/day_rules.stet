@@ -42,6 +42,14 @@ pub proof fn work_is_kept_whole(scheme: Scheme, rider: Rider) {
         }
     }
   }
+
+  // Inside a later slot, only an earlier one can have kept the day open for its last minute.
+  if settle(scheme, rider) returns statements {
+    prove every statement in statements {
+      due = days.due_to_end(statement.day.date, scheme.day_start)
+      days.stays_open(statement.day.span.end - 1, due, rider.slots, rider.delivering())
+    }
+  }
 }
 
 // A statement only goes on for more than 24 hours while the rider is booked or delivering.
