@@ -122,8 +122,7 @@ pub proof fn booked_deliveries_move_no_day(
   spec after = split(slots, idle, day_start)
   claim after.size == before.size and every i in 0..before.size { after[i].span == before[i].span }
 
-  prove is_split(before, slots, busy, day_start)
-  prove is_split(after, slots, busy, day_start)
+  // Both are splits of the same work, so each begins with all of the other.
   splits_start_alike(before, after, slots, busy, day_start, before.size)
   splits_start_alike(after, before, slots, busy, day_start, after.size)
 }
@@ -153,13 +152,8 @@ proof fn splits_start_alike(
   if count > 0 {
     spec last = count - 1
     splits_start_alike(a, b, slots, delivering, day_start, last)
-    prove is_whole_day(a[last], slots, delivering, day_start)
-    prove is_in_a_day(b, a[last].span.start)
-    prove last < b.size and b[last].span.start <= a[last].span.start
-    prove is_whole_day(b[last], slots, delivering, day_start)
-    prove is_in_a_day(a, b[last].span.start)
-    prove a[last].span.start == b[last].span.start
-    prove due_to_end(a[last].date, day_start) == due_to_end(b[last].date, day_start)
-    prove a[last].span.end == b[last].span.end
+
+    // Each begins at the first work that's left, which settles its date and so its end.
+    prove last < b.size and a[last].span.start == b[last].span.start
   }
 }

@@ -171,7 +171,6 @@ fn minutes_filled_by(records: [Logged]) -> List<Span> {
   sorted = records.sorted_by(it => it.start)
   var runs = List<Logged>()
   for at, record in sorted {
-    invariant are_apart(runs), every run in runs { at > 0 and run.start <= sorted[at - 1].start }
     invariant every micro: Int { is_logged(runs, micro) == is_logged(sorted[..at], micro) }
 
     add_run(edit runs, record)
@@ -215,7 +214,6 @@ proof fn one_run_fills(runs: [Logged], minute: Int) {
   claim is_all_logged(runs, minute) == any run in runs { fills(run.start, run.end, minute) }
 
   prove every run in runs { not is_logged(runs, local_micros(run.end)) }
-  prove if is_all_logged(runs, minute) { is_logged(runs, minute * micros_per_minute) }
 }
 
 fn span_of(start: Instant, end: Instant) -> Span {

@@ -22,6 +22,7 @@ pub proof fn suspended_time_counts(file: File, record: RiderRecord, now: Instant
     is_counted(statements, now)
   }
 
+  // The minute is both booked and suspended.
   prove covers(record.rider().slots, minute_of(now))
   prove file.scheme().suspensions.has(minute_of(now))
 }
@@ -52,9 +53,7 @@ pub proof fn brief_loss_counts(
   // Rounding leaves no more whole minutes between these two than the loss really lasted.
   spec last_seen = (clock.local_micros(lost.end) - 1).floor_div(clock.micros_per_minute)
   spec back = minute_of(found.start)
-  prove covers(rider.slots, minute)
   prove not is_logged(record.breaks, local_micros(now))
-  prove not is_all_logged(record.breaks, minute)
   guarantees.brief_loss_is_forgiven(file.scheme(), rider, last_seen, back, minute)
 }
 
