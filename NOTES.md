@@ -5,7 +5,10 @@
 - **Does a delivery that touches no slot count?** "Always qualifies" is taken at its word, so its time counts, and so does its pay. But a day with nothing booked earns no guarantee.
 - **Does a suspension help a rider who never came?** Yes. Nobody can tell whether they'd have come had it been dry, and a suspension must never cost a guarantee.
 - **Should a suspension make up for deliveries that it stopped outside a slot?** Here it doesn't, since the records can't show them, and only booked minutes are credited. So a rider who needed such minutes for a tier can still miss it after rain. That includes the end of a rained-off delivery that would have run past the slot. The alternative is a fixed credit for a slot that ends in a suspension.
-- **Should forgiven signal losses have a daily cap?** The spec gives none, so there's none. A rider whose app connects briefly every few minutes qualifies throughout.
+- **Should forgiven signal losses have a daily cap?** The spec gives none, so there's none. With rounding, an app that connects for two seconds in every seven minutes can qualify throughout.
+- **Is a brief signal loss next to a break forgiven?** Not if the app was off in the break, since the loss is measured from one signal to the next. So reconnecting two minutes after a 15-minute break loses all 17. The alternative is to let a break stand in for a signal, as a delivery does.
+- **Is there a longest slot or delivery?** The spec gives none, so any length is believed. A delivery that's closed the next morning qualifies all night, and a slot that ends in the wrong year turns that year into one day, with one guarantee. The alternative is to refuse a file with one over some limit.
+- **Will days be paid from separate runs?** Nothing is remembered between them, so rule 3 holds only within a run, and README.md says how to overlap them. The alternatives are an option that names the dates to pay, or a record of what's been paid.
 - **Is any break time paid?** The spec gives no allowance, so a break doesn't qualify. A tier allows for breaks by asking for less than the whole booking.
 
 ## Rules that must always hold
@@ -27,6 +30,6 @@
 - Slots and peaks have to be on whole minutes. A slot, a peak or a delivery that takes no time is refused, and any other such span is ignored.
 - A delivery's minutes outside a slot count toward the peak and the share of the booking too. That share is rounded up to a whole minute.
 - A tier doesn't need the ones below it. Of two earned tiers that pay the same, the first listed is named.
-- The minutes listed for a higher tier are all those that could have made the difference, so they may add up to more than the rider was short.
+- The minutes listed for a higher tier are all those that could have made the difference by qualifying, so they may add up to more than the rider was short. Neither they nor the minutes short allow for a shorter absence being forgiven, so less time online might have done.
 - The minutes short of a tier are given as two counts, in all and at peak, and a peak minute goes toward both. On a day with nothing booked no number of minutes earns a tier, so there are no counts, and `--json` shows both as null.
 - An unknown field, or a rider's id that's listed twice, is refused. Ids are compared exactly as they're written.

@@ -14,7 +14,7 @@ Among other riders, that prints:
         12:30 to 12:50, 20 min offline at peak
         20:00 to 20:15, 15 min on a break at peak
 
-With no file, it reads standard input. With `--json`, it prints a line of JSON for each rider's day. It exits with 1 for invalid input, and then prints no statements, with 2 for a wrong option or a file that can't be read, and with 3 if output was lost.
+With no file, it reads standard input. With `--json`, it prints a line of JSON for each rider's day. It exits with 1 for invalid input, and then prints no statements, with 2 for a wrong option or a file that can't be read, and with 3 if output was lost, or 141 if it went to a pipe that was closed.
 
 The input is one JSON object, as in [examples/tuesday.json](examples/tuesday.json). A span is `{"start": …, "end": …}`, in RFC 3339 with an offset. Spans may overlap, and be in any order.
 
@@ -27,7 +27,7 @@ The input is one JSON object, as in [examples/tuesday.json](examples/tuesday.jso
 | `day_starts_at` | Optional. When a working day starts in India, which is `"00:00"` by default |
 | `riders` | Each has an `id`, and spans for `slots`, `connections`, `deliveries` and optionally `breaks`. A delivery also has its `pay` |
 
-Nothing is remembered between runs. So give each run whole working days, pay each day from one run only, and leave in the slots that were rained off.
+Nothing is remembered between runs. So pay each day from one run only, and leave in the slots that were rained off. Give that run the records of the day before and the day after too, and don't pay those two from it. They decide where the day begins and ends, and without them a delivery that runs into the next day's slot counts toward both days.
 
 A week of 10,000 riders (270 MB) takes about a second and 420 MB of memory. One rider's time grows with the square of their history, from 0.3 seconds for ten years to 40 for a hundred.
 
@@ -91,7 +91,8 @@ These are only tested:
 - The times printed for an absence, and the rest of the text report.
 - Which of two tiers that pay the same is named, the order of higher tiers and of absences, and that no absence is listed twice.
 - The options, which file is read, and the exit codes.
+- That the functions in [guarantees.stet](guarantees.stet) pass each call on to the proved ones.
 
 The tests compare `settle` with a separate minute-by-minute model, in the hour around a midnight and over several days. They also write those records as files with odd seconds, and compare what the command prints with the model.
 
-Nothing checks across runs that a day is paid only once, or that two ids aren't the same person.
+Nothing checks across runs that a day is paid or a minute is counted only once, or that two ids aren't the same person.
