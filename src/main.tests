@@ -1,8 +1,10 @@
 // These tests run the real main on a simulated machine.
 import random
 import server/scenarios { CommandResult, run_command, start_command }
+import ./clock { time_text }
 import ./model { World, draw_busy_hour, draw_long_weekend }
 import ./payroll { expect_json_line, input_for, summary_of }
+import ./samples { span_json }
 
 const tuesday: Str = embed "../examples/tuesday.json"
 
@@ -70,6 +72,34 @@ test "a day with nothing booked isn't said to be 0 minutes short of a tier" with
     expect run_command("--json", input: unbooked).stdout
       .contains(`"minutes_short":null,"peak_minutes_short":null,"absences":[]`)
     expect run_command("", input: unbooked).stdout.contains("Bronze (₹300.00) was out of reach")
+  })
+}
+
+const bronze_only =
+  `"tiers": [{"name": "Bronze", "guarantee": 300, "min_minutes": 240}], "peaks": []`
+
+test "two seconds of signal in every seven minutes don't earn a guarantee" with scenarios {
+  blinks = List.filled_by(36, i => 11 * 60 + 7 * i).map(minute => {
+    span_json("05T{time_text(minute - 1)}:59", "05T{time_text(minute)}:01")
+  })
+
+  source = """
+    \{{bronze_only}, "riders": [\{"id": "ravi", "deliveries": [],
+      "slots": [{span_json("05T11:00:00", "05T15:00:00")}], "connections": [{blinks.join(",")}]}]}
+    """
+  var expected = """
+    ravi, 2027-01-05: no guarantee, earned ₹0.00, top-up ₹0.00
+      240 min booked, 99 min qualified, 0 of them at peak
+      Bronze (₹300.00) needed 141 min more. It was lost in:
+
+    """
+  for start in 11 * 60 + 43..14 * 60 + 59 by 7 {
+    expected.add("    {time_text(start)} to {time_text(start + 5)}, 5 min offline\n")
+  }
+
+  expected.add("    14:59 to 15:00, 1 min offline\n")
+  with_tool(() => {
+    expect run_command("", input: source) == CommandResult { stdout: expected }
   })
 }
 

@@ -30,3 +30,8 @@ pub fn gold() -> Tier {
     min_booked_percent: 90,
   }
 }
+
+// A span in January 2027 as JSON. Each end is a day and a time in India, as in "05T11:00:00".
+pub fn span_json(start: Str, end: Str) -> Text {
+  "\{\"start\": \"2027-01-{start}+05:30\", \"end\": \"2027-01-{end}+05:30\"}"
+}
