@@ -27,6 +27,7 @@ pub type Amount = tiers.Amount
 pub type Threshold = tiers.Threshold
 pub type Percent = tiers.Percent
 pub type GapLimit = availability.GapLimit
+pub type Allowance = availability.Allowance
 pub type DayStart = days.DayStart
 
 // The records

@@ -4,6 +4,9 @@ import ./minutes { Minutes, Span, covers }
 // The longest signal loss that's forgiven, in minutes.
 pub type GapLimit = Int where it >= 0
 
+// The most minutes of brief signal loss that are forgiven on one working day.
+pub type Allowance = Int where it >= 0
+
 // What's known about one rider's time.
 pub data Activity {
   booked: Minutes,

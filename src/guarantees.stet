@@ -1,8 +1,8 @@
 // Turns a rider's records into a statement for each working day.
-part day_rules, making_up, suspensions
+part day_rules, forgiveness, making_up, suspensions
 
 import time
-import ./availability { Activity, GapLimit }
+import ./availability { Activity, Allowance, GapLimit }
 import ./days { DayStart, WorkingDay, is_whole_day }
 import ./minutes { Minutes, Span, covers }
 import ./shortfalls {
@@ -11,6 +11,7 @@ import ./shortfalls {
 import ./tiers { Amount, Tally, Tier, best_earned, earns, is_best, tiers_above, top_up }
 
 pub const default_forgiven_gap = 5
+pub const default_forgiven_per_day = 30
 
 // The company's terms, which are the same for all the riders of one area.
 pub data Scheme {
@@ -18,6 +19,7 @@ pub data Scheme {
   peaks: Minutes,
   suspensions: Minutes,
   forgiven_gap: GapLimit = default_forgiven_gap,
+  forgiven_per_day: Allowance = default_forgiven_per_day,
   day_start: DayStart = 0,
 }
 

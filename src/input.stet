@@ -3,12 +3,12 @@ part real_time
 
 import json { Json }
 import time
-import ./availability { GapLimit }
+import ./availability { Allowance, GapLimit }
 import ./clock {
   Instant, fills, is_whole_minute, local_micros, micros_per_minute, minutes_filled, minutes_touched,
   touches,
 }
-import ./guarantees { Delivery, Rider, Scheme, default_forgiven_gap }
+import ./guarantees { Delivery, Rider, Scheme, default_forgiven_gap, default_forgiven_per_day }
 import ./minutes { Minutes, Span, covers }
 import ./tiers { Amount, Tier }
 
@@ -28,6 +28,7 @@ data File is Json {
   peaks: List<Planned>,
   suspensions: List<Logged> = [],
   forgiven_gap_minutes: GapLimit = default_forgiven_gap,
+  forgiven_minutes_per_day: Allowance = default_forgiven_per_day,
   day_starts_at: DayStartTime = time.TimeOfDay { hour: 0, minute: 0, second: 0, ms: 0 },
   riders: List<RiderRecord>,
 }
@@ -100,6 +101,7 @@ spec fn are_riders_for(riders: Map<Text, Rider>, records: [RiderRecord]) -> Bool
 spec fn is_scheme_for(scheme: Scheme, file: File) -> Bool {
   scheme.tiers == file.tiers
     and scheme.forgiven_gap == file.forgiven_gap_minutes
+    and scheme.forgiven_per_day == file.forgiven_minutes_per_day
     and scheme.day_start == file.day_starts_at.hour * 60 + file.day_starts_at.minute
     and every minute: Int {
       scheme.peaks.has(minute) == any it in file.peaks { fills(it.start, it.end, minute) }
@@ -149,6 +151,7 @@ fn File.scheme(self) -> Scheme {
     peaks: Minutes.of(@peaks.map(peak => span_of(peak.start, peak.end))),
     suspensions: Minutes.of(@suspensions.filter_map(it => minutes_touched(it.start, it.end))),
     forgiven_gap: @forgiven_gap_minutes,
+    forgiven_per_day: @forgiven_minutes_per_day,
     day_start: @day_starts_at.hour * 60 + @day_starts_at.minute,
   }
 }

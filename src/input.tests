@@ -3,6 +3,7 @@ import ./samples { at, bronze, gold, set, span }
 const every_field = `
   {
     "forgiven_gap_minutes": 3,
+    "forgiven_minutes_per_day": 12,
     "day_starts_at": "04:30",
     "tiers": [
       {"name": "Bronze", "guarantee": 300, "min_minutes": 240},
@@ -30,6 +31,7 @@ test "every field is read, and seconds are rounded in the rider's favor" {
     peaks: set([(at(5, 12), at(5, 14))]),
     suspensions: set([(at(5, 16), at(5, 17, 1))]),
     forgiven_gap: 3,
+    forgiven_per_day: 12,
     day_start: 270,
   }
 
@@ -72,9 +74,9 @@ test "any time between two breaks keeps its minute out of both" {
     == set([(at(5, 12), at(5, 12, 10)), (at(5, 12, 11), at(5, 12, 20))])
 }
 
-test "by default, five minutes are forgiven and a day starts at midnight" {
+test "by default, five minutes are forgiven, up to 30 a day, and a day starts at midnight" {
   scheme = parse(`{"tiers": [], "peaks": [], "riders": []}`).scheme
-  expect (scheme.forgiven_gap, scheme.day_start) == (5, 0)
+  expect (scheme.forgiven_gap, scheme.forgiven_per_day, scheme.day_start) == (5, 30, 0)
 }
 
 // The message for the sample with one change.
@@ -98,10 +100,11 @@ test "a mistake is refused, with where it is" {
   expect refusal("2027-01-05T11:00", "0000-01-01T00:00")
     == `"riders[0].slots[0].start": must be from 0001-01-01 to 9999-12-30`
   expect refusal("suspensions", "suspension")
-    == "line 9: suspension isn't allowed here. Did you mean suspensions?"
+    == "line 10: suspension isn't allowed here. Did you mean suspensions?"
   expect refusal("04:30", "04:30:01") == `"day_starts_at": must be a whole minute`
   expect refusal(": 90", ": 101") == `"tiers[1].min_booked_percent": must be 0 to 100`
   expect refusal(": 3,", ": -1,") == `"forgiven_gap_minutes": must be at least 0`
+  expect refusal(": 12,", ": -1,") == `"forgiven_minutes_per_day": must be at least 0`
   expect refusal("asha", " ") == `"riders[0].id": can't be blank`
 }
 

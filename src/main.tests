@@ -2,7 +2,7 @@
 import random
 import server/scenarios { CommandResult, run_command, start_command }
 import ./clock { time_text }
-import ./model { World, draw_busy_hour, draw_long_weekend }
+import ./model { World, draw_busy_hour, draw_long_weekend, draw_poor_signal }
 import ./payroll { expect_json_line, input_for, summary_of }
 import ./samples { span_json }
 
@@ -165,6 +165,7 @@ test "what's printed for a file with odd seconds agrees with the model" with sce
     for _ in 0..100 { expect_payroll_to_agree(draw_busy_hour(edit rng), edit rng) }
     for _ in 0..20 {
       expect_payroll_to_agree(draw_long_weekend(edit rng), edit rng)
+      expect_payroll_to_agree(draw_poor_signal(edit rng), edit rng)
     }
   })
 }

@@ -11,7 +11,14 @@ pub type Percent = Int where 0 <= it <= 100
 pub type Kind = slot | connection | delivery(pay: Few) | rest | peak | suspension
 pub data Record { kind: Kind, start: Int, length: Int }
 pub data Terms { guarantee: Few, minutes: Int, peak: Int, percent: Percent }
-pub data World { records: List<Record>, terms: List<Terms>, gap: Int, day_start: Int }
+
+pub data World {
+  records: List<Record>,
+  terms: List<Terms>,
+  gap: Int,
+  allowance: Int,
+  day_start: Int,
+}
 
 // What the model and the library are compared on.
 pub data Outcome {
@@ -59,11 +66,18 @@ fn World.is_in_brief_loss(self, minute: Int) -> Bool {
   after - before - 1 <= @gap
 }
 
-fn World.qualifies(self, minute: Int) -> Bool {
+fn World.qualifies_unforgiven(self, minute: Int) -> Bool {
   @is_delivering(minute)
     or (@has(:slot, minute)
-      and (@has(:suspension, minute)
-        or ((@has(:connection, minute) or @is_in_brief_loss(minute)) and not @has(:rest, minute))))
+      and (@has(:suspension, minute) or (@has(:connection, minute) and not @has(:rest, minute))))
+}
+
+// A day's allowance goes to its peak minutes, earliest first, and then to the others.
+fn World.qualifying(self, work: [Int]) -> List<Int> {
+  lost =
+    work.filter(m => not @qualifies_unforgiven(m) and not @has(:rest, m) and @is_in_brief_loss(m))
+  in_turn = lost.filter(m => @has(:peak, m)) + lost.filter(m => not @has(:peak, m))
+  work.filter(m => @qualifies_unforgiven(m) or in_turn.first_items(@allowance).has(m))
 }
 
 fn World.day_by_clock(self, minute: Int) -> Int { (minute - @day_start).floor_div(24 * 60) }
@@ -105,7 +119,8 @@ fn fewest(is_enough: fn(Int) -> Bool) -> Int {
 // have decided whether the tier was earned. Minutes of one kind, peak or not, are alike. So one of
 // them decides if the tier is earned with all of them, and isn't with none.
 fn World.decisive_minutes(self, terms: Terms, work: [Int]) -> List<(Int, Bool, Bool)> {
-  missed = work.filter(m => not @qualifies(m)).map(m => (m, @has(:rest, m), @has(:peak, m)))
+  qualifying = Set.of(@qualifying(work))
+  missed = work.filter(m => not qualifying.has(m)).map(m => (m, @has(:rest, m), @has(:peak, m)))
   at_peak = missed.count(it => it.2)
   off_peak = missed.size - at_peak
   booked = work.count(m => @has(:slot, m))
@@ -132,7 +147,7 @@ fn World.decisive_minutes(self, terms: Terms, work: [Int]) -> List<(Int, Bool, B
 
 fn World.expected(self, day: Int, work: [Int]) -> Outcome {
   booked = work.count(m => @has(:slot, m))
-  qualifying = work.filter(m => @qualifies(m))
+  qualifying = @qualifying(work)
   peak = qualifying.count(m => @has(:peak, m))
   var tier: Text? = none, guarantee = 0, earnings = 0
   for index, terms in @terms {
@@ -203,6 +218,7 @@ fn World.scheme(self) -> Scheme {
     peaks: Minutes.of(@spans(:peak)),
     suspensions: Minutes.of(@spans(:suspension)),
     forgiven_gap: @gap,
+    forgiven_per_day: @allowance,
     day_start: @day_start,
   }
 }
@@ -262,6 +278,7 @@ test "settling agrees with the model" (
   records: List<(Kind, Start, Length)>,
   terms: List<(Few, Few, Few, Percent)>,
   gap: Few,
+  allowance: Few,
   day_start: Few,
 ) {
   expect_agreement(World {
@@ -273,6 +290,7 @@ test "settling agrees with the model" (
       percent,
     }),
     gap,
+    allowance,
     day_start,
   })
 }
@@ -306,7 +324,7 @@ pub fn draw_busy_hour(edit rng: random.Rng) -> World {
     percent: rng.below(101),
   })
 
-  World { records, terms, gap: rng.below(6), day_start: rng.below(6) }
+  World { records, terms, gap: rng.below(6), allowance: rng.below(8), day_start: rng.below(6) }
 }
 
 // Records start in four days, and one in four may last for two. They start and end within a minute
@@ -329,7 +347,46 @@ pub fn draw_long_weekend(edit rng: random.Rng) -> World {
     percent: rng.below(101),
   })
 
-  World { records, terms, gap: rng.below(4), day_start }
+  World { records, terms, gap: rng.below(4), allowance: rng.below(4), day_start }
+}
+
+// A long slot on each side of the change of day, in which the signal comes and goes. The other
+// records are short, so that they fall in and beside the losses.
+pub fn draw_poor_signal(edit rng: random.Rng) -> World {
+  var records: List<Record> = [
+    Record { kind: :slot, start: -40, length: 35 + rng.below(10) },
+    Record { kind: :slot, start: rng.below(5), length: 40 },
+  ]
+  var start = -45
+  while start < 45 {
+    length = 1 + rng.below(4)
+    records.push(Record { kind: :connection, start, length })
+    start += length + 1 + rng.below(9)
+  }
+
+  kinds: List<Kind> = [:peak, :peak, :peak, :rest, :rest, :rest, :suspension, :delivery(3)]
+  for kind in kinds {
+    records.push(Record { kind, start: rng.below(90) - 45, length: 1 + rng.below(12) })
+  }
+
+  terms = List.filled_by(3, _ => Terms {
+    guarantee: rng.below(21),
+    minutes: rng.below(41),
+    peak: rng.below(12),
+    percent: rng.below(101),
+  })
+
+  World { records, terms, gap: rng.below(7), allowance: rng.below(16), day_start: 0 }
+}
+
+test "settling agrees with the model when the signal is poor" {
+  var rng = random.new(5)
+  worlds = List.filled_by(500, _ => draw_poor_signal(edit rng))
+  for world in worlds { expect_agreement(world) }
+
+  // The allowance has to run out in many of them, and last in many others.
+  capped = worlds.count(world => world.outcomes() != World { ..world, allowance: 99 }.outcomes())
+  expect 100 <= capped <= 400
 }
 
 test "settling agrees with the model in busy worlds" {
@@ -377,7 +434,11 @@ fn expect_making_up_to_earn(scheme: Scheme, rider: Rider) -> Int {
 test "the listed minutes earn the tier, and if none are listed the whole booking doesn't" {
   var rng = random.new(3), tried = 0
   for _ in 0..500 {
-    for world in [draw_busy_hour(edit rng), draw_long_weekend(edit rng)] {
+    for world in [
+      draw_busy_hour(edit rng),
+      draw_long_weekend(edit rng),
+      draw_poor_signal(edit rng),
+    ] {
       tried += expect_making_up_to_earn(world.scheme(), world.rider())
     }
   }

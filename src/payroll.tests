@@ -73,6 +73,7 @@ pub fn input_for(riders: [(Text, World)], edit rng: random.Rng) -> Text {
       "peaks": {records_json(world, edit rng, kind => kind == :peak)},
       "suspensions": {records_json(world, edit rng, kind => kind == :suspension)},
       "forgiven_gap_minutes": {world.gap},
+      "forgiven_minutes_per_day": {world.allowance},
       "day_starts_at": "{(world.day_start / 60).zero_pad(2)}:{(world.day_start % 60).zero_pad(2)}",
       "riders": [{records.join(",")}]}
     """
