@@ -24,6 +24,7 @@ The input is one JSON object, as in [examples/tuesday.json](examples/tuesday.jso
 | `peaks` | The spans of the meal-time peaks |
 | `suspensions` | Optional. The spans in which the company stopped work, for every rider in the file |
 | `forgiven_gap_minutes` | Optional. The longest signal loss that's forgiven, which is 5 by default |
+| `forgiven_minutes_per_day` | Optional. The allowance, which is the most minutes of brief signal loss that are forgiven on one rider's working day. It's 30 by default, and may be 0 |
 | `day_starts_at` | Optional. When a working day starts in India, which is `"00:00"` by default |
 | `riders` | Each has an `id`, and spans for `slots`, `connections`, `deliveries` and optionally `breaks`. A delivery also has its `pay` |
 
@@ -49,7 +50,7 @@ fn main() {
 ```
 
 ## Which minutes qualify
-Every minute of a delivery qualifies. Any other minute has to be booked, and then qualifies if work was suspended, or if the rider wasn't on a break and was connected or in a brief signal loss. [NOTES.md](NOTES.md) has the finer points, and the open questions.
+Every minute of a delivery qualifies. Any other minute has to be booked, and then qualifies if work was suspended, or if the rider wasn't on a break and was connected, or in a brief signal loss that the day's allowance covers. [NOTES.md](NOTES.md) has the finer points, and the open questions.
 
 ## What's proved
 These hold for every call of `settle` that returns. It refuses a rider only if their pay is too large to add up.

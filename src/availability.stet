@@ -23,7 +23,7 @@ pub spec fn Activity.is_present(self, minute: Int) -> Bool {
 }
 
 // Whether the rider is present on both sides of this minute, with at most `limit` minutes between.
-pub spec fn Activity.is_forgiven(self, minute: Int, limit: Int) -> Bool {
+pub spec fn Activity.is_in_brief_loss(self, minute: Int, limit: Int) -> Bool {
   any before: Int {
     any after: Int {
       @is_present(before) and @is_present(after) and brackets(before, after, minute, limit)
@@ -35,21 +35,68 @@ pub spec fn brackets(before: Int, after: Int, minute: Int, limit: Int) -> Bool {
   before < minute < after and after - before - 1 <= limit
 }
 
-// The rule for one minute.
-pub spec fn Activity.qualifies(self, minute: Int, limit: Int) -> Bool {
+// The rule for a minute that needs no forgiving.
+pub spec fn Activity.qualifies_outright(self, minute: Int) -> Bool {
   if @delivering.has(minute) { return true }
   if not @booked.has(minute) { return false }
-  if @suspended.has(minute) { return true }
-  if @on_break.has(minute) { return false }
-  @connected.has(minute) or @is_forgiven(minute, limit)
+  @suspended.has(minute) or (@connected.has(minute) and not @on_break.has(minute))
 }
 
-pub fn Activity.qualifying(self, limit: GapLimit) -> Minutes {
-  claim every minute: Int { result.has(minute) == @qualifies(minute, limit) }
+// The rule for a minute that qualifies only if the day's allowance goes to it.
+pub spec fn Activity.is_forgivable(self, minute: Int, limit: Int) -> Bool {
+  @booked.has(minute)
+    and not @is_present(minute)
+    and not @on_break.has(minute)
+    and @is_in_brief_loss(minute, limit)
+}
+
+// Whether the allowance goes to one minute before another. Peak minutes come first, and then the
+// earlier ones.
+pub spec fn has_priority(minute: Int, other: Int, peaks: Minutes) -> Bool {
+  if peaks.has(minute) == peaks.has(other) { minute < other } else { peaks.has(minute) }
+}
+
+pub fn Activity.outright(self) -> Minutes {
+  claim every minute: Int { result.has(minute) == @qualifies_outright(minute) }
+
+  @booked.intersection(@connected.without(@on_break).union(@suspended)).union(@delivering)
+}
+
+pub fn Activity.forgivable(self, limit: GapLimit) -> Minutes {
+  claim every minute: Int { result.has(minute) == @is_forgivable(minute, limit) }
 
   present = @connected.union(@delivering).union(@suspended)
-  available = @connected.union(short_gaps(present, limit)).without(@on_break)
-  @booked.intersection(available.union(@suspended)).union(@delivering)
+  short_gaps(present, limit).without(@on_break).intersection(@booked)
+}
+
+// Returns those of one day's forgivable minutes that its allowance goes to. A suspension can make a
+// long loss brief, so if the peak didn't come first, rain could take the allowance away from it.
+pub fn forgive(forgivable: Minutes, peaks: Minutes, allowance: Allowance) -> Minutes {
+  claim result.count() <= allowance
+  claim every minute: Int {
+    if result.has(minute) { forgivable.has(minute) }
+  }
+
+  claim every minute: Int {
+    if forgivable.has(minute) and not result.has(minute) {
+      is_spent_before(minute, result, peaks, allowance)
+    }
+  }
+
+  at_peak = forgivable.intersection(peaks).earliest(allowance)
+  at_peak.union(forgivable.without(peaks).earliest(allowance - at_peak.count()))
+}
+
+// Whether the whole allowance went to minutes that have priority over this one.
+pub spec fn is_spent_before(
+  minute: Int,
+  forgiven: Minutes,
+  peaks: Minutes,
+  allowance: Int,
+) -> Bool {
+  forgiven.count() == allowance and every other: Int {
+    if forgiven.has(other) { has_priority(other, minute, peaks) }
+  }
 }
 
 // Returns the gaps between one run and the next that last at most `limit` minutes.

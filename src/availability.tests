@@ -12,6 +12,9 @@ fn absent() -> Activity {
   }
 }
 
+// What qualifies if the allowance doesn't run out.
+fn Activity.qualifying(self, limit: GapLimit) -> Minutes { @outright().union(@forgivable(limit)) }
+
 test "being connected counts only in a slot" {
   activity = Activity { ..absent(), connected: set([(90, 210)]) }
   expect activity.qualifying(5).runs == [span(100, 200)]
@@ -64,4 +67,25 @@ test "reconnecting just after a delivery or a suspension is forgiven" {
   }
 
   expect activity.qualifying(5).runs == [span(100, 200)]
+}
+
+test "only booked minutes that wouldn't otherwise qualify need the allowance" {
+  activity = Activity {
+    ..absent(),
+    connected: set([(90, 98), (102, 110), (115, 120), (125, 130), (135, 200)]),
+    delivering: set([(110, 113)]),
+    on_break: set([(120, 122)]),
+    suspended: set([(131, 135)]),
+  }
+
+  expect activity.forgivable(5) == set([(100, 102), (113, 115), (122, 125), (130, 131)])
+}
+
+test "the allowance goes to the peak first, earliest first, and may cover part of a loss" {
+  losses = set([(100, 105), (118, 123), (130, 135)])
+  peaks = set([(120, 140)])
+  expect forgive(losses, peaks, 0) == set([])
+  expect forgive(losses, peaks, 4) == set([(120, 123), (130, 131)])
+  expect forgive(losses, peaks, 14) == set([(100, 105), (118, 119), (120, 123), (130, 135)])
+  expect forgive(losses, peaks, each(15, Int.max_value())) == losses
 }

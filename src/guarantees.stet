@@ -2,7 +2,7 @@
 part day_rules, forgiveness, making_up, suspensions
 
 import time
-import ./availability { Activity, Allowance, GapLimit }
+import ./availability { Activity, Allowance, GapLimit, forgive, is_spent_before }
 import ./days { DayStart, WorkingDay, is_whole_day }
 import ./minutes { Minutes, Span, covers }
 import ./shortfalls {
@@ -39,6 +39,8 @@ pub data Statement {
   booked: Minutes,
   qualifying: Minutes,
   qualifying_peak: Minutes,
+  // The qualifying minutes that were in a brief signal loss, and used the day's allowance.
+  forgiven: Minutes,
   missed: Missed,
   tier: Tier?,
   earnings: Amount,
@@ -117,15 +119,16 @@ pub fn settle(scheme: Scheme, rider: Rider) -> List<Statement> fails EarningsOve
   }
 
   activity = activity_of(scheme, rider)
-  qualifying = activity.qualifying(scheme.forgiven_gap)
+  outright = activity.outright()
+  forgivable = activity.forgivable(scheme.forgiven_gap)
   working_days(scheme, rider).map(day => {
     earnings = earnings_in(day.span, rider.deliveries) else fail EarningsOverflow { date: day.date }
-    statement_for(day, scheme, activity, qualifying, earnings)
+    statement_for(day, scheme, activity, outright, forgivable, earnings)
   })
 }
 
 // A booked minute outside a break counts if the rider is connected in it, or is connected on both
-// sides of it with no more than the forgiven gap between.
+// sides of it with no more than the forgiven gap between, unless its day's allowance is used up.
 pub proof fn brief_loss_is_forgiven(
   scheme: Scheme,
   rider: Rider,
@@ -139,10 +142,16 @@ pub proof fn brief_loss_is_forgiven(
   require covers(rider.connections, minute) or last_seen < minute < back
 
   claim if settle(scheme, rider) returns statements {
-    any statement in statements { statement.qualifying.has(minute) }
+    any statement in statements { counts_while_allowed(statement, minute, scheme) }
   }
 
   statements_are_for_work(scheme, rider)
+}
+
+// Whether the minute qualifies on this day, or is booked on it and the whole allowance was used.
+pub spec fn counts_while_allowed(statement: Statement, minute: Int, scheme: Scheme) -> Bool {
+  statement.qualifying.has(minute)
+    or (statement.booked.has(minute) and statement.forgiven.count() == scheme.forgiven_per_day)
 }
 
 pub spec fn is_delivering(rider: Rider, minute: Int) -> Bool {
@@ -153,10 +162,24 @@ pub spec fn has_right_minutes(statement: Statement, scheme: Scheme, rider: Rider
   every minute: Int {
     statement.booked.has(minute) == (statement.day.span.has(minute) and covers(rider.slots, minute))
       and statement.qualifying.has(minute)
-        == (statement.day.span.has(minute)
-          and activity_of(scheme, rider).qualifies(minute, scheme.forgiven_gap))
+        == (statement.forgiven.has(minute)
+          or (statement.day.span.has(minute)
+            and activity_of(scheme, rider).qualifies_outright(minute)))
       and statement.qualifying_peak.has(minute)
         == (statement.qualifying.has(minute) and scheme.peaks.has(minute))
+  } and has_right_forgiveness(statement, scheme, rider)
+}
+
+// The day's forgivable minutes are forgiven in order of priority, until its allowance is spent.
+pub spec fn has_right_forgiveness(statement: Statement, scheme: Scheme, rider: Rider) -> Bool {
+  statement.forgiven.count() <= scheme.forgiven_per_day and every minute: Int {
+    if statement.day.span.has(minute)
+        and activity_of(scheme, rider).is_forgivable(minute, scheme.forgiven_gap) {
+      statement.forgiven.has(minute)
+        or is_spent_before(minute, statement.forgiven, scheme.peaks, scheme.forgiven_per_day)
+    } else {
+      not statement.forgiven.has(minute)
+    }
   }
 }
 
@@ -242,12 +265,14 @@ fn statement_for(
   day: WorkingDay,
   scheme: Scheme,
   activity: Activity,
-  all_qualifying: Minutes,
+  outright: Minutes,
+  forgivable: Minutes,
   earnings: Amount,
 ) -> Statement {
   booked = activity.booked.inside(day.span)
-  qualifying = all_qualifying.inside(day.span)
   peaks = scheme.peaks.inside(day.span)
+  forgiven = forgive(forgivable.inside(day.span), peaks, scheme.forgiven_per_day)
+  qualifying = outright.inside(day.span).union(forgiven)
   qualifying_peak = qualifying.intersection(peaks)
   tally = Tally {
     booked: booked.count(),
@@ -269,6 +294,7 @@ fn statement_for(
     booked,
     qualifying,
     qualifying_peak,
+    forgiven,
     missed,
     tier,
     earnings,

@@ -145,3 +145,62 @@ test "each higher tier is explained, smallest first" {
   ]
   expect only_statement(usual_scheme(), reliable_rider()).higher_tiers == []
 }
+
+// Silver and Gold both need all of a two-hour lunch peak.
+fn strict_scheme(forgiven_per_day: Allowance) -> Scheme {
+  Scheme {
+    tiers: [
+      Tier { name: "Silver", guarantee: 550, min_minutes: 200, min_peak_minutes: 120 },
+      Tier { name: "Gold", guarantee: 800, min_minutes: 240, min_peak_minutes: 120 },
+    ],
+    peaks: set([(at(5, 12), at(5, 14)), (at(6, 12), at(6, 14))]),
+    suspensions: set([]),
+    forgiven_per_day,
+  }
+}
+
+fn summary(statement: Statement) -> (Tally, Amount, List<Span>) {
+  listed = statement.higher_tiers.flat_map(higher => higher.absences.map(absence => absence.span))
+  (statement.tally(), statement.top_up, listed)
+}
+
+test "each day has its own allowance, which a loss before the slot doesn't use" {
+  rider = Rider {
+    slots: [span(at(5, 11), at(5, 15)), span(at(6, 11), at(6, 15))],
+    connections: [
+      span(at(5, 10), at(5, 10, 30)),
+      span(at(5, 10, 35), at(5, 11, 10)),
+      span(at(5, 11, 15), at(5, 12, 10)),
+      span(at(5, 12, 15), at(5, 15)),
+      span(at(6, 11), at(6, 11, 10)),
+      span(at(6, 11, 15), at(6, 15)),
+    ],
+    deliveries: [delivery(at(5, 13), at(5, 13, 30), 90)],
+  }
+
+  expect settle(strict_scheme(6), rider).map(summary) == [
+    (Tally { booked: 240, qualifying: 236, peak: 120 }, 460, [span(at(5, 11, 11), at(5, 11, 15))]),
+    (Tally { booked: 240, qualifying: 240, peak: 120 }, 800, []),
+  ]
+}
+
+test "rain that makes a long loss brief doesn't take the allowance from the peak" {
+  rider = Rider {
+    slots: [span(at(5, 11), at(5, 15))],
+    connections: [
+      span(at(5, 11), at(5, 11, 10)),
+      span(at(5, 11, 30), at(5, 12, 10)),
+      span(at(5, 12, 15), at(5, 15)),
+    ],
+  }
+
+  expect only_statement(strict_scheme(5), rider).top_up == 550
+
+  rain = Scheme { ..strict_scheme(5), suspensions: set([(at(5, 11, 14), at(5, 11, 26))]) }
+  expect summary(only_statement(rain, rider))
+    == (
+      Tally { booked: 240, qualifying: 232, peak: 120 },
+      550,
+      [span(at(5, 11, 10), at(5, 11, 14)), span(at(5, 11, 26), at(5, 11, 30))],
+    )
+}

@@ -125,6 +125,25 @@ fn Minutes.complement(self) -> Minutes {
   Minutes.of(gaps)
 }
 
+// Returns the set's first `most` minutes, or all of them if it has fewer.
+pub fn Minutes.earliest(self, most: Int) -> Minutes {
+  require most >= 0
+  claim result.count() == min(most, @count())
+  claim every minute: Int {
+    result.has(minute) == (@has(minute) and covered_before(@runs, minute) < most)
+  }
+
+  var runs = List<Span>(), left = most
+  for run in @runs {
+    if left == 0 { break }
+    size = min(run.size(), left)
+    runs.push(Span { start: run.start, end: run.start + size })
+    left -= size
+  }
+
+  Minutes { runs }
+}
+
 // Returns the earliest minute of the set that isn't before `from`.
 pub fn Minutes.first_from(self, from: Minute) -> Minute? {
   claim if result is some(first) { first >= from and @has(first) }

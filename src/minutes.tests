@@ -36,9 +36,13 @@ fn expect_members(found: Minutes, is_member: fn(Int) -> Bool) {
 test "each operation agrees with a look at every minute" (
   a: List<(Offset, Length)>,
   b: List<(Offset, Length)>,
+  most: Offset,
 ) {
   expect_members(set_of(a).union(set_of(b)), m => is_drawn(a, m) or is_drawn(b, m))
   expect_members(set_of(a).intersection(set_of(b)), m => is_drawn(a, m) and is_drawn(b, m))
   expect_members(set_of(a).without(set_of(b)), m => is_drawn(a, m) and not is_drawn(b, m))
   expect_members(set_of(a).inside(span(10, 20)), m => is_drawn(a, m) and 10 <= m < 20)
+  expect_members(set_of(a).earliest(most), m => {
+    is_drawn(a, m) and List.filled_by(m, i => i).count(earlier => is_drawn(a, earlier)) < most
+  })
 }

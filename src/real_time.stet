@@ -28,7 +28,8 @@ pub proof fn suspended_time_counts(file: File, record: RiderRecord, now: Instant
 }
 
 // So is every booked instant outside a break, from the start of one connection to the end of the
-// next, if the signal was lost for no longer than the limit in between.
+// next, if the signal was lost for no longer than the limit in between, unless its day's allowance
+// is used up.
 pub proof fn brief_loss_counts(
   file: File,
   record: RiderRecord,
@@ -44,7 +45,9 @@ pub proof fn brief_loss_counts(
   require not any it in record.breaks { it.start <= now < it.end }
 
   claim if guarantees.settle(file.scheme(), record.rider()) returns statements {
-    is_counted(statements, now)
+    any statement in statements {
+      guarantees.counts_while_allowed(statement, minute_of(now), file.scheme())
+    }
   }
 
   spec rider = record.rider()
