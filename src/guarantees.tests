@@ -146,6 +146,54 @@ test "each higher tier is explained, smallest first" {
   expect only_statement(usual_scheme(), reliable_rider()).higher_tiers == []
 }
 
+test "reconnecting just after a break is forgiven, if the whole loss is brief" {
+  scheme = Scheme {
+    ..usual_scheme(),
+    tiers: [Tier { ..bronze(), min_minutes: 225 }],
+    peaks: set([]),
+  }
+
+  imran = Rider {
+    slots: [span(at(5, 11), at(5, 15))],
+    connections: [span(at(5, 11), at(5, 13)), span(at(5, 13, 17), at(5, 15))],
+    breaks: [span(at(5, 13), at(5, 13, 15))],
+  }
+
+  expect summary(only_statement(scheme, imran))
+    == (Tally { booked: 240, qualifying: 225, peak: 0 }, 300, [])
+
+  // Three minutes on each side of the break are one loss of six.
+  joseph = Rider {
+    ..imran,
+    connections: [span(at(5, 11), at(5, 12, 57)), span(at(5, 13, 18), at(5, 15))],
+  }
+
+  expect summary(only_statement(scheme, joseph))
+    == (
+      Tally { booked: 240, qualifying: 219, peak: 0 },
+      0,
+      [
+        span(at(5, 12, 57), at(5, 13)),
+        span(at(5, 13), at(5, 13, 15)),
+        span(at(5, 13, 15), at(5, 13, 18)),
+      ],
+    )
+
+  // A break is no signal, so this is still coming late.
+  kiran = Rider {
+    ..imran,
+    connections: [span(at(5, 11, 17), at(5, 15))],
+    breaks: [span(at(5, 11), at(5, 11, 15))],
+  }
+
+  expect summary(only_statement(scheme, kiran))
+    == (
+      Tally { booked: 240, qualifying: 223, peak: 0 },
+      0,
+      [span(at(5, 11), at(5, 11, 15)), span(at(5, 11, 15), at(5, 11, 17))],
+    )
+}
+
 // Silver and Gold both need all of a two-hour lunch peak.
 fn strict_scheme(forgiven_per_day: Allowance) -> Scheme {
   Scheme {
