@@ -19,3 +19,32 @@ pub proof fn no_day_is_forgiven_too_much(scheme: Scheme, rider: Rider, unseen: M
     }
   }
 }
+
+// A booked minute outside a break counts if the rider is connected in it, or is connected on both
+// sides of it with no more than the forgiven gap between, unless its day's allowance is used up.
+// Minutes on a break are no part of the gap.
+pub proof fn brief_loss_is_forgiven(
+  scheme: Scheme,
+  rider: Rider,
+  last_seen: Int,
+  back: Int,
+  minute: Int,
+) {
+  require covers(rider.slots, minute), not covers(rider.breaks, minute)
+  require covers(rider.connections, last_seen), covers(rider.connections, back)
+  require range_list(last_seen + 1, back).count(it => not covers(rider.breaks, it))
+    <= scheme.forgiven_gap
+  require covers(rider.connections, minute) or last_seen < minute < back
+
+  claim if settle(scheme, rider) returns statements {
+    any statement in statements { counts_while_allowed(statement, minute, scheme) }
+  }
+
+  statements_are_for_work(scheme, rider)
+}
+
+// Whether the minute qualifies on this day, or is booked on it and the whole allowance was used.
+pub spec fn counts_while_allowed(statement: Statement, minute: Int, scheme: Scheme) -> Bool {
+  statement.qualifying.has(minute)
+    or (statement.booked.has(minute) and statement.forgiven.count() == scheme.forgiven_per_day)
+}

@@ -59,11 +59,20 @@ fn World.is_seen(self, minute: Int) -> Bool {
   @has(:connection, minute) or @has(:suspension, minute) or @is_delivering(minute)
 }
 
+// Walks each way to the nearest signal, and counts the minutes on the way that aren't in a break.
 fn World.is_in_brief_loss(self, minute: Int) -> Bool {
-  var before = minute, after = minute
-  while minute - before <= @gap and not @is_seen(before) { before -= 1 }
-  while after - minute <= @gap and not @is_seen(after) { after += 1 }
-  after - before - 1 <= @gap
+  var before = minute - 1, after = minute, lost = 0
+  while lost <= @gap and not @is_seen(after) {
+    lost += Int(not @has(:rest, after))
+    after += 1
+  }
+
+  while lost <= @gap and not @is_seen(before) {
+    lost += Int(not @has(:rest, before))
+    before -= 1
+  }
+
+  lost <= @gap
 }
 
 fn World.qualifies_unforgiven(self, minute: Int) -> Bool {
