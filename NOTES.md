@@ -5,7 +5,6 @@
 - **Does a delivery that touches no slot count?** "Always qualifies" is taken at its word, so its time counts, and so does its pay. But a day with nothing booked earns no guarantee.
 - **Does a suspension help a rider who never came?** Yes. Nobody can tell whether they'd have come had it been dry, and a suspension must never cost a guarantee.
 - **Should a suspension make up for deliveries that it stopped outside a slot?** Here it doesn't, since the records can't show them, and only booked minutes are credited. So a rider who needed such minutes for a tier can still miss it after rain. That includes the end of a rained-off delivery that would have run past the slot. The alternative is a fixed credit for a slot that ends in a suspension.
-- **Is a brief signal loss next to a break forgiven?** Not if the app was off in the break, since the loss is measured from one signal to the next. So reconnecting two minutes after a 15-minute break loses all 17. The alternative is to let a break stand in for a signal, as a delivery does.
 - **Is there a longest slot or delivery?** The spec gives none, so any length is believed. A delivery that's closed the next morning qualifies all night, and a slot that ends in the wrong year turns that year into one day, with one guarantee. The alternative is to refuse a file with one over some limit.
 - **Will days be paid from separate runs?** Nothing is remembered between them, so rule 3 holds only within a run, and README.md says how to overlap them. The alternatives are an option that names the dates to pay, or a record of what's been paid.
 - **Is any break time paid?** The spec gives no allowance, so a break doesn't qualify. A tier allows for breaks by asking for less than the whole booking.
@@ -25,6 +24,7 @@
 - A delivery's whole pay goes to the day that it starts in. Each listed delivery is paid, even if two have the same times, since orders can be batched.
 - A rider gets a statement for each day that has a slot or a delivery.
 - A signal loss is forgiven only if the rider is connected, delivering or under suspension on both sides of it. So coming late or leaving early isn't forgiven. A loss that's over the limit is lost whole.
+- A break's minutes are left out when a signal loss is measured, and the rest, before and after the break, is one loss. A break is no signal, but a connection during one is.
 - Only booked minutes that wouldn't otherwise qualify use a day's allowance. It goes to peak minutes first, earliest first, and then to the others, earliest first, so a loss may be forgiven in part. What's left over is offline, like any other absence.
 - Seconds are rounded in the rider's favor. A connection, a delivery or a suspension has every minute that it touches, and breaks only those that they fill, in one record or several. A signal loss is measured in the whole minutes that are left.
 - Slots and peaks have to be on whole minutes. A slot, a peak or a delivery that takes no time is refused, and any other such span is ignored.

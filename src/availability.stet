@@ -22,17 +22,26 @@ pub spec fn Activity.is_present(self, minute: Int) -> Bool {
   @connected.has(minute) or @delivering.has(minute) or @suspended.has(minute)
 }
 
-// Whether the rider is present on both sides of this minute, with at most `limit` minutes between.
+// Whether this minute adds to a signal loss. A break doesn't, though it's no signal either.
+pub spec fn Activity.is_lost(self, minute: Int) -> Bool {
+  not @is_present(minute) and not @on_break.has(minute)
+}
+
+pub spec fn Activity.lost_between(self, before: Int, after: Int) -> Int {
+  range_list(before + 1, after).count(minute => @is_lost(minute))
+}
+
+// Whether the rider is present on both sides of this minute, with at most `limit` minutes lost
+// between.
 pub spec fn Activity.is_in_brief_loss(self, minute: Int, limit: Int) -> Bool {
   any before: Int {
     any after: Int {
-      @is_present(before) and @is_present(after) and brackets(before, after, minute, limit)
+      @is_present(before)
+        and @is_present(after)
+        and before < minute < after
+        and @lost_between(before, after) <= limit
     }
   }
-}
-
-pub spec fn brackets(before: Int, after: Int, minute: Int, limit: Int) -> Bool {
-  before < minute < after and after - before - 1 <= limit
 }
 
 // The rule for a minute that needs no forgiving.
@@ -44,10 +53,7 @@ pub spec fn Activity.qualifies_outright(self, minute: Int) -> Bool {
 
 // The rule for a minute that qualifies only if the day's allowance goes to it.
 pub spec fn Activity.is_forgivable(self, minute: Int, limit: Int) -> Bool {
-  @booked.has(minute)
-    and not @is_present(minute)
-    and not @on_break.has(minute)
-    and @is_in_brief_loss(minute, limit)
+  @booked.has(minute) and @is_lost(minute) and @is_in_brief_loss(minute, limit)
 }
 
 // Whether the allowance goes to one minute before another. Peak minutes come first, and then the
@@ -65,8 +71,33 @@ pub fn Activity.outright(self) -> Minutes {
 pub fn Activity.forgivable(self, limit: GapLimit) -> Minutes {
   claim every minute: Int { result.has(minute) == @is_forgivable(minute, limit) }
 
-  present = @connected.union(@delivering).union(@suspended)
-  short_gaps(present, limit).without(@on_break).intersection(@booked)
+  @brief_gaps(limit).without(@on_break).intersection(@booked)
+}
+
+// Returns the gaps in the rider's presence that have at most `limit` minutes outside a break.
+fn Activity.brief_gaps(self, limit: GapLimit) -> Minutes {
+  claim every minute: Int {
+    result.has(minute) == (not @is_present(minute) and @is_in_brief_loss(minute, limit))
+  }
+
+  runs = @connected.union(@delivering).union(@suspended).runs
+  var gaps = List<Span>()
+  for next in 1..runs.size {
+    invariant every minute: Int {
+      covers(gaps, minute) == any i in 1..next { @is_brief_gap_before(runs, i, minute, limit) }
+    }
+
+    gap = Span { start: runs[next - 1].end, end: runs[next].start }
+    if gap.size() - @on_break.inside(gap).count() <= limit { gaps.push(gap) }
+  }
+
+  Minutes.of(gaps)
+}
+
+spec fn Activity.is_brief_gap_before(self, runs: [Span], i: Int, minute: Int, limit: Int) -> Bool {
+  1 <= i < runs.size
+    and runs[i - 1].end <= minute < runs[i].start
+    and @lost_between(runs[i - 1].end - 1, runs[i].start) <= limit
 }
 
 // Returns those of one day's forgivable minutes that its allowance goes to. A suspension can make a
@@ -97,36 +128,4 @@ pub spec fn is_spent_before(
   forgiven.count() == allowance and every other: Int {
     if forgiven.has(other) { has_priority(other, minute, peaks) }
   }
-}
-
-// Returns the gaps between one run and the next that last at most `limit` minutes.
-fn short_gaps(present: Minutes, limit: GapLimit) -> Minutes {
-  claim every minute: Int {
-    result.has(minute) == is_in_short_gap(present, minute, limit)
-  }
-
-  runs = present.runs
-  var gaps = List<Span>()
-  for next in 1..runs.size {
-    invariant every minute: Int {
-      covers(gaps, minute) == any i in 1..next { is_short_gap_before(runs, i, minute, limit) }
-    }
-
-    gap = Span { start: runs[next - 1].end, end: runs[next].start }
-    if gap.size() <= limit { gaps.push(gap) }
-  }
-
-  Minutes.of(gaps)
-}
-
-spec fn is_in_short_gap(present: Minutes, minute: Int, limit: Int) -> Bool {
-  not present.has(minute) and any before: Int {
-    any after: Int {
-      present.has(before) and present.has(after) and brackets(before, after, minute, limit)
-    }
-  }
-}
-
-spec fn is_short_gap_before(runs: [Span], i: Int, minute: Int, limit: Int) -> Bool {
-  1 <= i < runs.size and brackets(runs[i - 1].end - 1, runs[i].start, minute, limit)
 }

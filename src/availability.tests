@@ -53,6 +53,27 @@ test "a break doesn't count, even if it's connected or brief" {
   expect activity.qualifying(5).runs == [span(100, 110), span(120, 150), span(152, 200)]
 }
 
+test "a signal loss is measured without the breaks in it, however many there are" {
+  activity = Activity {
+    ..absent(),
+    connected: set([(100, 110), (160, 200)]),
+    on_break: set([(105, 120), (122, 140), (141, 158)]),
+  }
+
+  expect activity.forgivable(5) == set([(120, 122), (140, 141), (158, 160)])
+  expect activity.forgivable(4) == set([])
+}
+
+test "a signal during a break parts the losses on each side of it" {
+  activity = Activity {
+    ..absent(),
+    connected: set([(100, 117), (125, 126), (138, 200)]),
+    on_break: set([(120, 135)]),
+  }
+
+  expect activity.forgivable(3) == set([(117, 120), (135, 138)])
+}
+
 test "a suspension counts in a slot, whatever the rider did" {
   activity = Activity { ..absent(), suspended: set([(150, 250)]), on_break: set([(140, 160)]) }
   expect activity.qualifying(5).runs == [span(150, 200)]
