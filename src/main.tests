@@ -4,7 +4,7 @@ import server/scenarios { CommandResult, run_command, start_command }
 import ./clock { time_text }
 import ./model { World, draw_busy_hour, draw_long_weekend, draw_poor_signal }
 import ./payroll { expect_json_line, input_for, summary_of }
-import ./samples { span_json }
+import ./samples { delivery_json, span_json }
 
 const tuesday: Str = embed "../examples/tuesday.json"
 
@@ -100,6 +100,44 @@ test "two seconds of signal in every seven minutes don't earn a guarantee" with 
   expected.add("    14:59 to 15:00, 1 min offline\n")
   with_tool(() => {
     expect run_command("", input: source) == CommandResult { stdout: expected }
+  })
+}
+
+test "a delivery left open all night, and a slot with a mistyped year, are refused" with scenarios {
+  source = """
+    \{{bronze_only}, "riders": [
+      \{"id": "meena",
+        "slots": [{span_json("05T21:00:00", "05T21:30:00")}],
+        "connections": [{span_json("05T21:00:00", "05T21:30:00")}],
+        "deliveries": [{delivery_json("05T21:20:00", "06T08:00:00", 40)}]},
+      \{"id": "naveen",
+        "slots": [\{"start": "2027-01-05T11:00:00+05:30", "end": "2028-01-05T15:00:00+05:30"}],
+        "connections": [{span_json("05T11:00:00", "05T15:00:00")}],
+        "deliveries": []}]}
+    """
+  stderr = `guarantees: "meena" has a delivery from 2027-01-05T21:20:00+05:30 that's over 180 min; `
+    + `"naveen" has a slot from 2027-01-05T11:00:00+05:30 that's over 960 min`
+    + "\n"
+  with_tool(() => {
+    expect run_command(each("", "--json"), input: source) == CommandResult { exit_code: 1, stderr }
+  })
+}
+
+test "exactly the longest slot and delivery are accepted, though rounding adds a minute"
+    with scenarios {
+  source = """
+    \{{bronze_only}, "riders": [\{"id": "meena",
+      "slots": [{span_json("05T06:00:00", "05T22:00:00")}],
+      "connections": [{span_json("05T06:00:00", "05T07:30:00")}],
+      "deliveries": [{delivery_json("05T07:30:30", "05T10:30:30", 120)}]}]}
+    """
+  stdout = """
+    meena, 2027-01-05: Bronze (₹300.00), earned ₹120.00, top-up ₹180.00
+      960 min booked, 271 min qualified, 0 of them at peak
+
+    """
+  with_tool(() => {
+    expect run_command("", input: source) == CommandResult { stdout }
   })
 }
 

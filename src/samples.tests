@@ -35,3 +35,7 @@ pub fn gold() -> Tier {
 pub fn span_json(start: Str, end: Str) -> Text {
   "\{\"start\": \"2027-01-{start}+05:30\", \"end\": \"2027-01-{end}+05:30\"}"
 }
+
+pub fn delivery_json(start: Str, end: Str, pay: Int) -> Text {
+  span_json(start, end).replace("}", ", \"pay\": {pay}}")
+}
