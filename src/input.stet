@@ -29,6 +29,8 @@ data File is Json {
   suspensions: List<Logged> = [],
   forgiven_gap_minutes: GapLimit = default_forgiven_gap,
   forgiven_minutes_per_day: Allowance = default_forgiven_per_day,
+  longest_delivery_minutes: LengthLimit = 180,
+  longest_slot_minutes: LengthLimit = 960,
   day_starts_at: DayStartTime = time.TimeOfDay { hour: 0, minute: 0, second: 0, ms: 0 },
   riders: List<RiderRecord>,
 }
@@ -42,6 +44,7 @@ data RiderRecord is Json {
 }
 
 type RiderId = Text where not it.is_blank(), "can't be blank"
+type LengthLimit = Int where it >= 1
 type DayStartTime = time.TimeOfDay where it.second == 0 and it.ms == 0, "must be a whole minute"
 type WholeMinute = Instant where is_whole_minute(it), "must be a whole minute"
 
@@ -68,6 +71,11 @@ pub fn parse(source: [u8]) -> Input fails json.Error | RepeatedRider {
 
   claim if json.decode_strict<File>(source) fails { fails }
 
+  // No slot or delivery that's over its limit is believed.
+  claim if json.decode_strict<File>(source) returns file {
+    if succeeds { has_possible_lengths(file) }
+  }
+
   file = json.decode_strict<File>(source)
   var riders = Map<Text, Rider>()
   for at, record in file.riders {
@@ -84,6 +92,19 @@ spec fn has_distinct_ids(records: [RiderRecord]) -> Bool {
   every j in 0..records.size {
     every i in 0..j { records[i].id != records[j].id }
   }
+}
+
+spec fn has_possible_lengths(file: File) -> Bool {
+  every rider in file.riders {
+    every it in rider.slots { lasts_at_most(it.start, it.end, file.longest_slot_minutes) }
+      and every it in rider.deliveries {
+        lasts_at_most(it.start, it.end, file.longest_delivery_minutes)
+      }
+  }
+}
+
+spec fn lasts_at_most(start: Instant, end: Instant, minutes: Int) -> Bool {
+  end.micros() - start.micros() <= minutes * 60_000_000
 }
 
 spec fn is_input_for(input: Input, file: File) -> Bool {

@@ -79,11 +79,13 @@ test "by default, five minutes are forgiven, up to 30 a day, and a day starts at
   expect (scheme.forgiven_gap, scheme.forgiven_per_day, scheme.day_start) == (5, 30, 0)
 }
 
-// The message for the sample with one change.
-fn refusal(from: Str, to: Str) -> Text {
-  _ = parse(every_field.replace(from, to)) catch e { return "{e}" }
+fn verdict_on(source: Str) -> Text {
+  _ = parse(source) catch e { return "{e}" }
   "accepted"
 }
+
+// The message for the sample with one change.
+fn refusal(from: Str, to: Str) -> Text { verdict_on(every_field.replace(from, to)) }
 
 test "a mistake is refused, with where it is" {
   expect refusal("42.5", "-1") == `"riders[0].deliveries[0].pay": must be at least 0`
@@ -106,6 +108,58 @@ test "a mistake is refused, with where it is" {
   expect refusal(": 3,", ": -1,") == `"forgiven_gap_minutes": must be at least 0`
   expect refusal(": 12,", ": -1,") == `"forgiven_minutes_per_day": must be at least 0`
   expect refusal("asha", " ") == `"riders[0].id": can't be blank`
+}
+
+// A record's length is this many minutes, and a delivery's may be a microsecond more or less.
+type Length = Int where 1 <= it <= 6
+type Nudge = Int where -1 <= it <= 1
+
+fn noon_plus(micros: Int) -> Text {
+  "2027-01-05T12:{(micros / 60_000_000).zero_pad(2)}:{(micros / 1_000_000 % 60).zero_pad(2)}"
+    + if micros % 1_000_000 == 0 { "+05:30" } else { ".{(micros % 1_000_000).zero_pad(6)}+05:30" }
+}
+
+fn record_json(start: Int, length: Int, rest: Str = "") -> Text {
+  "\{\"start\": \"{noon_plus(start)}\", \"end\": \"{noon_plus(start + length)}\"{rest}}"
+}
+
+test "a file is refused just when it has records that are too long, and each is named" (
+  riders: List<(List<(Length, Length)>, List<(Length, Length, Nudge)>)>,
+  longest_slot: Length,
+  longest_delivery: Length,
+) {
+  var listed = List<Text>(), named = List<Text>()
+  for id, (slots, deliveries) in riders {
+    var slots_json = List<Text>(), deliveries_json = List<Text>()
+    for (minute, length) in slots {
+      start = minute * 60_000_000
+      slots_json.push(record_json(start, length * 60_000_000))
+      if length > longest_slot {
+        named.push("\"{id}\" has a slot from {noon_plus(start)} that's over {longest_slot} min")
+      }
+    }
+
+    for (minute, length, nudge) in deliveries {
+      start = minute * 60_000_000 + 30_000_001
+      deliveries_json.push(record_json(start, length * 60_000_000 + nudge, `, "pay": 1`))
+      if (length, nudge) > (longest_delivery, 0) {
+        named.push(
+          "\"{id}\" has a delivery from {noon_plus(start)} that's over {longest_delivery} min"
+        )
+      }
+    }
+
+    listed.push("""
+      \{"id": "{id}", "connections": [],
+        "slots": [{slots_json.join(",")}], "deliveries": [{deliveries_json.join(",")}]}
+      """)
+  }
+
+  source = """
+    \{"tiers": [], "peaks": [], "riders": [{listed.join(",")}],
+      "longest_slot_minutes": {longest_slot}, "longest_delivery_minutes": {longest_delivery}}
+    """
+  expect verdict_on(source) == if named.is_empty() { "accepted" } else { named.join("; ") }
 }
 
 test "a rider who's listed twice is refused" {
