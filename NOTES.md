@@ -5,7 +5,6 @@
 - **Does a delivery that touches no slot count?** "Always qualifies" is taken at its word, so its time counts, and so does its pay. But a day with nothing booked earns no guarantee.
 - **Does a suspension help a rider who never came?** Yes. Nobody can tell whether they'd have come had it been dry, and a suspension must never cost a guarantee.
 - **Should a suspension make up for deliveries that it stopped outside a slot?** Here it doesn't, since the records can't show them, and only booked minutes are credited. So a rider who needed such minutes for a tier can still miss it after rain. That includes the end of a rained-off delivery that would have run past the slot. The alternative is a fixed credit for a slot that ends in a suspension.
-- **Is there a longest slot or delivery?** The spec gives none, so any length is believed. A delivery that's closed the next morning qualifies all night, and a slot that ends in the wrong year turns that year into one day, with one guarantee. The alternative is to refuse a file with one over some limit.
 - **Will days be paid from separate runs?** Nothing is remembered between them, so rule 3 holds only within a run, and README.md says how to overlap them. The alternatives are an option that names the dates to pay, or a record of what's been paid.
 - **Is any break time paid?** The spec gives no allowance, so a break doesn't qualify. A tier allows for breaks by asking for less than the whole booking.
 
@@ -28,6 +27,7 @@
 - Only booked minutes that wouldn't otherwise qualify use a day's allowance. It goes to peak minutes first, earliest first, and then to the others, earliest first, so a loss may be forgiven in part. What's left over is offline, like any other absence.
 - Seconds are rounded in the rider's favor. A connection, a delivery or a suspension has every minute that it touches, and breaks only those that they fill, in one record or several. A signal loss is measured in the whole minutes that are left.
 - Slots and peaks have to be on whole minutes. A slot, a peak or a delivery that takes no time is refused, and any other such span is ignored.
+- A slot or a delivery is held to its longest length one record at a time, by its exact times. Exactly the limit is accepted, and nothing is ever cut short. `settle` doesn't check the records that a library caller builds without `parse`.
 - A delivery's minutes outside a slot count toward the peak and the share of the booking too. That share is rounded up to a whole minute.
 - A tier doesn't need the ones below it. Of two earned tiers that pay the same, the first listed is named.
 - The minutes listed for a higher tier are all those that could have made the difference by qualifying, so they may add up to more than the rider was short. Neither they nor the minutes short allow for a shorter absence being forgiven, so less time online might have done.

@@ -25,6 +25,7 @@ The input is one JSON object, as in [examples/tuesday.json](examples/tuesday.jso
 | `suspensions` | Optional. The spans in which the company stopped work, for every rider in the file |
 | `forgiven_gap_minutes` | Optional. The longest signal loss that's forgiven, which is 5 by default |
 | `forgiven_minutes_per_day` | Optional. The allowance, which is the most minutes of brief signal loss that are forgiven on one rider's working day. It's 30 by default, and may be 0 |
+| `longest_delivery_minutes`, `longest_slot_minutes` | Optional. They're 180 and 960 by default, and at least 1. A file with a longer delivery or slot is invalid, and the message names every such record by its rider, kind and start |
 | `day_starts_at` | Optional. When a working day starts in India, which is `"00:00"` by default |
 | `riders` | Each has an `id`, and spans for `slots`, `connections`, `deliveries` and optionally `breaks`. A delivery also has its `pay` |
 

@@ -47,6 +47,10 @@ pub type Reason = shortfalls.Reason
 
 // The failures
 pub type EarningsOverflow = settling.EarningsOverflow
+pub type RecordsTooLong = input.RecordsTooLong
+pub type LongRecord = input.LongRecord
+pub type RecordKind = input.RecordKind
+pub type LengthLimit = input.LengthLimit
 pub type RepeatedRider = input.RepeatedRider
 
 // Returns a statement for each day on which the rider has a slot or a delivery, earliest first.
@@ -55,7 +59,9 @@ pub fn settle(scheme: Scheme, rider: Rider) -> List<Statement> fails EarningsOve
 }
 
 // Reads a scheme and its riders from the JSON that the command takes.
-pub fn parse(source: [u8]) -> Input fails json.Error | RepeatedRider { input.parse(source) }
+pub fn parse(source: [u8]) -> Input fails json.Error | RecordsTooLong | RepeatedRider {
+  input.parse(source)
+}
 
 // Returns the minutes that have any of this time. It's for every kind of record but a break.
 pub fn minutes_touched(start: Instant, end: Instant) -> Span? { clock.minutes_touched(start, end) }

@@ -52,6 +52,12 @@ pub fn minutes_filled(start: Instant, end: Instant) -> Span? {
   if first < after { Span { start: first, end: after } } else { none }
 }
 
+// How long it is from `start` to `end`, rounded up. The ends aren't rounded first, so it's over a
+// whole number of minutes just when the exact length is.
+pub fn minutes_taken(start: Instant, end: Instant) -> Int {
+  (end.micros() - start.micros()).ceil_div(micros_per_minute)
+}
+
 pub fn date(minute: Minute) -> time.Date {
   time.Date.from_day_number(minute.floor_div(minutes_per_day))
 }
@@ -64,3 +70,8 @@ pub fn time_text(minute: Minute) -> Text {
 
 // As in 2027-01-05T14:05:00+05:30.
 pub fn timestamp(minute: Minute) -> Text { "{date(minute)}T{time_text(minute)}:00+05:30" }
+
+// The same, with the instant's seconds and any fraction of one.
+pub fn exact_timestamp(instant: Instant) -> Text {
+  time.Timestamp.of(instant).format_with_offset(india_offset)
+}

@@ -22,6 +22,27 @@ RepeatedRider is Shown {
   fn text(self) -> Text { "the rider {json.quote(@id)} is listed twice" }
 }
 
+// The longest that a record may last, in minutes.
+pub type LengthLimit = Int where it >= 1
+pub type RecordKind = slot | delivery
+
+// A record that lasts longer than its kind may, which is `limit` minutes.
+pub data LongRecord { rider: Text, kind: RecordKind, start: Instant, limit: LengthLimit }
+
+LongRecord is Shown {
+  fn text(self) -> Text {
+    start = clock.exact_timestamp(@start)
+    "{json.quote(@rider)} has a {@kind.name} from {start} that's over {@limit} min"
+  }
+}
+
+// It has all of a file's long records, so that they can be corrected at once.
+pub data RecordsTooLong { records: List<LongRecord> }
+
+RecordsTooLong is Shown {
+  fn text(self) -> Text { @records.map(record => "{record}").join("; ") }
+}
+
 // A list that decides most of the pay has no default, so that it can't be left out by mistake.
 data File is Json {
   tiers: List<Tier>,
@@ -44,7 +65,6 @@ data RiderRecord is Json {
 }
 
 type RiderId = Text where not it.is_blank(), "can't be blank"
-type LengthLimit = Int where it >= 1
 type DayStartTime = time.TimeOfDay where it.second == 0 and it.ms == 0, "must be a whole minute"
 type WholeMinute = Instant where is_whole_minute(it), "must be a whole minute"
 
@@ -59,10 +79,13 @@ data DeliveryRecord is Json { start: Instant, end: Instant, pay: Amount }
   where start < end, "must end after it starts"
 
 // An unknown field is refused, since a misspelled "suspensions" would cost riders their guarantees.
-pub fn parse(source: [u8]) -> Input fails json.Error | RepeatedRider {
-  // A file is accepted unless it's malformed or repeats a rider, and then nothing in it is lost.
+pub fn parse(source: [u8]) -> Input fails json.Error | RecordsTooLong | RepeatedRider {
+  // A file is accepted unless it's malformed, has a slot or a delivery that's over its limit, or
+  // repeats a rider, and then nothing in it is lost or cut short.
   claim if json.decode_strict<File>(source) returns file {
-    if has_distinct_ids(file.riders) {
+    if not has_possible_lengths(file) {
+      fails RecordsTooLong
+    } else if has_distinct_ids(file.riders) {
       succeeds and is_input_for(result, file)
     } else {
       fails RepeatedRider
@@ -71,12 +94,10 @@ pub fn parse(source: [u8]) -> Input fails json.Error | RepeatedRider {
 
   claim if json.decode_strict<File>(source) fails { fails }
 
-  // No slot or delivery that's over its limit is believed.
-  claim if json.decode_strict<File>(source) returns file {
-    if succeeds { has_possible_lengths(file) }
-  }
-
   file = json.decode_strict<File>(source)
+  records = file.long_records()
+  if not records.is_empty() { fail RecordsTooLong { records } }
+
   var riders = Map<Text, Rider>()
   for at, record in file.riders {
     invariant has_distinct_ids(file.riders[..at]), are_riders_for(riders, file.riders[..at])
@@ -162,6 +183,37 @@ spec fn is_all_logged(records: [Logged], minute: Int) -> Bool {
   every micro in minute * micros_per_minute..(minute + 1) * micros_per_minute {
     is_logged(records, micro)
   }
+}
+
+fn File.long_records(self) -> List<LongRecord> {
+  claim result.is_empty() == has_possible_lengths(self)
+
+  var found = List<LongRecord>()
+  for rider in @riders {
+    for slot in rider.slots {
+      if clock.minutes_taken(slot.start, slot.end) > @longest_slot_minutes {
+        found.push(LongRecord {
+          rider: rider.id,
+          kind: :slot,
+          start: slot.start,
+          limit: @longest_slot_minutes,
+        })
+      }
+    }
+
+    for delivery in rider.deliveries {
+      if clock.minutes_taken(delivery.start, delivery.end) > @longest_delivery_minutes {
+        found.push(LongRecord {
+          rider: rider.id,
+          kind: :delivery,
+          start: delivery.start,
+          limit: @longest_delivery_minutes,
+        })
+      }
+    }
+  }
+
+  found
 }
 
 fn File.scheme(self) -> Scheme {

@@ -4,6 +4,8 @@ const every_field = `
   {
     "forgiven_gap_minutes": 3,
     "forgiven_minutes_per_day": 12,
+    "longest_delivery_minutes": 19,
+    "longest_slot_minutes": 240,
     "day_starts_at": "04:30",
     "tiers": [
       {"name": "Bronze", "guarantee": 300, "min_minutes": 240},
@@ -102,12 +104,18 @@ test "a mistake is refused, with where it is" {
   expect refusal("2027-01-05T11:00", "0000-01-01T00:00")
     == `"riders[0].slots[0].start": must be from 0001-01-01 to 9999-12-30`
   expect refusal("suspensions", "suspension")
-    == "line 10: suspension isn't allowed here. Did you mean suspensions?"
+    == "line 12: suspension isn't allowed here. Did you mean suspensions?"
   expect refusal("04:30", "04:30:01") == `"day_starts_at": must be a whole minute`
   expect refusal(": 90", ": 101") == `"tiers[1].min_booked_percent": must be 0 to 100`
   expect refusal(": 3,", ": -1,") == `"forgiven_gap_minutes": must be at least 0`
   expect refusal(": 12,", ": -1,") == `"forgiven_minutes_per_day": must be at least 0`
+  expect refusal(": 19,", ": 0,") == `"longest_delivery_minutes": must be at least 1`
+  expect refusal(": 240,\n", ": 0,\n") == `"longest_slot_minutes": must be at least 1`
   expect refusal("asha", " ") == `"riders[0].id": can't be blank`
+}
+
+test "a limit may be as large as any number" {
+  expect refusal(": 19,", ": {Int.max_value()},") == "accepted"
 }
 
 // A record's length is this many minutes, and a delivery's may be a microsecond more or less.

@@ -63,6 +63,7 @@ test "a day with nothing booked isn't said to be 0 minutes short of a tier" with
     {
       "tiers": [{"name": "Bronze", "guarantee": 300, "min_minutes": 240}],
       "peaks": [],
+      "longest_delivery_minutes": 360,
       "riders": [{"id": "asha", "slots": [], "connections": [], "deliveries": [
         {"start": "2027-01-05T08:00:00+05:30", "end": "2027-01-05T14:00:00+05:30", "pay": 10}
       ]}]

@@ -47,9 +47,10 @@ fn records_json(world: World, edit rng: random.Rng, is_wanted: fn(Kind) -> Bool)
   "[" + wanted.map(record => record_json(record, wanted, edit rng)).join(",") + "]"
 }
 
-// The scheme is that of the first rider's world.
+// The scheme is that of the first rider's world, and its limits allow the longest record.
 pub fn input_for(riders: [(Text, World)], edit rng: random.Rng) -> Text {
   world = riders[0].1
+  longest = riders.flat_map(((_, own)) => own.records.map(record => record.length)).max() else 1
   var tiers = List<Text>(), records = List<Text>()
   for index, terms in world.terms {
     tiers.push("""
@@ -74,6 +75,7 @@ pub fn input_for(riders: [(Text, World)], edit rng: random.Rng) -> Text {
       "suspensions": {records_json(world, edit rng, kind => kind == :suspension)},
       "forgiven_gap_minutes": {world.gap},
       "forgiven_minutes_per_day": {world.allowance},
+      "longest_slot_minutes": {longest}, "longest_delivery_minutes": {longest},
       "day_starts_at": "{(world.day_start / 60).zero_pad(2)}:{(world.day_start % 60).zero_pad(2)}",
       "riders": [{records.join(",")}]}
     """

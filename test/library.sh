@@ -26,6 +26,12 @@ fn main() {
     }
   }
 
+  // It refuses the same files as the command.
+  _ = guarantees.parse(tuesday.replace("06T01:10", "06T08:00")) catch e {
+    guarantees.RecordsTooLong(refused) = e else fail e
+    for record in refused.records { Console.print("{record.rider}'s {record.kind.name} is too long") }
+  }
+
   // A caller can also build the records without any JSON.
   slot = guarantees.minutes_touched(at("11:00:00"), at("15:00:00")) else panic("it takes time")
   trip = guarantees.minutes_touched(at("14:40:30"), at("15:04:30")) else panic("it takes time")
@@ -48,6 +54,7 @@ cat > expected <<'END'
 asha is owed 374.50 for 2027-01-05
 imran is owed 140.00 for 2027-01-05
 meena is owed 0.00 for 2027-01-05
+meena's delivery is too long
 225 min, away at 2027-01-05T12:00:00+05:30
 END
 stet run src/main.stet > out
