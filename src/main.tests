@@ -142,6 +142,38 @@ test "exactly the longest slot and delivery are accepted, though rounding adds a
   })
 }
 
+// The delivery runs from Tuesday's slot into Wednesday's.
+fn night_shift() -> Text {
+  monday = span_json("04T11:00:00", "04T15:00:00")
+  """
+    \{{bronze_only}, "riders": [\{"id": "farah",
+      "slots": [
+        {span_json("05T20:30:00", "06T00:00:00")}, {span_json("06T00:00:00", "06T04:00:00")}, {monday}],
+      "connections": [{span_json("05T20:30:00", "06T04:00:00")}, {monday}],
+      "deliveries": [{delivery_json("05T23:50:00", "06T00:30:00", 60)}]}]}
+    """
+}
+
+test "daily runs pay for a delivery that crosses midnight only once" with scenarios {
+  first = """
+    farah, 2027-01-05: no guarantee, earned ₹60.00, top-up ₹0.00
+      210 min booked, 210 min qualified, 0 of them at peak
+      Bronze (₹300.00) was out of reach of the slots booked
+
+    """
+  second = """
+    farah, 2027-01-06: Bronze (₹300.00), earned ₹0.00, top-up ₹300.00
+      240 min booked, 240 min qualified, 0 of them at peak
+
+    """
+  with_tool(() => {
+    expect run_command("--from 2027-01-05 --to 2027-01-05", input: night_shift())
+      == CommandResult { stdout: first }
+    expect run_command("--from 2027-01-06 --to 2027-01-06", input: night_shift())
+      == CommandResult { stdout: second }
+  })
+}
+
 test "bad input prints no statement, even for the riders before it" with scenarios {
   twice = tuesday.replace("meena", "asha")
   huge = tuesday.replace(": 170", ": 90000000000000000").replace(": 150", ": 90000000000000000")
