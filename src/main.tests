@@ -1,8 +1,9 @@
 // These tests run the real main on a simulated machine.
 import random
+import time
 import server/scenarios { CommandResult, run_command, start_command }
 import ./clock { time_text }
-import ./model { World, draw_busy_hour, draw_long_weekend, draw_poor_signal }
+import ./model { Outcome, World, draw_busy_hour, draw_long_weekend, draw_poor_signal }
 import ./payroll { expect_json_line, input_for, summary_of }
 import ./samples { delivery_json, span_json }
 
@@ -237,6 +238,54 @@ test "what's printed for a file with odd seconds agrees with the model" with sce
     for _ in 0..20 {
       expect_payroll_to_agree(draw_long_weekend(edit rng), edit rng)
       expect_payroll_to_agree(draw_poor_signal(edit rng), edit rng)
+    }
+  })
+}
+
+fn date_option(name: Str, day: Int?) -> Text {
+  if day is some(number) { " {name} {time.Date.from_day_number(number)}" } else { "" }
+}
+
+// Runs the command for these dates, and expects the model's statements for all of `history`.
+fn expect_dates_to_agree(source: Str, history: [Outcome], from: Int?, to: Int?) {
+  chosen = history.filter(it => (from else it.day) <= it.day <= (to else it.day))
+  dates = date_option("--from", from) + date_option("--to", to)
+  printed = run_command("--json{dates}", input: source)
+  expect (printed.exit_code, printed.stderr, printed.stdout.lines().size) == (0, "", chosen.size)
+  for index, line in printed.stdout.lines() { expect_json_line(line, "asha", chosen[index]) }
+}
+
+test "any choice of dates prints just their statements, unchanged" with scenarios {
+  with_tool(() => {
+    var rng = random.new(6)
+    for _ in 0..20 {
+      world = draw_long_weekend(edit rng)
+      source = input_for([("asha", world)], edit rng)
+      history = world.outcomes()
+      from = history[0].day - 1 + rng.below(6)
+      to = from + rng.below(3)
+      expect_dates_to_agree(source, history, from, to)
+      expect_dates_to_agree(source, history, from, none)
+      expect_dates_to_agree(source, history, none, to)
+    }
+  })
+}
+
+// This is the daily run in README.md, which is for records that don't last over a day.
+test "daily runs, each with the day on either side, add up to the whole history" with scenarios {
+  with_tool(() => {
+    var rng = random.new(7)
+    for _ in 0..30 {
+      drawn = draw_long_weekend(edit rng)
+      world = World { ..drawn, records: drawn.records.filter(it => it.length <= 24 * 60) }
+      history = world.outcomes()
+      for day in history[0].day - 1..history[0].day + 6 {
+        start = (day - 1) * 24 * 60 + world.day_start
+        nearby =
+          world.records.filter(it => it.start < start + 72 * 60 and it.start + it.length > start)
+        source = input_for([("asha", World { ..world, records: nearby })], edit rng)
+        expect_dates_to_agree(source, history, day, day)
+      }
     }
   })
 }
