@@ -5,23 +5,23 @@
 - **Does a delivery that touches no slot count?** "Always qualifies" is taken at its word, so its time counts, and so does its pay. But a day with nothing booked earns no guarantee.
 - **Does a suspension help a rider who never came?** Yes. Nobody can tell whether they'd have come had it been dry, and a suspension must never cost a guarantee.
 - **Should a suspension make up for deliveries that it stopped outside a slot?** Here it doesn't, since the records can't show them, and only booked minutes are credited. So a rider who needed such minutes for a tier can still miss it after rain. That includes the end of a rained-off delivery that would have run past the slot. The alternative is a fixed credit for a slot that ends in a suspension.
-- **Will days be paid from separate runs?** Nothing is remembered between them, so rule 3 holds only within a run, and README.md says how to overlap them. The alternatives are an option that names the dates to pay, or a record of what's been paid.
 - **Is any break time paid?** The spec gives no allowance, so a break doesn't qualify. A tier allows for breaks by asking for less than the whole booking.
 
 ## Rules that must always hold
 1. Every minute that I spend on a delivery counts, even with no signal, and even past the end of my slot.
 2. A company suspension never costs me a guarantee.
-3. No minute supports two top-ups.
+3. No minute supports two top-ups. Nothing is remembered between runs, so across runs this relies on the daily run in README.md.
 4. If my earnings fall short of my guarantee, the top-up brings them to exactly that amount. Otherwise there's no top-up.
 5. I get the best guarantee that I earned, and none that I didn't.
 6. A brief signal loss counts against me only once my day's allowance is used up, and no day is forgiven more than that.
 7. The minutes that I'm told cost me a higher tier are ones that I booked and missed, and with them I'd have earned it.
+8. Choosing dates never changes what a statement says.
 
 ## Other rules
 - A working day runs for 24 hours from `day_starts_at`, by the clock in India. It stays open for a slot that started in it, and then for an unbroken run of deliveries, until they stop or another slot begins. That run may start in the minute that the slot ends.
 - A minute that's booked twice counts once, for the earlier day. What's left of the later slot goes to the date on which that earlier day ends.
 - A delivery's whole pay goes to the day that it starts in. Each listed delivery is paid, even if two have the same times, since orders can be batched.
-- A rider gets a statement for each day that has a slot or a delivery.
+- A rider gets a statement for each day that has a slot or a delivery. `--from` and `--to` go by the statement's own date, even if its day runs into the next.
 - A signal loss is forgiven only if the rider is connected, delivering or under suspension on both sides of it. So coming late or leaving early isn't forgiven. A loss that's over the limit is lost whole.
 - A break's minutes are left out when a signal loss is measured, and the rest, before and after the break, is one loss. A break is no signal, but a connection during one is.
 - Only booked minutes that wouldn't otherwise qualify use a day's allowance. It goes to peak minutes first, earliest first, and then to the others, earliest first, so a loss may be forgiven in part. What's left over is offline, like any other absence.

@@ -14,7 +14,7 @@ Among other riders, that prints:
         12:30 to 12:50, 20 min offline at peak
         20:00 to 20:15, 15 min on a break at peak
 
-With no file, it reads standard input. With `--json`, it prints a line of JSON for each rider's day. It exits with 1 for invalid input, and then prints no statements, with 2 for a wrong option or a file that can't be read, and with 3 if output was lost, or 141 if it went to a pipe that was closed.
+With no file, it reads standard input. With `--json`, it prints a line of JSON for each rider's day. It exits with 1 for invalid input, and then prints no statements, with 2 for a wrong option, a bad date, a `--from` that's later than `--to` or a file that can't be read, and with 3 if output was lost, or 141 if it went to a pipe that was closed.
 
 The input is one JSON object, as in [examples/tuesday.json](examples/tuesday.json). A span is `{"start": …, "end": …}`, in RFC 3339 with an offset. Spans may overlap, and be in any order.
 
@@ -29,8 +29,16 @@ The input is one JSON object, as in [examples/tuesday.json](examples/tuesday.jso
 | `day_starts_at` | Optional. When a working day starts in India, which is `"00:00"` by default |
 | `riders` | Each has an `id`, and spans for `slots`, `connections`, `deliveries` and optionally `breaks`. A delivery also has its `pay` |
 
-Nothing is remembered between runs. So pay each day from one run only, and leave in the slots that were rained off. Give that run the records of the day before and the day after too, and don't pay those two from it. They decide where the day begins and ends, and without them a delivery that runs into the next day's slot counts toward both days.
+### A daily run
+`--from` and `--to` print only the statements dated within them, inclusive, and either may be left out. The whole file is still checked and used. If no statement is left, the run prints nothing and exits with 0. To pay Tuesday, give it every record that touches Monday, Tuesday or Wednesday, including the slots that were rained off:
 
+    tmp/main --json --from 2027-01-05 --to 2027-01-05 monday-to-wednesday.json
+
+The days on each side decide where Tuesday begins and ends. Without them, a delivery that runs into the next day's slot counts toward both days. If a slot, a break or a run of deliveries lasts over a day, give it the day beyond that too.
+
+Nothing is remembered between runs. So a date that's chosen in two runs is printed in both, and it's up to payroll to pay each date once.
+
+### Speed
 A week of 10,000 riders (270 MB) takes about a second and 420 MB of memory. One rider's time grows with the square of their history, from 0.3 seconds for ten years to 40 for a hundred.
 
 ## The library

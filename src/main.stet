@@ -1,4 +1,4 @@
-// guarantees [--json] [FILE]
+// guarantees [--json] [--from DATE] [--to DATE] [FILE]
 //
 // Reads a scheme and its riders' records, and prints a statement for each rider's working day.
 
@@ -7,6 +7,7 @@ must only panic explicitly
 import cli
 import io
 import system
+import time
 import ./guarantees
 import ./input
 import ./json_report
@@ -15,25 +16,46 @@ import ./text_report
 // Works out riders' guarantees and top-ups from a JSON file, or from standard input.
 data Options {
   file: cli.File?,
-  as_json: Bool,  // print a line of JSON for each rider's day
+  as_json: Bool,     // print a line of JSON for each rider's day
+  from: time.Date?,  // print no statement dated before this, as in 2027-01-05
+  to: time.Date?,    // print no statement dated after this
+} where not is_later(from, to), "--from is later than --to"
+
+Options is cli.Cli {
+  file as "FILE", as_json as "--json", from as "--from DATE", to as "--to DATE"
 }
 
-Options is cli.Cli { file as "FILE", as_json as "--json" }
+// This is false if either date is left out.
+fn is_later(date: time.Date?, other: time.Date?) -> Bool {
+  date is some(a) and other is some(b) and a.is_after(b)
+}
+
+spec fn is_within(date: time.Date, from: time.Date?, to: time.Date?) -> Bool {
+  (from else date).day_number() <= date.day_number() <= (to else date).day_number()
+}
 
 // The ways that a run can fail. Each one holds the message for the user.
 type Failure = invalid_input(Text) | read_failed(Text) | write_failed(Text)
 
 // The whole report is made before any is printed, so bad input never leaves part of a payout.
-fn report(source: [u8], describe: fn(Str, guarantees.Statement) -> Text) -> Text {
-  // It has each rider's statements once, in order, and nothing else. It only fails if the input or
-  // a rider is refused.
+// Every day is settled, whatever the dates, since one day's work can decide where another begins.
+fn report(
+  source: [u8],
+  from: time.Date?,
+  to: time.Date?,
+  describe: fn(Str, guarantees.Statement) -> Text,
+) -> Text {
+  // It has each rider's statements for these dates once, in order, and nothing else. The dates have
+  // no say in what a statement says, or in whether the input or a rider is refused.
   claim if input.parse(source) returns given {
     riders = given.riders.entry_list()
     succeeds == every rider in riders { guarantees.settle(given.scheme, rider.value) succeeds }
       and if succeeds {
         result.bytes == riders.flat_map(rider => {
           statements = guarantees.settle(given.scheme, rider.value) catch _ { [] }
-          statements.flat_map(statement => describe(rider.key, statement).bytes)
+          statements
+            .filter(statement => is_within(statement.day.date, from, to))
+            .flat_map(statement => describe(rider.key, statement).bytes)
         })
       }
   }
@@ -47,7 +69,10 @@ fn report(source: [u8], describe: fn(Str, guarantees.Statement) -> Text) -> Text
       fail Failure.invalid_input("{id}: {e}")
     }
 
-    for statement in statements { text.add(describe(id, statement)) }
+    for statement in statements {
+      date = statement.day.date
+      if not is_later(from, date) and not is_later(date, to) { text.add(describe(id, statement)) }
+    }
   }
 
   text
@@ -58,9 +83,13 @@ fn run(options: Options) {
   claim if succeeds {
     any io.Reader.read_all(_, _) returned source {
       if options.as_json {
-        if report(source, json_report.describe) returns lines { io.printed() == lines.bytes }
+        if report(source, options.from, options.to, json_report.describe) returns lines {
+          io.printed() == lines.bytes
+        }
       } else {
-        if report(source, text_report.describe) returns text { io.printed() == text.bytes }
+        if report(source, options.from, options.to, text_report.describe) returns text {
+          io.printed() == text.bytes
+        }
       }
     }
   }
@@ -76,9 +105,9 @@ fn run(options: Options) {
   }
 
   output = if options.as_json {
-    report(source, json_report.describe)
+    report(source, options.from, options.to, json_report.describe)
   } else {
-    report(source, text_report.describe)
+    report(source, options.from, options.to, text_report.describe)
   }
 
   io.with_stdout(print => print(output)) catch e {

@@ -175,6 +175,36 @@ test "daily runs pay for a delivery that crosses midnight only once" with scenar
   })
 }
 
+test "dates with no statement print nothing" with scenarios {
+  dates = each("--from 2027-01-07", "--to 2027-01-03", "--json --from 2027-01-07")
+  with_tool(() => {
+    expect run_command(dates, input: night_shift()) == CommandResult {}
+  })
+}
+
+test "a bad date, or dates in the wrong order, are a wrong option" with scenarios {
+  with_tool(() => {
+    expect run_command("--from 2027-01-06 --to 2027-01-05", input: night_shift()) == CommandResult {
+      exit_code: 2,
+      stderr: "guarantees: --from is later than --to (see --help)\n",
+    }
+
+    option = each("--from", "--to")
+    date = each("2027-02-29", "2027-1-5", "05-01-2027", "2027-01-05T00:00:00Z", "")
+    refused = run_command("in {option} {date}")
+    expect (refused.exit_code, refused.stdout) == (2, "") and refused.stderr.contains(option)
+  })
+}
+
+test "a fault outside the chosen dates still refuses the file" with scenarios {
+  too_long = tuesday.replace("06T01:10", "06T08:00")
+  huge = tuesday.replace(": 170", ": 90000000000000000").replace(": 150", ": 90000000000000000")
+  with_tool(() => {
+    refused = run_command("--from 2027-02-01", input: each(too_long, huge))
+    expect (refused.exit_code, refused.stdout) == (1, "") and refused.stderr.contains("meena")
+  })
+}
+
 test "bad input prints no statement, even for the riders before it" with scenarios {
   twice = tuesday.replace("meena", "asha")
   huge = tuesday.replace(": 170", ": 90000000000000000").replace(": 150", ": 90000000000000000")
@@ -209,7 +239,7 @@ test "damaged input is settled or refused, and never panics" (position: u16, new
   var source = copy tuesday.bytes
   index = Int(position) % source.size
   if new_byte is some(byte) { source[index] = byte } else { source.truncate(index) }
-  _ = report(source, text_report.describe) catch e { expect e is :invalid_input(_) }
+  _ = report(source, none, none, text_report.describe) catch e { expect e is :invalid_input(_) }
 }
 
 // The second rider is the first with no signal at all, so that mixing them up would show.
