@@ -74,30 +74,48 @@ pub fn Activity.forgivable(self, limit: GapLimit) -> Minutes {
   @brief_gaps(limit).without(@on_break).intersection(@booked)
 }
 
-// Returns the gaps in the rider's presence that have at most `limit` minutes outside a break.
 fn Activity.brief_gaps(self, limit: GapLimit) -> Minutes {
   claim every minute: Int {
     result.has(minute) == (not @is_present(minute) and @is_in_brief_loss(minute, limit))
   }
 
   runs = @connected.union(@delivering).union(@suspended).runs
+  prove every minute: Int { @is_present(minute) == covers(runs, minute) }
   var gaps = List<Span>()
   for next in 1..runs.size {
     invariant every minute: Int {
-      covers(gaps, minute) == any i in 1..next { @is_brief_gap_before(runs, i, minute, limit) }
+      covers(gaps, minute)
+        == (runs.size > 0
+          and minute < runs[next - 1].end
+          and not @is_present(minute)
+          and @is_in_brief_loss(minute, limit))
     }
 
     gap = Span { start: runs[next - 1].end, end: runs[next].start }
-    if gap.size() - @on_break.inside(gap).count() <= limit { gaps.push(gap) }
+    if @is_brief(gap, limit) { gaps.push(gap) }
   }
 
   Minutes.of(gaps)
 }
 
-spec fn Activity.is_brief_gap_before(self, runs: [Span], i: Int, minute: Int, limit: Int) -> Bool {
-  1 <= i < runs.size
-    and runs[i - 1].end <= minute < runs[i].start
-    and @lost_between(runs[i - 1].end - 1, runs[i].start) <= limit
+// Whether a gap from one presence to the next has at most `limit` minutes outside a break.
+fn Activity.is_brief(self, gap: Span, limit: GapLimit) -> Bool {
+  proved require @is_present(gap.start - 1), @is_present(gap.end)
+  proved require every minute in gap.start..gap.end { not @is_present(minute) }
+  claim every minute in gap.start..gap.end { @is_in_brief_loss(minute, limit) == result }
+
+  on_break = @on_break.inside(gap)
+  proof minutes.count_is_within(on_break, gap)
+  prove @lost_between(gap.start - 1, gap.end) == gap.size() - on_break.count()
+  prove every before: Int {
+    every after: Int {
+      if before < gap.start and gap.end <= after {
+        @lost_between(before, after) >= @lost_between(gap.start - 1, gap.end)
+      }
+    }
+  }
+
+  gap.size() - on_break.count() <= limit
 }
 
 // Returns those of one day's forgivable minutes that its allowance goes to. A suspension can make a
@@ -115,7 +133,16 @@ pub fn forgive(forgivable: Minutes, peaks: Minutes, allowance: Allowance) -> Min
   }
 
   at_peak = forgivable.intersection(peaks).earliest(allowance)
-  at_peak.union(forgivable.without(peaks).earliest(allowance - at_peak.count()))
+  off_peak = forgivable.without(peaks).earliest(allowance - at_peak.count())
+  forgiven = at_peak.union(off_peak)
+  proof minutes.parts_are_no_larger(at_peak, off_peak, Minutes.of([]), forgiven)
+  proof minutes.cover_is_no_smaller(at_peak, off_peak, Minutes.of([]), forgiven)
+  prove forgiven.count() == at_peak.count() + off_peak.count()
+  prove every minute: Int {
+    if off_peak.has(minute) { off_peak.count() > 0 }
+  }
+
+  forgiven
 }
 
 // Whether the whole allowance went to minutes that have priority over this one.
@@ -127,5 +154,28 @@ pub spec fn is_spent_before(
 ) -> Bool {
   forgiven.count() == allowance and every other: Int {
     if forgiven.has(other) { has_priority(other, minute, peaks) }
+  }
+}
+
+// Whether this has the same booking as `other`, and is nowhere worse for the rider.
+pub spec fn Activity.is_no_worse_than(self, other: Activity) -> Bool {
+  every minute: Int {
+    @booked.has(minute) == other.booked.has(minute)
+      and (@qualifies_outright(minute) or not other.qualifies_outright(minute))
+      and (@is_present(minute) or not other.is_present(minute))
+      and (other.is_lost(minute) or not @is_lost(minute))
+      and (@suspended.has(minute) or other.on_break.has(minute) or not @on_break.has(minute))
+  }
+}
+
+// A loss can only get shorter, so a minute that could be forgiven still can, or doesn't need to be.
+pub proof fn forgivable_stays_so(worse: Activity, better: Activity, minute: Int, limit: Int) {
+  require better.is_no_worse_than(worse), worse.is_forgivable(minute, limit)
+  claim better.qualifies_outright(minute) or better.is_forgivable(minute, limit)
+
+  prove every before: Int {
+    every after: Int {
+      better.lost_between(before, after) <= worse.lost_between(before, after)
+    }
   }
 }

@@ -6,7 +6,8 @@ import ./availability { Activity, Allowance, GapLimit, forgive, is_spent_before 
 import ./days { DayStart, WorkingDay, is_whole_day }
 import ./minutes { Minutes, Span, covers }
 import ./shortfalls {
-  Absence, Missed, Shortfall, blames_fairly, counts_exactly, explain, is_absent, would_earn,
+  Absence, Missed, Shortfall, blames_fairly, counts_exactly, explain, is_absent, is_labeled_truly,
+  would_earn,
 }
 import ./tiers { Amount, Tally, Tier, best_earned, earns, is_best, tiers_above, top_up }
 
@@ -132,22 +133,28 @@ pub spec fn is_delivering(rider: Rider, minute: Int) -> Bool {
 }
 
 pub spec fn has_right_minutes(statement: Statement, scheme: Scheme, rider: Rider) -> Bool {
-  every minute: Int {
-    statement.booked.has(minute) == (statement.day.span.has(minute) and covers(rider.slots, minute))
+  has_minutes_of(statement, scheme, activity_of(scheme, rider))
+}
+
+pub spec fn has_minutes_of(statement: Statement, scheme: Scheme, activity: Activity) -> Bool {
+  has_right_forgiveness(statement, scheme, activity) and every minute: Int {
+    is_today = statement.day.span.has(minute)
+    statement.booked.has(minute) == (is_today and activity.booked.has(minute))
       and statement.qualifying.has(minute)
-        == (statement.forgiven.has(minute)
-          or (statement.day.span.has(minute)
-            and activity_of(scheme, rider).qualifies_outright(minute)))
+        == (statement.forgiven.has(minute) or (is_today and activity.qualifies_outright(minute)))
       and statement.qualifying_peak.has(minute)
         == (statement.qualifying.has(minute) and scheme.peaks.has(minute))
-  } and has_right_forgiveness(statement, scheme, rider)
+  }
 }
 
 // The day's forgivable minutes are forgiven in order of priority, until its allowance is spent.
-pub spec fn has_right_forgiveness(statement: Statement, scheme: Scheme, rider: Rider) -> Bool {
+pub spec fn has_right_forgiveness(
+  statement: Statement,
+  scheme: Scheme,
+  activity: Activity,
+) -> Bool {
   statement.forgiven.count() <= scheme.forgiven_per_day and every minute: Int {
-    if statement.day.span.has(minute)
-        and activity_of(scheme, rider).is_forgivable(minute, scheme.forgiven_gap) {
+    if statement.day.span.has(minute) and activity.is_forgivable(minute, scheme.forgiven_gap) {
       statement.forgiven.has(minute)
         or is_spent_before(minute, statement.forgiven, scheme.peaks, scheme.forgiven_per_day)
     } else {
@@ -242,6 +249,21 @@ fn statement_for(
   forgivable: Minutes,
   earnings: Amount,
 ) -> Statement {
+  proved require every minute: Int {
+    outright.has(minute) == activity.qualifies_outright(minute)
+      and forgivable.has(minute) == activity.is_forgivable(minute, scheme.forgiven_gap)
+  }
+
+  claim result.day == day, result.earnings == earnings
+  claim has_minutes_of(result, scheme, activity), has_right_reasons(result, scheme)
+  claim is_best(result.tier, scheme.tiers, result.tally())
+  claim result.top_up == top_up(result.guarantee(), earnings)
+  claim every shortfall in result.higher_tiers {
+    counts_exactly(shortfall, result.tally()) and every absence in shortfall.absences {
+      is_labeled_truly(absence, result.missed, activity.on_break)
+    }
+  }
+
   booked = activity.booked.inside(day.span)
   peaks = scheme.peaks.inside(day.span)
   forgiven = forgive(forgivable.inside(day.span), peaks, scheme.forgiven_per_day)

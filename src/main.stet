@@ -53,9 +53,13 @@ fn report(
       and if succeeds {
         result.bytes == riders.flat_map(rider => {
           statements = guarantees.settle(given.scheme, rider.value) catch _ { [] }
-          statements
-            .filter(statement => is_within(statement.day.date, from, to))
-            .flat_map(statement => describe(rider.key, statement).bytes)
+          statements.flat_map(statement => {
+            if is_within(statement.day.date, from, to) {
+              describe(rider.key, statement).bytes
+            } else {
+              []
+            }
+          })
         })
       }
   }

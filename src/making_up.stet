@@ -98,19 +98,17 @@ proof fn shortfall_comes_true(
     minutes.cover_is_no_smaller(before.qualifying_peak, missed.peak, nothing, after.qualifying_peak)
     prove not would_earn(tier, tally, missed.peak.count(), missed.off_peak.count())
   } else if makes_up(shortfall.absences, rider, retry) {
-    prove every minute: Int {
-      if before.qualifying.has(minute) or is_absent(shortfall.absences, minute) {
-        after.qualifying.has(minute)
-      }
-    }
-
-    minutes.parts_are_no_larger(before.qualifying_peak, missed.peak, nothing, after.qualifying_peak)
+    prove activity_of(scheme, retry).is_no_worse_than(activity_of(scheme, rider))
 
     // The listed minutes add to the total. They're the peak ones if those are enough, or else all.
     if would_earn(tier, tally, max(tier.min_peak_minutes - tally.peak, 0), 0) {
-      minutes.parts_are_no_larger(before.qualifying, missed.peak, nothing, after.qualifying)
+      better_records_count_no_less(
+        scheme, rider, before, scheme, retry, after, missed.peak, nothing,
+      )
     } else {
-      minutes.parts_are_no_larger(before.qualifying, missed.peak, missed.off_peak, after.qualifying)
+      better_records_count_no_less(
+        scheme, rider, before, scheme, retry, after, missed.peak, missed.off_peak,
+      )
     }
   }
 }

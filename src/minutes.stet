@@ -128,19 +128,31 @@ fn Minutes.complement(self) -> Minutes {
 // Returns the set's first `most` minutes, or all of them if it has fewer.
 pub fn Minutes.earliest(self, most: Int) -> Minutes {
   require most >= 0
-  claim result.count() == min(most, @count())
+  claim result.count() <= most
   claim every minute: Int {
-    result.has(minute) == (@has(minute) and covered_before(@runs, minute) < most)
+    if result.has(minute) { @has(minute) }
+  }
+
+  claim every minute: Int {
+    if @has(minute) and not result.has(minute) {
+      result.count() == most and every run in result.runs { run.end <= minute }
+    }
   }
 
   var runs = List<Span>(), left = most
-  for run in @runs {
-    if left == 0 { break }
-    size = min(run.size(), left)
-    runs.push(Span { start: run.start, end: run.start + size })
-    left -= size
+  for at, run in @runs {
+    invariant runs == @runs[..at], 0 <= left, left == most - runs.sum(it => it.end - it.start)
+
+    if run.size() > left {
+      if left > 0 { runs.push(Span { start: run.start, end: run.start + left }) }
+      break
+    }
+
+    runs.push(run)
+    left -= run.size()
   }
 
+  proof sizes_add_up(runs, last_minute)
   Minutes { runs }
 }
 
@@ -240,4 +252,44 @@ pub proof fn cover_is_no_smaller(a: Minutes, b: Minutes, c: Minutes, whole: Minu
   }
 
   claim a.count() + b.count() + c.count() >= whole.count()
+}
+
+// A set within a span can be counted by looking at just that span's minutes.
+pub proof fn count_is_within(set: Minutes, span: Span) {
+  require every minute: Int {
+    if set.has(minute) { span.has(minute) }
+  }
+
+  claim set.count() == range_list(span.start, span.end).count(minute => set.has(minute))
+
+  covered_up_to(set, span, last_minute)
+}
+
+proof fn covered_up_to(set: Minutes, span: Span, end: Int) {
+  decreases end - first_minute
+  require every minute: Int {
+    if set.has(minute) { span.has(minute) }
+  }
+
+  claim covered_before(set.runs, end)
+    == range_list(span.start, min(end, span.end)).count(minute => set.has(minute))
+
+  if end > first_minute { covered_up_to(set, span, end - 1) }
+}
+
+// The same, where the whole has lost some minutes and holds a fourth set in their place.
+pub proof fn traded_parts_are_no_larger(
+  a: Minutes,
+  b: Minutes,
+  c: Minutes,
+  gained: Minutes,
+  lost: Minutes,
+  whole: Minutes,
+) {
+  require every minute: Int {
+    Int(a.has(minute)) + Int(b.has(minute)) + Int(c.has(minute)) + Int(gained.has(minute))
+      <= Int(whole.has(minute)) + Int(lost.has(minute))
+  }
+
+  claim a.count() + b.count() + c.count() + gained.count() <= whole.count() + lost.count()
 }

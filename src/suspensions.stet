@@ -57,10 +57,8 @@ proof fn day_is_no_worse(
   claim after.guarantee() >= before.guarantee() and after.top_up >= before.top_up
 
   minutes.subset_is_no_larger(before.booked, after.booked)
-  minutes.subset_is_no_larger(before.qualifying, after.qualifying)
-
-  // A tier may also ask for peak minutes, and none of those is lost either.
-  minutes.subset_is_no_larger(before.qualifying_peak, after.qualifying_peak)
+  spec nothing = Minutes.of([])
+  better_records_count_no_less(dry, stayed, before, wet, left, after, nothing, nothing)
 }
 
 // Rain also stops deliveries. So here the two worlds may differ in those too, in any minute that's
@@ -117,8 +115,6 @@ proof fn guarantee_is_no_worse(
   claim after.guarantee() >= before.guarantee()
 
   minutes.subset_is_no_larger(before.booked, after.booked)
-  minutes.subset_is_no_larger(before.qualifying, after.qualifying)
-
-  // A tier may also ask for peak minutes, and none of those is lost either.
-  minutes.subset_is_no_larger(before.qualifying_peak, after.qualifying_peak)
+  spec nothing = Minutes.of([])
+  better_records_count_no_less(dry, stayed, before, wet, left, after, nothing, nothing)
 }
