@@ -81,10 +81,11 @@ data DeliveryRecord is Json { start: Instant, end: Instant, pay: Amount }
 // An unknown field is refused, since a misspelled "suspensions" would cost riders their guarantees.
 pub fn parse(source: [u8]) -> Input fails json.Error | RecordsTooLong | RepeatedRider {
   // A file is accepted unless it's malformed, has a slot or a delivery that's over its limit, or
-  // repeats a rider, and then nothing in it is lost or cut short.
+  // repeats a rider, and then nothing in it is lost or cut short. Every record that's over its
+  // limit is named, and no other.
   claim if json.decode_strict<File>(source) returns file {
     if not has_possible_lengths(file) {
-      fails RecordsTooLong
+      fails RecordsTooLong(refusal) and are_all_long_records(refusal.records, file)
     } else if has_distinct_ids(file.riders) {
       succeeds and is_input_for(result, file)
     } else {
@@ -121,6 +122,24 @@ spec fn has_possible_lengths(file: File) -> Bool {
       and every it in rider.deliveries {
         lasts_at_most(it.start, it.end, file.longest_delivery_minutes)
       }
+  }
+}
+
+// Whether these are just the file's slots and deliveries that are over their limits.
+spec fn are_all_long_records(records: [LongRecord], file: File) -> Bool {
+  every record: LongRecord {
+    records.has(record) == any rider in file.riders { is_long_record_of(record, rider, file) }
+  }
+}
+
+spec fn is_long_record_of(record: LongRecord, rider: RiderRecord, file: File) -> Bool {
+  record.rider == rider.id and match record.kind {
+    :slot => record.limit == file.longest_slot_minutes and any it in rider.slots {
+      it.start == record.start and not lasts_at_most(it.start, it.end, record.limit)
+    }
+    :delivery => record.limit == file.longest_delivery_minutes and any it in rider.deliveries {
+      it.start == record.start and not lasts_at_most(it.start, it.end, record.limit)
+    }
   }
 }
 
@@ -187,33 +206,34 @@ spec fn is_all_logged(records: [Logged], minute: Int) -> Bool {
 
 fn File.long_records(self) -> List<LongRecord> {
   claim result.is_empty() == has_possible_lengths(self)
+  claim are_all_long_records(result, self)
 
-  var found = List<LongRecord>()
-  for rider in @riders {
-    for slot in rider.slots {
-      if clock.minutes_taken(slot.start, slot.end) > @longest_slot_minutes {
-        found.push(LongRecord {
-          rider: rider.id,
-          kind: :slot,
-          start: slot.start,
-          limit: @longest_slot_minutes,
-        })
-      }
-    }
+  @riders.flat_map(rider => @long_records_of(rider))
+}
 
-    for delivery in rider.deliveries {
-      if clock.minutes_taken(delivery.start, delivery.end) > @longest_delivery_minutes {
-        found.push(LongRecord {
-          rider: rider.id,
-          kind: :delivery,
-          start: delivery.start,
-          limit: @longest_delivery_minutes,
-        })
-      }
-    }
+fn File.long_records_of(self, rider: RiderRecord) -> List<LongRecord> {
+  claim every record: LongRecord { result.has(record) == is_long_record_of(record, rider, self) }
+
+  rider.slots.filter_map(
+    it => if_too_long(rider.id, :slot, it.start, it.end, @longest_slot_minutes)
+  )
+    + rider.deliveries.filter_map(
+      it => if_too_long(rider.id, :delivery, it.start, it.end, @longest_delivery_minutes)
+    )
+}
+
+fn if_too_long(
+  rider: Str,
+  kind: RecordKind,
+  start: Instant,
+  end: Instant,
+  limit: LengthLimit,
+) -> LongRecord? {
+  if clock.minutes_taken(start, end) > limit {
+    LongRecord { rider, kind, start, limit }
+  } else {
+    none
   }
-
-  found
 }
 
 fn File.scheme(self) -> Scheme {
