@@ -135,13 +135,7 @@ pub fn forgive(forgivable: Minutes, peaks: Minutes, allowance: Allowance) -> Min
   at_peak = forgivable.intersection(peaks).earliest(allowance)
   off_peak = forgivable.without(peaks).earliest(allowance - at_peak.count())
   forgiven = at_peak.union(off_peak)
-  proof minutes.parts_are_no_larger(at_peak, off_peak, Minutes.of([]), forgiven)
-  proof minutes.cover_is_no_smaller(at_peak, off_peak, Minutes.of([]), forgiven)
   prove forgiven.count() == at_peak.count() + off_peak.count()
-  prove every minute: Int {
-    if off_peak.has(minute) { off_peak.count() > 0 }
-  }
-
   forgiven
 }
 
@@ -172,10 +166,4 @@ pub spec fn Activity.is_no_worse_than(self, other: Activity) -> Bool {
 pub proof fn forgivable_stays_so(worse: Activity, better: Activity, minute: Int, limit: Int) {
   require better.is_no_worse_than(worse), worse.is_forgivable(minute, limit)
   claim better.qualifies_outright(minute) or better.is_forgivable(minute, limit)
-
-  prove every before: Int {
-    every after: Int {
-      better.lost_between(before, after) <= worse.lost_between(before, after)
-    }
-  }
 }

@@ -98,8 +98,6 @@ proof fn shortfall_comes_true(
     minutes.cover_is_no_smaller(before.qualifying_peak, missed.peak, nothing, after.qualifying_peak)
     prove not would_earn(tier, tally, missed.peak.count(), missed.off_peak.count())
   } else if makes_up(shortfall.absences, rider, retry) {
-    prove activity_of(scheme, retry).is_no_worse_than(activity_of(scheme, rider))
-
     // The listed minutes add to the total. They're the peak ones if those are enough, or else all.
     if would_earn(tier, tally, max(tier.min_peak_minutes - tally.peak, 0), 0) {
       better_records_count_no_less(
