@@ -104,6 +104,9 @@ fn Activity.is_brief(self, gap: Span, limit: GapLimit) -> Bool {
   proved require every minute in gap.start..gap.end { not @is_present(minute) }
   claim every minute in gap.start..gap.end { @is_in_brief_loss(minute, limit) == result }
 
+  // Most gaps are short, and a poor signal has many, so don't look up their breaks.
+  if gap.size() <= limit { return true }
+
   on_break = @on_break.inside(gap)
   proof minutes.count_is_within(on_break, gap)
   prove @lost_between(gap.start - 1, gap.end) == gap.size() - on_break.count()
