@@ -30,3 +30,16 @@ awk -v riders=2000 '
 [ "$(grep -c 'Gold (₹800.00), earned ₹600.00, top-up ₹200.00$' out)" = 14000 ]
 [ "$(grep -c '600 min booked, 610 min qualified, 240 of them at peak$' out)" = 14000 ]
 [ "$(wc -l < out)" -eq 28000 ]
+
+# With no deliveries to cover them, the losses use up each day's allowance. One day is printed.
+sed 's/"deliveries":\[[^]]*\]/"deliveries":[]/g' in | "$PROGRAM" --from 2027-01-05 --to 2027-01-05 > out
+[ "$(grep -c '2027-01-05: no guarantee, earned ₹0.00, top-up ₹0.00$' out)" = 2000 ]
+[ "$(grep -c '600 min booked, 570 min qualified, 240 of them at peak$' out)" = 2000 ]
+[ "$(grep -c '^r' out)" = 2000 ]
+
+# A limit that every delivery is over has all 280,000 of them named.
+code=0
+sed 's/^{/{"longest_delivery_minutes":19,/' in | "$PROGRAM" > out 2> err || code=$?
+[ "$code" = 1 ]
+[ ! -s out ]
+[ "$(tr ';' '\n' < err | grep -c 'has a delivery from')" = 280000 ]
