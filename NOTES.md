@@ -1,11 +1,7 @@
 # Notes
 
 ## Open questions about the spec
-- **What does one guarantee cover?** The spec doesn't say. Here it's one rider's working day, with all of that day's slots together.
-- **Does a delivery that touches no slot count?** "Always qualifies" is taken at its word, so its time counts, and so does its pay. But a day with nothing booked earns no guarantee.
-- **Does a suspension help a rider who never came?** Yes. Nobody can tell whether they'd have come had it been dry, and a suspension must never cost a guarantee.
-- **Should a suspension make up for deliveries that it stopped outside a slot?** Here it doesn't, since the records can't show them, and only booked minutes are credited. So a rider who needed such minutes for a tier can still miss it after rain. That includes the end of a rained-off delivery that would have run past the slot. The alternative is a fixed credit for a slot that ends in a suspension.
-- **Is any break time paid?** The spec gives no allowance, so a break doesn't qualify. A tier allows for breaks by asking for less than the whole booking.
+- **Should the part of a minute that's in a break be left out of a signal loss?** Here it isn't, since a break's minutes are those that it fills. That can only matter when the signal is lost on both sides of a break, or between two. Offline from 12:58 to 13:18, with a break from 13:00:30 to 13:15:30, a rider lost five minutes by the clock, but six are counted and none is forgiven. The alternative is to leave out every minute that a break touches, which would let a one-second break hide a minute of a loss.
 
 ## Rules that must always hold
 1. Every minute that I spend on a delivery counts, even with no signal, and even past the end of my slot.
@@ -18,6 +14,10 @@
 8. Choosing dates never changes what a statement says.
 
 ## Other rules
+- One guarantee covers one rider's working day, with all of that day's slots together.
+- A delivery outside a slot counts, both its time and its pay. But a day with nothing booked earns no guarantee.
+- A suspension credits booked minutes only, even for a rider who never came. So it doesn't make up for a delivery, or the end of one, that it stopped outside a slot.
+- Breaks are unpaid. A tier allows for them by asking for less than the whole booking.
 - A working day runs for 24 hours from `day_starts_at`, by the clock in India. It stays open for a slot that started in it, and then for an unbroken run of deliveries, until they stop or another slot begins. That run may start in the minute that the slot ends.
 - A minute that's booked twice counts once, for the earlier day. What's left of the later slot goes to the date on which that earlier day ends.
 - A delivery's whole pay goes to the day that it starts in. Each listed delivery is paid, even if two have the same times, since orders can be batched.
@@ -25,11 +25,12 @@
 - A signal loss is forgiven only if the rider is connected, delivering or under suspension on both sides of it. So coming late or leaving early isn't forgiven. A loss that's over the limit is lost whole.
 - A break's minutes are left out when a signal loss is measured, and the rest, before and after the break, is one loss. A break is no signal, but a connection during one is.
 - Only booked minutes that wouldn't otherwise qualify use a day's allowance. It goes to peak minutes first, earliest first, and then to the others, earliest first, so a loss may be forgiven in part. What's left over is offline, like any other absence.
-- Seconds are rounded in the rider's favor. A connection, a delivery or a suspension has every minute that it touches, and breaks only those that they fill, in one record or several. A signal loss is measured in the whole minutes that are left.
+- Seconds are rounded in the rider's favor. A connection, a delivery or a suspension has every minute that it touches, and breaks only those that they fill, in one record or several. A signal loss is measured in the whole minutes that are left, so a minute that's only partly in a break is part of the loss.
 - Slots and peaks have to be on whole minutes. A slot, a peak or a delivery that takes no time is refused, and any other such span is ignored.
 - A slot or a delivery is held to its longest length one record at a time, by its exact times. Exactly the limit is accepted, and nothing is ever cut short. `settle` doesn't check the records that a library caller builds without `parse`.
 - A delivery's minutes outside a slot count toward the peak and the share of the booking too. That share is rounded up to a whole minute.
 - A tier doesn't need the ones below it. Of two earned tiers that pay the same, the first listed is named.
-- The minutes listed for a higher tier are all those that could have made the difference by qualifying, so they may add up to more than the rider was short. Neither they nor the minutes short allow for a shorter absence being forgiven, so less time online might have done.
+- The minutes listed for a higher tier are all those that could have made the difference by qualifying, so they may add up to more than the rider was short. Neither they nor the minutes short allow for a shorter absence being forgiven, or for a forgiven minute's allowance going to another, so less time online might have done.
 - The minutes short of a tier are given as two counts, in all and at peak, and a peak minute goes toward both. On a day with nothing booked no number of minutes earns a tier, so there are no counts, and `--json` shows both as null.
 - An unknown field, or a rider's id that's listed twice, is refused. Ids are compared exactly as they're written.
+- Settling one rider may take time that grows with the square of their history, which is fast enough for decades.

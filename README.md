@@ -23,7 +23,7 @@ The input is one JSON object, as in [examples/tuesday.json](examples/tuesday.jso
 | `tiers` | Each has a `name`, a `guarantee` in rupees and `min_minutes`. It may also have `min_peak_minutes`, and `min_booked_percent`, which asks for qualifying minutes as a share of those booked |
 | `peaks` | The spans of the meal-time peaks |
 | `suspensions` | Optional. The spans in which the company stopped work, for every rider in the file |
-| `forgiven_gap_minutes` | Optional. The longest signal loss that's forgiven, which is 5 by default |
+| `forgiven_gap_minutes` | Optional. The longest signal loss that's forgiven, not counting any break in it. It's 5 by default |
 | `forgiven_minutes_per_day` | Optional. The allowance, which is the most minutes of brief signal loss that are forgiven on one rider's working day. It's 30 by default, and may be 0 |
 | `longest_delivery_minutes`, `longest_slot_minutes` | Optional. They're 180 and 960 by default, and at least 1. A file with a longer delivery or slot is invalid, and the message names every such record by its rider, kind and start |
 | `day_starts_at` | Optional. When a working day starts in India, which is `"00:00"` by default |
@@ -42,7 +42,7 @@ Nothing is remembered between runs. So a date that's chosen in two runs is print
 A week of 10,000 riders (270 MB) takes about a second and 420 MB of memory. One rider's time grows with the square of their history, from 0.3 seconds for ten years to 40 for a hundred.
 
 ## The library
-Add it to a project with `stet add DIR acme/guarantees`, using any scope in place of `acme`. [guarantees.stet](guarantees.stet) lists what it offers. `settle(scheme, rider)` returns a `Statement` for each working day. `minutes_touched` and `minutes_filled` turn real times into spans of minutes, or `parse` reads the JSON above:
+Add it to a project with `stet add DIR acme/guarantees`, using any scope in place of `acme`. [guarantees.stet](guarantees.stet) lists what it offers. `settle(scheme, rider)` returns a `Statement` for each working day. `minutes_touched` and `minutes_filled` turn real times into spans of minutes, or `parse` reads the JSON above, and refuses the same files as the command does when it reads them:
 
 ```stet
 import io
@@ -59,7 +59,7 @@ fn main() {
 ```
 
 ## Which minutes qualify
-Every minute of a delivery qualifies. Any other minute has to be booked, and then qualifies if work was suspended, or if the rider wasn't on a break and was connected, or in a brief signal loss that the day's allowance covers. [NOTES.md](NOTES.md) has the finer points, and the open questions.
+Every minute of a delivery qualifies. Any other minute has to be booked, and then qualifies if work was suspended, or if the rider wasn't on a break and was connected, or in a brief signal loss that the day's allowance covers. [NOTES.md](NOTES.md) has the finer points, and an open question.
 
 ## What's proved
 These hold for every call of `settle` that returns. It refuses a rider only if their pay is too large to add up.
@@ -69,14 +69,15 @@ These hold for every call of `settle` that returns. It refuses a rider only if t
 - A day only ends inside a slot where an earlier slot that overlaps it ends, and only ends inside a delivery if the next minute is booked. It only lasts over 24 hours while the rider is booked or delivering.
 
 **Minutes**
-- A day's qualifying minutes are exactly those of the rule above. Every minute of a delivery, and every booked minute of a suspension, qualifies on some day. So does every booked minute of a brief signal loss, unless it's in a break.
+- A day's qualifying minutes are exactly those of the rule above. Every minute of a delivery, and every booked minute of a suspension, qualifies on some day. So does every booked minute of a brief signal loss, unless it's in a break or that day's whole allowance was used. A loss is measured without the minutes on a break.
+- On no day do more minutes than the allowance qualify while the rider isn't connected, delivering or under suspension. The allowance goes only to booked minutes that wouldn't otherwise qualify, at peak first and then earliest first.
 - No minute qualifies on two of a rider's days.
 
 **Money**
 - The tier is one that the day earned, and no tier that it earned pays more.
 - A day's earnings are the pay of the deliveries that start in it, and the days' earnings add up to all the pay. If they fall short of the guarantee, the top-up brings them to exactly that. Otherwise it's 0.
 - With the same slots and deliveries, adding a suspension never lowers a day's guarantee or top-up, whether or not the rider stays online through it.
-- If the suspension also stops deliveries in the booked minutes that it covers, every day still has the same times and keeps its guarantee. This says nothing of deliveries that were stopped outside those minutes (see the open questions).
+- If the suspension also stops deliveries in the booked minutes that it covers, every day still has the same times and keeps its guarantee. This says nothing of deliveries that were stopped outside those minutes, which aren't credited.
 
 **Higher tiers**
 - Every tier with a larger guarantee is explained. If the booking could have earned it, the minutes listed are the missed peak minutes, and the other missed minutes too unless making up the peak would have been enough.
@@ -85,12 +86,14 @@ These hold for every call of `settle` that returns. It refuses a rider only if t
 - The minutes short, in all and at peak, are exact. That many more qualifying minutes would earn the tier, and one fewer of either wouldn't. They're left out just when no number would do, which is on a day with no booking.
 
 These hold for reading a file, from the values that Stet's JSON reader finds in it:
-- A well-formed file is refused by `parse` just when it lists a rider twice. Otherwise every rider, tier, pay and setting is kept.
+- A well-formed file is refused by `parse` just when it has a slot or a delivery that's over its limit, to the microsecond, or lists a rider twice. Otherwise every rider, tier and pay is kept, and so is each setting that `settle` uses.
+- The refusal holds the rider, kind and start of every record that's over its limit, and of no other.
 - A connection, a delivery or a suspension has just the minutes that it touches, and a slot or a peak isn't rounded. A minute is in a break just when all of it is, in however many records.
-- So, to the microsecond, all the time of a delivery is in minutes that qualify. So is booked time in a suspension, or outside a break in a signal loss that's within the limit.
+- So, to the microsecond, all the time of a delivery is in minutes that qualify. So is booked time in a suspension. So is booked time outside a break, between two connections that are no further apart than the limit, unless that day's whole allowance was used. Leaving a break out of a loss is proved only in whole minutes (see the open question).
 
 And these hold for the command:
-- A run that succeeds prints each rider's statements once, in order, and nothing else. Invalid input prints none.
+- A run that succeeds prints each rider's statements for the chosen dates once, in order, and nothing else. Invalid input prints none.
+- The dates have no say in what a statement says, or in whether the input is refused.
 - A line of `--json` reads back with the statement's own rider, date, minute counts, tier, guarantee, earnings and top-up, and each higher tier's name, guarantee, counts and labels.
 - A day's text has the statement's own earnings and top-up.
 
@@ -100,9 +103,10 @@ These are only tested:
 - The JSON fields' names and defaults, which files are malformed, and that India is five and a half hours ahead of UTC.
 - The times printed for an absence, and the rest of the text report.
 - Which of two tiers that pay the same is named, the order of higher tiers and of absences, and that no absence is listed twice.
-- The options, which file is read, and the exit codes.
+- Reading the options and their dates, which file is read, the exit codes and the wording of messages.
+- That daily runs, each with the day on either side, print the same statements as one run of the whole history.
 - That the functions in [guarantees.stet](guarantees.stet) pass each call on to the proved ones.
 
-The tests compare `settle` with a separate minute-by-minute model, in the hour around a midnight and over several days. They also write those records as files with odd seconds, and compare what the command prints with the model.
+The tests compare `settle` with a separate minute-by-minute model, in the hour around a midnight, with a signal that comes and goes, and over several days. They also write those records as files with odd seconds, and compare what the command prints with the model.
 
 Nothing checks across runs that a day is paid or a minute is counted only once, or that two ids aren't the same person.

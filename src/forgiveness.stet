@@ -1,5 +1,6 @@
-// Proofs that forgiving signal losses does no harm to the company or to a rider. They're worded
-// without the rule for which minutes are forgiven, so that they don't share its mistakes.
+// Proofs that forgiving signal losses does no harm to the company or to a rider. The public ones
+// are worded without the rule for which minutes are forgiven, so that they don't share its
+// mistakes.
 part of guarantees
 
 // Of the minutes in which a rider wasn't connected, delivering or under suspension, no more than

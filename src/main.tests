@@ -105,6 +105,20 @@ test "two seconds of signal in every seven minutes don't earn a guarantee" with 
   })
 }
 
+// The first open question in NOTES.md is about this.
+test "only the minutes that a break fills are left out of a signal loss" with scenarios {
+  (lost, qualified) = each(("05T12:59:00", 226), ("05T12:58:00", 220))
+  source = """
+    \{{bronze_only}, "riders": [\{"id": "imran", "deliveries": [],
+      "slots": [{span_json("05T11:00:00", "05T15:00:00")}],
+      "connections": [{span_json("05T11:00:00", lost)}, {span_json("05T13:18:00", "05T15:00:00")}],
+      "breaks": [{span_json("05T13:00:30", "05T13:15:30")}]}]}
+    """
+  with_tool(() => {
+    expect run_command("", input: source).stdout.contains(" {qualified} min qualified")
+  })
+}
+
 test "a delivery left open all night, and a slot with a mistyped year, are refused" with scenarios {
   source = """
     \{{bronze_only}, "riders": [

@@ -277,7 +277,7 @@ proof fn covered_up_to(set: Minutes, span: Span, end: Int) {
   if end > first_minute { covered_up_to(set, span, end - 1) }
 }
 
-// The same, where the whole has lost some minutes and holds a fourth set in their place.
+// Three sets still fit in a whole that lacks some of their minutes, if it has as many others.
 pub proof fn traded_parts_are_no_larger(
   a: Minutes,
   b: Minutes,

@@ -1,5 +1,6 @@
-// Proofs that rounding to minutes never takes time from a rider. They go from the times in the
+// Proofs that rounding to minutes doesn't take time from a rider. They go from the times in the
 // file, to the microsecond, to the statements.
+// - They don't cover a signal loss that's only brief once a break is left out (see NOTES.md).
 part of input
 
 // Every instant of a delivery is in a minute that qualifies.
