@@ -1,17 +1,21 @@
 # Notes
 
 ## Open questions about the spec
-- **Should the part of a minute that's in a break be left out of a signal loss?** Here it isn't, since a break's minutes are those that it fills. That can only matter when the signal is lost on both sides of a break, or between two. Offline from 12:58 to 13:18, with a break from 13:00:30 to 13:15:30, a rider lost five minutes by the clock, but six are counted and none is forgiven. The alternative is to leave out every minute that a break touches, which would let a one-second break hide a minute of a loss.
+None.
 
 ## Rules that must always hold
 1. Every minute that I spend on a delivery counts, even with no signal, and even past the end of my slot.
 2. A company suspension never costs me a guarantee.
-3. No minute supports two top-ups. Nothing is remembered between runs, so across runs this relies on the daily run in README.md.
+3. No minute supports two top-ups. That goes for all of a ledger's top-ups, whichever runs recorded them. Without a ledger, across runs it relies on the daily run in README.md.
 4. If my earnings fall short of my guarantee, the top-up brings them to exactly that amount. Otherwise there's no top-up.
 5. I get the best guarantee that I earned, and none that I didn't.
 6. A brief signal loss counts against me only once my day's allowance is used up, and no day is forgiven more than that.
 7. The minutes that I'm told cost me a higher tier are ones that I booked and missed, and with them I'd have earned it.
 8. Choosing dates never changes what a statement says.
+9. After any runs, I've been paid exactly my recorded top-ups plus what I'm shown as overpaid.
+10. No batch takes money from me, or pays me and leaves me overpaid, and repeating a run pays nothing.
+11. A batch is recorded whole or not at all, even if the run is killed, and never changes afterwards.
+12. A refused run records nothing, and two runs at once never both pay for a day.
 
 ## Other rules
 - One guarantee covers one rider's working day, with all of that day's slots together.
@@ -34,3 +38,10 @@
 - The minutes short of a tier are given as two counts, in all and at peak, and a peak minute goes toward both. On a day with nothing booked no number of minutes earns a tier, so there are no counts, and `--json` shows both as null.
 - An unknown field, or a rider's id that's listed twice, is refused. Ids are compared exactly as they're written.
 - Settling one rider may take time that grows with the square of their history, which is fast enough for decades.
+- A rider whose changes cancel out is still listed in the batch. One with no change isn't, even if they're overpaid.
+- A day whose top-up falls to ₹0 gives up its minutes, even while the rider is still overpaid for it.
+- A run is refused as invalid input if a rider's recorded top-ups, or the batch's total, would be too large to add up.
+- `--preview` needs both dates too. With `--new` it makes no file, and it doesn't find out whether the ledger could be written.
+- A refused run with `--new` starts no ledger. An empty file counts as an existing ledger, and a damaged one.
+- A ledger that can't be read exits 2, like any other file. The input is read first, so a malformed one is reported ahead of a fault in the ledger.
+- A `--pay` waits for any other on the same ledger, and then pays only what's still owed.

@@ -59,7 +59,7 @@ fn main() {
 ```
 
 ## Which minutes qualify
-Every minute of a delivery qualifies. Any other minute has to be booked, and then qualifies if work was suspended, or if the rider wasn't on a break and was connected, or in a brief signal loss that the day's allowance covers. [NOTES.md](NOTES.md) has the finer points, and an open question.
+Every minute of a delivery qualifies. Any other minute has to be booked, and then qualifies if work was suspended, or if the rider wasn't on a break and was connected, or in a brief signal loss that the day's allowance covers. [NOTES.md](NOTES.md) has the finer points.
 
 ## What's proved
 These hold for every call of `settle` that returns. It refuses a rider only if their pay is too large to add up.
@@ -89,7 +89,7 @@ These hold for reading a file, from the values that Stet's JSON reader finds in 
 - A well-formed file is refused by `parse` just when it has a slot or a delivery that's over its limit, to the microsecond, or lists a rider twice. Otherwise every rider, tier and pay is kept, and so is each setting that `settle` uses.
 - The refusal holds the rider, kind and start of every record that's over its limit, and of no other.
 - A connection, a delivery or a suspension has just the minutes that it touches, and a slot or a peak isn't rounded. A minute is in a break just when all of it is, in however many records.
-- So, to the microsecond, all the time of a delivery is in minutes that qualify. So is booked time in a suspension. So is booked time outside a break, between two connections that are no further apart than the limit, unless that day's whole allowance was used. Leaving a break out of a loss is proved only in whole minutes (see the open question).
+- So, to the microsecond, all the time of a delivery is in minutes that qualify. So is booked time in a suspension. So is booked time outside a break, between two connections that are no further apart than the limit, unless that day's whole allowance was used. Leaving a break out of a loss is proved in whole minutes, so a minute that's only partly in a break is part of the loss.
 
 And these hold for the command:
 - A run that succeeds prints each rider's statements for the chosen dates once, in order, and nothing else. Invalid input prints none.

@@ -105,7 +105,7 @@ test "two seconds of signal in every seven minutes don't earn a guarantee" with 
   })
 }
 
-// The first open question in NOTES.md is about this.
+// A minute that's only partly in a break is part of the loss.
 test "only the minutes that a break fills are left out of a signal loss" with scenarios {
   (lost, qualified) = each(("05T12:59:00", 226), ("05T12:58:00", 220))
   source = """
