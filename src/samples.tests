@@ -1,5 +1,6 @@
 // Helpers that the tests share.
 import time
+import ./accounts { Dates }
 import ./minutes { Minute, Minutes, Span }
 import ./tiers { Tier }
 
@@ -11,8 +12,7 @@ pub fn set(pairs: [(Minute, Minute)]) -> Minutes {
 
 // A time of day in January 2027, by the clock in India.
 pub fn at(day: Int, hour: Int, minute: Int = 0) -> Minute {
-  date = time.Date.of(2027, 1, day) else panic("that's a day in January")
-  (date.day_number() * 24 + hour) * 60 + minute
+  (january(day).day_number() * 24 + hour) * 60 + minute
 }
 
 pub fn bronze() -> Tier { Tier { name: "Bronze", guarantee: 300, min_minutes: 240 } }
@@ -39,3 +39,9 @@ pub fn span_json(start: Str, end: Str) -> Text {
 pub fn delivery_json(start: Str, end: Str, pay: Int) -> Text {
   span_json(start, end).replace("}", ", \"pay\": {pay}}")
 }
+
+pub fn january(day: Int) -> time.Date {
+  time.Date.of(2027, 1, day) else panic("that's a day in January")
+}
+
+pub fn dates(from: Int, to: Int) -> Dates { Dates { from: january(from), to: january(to) } }
