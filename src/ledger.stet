@@ -1,0 +1,60 @@
+// Keeps what every rider has been paid, as numbered batches. It uses no files.
+import json
+import ./accounts { Account, Dates, Payment, topped_up }
+import ./guarantees { EarningsOverflow, settle }
+import ./input { Input }
+import ./tiers { Amount }
+
+// One run's payments, in the input's order. It lists only the riders with a changed top-up.
+pub data Batch { number: Int, dates: Dates, total: Amount, payments: List<Payment> }
+
+// There's an account for each rider that any batch listed, in the order first listed.
+pub type Ledger { pub readonly accounts: Map<Text, Account>, pub readonly batches: List<Batch> }
+
+pub fn Ledger.new() -> Ledger { Ledger { accounts: Map(), batches: [] } }
+
+// Batches are numbered from 1.
+pub fn Ledger.batch(self, number: Int) -> read Batch? {
+  if number >= 1 { @batches.get(number - 1) } else { none }
+}
+
+// What adds up to more than an Amount holds.
+pub type TooLarge = earnings(rider: Text, EarningsOverflow) | top_ups(rider: Text) | batch
+
+TooLarge is Shown {
+  fn text(self) -> Text {
+    match self {
+      :earnings(rider, overflow) => "{rider}: {overflow}"
+      :top_ups(rider) => "the top-ups for {json.quote(rider)} are too large to add up"
+      :batch => "the batch is too large to add up"
+    }
+  }
+}
+
+// Settles the input's riders for these dates. Returns the ledger with the batch that pays the
+// difference added to it, and that batch. To preview a batch, keep the ledger that you had.
+pub fn Ledger.pay(take self, given: Input, dates: Dates) -> (Ledger, Batch) fails TooLarge {
+  var accounts = take @accounts, batches = take @batches
+  var payments = List<Payment>()
+  for id, rider in given.riders {
+    statements = settle(given.scheme, rider) catch e { fail TooLarge.earnings(id, e) }
+    settled = topped_up(statements, dates)
+    account = accounts.get(id) else Account.new()
+    (revised, payment) = account.revised(id, settled, dates) else fail TooLarge.top_ups(id)
+
+    is_listed = not payment.days.is_empty()
+    if is_listed or accounts.has(id) { accounts[id] = revised }
+    if is_listed { payments.push(payment) }
+  }
+
+  total = total_of(payments) else fail TooLarge.batch
+  batch = Batch { number: batches.size + 1, dates, total, payments }
+  batches.push(batch)
+  (Ledger { accounts, batches }, batch)
+}
+
+fn total_of(payments: [Payment]) -> Amount? {
+  var total: Amount = 0
+  for payment in payments { total = try total.checked_add(payment.pay) }
+  total
+}

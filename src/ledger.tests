@@ -1,0 +1,68 @@
+import ./accounts { Change }
+import ./guarantees { Delivery, Rider, Scheme }
+import ./samples { at, bronze, dates, january, set, span }
+import ./tiers { Tier }
+
+// Earns Bronze on each of these days, by four hours from this hour.
+fn rider(days: [Int], hour: Int = 11) -> Rider {
+  slots = days.map(day => span(at(day, hour), at(day, hour + 4)))
+  Rider { slots, connections: slots }
+}
+
+fn given(riders: [(Text, Rider)], guarantee: Amount = 300) -> Input {
+  scheme = Scheme { tiers: [Tier { ..bronze(), guarantee }], peaks: set([]), suspensions: set([]) }
+  Input { scheme, riders: Map.of_pairs(riders) }
+}
+
+fn Ledger.run(edit self, input: Input, from: Int, to: Int) -> Batch {
+  (after, batch) = @pay(input, dates(from, to))
+  self = after
+  batch
+}
+
+test "a repeated run records an empty batch" {
+  var ledger = Ledger()
+  first = ledger.run(given([("imran", rider([5, 6]))]), 5, 5)
+  second = ledger.run(given([("imran", rider([5, 6]))]), 5, 5)
+  expect (first.number, first.total) == (1, 300)
+  expect second == Batch { number: 2, dates: dates(5, 5), total: 0, payments: [] }
+  expect ledger.batch(1) == first and ledger.batch(2) == second
+  expect ledger.batch(each(0, 3, -1, Int.min_value())) is none
+}
+
+test "a rider with no statement now loses the top-up, and one who's left out keeps it" {
+  var ledger = Ledger()
+  _ = ledger.run(given([("imran", rider([5])), ("asha", rider([5]))]), 5, 5)
+  expect ledger.run(given([("asha", rider([]))]), 5, 5).payments == [
+    Payment {
+      rider: "asha",
+      pay: 0,
+      overpaid_before: 0,
+      overpaid: 300,
+      days: [Change { date: january(5), top_up: 0, was: 300 }],
+    },
+  ]
+  expect ledger.accounts["imran"].top_ups == 300
+}
+
+test "accounts are in the order first listed, and not first seen" {
+  var ledger = Ledger()
+  riders: List<(Text, Rider)> = [("ravi", rider([])), ("meena", rider([6])), ("asha", rider([5]))]
+  _ = ledger.run(given(riders), 5, 5)
+  _ = ledger.run(given(riders), 6, 6)
+  expect ledger.accounts.keys() == ["asha", "meena"]
+}
+
+test "amounts that are too large to add up are refused" {
+  most: Amount = 90_000_000_000_000_000
+  expect Ledger().pay(given([("a", rider([5, 6]))], most), dates(5, 6)) fails TooLarge.top_ups("a")
+  expect Ledger()
+    .pay(given([("a", rider([5])), ("b", rider([5]))], most), dates(5, 5)) fails TooLarge.batch
+
+  // As without a ledger, it needn't be on a chosen date.
+  trip = Delivery { span: span(at(4, 12), at(4, 13)), pay: most }
+  expect Ledger().pay(
+    given([("a", Rider { slots: [], deliveries: [trip, trip] })]),
+    dates(5, 5),
+  ) fails TooLarge.earnings("a", EarningsOverflow { date: january(4) })
+}
