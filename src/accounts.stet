@@ -51,6 +51,24 @@ pub fn topped_up(statements: [Statement], dates: Dates) -> Days {
   days
 }
 
+// A chosen day that shares a minute with a recorded day outside the chosen dates.
+pub data Overlap { rider: Text, chosen: time.Date, recorded: time.Date }
+
+// Every recorded day is compared, since a long record or a new `day_starts_at` can move a minute
+// further than the next date.
+pub fn Account.overlaps(self, rider: Str, settled: Days, dates: Dates) -> List<Overlap> {
+  var overlaps = List<Overlap>()
+  for chosen, day in settled {
+    for recorded, other in @days {
+      if not dates.has(recorded) and day.minutes.overlaps(other.minutes) {
+        overlaps.push(Overlap { rider, chosen, recorded })
+      }
+    }
+  }
+
+  overlaps.sorted_by(it => (it.chosen, it.recorded))
+}
+
 // Returns the account with `settled` in place of its days on these dates, and the payment that
 // brings it up to date. Returns none if the top-ups are too large to add up.
 pub fn Account.revised(self, rider: Str, settled: Days, dates: Dates) -> (Account, Payment)? {

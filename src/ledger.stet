@@ -1,6 +1,6 @@
 // Keeps what every rider has been paid, as numbered batches. It uses no files.
 import json
-import ./accounts { Account, Dates, Payment, topped_up }
+import ./accounts { Account, Dates, Overlap, Payment, topped_up }
 import ./guarantees { EarningsOverflow, settle }
 import ./input { Input }
 import ./tiers { Amount }
@@ -18,6 +18,19 @@ pub fn Ledger.batch(self, number: Int) -> read Batch? {
   if number >= 1 { @batches.get(number - 1) } else { none }
 }
 
+// It has all of a run's overlaps, so that the dates can be widened at once.
+pub data MinutesShared { overlaps: List<Overlap> }
+
+MinutesShared is Shown {
+  fn text(self) -> Text {
+    named = @overlaps.map(it => {
+      "{json.quote(it.rider)} has minutes on {it.chosen} that support the top-up for {it.recorded}"
+    })
+
+    "{named.join("; ")}. Widen the dates to cover both"
+  }
+}
+
 // What adds up to more than an Amount holds.
 pub type TooLarge = earnings(rider: Text, EarningsOverflow) | top_ups(rider: Text) | batch
 
@@ -33,19 +46,23 @@ TooLarge is Shown {
 
 // Settles the input's riders for these dates. Returns the ledger with the batch that pays the
 // difference added to it, and that batch. To preview a batch, keep the ledger that you had.
-pub fn Ledger.pay(take self, given: Input, dates: Dates) -> (Ledger, Batch) fails TooLarge {
+pub fn Ledger.pay(take self, given: Input, dates: Dates) -> (Ledger, Batch)
+    fails MinutesShared | TooLarge {
   var accounts = take @accounts, batches = take @batches
-  var payments = List<Payment>()
+  var payments = List<Payment>(), overlaps = List<Overlap>()
   for id, rider in given.riders {
     statements = settle(given.scheme, rider) catch e { fail TooLarge.earnings(id, e) }
     settled = topped_up(statements, dates)
     account = accounts.get(id) else Account.new()
+    overlaps.append(account.overlaps(id, settled, dates))
     (revised, payment) = account.revised(id, settled, dates) else fail TooLarge.top_ups(id)
 
     is_listed = not payment.days.is_empty()
     if is_listed or accounts.has(id) { accounts[id] = revised }
     if is_listed { payments.push(payment) }
   }
+
+  if not overlaps.is_empty() { fail MinutesShared { overlaps } }
 
   total = total_of(payments) else fail TooLarge.batch
   batch = Batch { number: batches.size + 1, dates, total, payments }

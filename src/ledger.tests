@@ -66,3 +66,54 @@ test "amounts that are too large to add up are refused" {
     dates(5, 5),
   ) fails TooLarge.earnings("a", EarningsOverflow { date: january(4) })
 }
+
+// The day starts at this hour, so earlier work has the date before.
+fn starting_at(hour: Int, input: Input) -> Input {
+  Input { ..input, scheme: Scheme { ..input.scheme, day_start: hour * 60 } }
+}
+
+fn overlap(id: Str, chosen: Int, recorded: Int) -> Overlap {
+  Overlap { rider: id, chosen: january(chosen), recorded: january(recorded) }
+}
+
+test "minutes that move to another day are refused, until the dates cover both" {
+  early = given([("asha", rider([6], 1)), ("ravi", rider([6])), ("imran", rider([6], 2))])
+  var ledger = Ledger()
+  _ = ledger.run(early, 6, 6)
+  expect ledger.pay(starting_at(5, early), dates(5, 5)) fails MinutesShared {
+    overlaps: [overlap("asha", 5, 6), overlap("imran", 5, 6)],
+  }
+
+  widened = ledger.run(starting_at(5, early), 5, 6)
+  expect widened.total == 0 and widened.payments.map(it => it.days.size) == [2, 2]
+}
+
+test "one minute is enough, whichever days it's on" {
+  long = Rider { slots: [span(at(5, 11), at(8, 11, 1))], connections: [span(at(5, 11), at(9, 0))] }
+  var ledger = Ledger()
+  _ = ledger.run(given([("asha", rider([7, 8, 9]))]), 7, 9)
+  expect ledger.pay(given([("asha", long)]), dates(5, 5)) fails MinutesShared {
+    overlaps: [overlap("asha", 5, 7), overlap("asha", 5, 8)],
+  }
+}
+
+test "a day with no top-up, or another rider's day, holds no minutes" {
+  var ledger = Ledger()
+  _ = ledger.run(given([("asha", rider([6], 1))]), 6, 6)
+  expect ledger.run(starting_at(5, given([("ravi", rider([6], 1))])), 5, 5).total == 300
+  expect ledger.run(starting_at(5, given([("asha", rider([6], 1))], 0)), 5, 5).total == 0
+
+  _ = ledger.run(given([("asha", rider([6], 1))], 0), 6, 6)
+  expect ledger.run(starting_at(5, given([("asha", rider([6], 1))])), 5, 5).payments.size == 1
+}
+
+test "an empty batch still remembers where a day's minutes are now" {
+  var ledger = Ledger()
+  _ = ledger.run(given([("asha", rider([6], 1))]), 6, 6)
+  expect ledger.run(given([("asha", rider([6], 20))]), 6, 6).payments.is_empty()
+  expect ledger.run(starting_at(5, given([("asha", rider([6], 1))])), 5, 5).total == 300
+  expect ledger.pay(
+    starting_at(23, given([("asha", rider([6], 20))])),
+    dates(5, 5),
+  ) fails MinutesShared { overlaps: [overlap("asha", 5, 6)] }
+}

@@ -91,6 +91,8 @@ pub fn Minutes.intersection(self, other: Minutes) -> Minutes {
   Minutes.of(shared)
 }
 
+pub fn Minutes.overlaps(self, other: Minutes) -> Bool { not @intersection(other).runs.is_empty() }
+
 pub fn Minutes.inside(self, span: Span) -> Minutes {
   claim every minute: Int { result.has(minute) == (@has(minute) and span.has(minute)) }
 
