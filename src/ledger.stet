@@ -1,4 +1,6 @@
 // Keeps what every rider has been paid, as numbered batches. It uses no files.
+import bytes { Bytes }
+import crc
 import json
 import ./accounts { Account, Dates, Overlap, Payment, topped_up }
 import ./guarantees { EarningsOverflow, settle }
@@ -11,7 +13,23 @@ pub data Batch { number: Int, dates: Dates, total: Amount, payments: List<Paymen
 // There's an account for each rider that any batch listed, in the order first listed.
 pub type Ledger { pub readonly accounts: Map<Text, Account>, pub readonly batches: List<Batch> }
 
+Ledger is Bytes { is_saved = true }
+
 pub fn Ledger.new() -> Ledger { Ledger { accounts: Map(), batches: [] } }
+
+// The bytes end with a checksum of the rest, so that damage can't pass for other amounts.
+pub fn Ledger.to_bytes(self) -> List<u8> {
+  var saved = bytes.encode(self)
+  saved.put_be32(crc.crc32(0, saved))
+  saved
+}
+
+// Reads what `to_bytes` wrote. Returns none if it's damaged.
+pub fn Ledger.from_bytes(saved: [u8]) -> Ledger? {
+  end = saved.size - 4
+  checksum = try saved.be32(end)
+  if checksum == crc.crc32(0, saved[..end]) { bytes.try_decode<Ledger>(saved[..end]) } else { none }
+}
 
 // Batches are numbered from 1.
 pub fn Ledger.batch(self, number: Int) -> read Batch? {

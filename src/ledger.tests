@@ -117,3 +117,31 @@ test "an empty batch still remembers where a day's minutes are now" {
     dates(5, 5),
   ) fails MinutesShared { overlaps: [overlap("asha", 5, 6)] }
 }
+
+fn corrected_ledger() -> Ledger {
+  var ledger = Ledger()
+  _ = ledger.run(given([("ravi", rider([5, 6])), ("asha", rider([6]))]), 5, 6)
+  _ = ledger.run(given([("ravi", rider([6], 12))]), 5, 6)
+  ledger
+}
+
+test "a saved ledger reads back" {
+  ledger = each(Ledger(), corrected_ledger())
+  expect Ledger.from_bytes(ledger.to_bytes()) is some(back)
+    and back == ledger
+    and back.accounts.keys() == ledger.accounts.keys()
+}
+
+test "a ledger that's cut short, added to or changed in any bit is damaged" {
+  saved = corrected_ledger().to_bytes()
+  expect Ledger.from_bytes(concat([saved, "\n"])) is none
+  for position in 0..saved.size {
+    expect Ledger.from_bytes(saved[..position]) is none
+    expect Ledger.from_bytes(List.filled(position, u8(0))) is none
+    for bit in 0..8 {
+      var changed = copy saved
+      changed[position] ^= u8(1 << bit)
+      expect Ledger.from_bytes(changed) is none
+    }
+  }
+}

@@ -31,6 +31,19 @@ pub spec fn are_apart(spans: [Span]) -> Bool {
 pub type Minutes { pub readonly runs: List<Span> }
   claim are_apart(@runs)
 
+// A ledger has millions of runs, so reading them compares just neighbors, and not every pair.
+pub Minutes is StandIn {
+  fn stand_in(self) -> List<Span> { copy @runs }
+
+  fn from_stand_in(take runs: List<Span>) -> Minutes? {
+    if every i in 1..runs.size { runs[i - 1].end < runs[i].start } {
+      Minutes { runs }
+    } else {
+      none
+    }
+  }
+}
+
 pub spec fn Minutes.has(self, minute: Int) -> Bool { covers(@runs, minute) }
 
 // The spans may overlap, and be in any order.
