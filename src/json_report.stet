@@ -1,8 +1,10 @@
-// Writes statements for a payroll system to read.
+// Writes statements, batches and totals for a payroll system to read.
 import json { Json }
 import time
+import ./accounts { Account, Change, Payment }
 import ./clock
 import ./guarantees { Statement }
+import ./ledger { Batch }
 import ./shortfalls { Absence, Reason, Shortfall }
 import ./tiers { Amount }
 
@@ -102,4 +104,40 @@ fn absence_record(absence: Absence) -> AbsenceRecord {
     reason: absence.reason,
     is_peak: absence.is_peak,
   }
+}
+
+data PaymentRecord is Json {
+  batch: Int,
+  rider: Text,
+  pay: Amount,
+  overpaid_before: Amount,
+  overpaid: Amount,
+  days: List<Change>,
+}
+
+data TotalsRecord is Json { rider: Text, top_ups: Amount, paid: Amount, overpaid: Amount }
+
+// A line for each listed rider, so an empty batch has none.
+pub fn describe_batch(batch: Batch) -> Text {
+  batch.payments.map(payment => describe_payment(batch.number, payment)).join("")
+}
+
+fn describe_payment(batch: Int, payment: Payment) -> Text {
+  json.encode(PaymentRecord {
+    batch,
+    rider: payment.rider,
+    pay: payment.pay,
+    overpaid_before: payment.overpaid_before,
+    overpaid: payment.overpaid,
+    days: payment.days,
+  }) + "\n"
+}
+
+pub fn describe_totals(rider_id: Str, account: Account) -> Text {
+  json.encode(TotalsRecord {
+    rider: rider_id,
+    top_ups: account.top_ups,
+    paid: account.paid,
+    overpaid: account.overpaid(),
+  }) + "\n"
 }

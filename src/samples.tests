@@ -1,6 +1,7 @@
 // Helpers that the tests share.
 import time
-import ./accounts { Dates }
+import ./accounts { Change, Dates, Payment }
+import ./ledger { Batch }
 import ./minutes { Minute, Minutes, Span }
 import ./tiers { Tier }
 
@@ -45,3 +46,28 @@ pub fn january(day: Int) -> time.Date {
 }
 
 pub fn dates(from: Int, to: Int) -> Dates { Dates { from: january(from), to: january(to) } }
+
+// The second rider is overpaid both before and after, and has an id that could forge a line.
+pub fn batch_four() -> Batch {
+  Batch {
+    number: 4,
+    dates: dates(5, 6),
+    total: 255,
+    payments: [
+      Payment {
+        rider: "imran",
+        pay: 255,
+        overpaid_before: 45,
+        overpaid: 0,
+        days: [Change { date: january(6), top_up: 300, was: 0 }],
+      },
+      Payment {
+        rider: "a\nb",
+        pay: 0,
+        overpaid_before: 0.01,
+        overpaid: 180.01,
+        days: [Change { date: january(5), top_up: 0, was: 180 }],
+      },
+    ],
+  }
+}

@@ -1,8 +1,10 @@
-// Writes statements for people to read.
+// Writes statements, batches and totals for people to read.
 import printf
 import time
+import ./accounts { Account, Payment }
 import ./clock
 import ./guarantees { Statement }
+import ./ledger { Batch }
 import ./minutes { Minute }
 import ./shortfalls { Absence, Needed, Shortfall }
 import ./tiers { Amount, Tier }
@@ -60,6 +62,30 @@ fn describe_absence(absence: Absence, today: time.Date) -> Text {
 fn time_on(today: time.Date, minute: Minute) -> Text {
   date = clock.date(minute)
   if date == today { clock.time_text(minute) } else { "{date} {clock.time_text(minute)}" }
+}
+
+pub fn describe_batch(batch: Batch) -> Text {
+  "Batch {batch.number}, {batch.dates.from} to {batch.dates.to}: {rupees(batch.total)} to pay\n"
+    + batch.payments.map(describe_payment).join("")
+}
+
+fn describe_payment(payment: Payment) -> Text {
+  var text = "{printf.replace_control_chars(payment.rider)}: pay {rupees(payment.pay)}"
+  text.add(if payment.overpaid > 0 { ", overpaid {rupees(payment.overpaid)}\n" } else { "\n" })
+  if payment.overpaid_before > 0 {
+    text.add("  overpaid before: {rupees(payment.overpaid_before)}\n")
+  }
+
+  for day in payment.days {
+    text.add("  {day.date}: top-up {rupees(day.top_up)}, was {rupees(day.was)}\n")
+  }
+
+  text
+}
+
+pub fn describe_totals(rider_id: Str, account: Account) -> Text {
+  "{printf.replace_control_chars(rider_id)}: top-ups {rupees(account.top_ups)}, "
+    + "paid {rupees(account.paid)}, overpaid {rupees(account.overpaid())}\n"
 }
 
 fn title(tier: Tier) -> Text {

@@ -1,4 +1,4 @@
-import ./samples { at, gold, span }
+import ./samples { at, batch_four, gold, span }
 
 fn late_night(minutes: Int, peak_minutes: Int) -> Text {
   absence = Absence { span: span(at(5, 23, 30), at(6, 0, 10)), reason: :offline, is_peak: true }
@@ -27,4 +27,24 @@ test "peak minutes that are needed aren't added to the total" {
 
 test "a name can't forge a line" {
   expect not title(Tier { ..gold(), name: "a\nb" }).contains("\n")
+}
+
+test "a batch leaves out an overpaid amount that's zero" {
+  expect describe_batch(batch_four()) == """
+    Batch 4, 2027-01-05 to 2027-01-06: ₹255.00 to pay
+    imran: pay ₹255.00
+      overpaid before: ₹45.00
+      2027-01-06: top-up ₹300.00, was ₹0.00
+    {printf.replace_control_chars("a\nb")}: pay ₹0.00, overpaid ₹180.01
+      overpaid before: ₹0.01
+      2027-01-05: top-up ₹0.00, was ₹180.00
+
+    """
+}
+
+test "a rider's totals are one line" {
+  account = Account { days: Map(), top_ups: 155, paid: 200 }
+  expect describe_totals("imran", account)
+    == "imran: top-ups ₹155.00, paid ₹200.00, overpaid ₹45.00\n"
+  expect describe_totals("a\nb", account).lines().size == 1
 }
