@@ -1,28 +1,49 @@
 // guarantees [--json] [--from DATE] [--to DATE] [FILE]
+// guarantees [--json] --ledger FILE [--new] (--pay | --preview) --from DATE --to DATE [FILE]
+// guarantees [--json] --ledger FILE (--batch N | --totals)
 //
-// Reads a scheme and its riders' records, and prints a statement for each rider's working day.
+// Reads a scheme and its riders' records, and prints a statement for each rider's working day. With
+// a ledger, it prints a batch that pays only what hasn't been paid.
 
 must only panic explicitly
 
+part ledger_commands
+
 import cli
 import io
+import json
 import system
 import time
+import ./accounts { Dates }
 import ./guarantees
-import ./input
+import ./input { Input }
 import ./json_report
+import ./ledger { Batch, Ledger, MinutesShared, TooLarge }
+import ./ledger_file { Problem }
 import ./text_report
 
 // Works out riders' guarantees and top-ups from a JSON file, or from standard input.
 data Options {
   file: cli.File?,
-  as_json: Bool,     // print a line of JSON for each rider's day
-  from: time.Date?,  // print no statement dated before this, as in 2027-01-05
-  to: time.Date?,    // print no statement dated after this
+  as_json: Bool,      // print lines of JSON in place of text
+  from: time.Date?,   // print no statement dated before this, as in 2027-01-05
+  to: time.Date?,     // print no statement dated after this
+  ledger: cli.File?,  // the record of what's been paid, for one of the next four options
+  pay: Bool,          // record and print the next batch, for the dates --from and --to
+  preview: Bool,      // print what --pay would, and record nothing
+  batch: Int?,        // print this batch again
+  totals: Bool,       // print each rider's top-ups, and what they've been paid
+  is_new: Bool,       // start the ledger, with --pay or --preview
 } where not is_later(from, to), "--from is later than --to"
 
 Options is cli.Cli {
-  file as "FILE", as_json as "--json", from as "--from DATE", to as "--to DATE"
+  file as "FILE",
+  as_json as "--json",
+  from as "--from DATE",
+  to as "--to DATE",
+  ledger as "--ledger FILE",
+  batch as "--batch N",
+  is_new as "--new"
 }
 
 // This is false if either date is left out.
@@ -104,16 +125,21 @@ fn run(options: Options) {
   claim before io.with_stdout(_) { report returned _ }
   claim never uses Stdout except [io.with_stdout]
 
-  source = io.reader_or_stdin(options.file?.path()).read_all() catch e {
-    fail Failure.read_failed("{e}")
-  }
-
+  source = read_source(options)
   output = if options.as_json {
     report(source, options.from, options.to, json_report.describe)
   } else {
     report(source, options.from, options.to, text_report.describe)
   }
 
+  print_all(output)
+}
+
+fn read_source(options: Options) -> List<u8> {
+  io.reader_or_stdin(options.file?.path()).read_all() catch e { fail Failure.read_failed("{e}") }
+}
+
+fn print_all(output: Str) {
   io.with_stdout(print => print(output)) catch e {
     fail Failure.write_failed("the output is incomplete: {e.text()}")
   }
@@ -126,7 +152,14 @@ fn report_error(exit_code: u8, message: Str) -> u8 {
 
 fn main() -> u8 {
   options = cli.read<Options>("guarantees") catch e { return cli.report(e) }
-  run(options) catch failure {
+  command = options.command() catch e { return cli.report(e) }
+  {
+    if options.ledger is some(file) and command is some(chosen) {
+      run_with_ledger(file.path(), chosen, options)
+    } else {
+      run(options)
+    }
+  } catch failure {
     return match failure {
       :invalid_input(message) => report_error(1, message)
       :read_failed(message) => report_error(2, message)

@@ -1,0 +1,108 @@
+// Carries out --pay, --preview, --batch and --totals.
+part of main
+
+// What to do with the ledger.
+type Command = pay(Dates) | preview(Dates) | reprint(Int) | totals
+
+// Returns none if there's no ledger. Fails for a wrong mix of options.
+fn Options.command(self) -> Command? fails cli.Error {
+  chosen = [@pay, @preview, @batch is not none, @totals].count(is_given => is_given)
+  if @ledger is none {
+    if chosen == 0 and not @is_new { return none }
+    fail wrong_mix("--pay, --preview, --batch, --totals and --new need --ledger")
+  }
+
+  if chosen != 1 {
+    fail wrong_mix("--ledger needs exactly one of --pay, --preview, --batch and --totals")
+  }
+
+  if @pay or @preview {
+    (some(from), some(to)) =
+      (@from, @to) else fail wrong_mix("--pay and --preview need both --from and --to")
+    return if @pay { :pay(Dates { from, to }) } else { :preview(Dates { from, to }) }
+  }
+
+  if @file is not none or @from is not none or @to is not none or @is_new {
+    fail wrong_mix("--batch and --totals take no input, dates or --new")
+  }
+
+  if @batch is some(number) { :reprint(number) } else { :totals }
+}
+
+fn wrong_mix(message: LogLine) -> cli.Error { cli.invalid("guarantees", message) }
+
+fn run_with_ledger(path: Path, command: Command, options: Options) fails Failure {
+  carry_out(path, command, options) catch e {
+    fail match e {
+      Failure(failure) => failure
+      MinutesShared(shared) => Failure.invalid_input("{shared}")
+      TooLarge(amount) => Failure.invalid_input("{amount}")
+      Problem(problem) => failure_for(problem, json.quote(path.display()))
+    }
+  }
+}
+
+fn carry_out(path: Path, command: Command, options: Options) {
+  match command {
+    :pay(dates) => {
+      batch = ledger_file.record(path, options.is_new, read_input(options), dates)
+      print_batch(batch, options) catch Failure.write_failed(message) {
+        // Running it again would pay nothing, so this is the only way to get the batch.
+        fail Failure.write_failed(
+          "{message}. It's recorded, so print it with --batch {batch.number}"
+        )
+      }
+    }
+    :preview(dates) => {
+      given = read_input(options)
+      (_, batch) = ledger_file.load(path, options.is_new).pay(given, dates)
+      print_batch(batch, options)
+    }
+    :reprint(number) => {
+      recorded = ledger_file.load(path)
+      batch = recorded.batch(number) else fail Failure.read_failed(
+        "there's no batch {number}. The last is {recorded.batches.size}"
+      )
+      print_batch(batch, options)
+    }
+    :totals => print_totals(ledger_file.load(path), options)
+  }
+}
+
+fn read_input(options: Options) -> Input {
+  source = read_source(options)
+  input.parse(source) catch e { fail Failure.invalid_input("{e}") }
+}
+
+fn print_batch(batch: Batch, options: Options) {
+  print_all(
+    if options.as_json {
+      json_report.describe_batch(batch)
+    } else {
+      text_report.describe_batch(batch)
+    }
+  )
+}
+
+fn print_totals(recorded: Ledger, options: Options) {
+  lines = if options.as_json {
+    recorded.accounts.map(json_report.describe_totals)
+  } else {
+    recorded.accounts.map(text_report.describe_totals)
+  }
+
+  print_all(lines.join(""))
+}
+
+fn failure_for(problem: Problem, name: Str) -> Failure {
+  match problem {
+    :missing => :read_failed("there's no ledger at {name}. Check the name, or start one with --new")
+    :exists => :read_failed("{name} already exists, so --new can't start a ledger there")
+    :damaged => :read_failed("{name} is damaged, or isn't a ledger")
+    :unreadable(e) => :read_failed("the ledger can't be read: {e}")
+    // A disk can fail after the new file has taken the old one's place.
+    :unwritable(e) => :write_failed(
+      "the ledger can't be written: {e}. Use --batch to see if the batch was recorded"
+    )
+  }
+}

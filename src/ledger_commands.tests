@@ -1,0 +1,130 @@
+// These tests run the real main on a simulated machine, with a ledger.
+import server/scenarios { CommandResult, read_file_bytes, run_command, write_file }
+import ./samples { delivery_json, span_json }
+
+fn with_machine(scene: fn()) { scenarios.run(main, autostart: false, scene) }
+
+fn rider_json(id: Str, slots: [Text], connections: [Text], deliveries: [Text]) -> Text {
+  """
+    \{"id": "{id}", "slots": [{slots.join(",")}], "connections": [{connections.join(",")}],
+      "deliveries": [{deliveries.join(",")}]}
+    """
+}
+
+fn file_json(riders: [Text], suspensions: Str = "") -> Text {
+  """
+    \{"tiers": [\{"name": "Bronze", "guarantee": 300, "min_minutes": 240}], "peaks": [],
+      "suspensions": [{suspensions}], "riders": [{riders.join(",")}]}
+    """
+}
+
+fn lunch(day: Str = "05") -> Text { span_json("{day}T11:00:00", "{day}T15:00:00") }
+
+fn rain() -> Text { span_json("05T13:00:00", "05T14:00:00") }
+
+fn imran(slots: [Text], has_late_delivery: Bool) -> Text {
+  var deliveries: List<Text> = [delivery_json("05T12:00:00", "05T12:30:00", 100)]
+  if has_late_delivery {
+    deliveries.push(delivery_json("05T14:00:00", "05T14:20:00", 45))
+  }
+
+  rider_json("imran", slots, slots, deliveries)
+}
+
+fn asha(has_late_slot: Bool, id: Str = "asha") -> Text {
+  var slots: List<Text> = [span_json("05T20:30:00", "06T00:00:00")]
+  if has_late_slot { slots.push(span_json("06T00:00:00", "06T04:00:00")) }
+  rider_json(id, slots, slots, [delivery_json("05T23:50:00", "06T00:30:00", 40)])
+}
+
+fn meena() -> Text {
+  online = [span_json("05T11:00:00", "05T13:00:00"), span_json("05T14:00:00", "05T15:00:00")]
+  rider_json("meena", [lunch()], online, [delivery_json("05T12:00:00", "05T12:30:00", 120)])
+}
+
+fn ravi() -> Text {
+  rider_json("ravi", [lunch()], [lunch()], [delivery_json("05T12:00:00", "05T13:00:00", 320)])
+}
+
+fn first_records() -> Text {
+  file_json([imran([lunch()], false), asha(false), meena(), ravi()])
+}
+
+fn late_records() -> Text { file_json([meena(), imran([lunch()], true)], rain()) }
+
+fn next_day_records() -> Text {
+  riders = [
+    asha(true),
+    imran([lunch(), lunch("06")], true),
+    rider_json("meena", [], [], []),
+    ravi(),
+  ]
+  file_json(riders, rain())
+}
+
+const on_the_5th = "--from 2027-01-05 --to 2027-01-05"
+const on_the_6th = "--from 2027-01-06 --to 2027-01-06"
+const on_both = "--from 2027-01-05 --to 2027-01-06"
+
+fn with_ledger(arguments: Str, source: Str = "") -> CommandResult {
+  run_command("--ledger paid.ledger {arguments}", input: source)
+}
+
+fn expect_output(arguments: Str, source: Str, lines: [Text]) {
+  expect with_ledger(arguments, source) == CommandResult { stdout: lines.join("\n") + "\n" }
+}
+
+test "a payment, a repeat, corrections, a refusal, a preview, a reprint and totals" with scenarios {
+  third: List<Text> = [
+    "Batch 3, 2027-01-05 to 2027-01-05: ₹180.00 to pay",
+    "meena: pay ₹180.00",
+    "  2027-01-05: top-up ₹180.00, was ₹0.00",
+    "imran: pay ₹0.00, overpaid ₹45.00",
+    "  2027-01-05: top-up ₹155.00, was ₹200.00",
+  ]
+  with_machine(() => {
+    expect_output("--new --pay {on_the_5th}", first_records(), [
+      "Batch 1, 2027-01-05 to 2027-01-05: ₹460.00 to pay",
+      "imran: pay ₹200.00",
+      "  2027-01-05: top-up ₹200.00, was ₹0.00",
+      "asha: pay ₹260.00",
+      "  2027-01-05: top-up ₹260.00, was ₹0.00",
+    ])
+    expect_output("--pay {on_the_5th}", first_records(), [
+      "Batch 2, 2027-01-05 to 2027-01-05: ₹0.00 to pay",
+    ])
+    expect_output("--pay {on_the_5th}", late_records(), third)
+    expect with_ledger("--pay {on_the_6th}", next_day_records()) == CommandResult {
+      exit_code: 1,
+      stderr: `guarantees: "asha" has minutes on 2027-01-06 that support the top-up for 2027-01-05. `
+        + "Widen the dates to cover both\n",
+    }
+
+    expect_output("--preview --json {on_both}", next_day_records(), [
+      `{"batch":4,"rider":"asha","pay":40.00,"overpaid_before":0.00,"overpaid":0.00,"days":[`
+        + `{"date":"2027-01-05","top_up":0.00,"was":260.00},`
+        + `{"date":"2027-01-06","top_up":300.00,"was":0.00}]}`,
+      `{"batch":4,"rider":"imran","pay":255.00,"overpaid_before":45.00,"overpaid":0.00,"days":[`
+        + `{"date":"2027-01-06","top_up":300.00,"was":0.00}]}`,
+      `{"batch":4,"rider":"meena","pay":0.00,"overpaid_before":0.00,"overpaid":180.00,"days":[`
+        + `{"date":"2027-01-05","top_up":0.00,"was":180.00}]}`,
+    ])
+    expect_output("--pay {on_both}", next_day_records(), [
+      "Batch 4, 2027-01-05 to 2027-01-06: ₹295.00 to pay",
+      "asha: pay ₹40.00",
+      "  2027-01-05: top-up ₹0.00, was ₹260.00",
+      "  2027-01-06: top-up ₹300.00, was ₹0.00",
+      "imran: pay ₹255.00",
+      "  overpaid before: ₹45.00",
+      "  2027-01-06: top-up ₹300.00, was ₹0.00",
+      "meena: pay ₹0.00, overpaid ₹180.00",
+      "  2027-01-05: top-up ₹0.00, was ₹180.00",
+    ])
+    expect_output("--batch 3", "", third)
+    expect_output("--totals", "", [
+      "imran: top-ups ₹455.00, paid ₹455.00, overpaid ₹0.00",
+      "asha: top-ups ₹300.00, paid ₹300.00, overpaid ₹0.00",
+      "meena: top-ups ₹0.00, paid ₹180.00, overpaid ₹180.00",
+    ])
+  })
+}
