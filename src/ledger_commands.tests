@@ -1,5 +1,5 @@
 // These tests run the real main on a simulated machine, with a ledger.
-import server/scenarios { CommandResult, read_file_bytes, run_command, write_file }
+import server/scenarios { CommandResult, main_host, read_file_bytes, run_command, write_file }
 import ./samples { delivery_json, span_json }
 
 fn with_machine(scene: fn()) { scenarios.run(main, autostart: false, scene) }
@@ -126,5 +126,118 @@ test "a payment, a repeat, corrections, a refusal, a preview, a reprint and tota
       "asha: top-ups ₹300.00, paid ₹300.00, overpaid ₹0.00",
       "meena: top-ups ₹0.00, paid ₹180.00, overpaid ₹180.00",
     ])
+  })
+}
+
+// Starts a ledger with one batch, which pays Imran and Asha for the 5th.
+fn with_first_batch(scene: fn()) {
+  with_machine(() => {
+    expect with_ledger("--new --pay {on_the_5th}", first_records()).exit_code == 0
+    scene()
+  })
+}
+
+fn expect_refusal(arguments: Str, source: Str, exit_code: Int, message: Str) {
+  before = read_file_bytes("paid.ledger")
+  refused = with_ledger(arguments, source)
+  expect (Int(refused.exit_code), refused.stdout) == (exit_code, "")
+  expect refused.stderr.contains(message)
+  expect read_file_bytes("paid.ledger") == before
+}
+
+test "a wrong mix of options is refused" with scenarios {
+  with_first_batch(() => {
+    for arguments in [
+      "",
+      on_the_5th,
+      "--new {on_the_5th}",
+      "--pay",
+      "--pay --from 2027-01-05",
+      "--preview --to 2027-01-05",
+      "--pay --from 2027-01-06 --to 2027-01-05",
+      "--pay --preview {on_the_5th}",
+      "--pay --batch 1 {on_the_5th}",
+      "--preview --totals {on_the_5th}",
+      "--batch 1 --totals",
+      "--batch one",
+      "--batch 1 --new",
+      "--batch 1 --from 2027-01-05",
+      "--batch 1 in",
+      "--totals --new",
+      "--totals --to 2027-01-05",
+      "--totals in",
+    ] {
+      expect_refusal(arguments, late_records(), 2, "see --help")
+    }
+
+    for option in ["--pay", "--preview", "--batch 1", "--totals", "--new"] {
+      refused = run_command("{option} {on_the_5th}", input: late_records())
+      expect (refused.exit_code, refused.stdout) == (2, "") and refused.stderr.contains("--ledger")
+    }
+  })
+}
+
+fn reading_commands() -> List<Text> {
+  ["--pay {on_the_5th}", "--preview {on_the_5th}", "--batch 1", "--totals"]
+}
+
+test "a missing ledger is only started by --new --pay, and a run that isn't refused"
+    with scenarios {
+  with_machine(() => {
+    for command in reading_commands() { expect_refusal(command, first_records(), 2, "no ledger") }
+    expect_refusal("--new --pay {on_the_5th}", "\{}", 1, "tiers")
+    expect_refusal("--new --pay {on_the_5th} missing.json", "", 2, "no such file")
+
+    preview = with_ledger("--new --preview {on_the_5th}", first_records())
+    expect read_file_bytes("paid.ledger") is none
+    expect with_ledger("--new --pay {on_the_5th}", first_records()) == preview
+  })
+}
+
+test "--new never replaces a file, and a damaged ledger is left as it is" with scenarios {
+  with_first_batch(() => {
+    saved = read_file_bytes("paid.ledger") else panic("it was just saved")
+    contents = each(copy saved[..saved.size - 1], saved.replace("imran", "imram"), [], saved)
+    write_file("paid.ledger", contents)
+    for command in ["--pay", "--preview"] {
+      expect_refusal("--new {command} {on_the_5th}", first_records(), 2, "already exists")
+    }
+
+    if contents != saved {
+      for command in reading_commands() { expect_refusal(command, first_records(), 2, "damaged") }
+    }
+  })
+}
+
+test "an unknown batch is refused" with scenarios {
+  with_first_batch(() => {
+    for number in [2, 0, -1] {
+      expect_refusal("--batch {number}", "", 2, "no batch {number}")
+    }
+  })
+}
+
+test "a refused run records nothing, even for the other riders" with scenarios {
+  huge = first_records().replace(`"guarantee": 300`, `"guarantee": 90000000000000000`)
+  with_first_batch(() => {
+    command = each("--pay", "--preview")
+    expect_refusal("{command} {on_the_6th}", next_day_records(), 1, "asha")
+    expect_refusal("{command} {on_the_5th}", file_json([meena(), meena()], rain()), 1, "twice")
+    expect_refusal("{command} {on_the_5th}", huge, 1, "too large to add up")
+  })
+}
+
+test "a ledger that can't be written prints no batch" with scenarios {
+  with_first_batch(() => {
+    for path in ["missing/ledger", "paid.ledger/ledger"] {
+      expect run_command(
+        "--ledger {path} --new --pay {on_the_5th}",
+        input: late_records(),
+      ).exit_code == 3
+      expect run_command("--ledger {path} --pay {on_the_5th}", input: late_records()).exit_code == 2
+    }
+
+    main_host().edit_disk((edit disk) => disk.free_bytes = 0)
+    expect_refusal("--pay {on_the_5th}", late_records(), 3, "can't be written")
   })
 }

@@ -9,11 +9,7 @@ pub type Problem = missing | exists | damaged | unreadable(io.Error) | unwritabl
 // A ledger has to be missing if `is_new`, and there otherwise, so that a mistyped name can't pay
 // everyone again.
 pub fn load(path: Path, is_new: Bool = false) -> Ledger {
-  saved = io.read(path) catch e {
-    if e.reason is not :missing { fail Problem.unreadable(e) }
-    return opened(none, is_new)
-  }
-
+  saved = contents_of(path) catch e { fail Problem.unreadable(e) }
   opened(saved, is_new)
 }
 
@@ -32,6 +28,13 @@ pub fn record(path: Path, is_new: Bool, given: Input, dates: Dates) -> Batch {
   }
 
   recorded else panic("an update that succeeds has called its function")
+}
+
+// Returns none if it's missing. A device or a pipe is refused, since it might never end.
+fn contents_of(path: Path) -> List<u8>? {
+  found = try io.stat(path)
+  if found.kind != :file { fail io.error(path, :not_file) }
+  io.read(path)
 }
 
 fn opened(saved: [u8]?, is_new: Bool) -> Ledger {
