@@ -1,5 +1,8 @@
 // These tests run the real main on a simulated machine, with a ledger.
-import server/scenarios { CommandResult, main_host, read_file_bytes, run_command, write_file }
+import server/scenarios {
+  CommandResult, check_all_or_nothing, check_concurrent, main_host, read_file_bytes, run_command,
+  write_file,
+}
 import ./samples { delivery_json, span_json }
 
 fn with_machine(scene: fn()) { scenarios.run(main, autostart: false, scene) }
@@ -240,4 +243,54 @@ test "a ledger that can't be written prints no batch" with scenarios {
     main_host().edit_disk((edit disk) => disk.free_bytes = 0)
     expect_refusal("--pay {on_the_5th}", late_records(), 3, "can't be written")
   })
+}
+
+fn state_reads() -> List<Text> {
+  ["--totals", "--batch 1", "--batch 2", "--batch 3"].map(it => "--ledger paid.ledger {it}")
+}
+
+test "two runs at once act as if one ran after the other" with scenarios {
+  other = each("--pay {on_the_5th}", "--pay {on_both}", "--preview {on_the_5th}", "--totals")
+  with_first_batch(
+    () => check_concurrent(
+      "--ledger paid.ledger --pay {on_the_5th}",
+      "--ledger paid.ledger {other}",
+      reads: state_reads(),
+      first_input: late_records(),
+      second_input: late_records(),
+    )
+  )
+}
+
+test "two runs at once can't both start a ledger" with scenarios {
+  start = "--ledger paid.ledger --new --pay {on_the_5th}"
+  with_machine(
+    () => check_concurrent(
+      start,
+      start,
+      reads: state_reads(),
+      first_input: first_records(),
+      second_input: late_records(),
+    )
+  )
+}
+
+test "whatever fails, a batch is recorded whole or not at all" with scenarios {
+  with_first_batch(
+    () => check_all_or_nothing(
+      "--ledger paid.ledger --pay {on_the_5th}",
+      input: late_records(),
+      reads: state_reads(),
+    )
+  )
+}
+
+test "whatever fails, a ledger is started whole or not at all" with scenarios {
+  with_machine(
+    () => check_all_or_nothing(
+      "--ledger paid.ledger --new --pay {on_the_5th}",
+      input: first_records(),
+      reads: state_reads(),
+    )
+  )
 }
