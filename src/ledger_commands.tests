@@ -1,8 +1,11 @@
 // These tests run the real main on a simulated machine, with a ledger.
+import random
 import server/scenarios {
   CommandResult, check_all_or_nothing, check_concurrent, main_host, read_file_bytes, run_command,
   write_file,
 }
+import ./ledger_model { Book, date_of, draw_history, draw_riders }
+import ./payroll { input_for }
 import ./samples { delivery_json, span_json }
 
 fn with_machine(scene: fn()) { scenarios.run(main, autostart: false, scene) }
@@ -293,4 +296,51 @@ test "whatever fails, a ledger is started whole or not at all" with scenarios {
       reads: state_reads(),
     )
   )
+}
+
+// Makes a dozen runs on a new ledger, each for one or both sides of a change of day. Returns how
+// many were refused.
+fn expect_model_to_agree(name: Str, edit rng: random.Rng) -> Int {
+  world = draw_history(edit rng)
+  var book = Book(), refusals = 0
+  for _ in 0..12 {
+    riders = draw_riders(world, edit rng)
+    source = input_for(riders, edit rng)
+    (from, to) = [(-1, -1), (0, 0), (-1, 0)][rng.below(3)]
+    arguments = "--ledger {name} --from {date_of(from)} --to {date_of(to)}"
+    start = if book.batches.is_empty() { "--new" } else { "" }
+    preview = run_command("{arguments} {start} --preview", input: source)
+    paid = run_command("{arguments} {start} --pay", input: source)
+    expect paid == preview
+
+    clashes = book.clashes(riders, from, to)
+    if clashes.is_empty() {
+      expect paid == CommandResult { stdout: book.pay(riders, from, to) }
+    } else {
+      refusals += 1
+      expect (paid.exit_code, paid.stdout, paid.stderr.count("has minutes"))
+        == (1, "", clashes.size)
+      for (rider, chosen, recorded) in clashes {
+        expect paid.stderr.contains(
+          "\"{rider}\" has minutes on {date_of(chosen)} that support the top-up for {date_of(recorded)}"
+        )
+      }
+    }
+
+    expect run_command("--ledger {name} --totals") == CommandResult { stdout: book.totals() }
+  }
+
+  for index, stdout in book.batches {
+    expect run_command("--ledger {name} --batch {index + 1}") == CommandResult { stdout }
+  }
+
+  refusals
+}
+
+test "runs whose records come and go agree with the model" with scenarios {
+  with_machine(() => {
+    var rng = random.new(14), refusals = 0
+    for round in 0..60 { refusals += expect_model_to_agree("ledger{round}", edit rng) }
+    expect refusals >= 20
+  })
 }
