@@ -4,11 +4,13 @@
 pub module
 
 import json
+import ./src/accounts
 import ./src/availability
 import ./src/clock
 import ./src/days
 import ./src/guarantees as settling
 import ./src/input
+import ./src/ledger
 import ./src/minutes
 import ./src/shortfalls
 import ./src/tiers
@@ -45,6 +47,15 @@ pub type Needed = shortfalls.Needed
 pub type Absence = shortfalls.Absence
 pub type Reason = shortfalls.Reason
 
+// The ledger, whose methods are `new`, `pay`, `batch`, `to_bytes` and `from_bytes`
+pub type Ledger = ledger.Ledger
+pub type Dates = accounts.Dates
+pub type Batch = ledger.Batch
+pub type Payment = accounts.Payment
+pub type Change = accounts.Change
+pub type Account = accounts.Account
+pub type ToppedUp = accounts.ToppedUp
+
 // The failures
 pub type EarningsOverflow = settling.EarningsOverflow
 pub type RecordsTooLong = input.RecordsTooLong
@@ -52,6 +63,9 @@ pub type LongRecord = input.LongRecord
 pub type RecordKind = input.RecordKind
 pub type LengthLimit = input.LengthLimit
 pub type RepeatedRider = input.RepeatedRider
+pub type MinutesShared = ledger.MinutesShared
+pub type Overlap = accounts.Overlap
+pub type TooLarge = ledger.TooLarge
 
 // Returns a statement for each day on which the rider has a slot or a delivery, earliest first.
 pub fn settle(scheme: Scheme, rider: Rider) -> List<Statement> fails EarningsOverflow {

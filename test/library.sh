@@ -10,7 +10,7 @@ cp "$library/examples/tuesday.json" src/
 
 cat > src/main.stet <<'END'
 import time
-import acme/guarantees { Delivery, Instant, Minutes, Rider, Scheme, Tier }
+import acme/guarantees { Dates, Delivery, Instant, Ledger, Minutes, Rider, Scheme, Tier }
 
 const tuesday: Str = embed "tuesday.json"
 
@@ -47,6 +47,15 @@ fn main() {
   statement = guarantees.settle(scheme, rider)[0]
   absence = statement.higher_tiers[0].absences[0].span
   Console.print("{statement.qualifying.count()} min, away at {guarantees.timestamp(absence.start)}")
+
+  // It keeps a ledger with no files. Imran's tier turns out to guarantee less.
+  day = statement.day.date
+  (paid, first) = Ledger.new().pay(given, Dates { from: day, to: day })
+  kept = Ledger.from_bytes(paid.to_bytes()) else panic("it isn't damaged")
+  corrected = guarantees.parse(tuesday.replace(`"guarantee": 550`, `"guarantee": 505`))
+  (after, second) = kept.pay(corrected, first.dates)
+  Console.print("batches pay {first.total} and {second.total}")
+  for id, account in after.accounts { Console.print("{id} is overpaid {account.overpaid()}") }
 }
 END
 
@@ -56,6 +65,9 @@ imran is owed 140.00 for 2027-01-05
 meena is owed 0.00 for 2027-01-05
 meena's delivery is too long
 225 min, away at 2027-01-05T12:00:00+05:30
+batches pay 514.50 and 0.00
+asha is overpaid 0.00
+imran is overpaid 45.00
 END
 stet run src/main.stet > out
 diff expected out
