@@ -55,3 +55,15 @@ fi
 
 expect_exit 0 "$PROGRAM" --help
 expect_text out usage
+
+# A batch whose output was lost is still recorded, and the message says how to get it.
+if [ -c /dev/full ]; then
+  pay='--ledger paid --new --pay --from 2027-01-05 --to 2027-01-05 in'
+  expect_exit 3 sh -c "\"\$0\" $pay > /dev/full" "$PROGRAM"
+  expect_text err 'print it with --batch 1'
+  expect_exit 0 "$PROGRAM" --ledger paid --batch 1
+  expect_text out 'asha: pay ₹219.50'
+fi
+
+mkfifo pipe
+expect_exit 2 "$PROGRAM" --ledger pipe --pay --from 2027-01-05 --to 2027-01-05 in
