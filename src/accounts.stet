@@ -1,7 +1,7 @@
 // Keeps one rider's recorded top-ups, and works out what to pay when some of them change.
 import time
 import ./guarantees { Statement }
-import ./minutes { Minutes }
+import ./minutes { Minutes, share_a_minute }
 import ./tiers { Amount }
 
 // The dates that a run is for, including both ends.
@@ -38,8 +38,12 @@ pub data Payment {
 
 // Returns the chosen days that have a top-up.
 pub fn topped_up(statements: [Statement], dates: Dates) -> Days {
+  claim are_topped_up(result, statements, dates)
+
   var days: Days = Map()
-  for statement in statements {
+  for at, statement in statements {
+    invariant are_topped_up(days, statements[..at], dates)
+
     if dates.has(statement.day.date) and statement.top_up > 0 {
       days[statement.day.date] = ToppedUp {
         top_up: statement.top_up,
@@ -51,27 +55,95 @@ pub fn topped_up(statements: [Statement], dates: Dates) -> Days {
   days
 }
 
+// Whether these are just the statements for the dates that have a top-up, with their minutes.
+pub spec fn are_topped_up(days: Days, statements: [Statement], dates: Dates) -> Bool {
+  every it in statements {
+    if is_chosen(it.day.date, dates) and it.top_up > 0 { days.has(it.day.date) }
+  }
+    and every date, day in days {
+      is_chosen(date, dates) and day.top_up > 0 and any it in statements {
+        it.day.date == date and it.top_up == day.top_up and it.qualifying == day.minutes
+      }
+    }
+}
+
+pub spec fn is_chosen(date: time.Date, dates: Dates) -> Bool {
+  dates.from.day_number() <= date.day_number() <= dates.to.day_number()
+}
+
 // A chosen day that shares a minute with a recorded day outside the chosen dates.
 pub data Overlap { rider: Text, chosen: time.Date, recorded: time.Date }
 
 // Every recorded day is compared, since a long record or a new `day_starts_at` can move a minute
 // further than the next date.
 pub fn Account.overlaps(self, rider: Str, settled: Days, dates: Dates) -> List<Overlap> {
+  claim every it: Overlap {
+    result.has(it) == (it.rider == rider and is_overlap(it, settled, @days, dates))
+  }
+
   var overlaps = List<Overlap>()
   for chosen, day in settled {
-    for recorded, other in @days {
-      if not dates.has(recorded) and day.minutes.overlaps(other.minutes) {
-        overlaps.push(Overlap { rider, chosen, recorded })
-      }
+    invariant every it: Overlap {
+      overlaps.has(it)
+        == (it.rider == rider
+          and not _rest.has(it.chosen)
+          and is_overlap(it, settled, @days, dates))
     }
+
+    overlaps.append(@overlaps_of(rider, chosen, day.minutes, dates))
   }
 
   overlaps.sorted_by(it => (it.chosen, it.recorded))
 }
 
+fn Account.overlaps_of(
+  self,
+  rider: Str,
+  chosen: time.Date,
+  minutes: Minutes,
+  dates: Dates,
+) -> List<Overlap> {
+  claim every it: Overlap {
+    result.has(it)
+      == (it.rider == rider
+        and it.chosen == chosen
+        and is_taken(minutes, it.recorded, @days, dates))
+  }
+
+  @days.filter_map((recorded, day) => {
+    if not dates.has(recorded) and minutes.overlaps(day.minutes) {
+      Overlap { rider, chosen, recorded }
+    } else {
+      none
+    }
+  })
+}
+
+// Whether one of the minutes supports the top-up on this date, and that isn't being replaced.
+pub spec fn is_taken(minutes: Minutes, date: time.Date, days: Days, dates: Dates) -> Bool {
+  not is_chosen(date, dates)
+    and days.get(date) is some(day)
+    and share_a_minute(minutes, day.minutes)
+}
+
+pub spec fn is_overlap(it: Overlap, settled: Days, days: Days, dates: Dates) -> Bool {
+  settled.get(it.chosen) is some(day) and is_taken(day.minutes, it.recorded, days, dates)
+}
+
 // Returns the account with `settled` in place of its days on these dates, and the payment that
 // brings it up to date. Returns none if the top-ups are too large to add up.
 pub fn Account.revised(self, rider: Str, settled: Days, dates: Dates) -> (Account, Payment)? {
+  claim if result is some((account, payment)) {
+    payment.rider == rider
+      and is_replaced(account.days, @days, settled, dates)
+      and are_changes(payment.days, @days, account.days)
+      and adds_up(account)
+      and account.paid.units == @paid.units + payment.pay.units
+      and payment.overpaid_before.units == @paid.units - @top_ups.units
+      and payment.overpaid.units == account.paid.units - account.top_ups.units
+      and if adds_up(self) { is_fair(payment) }
+  }
+
   var days = copy @days
   changes = replace_days(edit days, settled, dates)
   top_ups = try total_of(days)
@@ -89,12 +161,70 @@ pub fn Account.revised(self, rider: Str, settled: Days, dates: Dates) -> (Accoun
   (account, payment)
 }
 
+// Whether `after` has the settled days on the chosen dates, and `before`'s on all the others.
+pub spec fn is_replaced(after: Days, before: Days, settled: Days, dates: Dates) -> Bool {
+  every date: time.Date {
+    after.get(date) == if is_chosen(date, dates) { settled.get(date) } else { before.get(date) }
+  }
+}
+
+pub spec fn paise_on(days: Days, date: time.Date) -> Int {
+  if days.get(date) is some(day) { day.top_up.units } else { 0 }
+}
+
+pub spec fn paise_in(days: Days) -> Int { days.values().sum(day => day.top_up.units) }
+
+pub spec fn adds_up(account: Account) -> Bool { account.top_ups.units == paise_in(account.days) }
+
+pub spec fn difference(changes: [Change]) -> Int {
+  changes.sum(it => it.top_up.units - it.was.units)
+}
+
+// Whether these are just the days whose top-ups differ, once each and earliest first.
+pub spec fn are_changes(changes: [Change], before: Days, after: Days) -> Bool {
+  every it in changes {
+    it.was.units == paise_on(before, it.date)
+      and it.top_up.units == paise_on(after, it.date)
+      and it.top_up != it.was
+  }
+    and every date: time.Date {
+      paise_on(before, date) == paise_on(after, date) or any it in changes { it.date == date }
+    }
+    and every j in 0..changes.size {
+      every i in 0..j { changes[i].date.day_number() < changes[j].date.day_number() }
+    }
+}
+
+// The rule for overpayments. What's owed is paid if it's positive, and otherwise carried.
+pub spec fn is_fair(payment: Payment) -> Bool {
+  owed = difference(payment.days) - payment.overpaid_before.units
+  payment.pay.units == max(owed, 0) and payment.overpaid.units == max(-owed, 0)
+}
+
 // A day is replaced even if its amount is the same, since its minutes may have moved.
 fn replace_days(edit days: Days, settled: Days, dates: Dates) -> List<Change> {
+  claim is_replaced(days, old days, settled, dates), are_changes(result, old days, days)
+  claim paise_in(days) == paise_in(old days) + difference(result)
+
   // A date may be here twice, and then there's nothing left to change the second time.
-  touched = (days.keys() + settled.keys()).filter(date => dates.has(date))
+  touched = (days.keys() + settled.keys())
+    .filter(date => dates.has(date))
+    .sorted_by(date => date.day_number())
+  prove every date: time.Date {
+    touched.has(date) == (is_chosen(date, dates) and (days.has(date) or settled.has(date)))
+  }
+
   var changes = List<Change>()
-  for date in touched.sorted_by(date => date.day_number()) {
+  for at, date in touched {
+    invariant every other: time.Date {
+      days.get(other)
+        == if touched[..at].has(other) { settled.get(other) } else { (old days).get(other) }
+    }
+
+    invariant are_changes(changes, old days, days),
+      every it in changes { touched[..at].has(it.date) }
+    invariant paise_in(days) == paise_in(old days) + difference(changes)
+
     change = Change { date, top_up: top_up_on(settled, date), was: top_up_on(days, date) }
     if change.top_up != change.was { changes.push(change) }
     if settled.get(date) is some(day) { days[date] = day } else { _ = days.swap_remove(date) }
@@ -106,6 +236,12 @@ fn replace_days(edit days: Days, settled: Days, dates: Dates) -> List<Change> {
 fn top_up_on(days: Days, date: time.Date) -> Amount { days.get(date)?.top_up else 0 }
 
 fn total_of(days: Days) -> Amount? {
+  claim if result is some(total) {
+    total.units == paise_in(days)
+  } else {
+    paise_in(days) > Int.max_value()
+  }
+
   var total: Amount = 0
   for _, day in days { total = try total.checked_add(day.top_up) }
   total

@@ -104,7 +104,17 @@ pub fn Minutes.intersection(self, other: Minutes) -> Minutes {
   Minutes.of(shared)
 }
 
-pub fn Minutes.overlaps(self, other: Minutes) -> Bool { not @intersection(other).runs.is_empty() }
+pub spec fn share_a_minute(a: Minutes, b: Minutes) -> Bool {
+  any minute: Int { a.has(minute) and b.has(minute) }
+}
+
+pub fn Minutes.overlaps(self, other: Minutes) -> Bool {
+  claim result == share_a_minute(self, other)
+
+  shared = @intersection(other)
+  prove if shared.runs.size > 0 { shared.has(shared.runs[0].start) }
+  not shared.runs.is_empty()
+}
 
 pub fn Minutes.inside(self, span: Span) -> Minutes {
   claim every minute: Int { result.has(minute) == (@has(minute) and span.has(minute)) }
