@@ -81,6 +81,8 @@ pub fn Account.overlaps(self, rider: Str, settled: Days, dates: Dates) -> List<O
     result.has(it) == (it.rider == rider and is_overlap(it, settled, @days, dates))
   }
 
+  claim if result.is_empty() { is_clear(settled, @days, dates) }
+
   var overlaps = List<Overlap>()
   for chosen, day in settled {
     invariant every it: Overlap {
@@ -88,6 +90,13 @@ pub fn Account.overlaps(self, rider: Str, settled: Days, dates: Dates) -> List<O
         == (it.rider == rider
           and not _rest.has(it.chosen)
           and is_overlap(it, settled, @days, dates))
+    }
+
+    invariant if overlaps.is_empty() {
+      every date, done in settled {
+        _rest.has(date)
+          or every other: time.Date { not is_taken(done.minutes, other, @days, dates) }
+      }
     }
 
     overlaps.append(@overlaps_of(rider, chosen, day.minutes, dates))
@@ -110,6 +119,10 @@ fn Account.overlaps_of(
         and is_taken(minutes, it.recorded, @days, dates))
   }
 
+  claim if result.is_empty() {
+    every date: time.Date { not is_taken(minutes, date, @days, dates) }
+  }
+
   @days.filter_map((recorded, day) => {
     if not dates.has(recorded) and minutes.overlaps(day.minutes) {
       Overlap { rider, chosen, recorded }
@@ -120,10 +133,16 @@ fn Account.overlaps_of(
 }
 
 // Whether one of the minutes supports the top-up on this date, and that isn't being replaced.
-pub spec fn is_taken(minutes: Minutes, date: time.Date, days: Days, dates: Dates) -> Bool {
+spec fn is_taken(minutes: Minutes, date: time.Date, days: Days, dates: Dates) -> Bool {
   not is_chosen(date, dates)
     and days.get(date) is some(day)
     and share_a_minute(minutes, day.minutes)
+}
+
+pub spec fn is_clear(settled: Days, days: Days, dates: Dates) -> Bool {
+  every _, day in settled {
+    every date: time.Date { not is_taken(day.minutes, date, days, dates) }
+  }
 }
 
 pub spec fn is_overlap(it: Overlap, settled: Days, days: Days, dates: Dates) -> Bool {

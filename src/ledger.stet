@@ -1,10 +1,17 @@
 // Keeps what every rider has been paid, as numbered batches. It uses no files.
+part ledger_rules
+
 import bytes { Bytes }
 import crc
 import json
-import ./accounts { Account, Dates, Overlap, Payment, topped_up }
-import ./guarantees { EarningsOverflow, settle }
+import time
+import ./accounts {
+  Account, Dates, Days, Overlap, Payment, adds_up, are_changes, are_topped_up, is_chosen, is_clear,
+  is_fair, is_overlap, is_replaced, paise_in, paise_on, topped_up,
+}
+import ./guarantees { EarningsOverflow, Rider, Scheme, settle }
 import ./input { Input }
+import ./minutes { share_a_minute }
 import ./tiers { Amount }
 
 // One run's payments, in the input's order. It lists only the riders with a changed top-up.
@@ -15,12 +22,21 @@ pub type Ledger { pub readonly accounts: Map<Text, Account>, pub readonly batche
 
 Ledger is Bytes { is_saved = true }
 
-pub fn Ledger.new() -> Ledger { Ledger { accounts: Map(), batches: [] } }
+pub fn Ledger.new() -> Ledger {
+  claim is_sound(result)
+
+  Ledger { accounts: Map(), batches: [] }
+}
 
 // The bytes end with a checksum of the rest, so that damage can't pass for other amounts.
 pub fn Ledger.to_bytes(self) -> List<u8> {
+  claim bytes.is_copy(Ledger.from_bytes(result), self)
+
   var saved = bytes.encode(self)
+  spec body = saved
   saved.put_be32(crc.crc32(0, saved))
+  prove saved[..saved.size - 4] == body
+  prove saved.be32(saved.size - 4) == crc.crc32(0, body)
   saved
 }
 
@@ -33,6 +49,8 @@ pub fn Ledger.from_bytes(saved: [u8]) -> Ledger? {
 
 // Batches are numbered from 1.
 pub fn Ledger.batch(self, number: Int) -> read Batch? {
+  claim result == if 1 <= number <= @batches.size { @batches[number - 1] } else { none }
+
   if number >= 1 { @batches.get(number - 1) } else { none }
 }
 
@@ -66,18 +84,76 @@ TooLarge is Shown {
 // difference added to it, and that batch. To preview a batch, keep the ledger that you had.
 pub fn Ledger.pay(take self, given: Input, dates: Dates) -> (Ledger, Batch)
     fails MinutesShared | TooLarge {
+  spec before = old self
+
+  // The earlier batches stay as they were, and this one comes next.
+  claim if succeeds {
+    (after, batch) = result
+    after.batches == before.batches + [batch]
+      and batch.number == after.batches.size
+      and batch.dates == dates
+      and batch.total.units == batch.payments.sum(it => it.pay.units)
+  }
+
+  // Each rider in the input is brought up to date, and the others are left alone.
+  claim if succeeds and is_sound(before) {
+    (after, batch) = result
+    every id: Text {
+      is_run_for(id, after.accounts, before.accounts, batch.payments, given, dates)
+    }
+  }
+
+  claim if succeeds and is_sound(before) { is_sound(result.0) }
+
+  // A refusal names every overlap, and nothing else.
+  claim if fails MinutesShared(refusal) {
+    refusal.overlaps.size > 0 and every it: Overlap {
+      refusal.overlaps.has(it) == is_overlap_in(it, given, before.accounts, dates)
+    }
+  }
+
+  claim if succeeds {
+    every it: Overlap { not is_overlap_in(it, given, before.accounts, dates) }
+  }
+
   var accounts = take @accounts, batches = take @batches
   var payments = List<Payment>(), overlaps = List<Overlap>()
   for id, rider in given.riders {
-    statements = settle(given.scheme, rider) catch e { fail TooLarge.earnings(id, e) }
-    settled = topped_up(statements, dates)
-    account = accounts.get(id) else Account.new()
-    overlaps.append(account.overlaps(id, settled, dates))
-    (revised, payment) = account.revised(id, settled, dates) else fail TooLarge.top_ups(id)
+    invariant every other: Text {
+      if _rest.has(other) or not given.riders.has(other) {
+        is_left_alone(other, accounts, before.accounts, payments)
+      }
+    }
 
-    is_listed = not payment.days.is_empty()
-    if is_listed or accounts.has(id) { accounts[id] = revised }
-    if is_listed { payments.push(payment) }
+    invariant every other, done in given.riders {
+      _rest.has(other)
+        or (settled_days(given.scheme, done, dates) returns days
+          and if is_sound(before) {
+            is_paid(other, accounts, before.accounts, payments, days, dates)
+          })
+    }
+
+    invariant every it: Overlap {
+      overlaps.has(it)
+        == (not _rest.has(it.rider) and is_overlap_in(it, given, before.accounts, dates))
+    }
+
+    invariant if is_sound(before) {
+      every other: Text {
+        account = account_in(accounts, other)
+        adds_up(account)
+          and account.paid.units
+            == account_in(before.accounts, other).paid.units + paise_to(other, payments)
+      }
+    }
+
+    invariant if is_sound(before) and overlaps.is_empty() {
+      every other: Text { uses_minutes_once(account_in(accounts, other).days) }
+    }
+
+    settled = settled_days(given.scheme, rider, dates) catch e { fail TooLarge.earnings(id, e) }
+    if accounts.get(id) is some(account) { overlaps.append(account.overlaps(id, settled, dates)) }
+    if revise(edit accounts, id, settled, dates) is some(payment) { payments.push(payment) }
   }
 
   if not overlaps.is_empty() { fail MinutesShared { overlaps } }
@@ -88,7 +164,49 @@ pub fn Ledger.pay(take self, given: Input, dates: Dates) -> (Ledger, Batch)
   (Ledger { accounts, batches }, batch)
 }
 
+// Returns the rider's top-ups for these dates, as settled now.
+fn settled_days(scheme: Scheme, rider: Rider, dates: Dates) -> Days fails EarningsOverflow {
+  claim if settle(scheme, rider) returns statements {
+    succeeds and are_topped_up(result, statements, dates)
+  }
+
+  claim if succeeds { are_settled(result, dates) }
+
+  topped_up(settle(scheme, rider), dates)
+}
+
+// Brings one rider's account up to date. Returns none if no top-up changed.
+fn revise(edit accounts: Map<Text, Account>, id: Str, settled: Days, dates: Dates) -> Payment?
+    fails TooLarge {
+  proved require are_settled(settled, dates)
+  claim every other: Text {
+    other == id or identical(accounts.get(other), (old accounts).get(other))
+  }
+
+  claim if succeeds and adds_up(account_in(old accounts, id)) {
+    is_revised(account_in(accounts, id), account_in(old accounts, id), result, settled, dates)
+  }
+
+  claim if succeeds {
+    days = account_in(old accounts, id).days
+    if uses_minutes_once(days) and is_clear(settled, days, dates) {
+      uses_minutes_once(account_in(accounts, id).days)
+    }
+  }
+
+  claim if succeeds and result is some(payment) { payment.rider == id }
+
+  account = accounts.get(id) else Account.new()
+  (revised, payment) = account.revised(id, settled, dates) else fail TooLarge.top_ups(id)
+  proof minutes_stay_apart(revised.days, account.days, settled, dates)
+  is_listed = not payment.days.is_empty()
+  if is_listed or accounts.has(id) { accounts[id] = revised }
+  if is_listed { payment } else { none }
+}
+
 fn total_of(payments: [Payment]) -> Amount? {
+  claim if result is some(total) { total.units == payments.sum(it => it.pay.units) }
+
   var total: Amount = 0
   for payment in payments { total = try total.checked_add(payment.pay) }
   total
