@@ -123,6 +123,11 @@ pub fn describe_batch(batch: Batch) -> Text {
 }
 
 fn describe_payment(batch: Int, payment: Payment) -> Text {
+  claim json.try_decode<PaymentRecord>(result) is some(line)
+    and (line.batch, line.rider, line.days) == (batch, payment.rider, payment.days)
+    and line.pay == payment.pay
+    and (line.overpaid_before, line.overpaid) == (payment.overpaid_before, payment.overpaid)
+
   json.encode(PaymentRecord {
     batch,
     rider: payment.rider,
@@ -134,6 +139,11 @@ fn describe_payment(batch: Int, payment: Payment) -> Text {
 }
 
 pub fn describe_totals(rider_id: Str, account: Account) -> Text {
+  claim json.try_decode<TotalsRecord>(result) is some(line)
+    and line.rider == rider_id
+    and (line.top_ups, line.paid) == (account.top_ups, account.paid)
+    and line.paid.units == line.top_ups.units + line.overpaid.units
+
   json.encode(TotalsRecord {
     rider: rider_id,
     top_ups: account.top_ups,

@@ -43,6 +43,13 @@ fn run_with_ledger(path: Path, command: Command, options: Options) fails Failure
 }
 
 fn carry_out(path: Path, command: Command, options: Options) {
+  // Only --pay writes, and it prints no batch but the one that it has recorded.
+  claim never uses files except [files.read, ledger_file.record]
+  claim if command is not :pay(_) { ledger_file.record never called }
+  claim before print_batch(printed, _) {
+    command is not :pay(_) or any ledger_file.record(_, _, _, _) returned batch { batch == printed }
+  }
+
   match command {
     :pay(dates) => {
       batch = ledger_file.record(path, options.is_new, read_input(options), dates)

@@ -16,6 +16,8 @@ pub fn load(path: Path, is_new: Bool = false) -> Ledger {
 // Records the next batch and returns it. Runs take turns from the read to the save, so each one
 // sees what the last has paid.
 pub fn record(path: Path, is_new: Bool, given: Input, dates: Dates) -> Batch {
+  claim if succeeds { io.update returned _ }
+
   var recorded: Batch? = none
   io.update(path, saved => {
     (paid, batch) = opened(saved, is_new).pay(given, dates)
