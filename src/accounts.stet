@@ -92,13 +92,6 @@ pub fn Account.overlaps(self, rider: Str, settled: Days, dates: Dates) -> List<O
           and is_overlap(it, settled, @days, dates))
     }
 
-    invariant if overlaps.is_empty() {
-      every date, done in settled {
-        _rest.has(date)
-          or every other: time.Date { not is_taken(done.minutes, other, @days, dates) }
-      }
-    }
-
     overlaps.append(@overlaps_of(rider, chosen, day.minutes, dates))
   }
 

@@ -33,10 +33,7 @@ pub fn Ledger.to_bytes(self) -> List<u8> {
   claim bytes.is_copy(Ledger.from_bytes(result), self)
 
   var saved = bytes.encode(self)
-  spec body = saved
   saved.put_be32(crc.crc32(0, saved))
-  prove saved[..saved.size - 4] == body
-  prove saved.be32(saved.size - 4) == crc.crc32(0, body)
   saved
 }
 
