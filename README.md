@@ -1,6 +1,6 @@
 # Rider peak hour guarantees
 
-A library, with a small command, that works out delivery riders' guaranteed minimums. For each rider's working day, it rebuilds the qualifying time, picks the best tier earned, computes the top-up over actual earnings, and lists the minutes that cost each higher tier.
+A library, with a small command, that works out delivery riders' guaranteed minimums. For each rider's working day, it rebuilds the qualifying time, picks the best tier earned, computes the top-up over actual earnings, and lists the minutes that cost each higher tier. It can keep a ledger of what's been paid, and pay only the difference.
 
 ## The command
     stet build
@@ -36,10 +36,63 @@ The input is one JSON object, as in [examples/tuesday.json](examples/tuesday.jso
 
 The days on each side decide where Tuesday begins and ends. Without them, a delivery that runs into the next day's slot counts toward both days. If a slot, a break or a run of deliveries lasts over a day, give it the day beyond that too.
 
-Nothing is remembered between runs. So a date that's chosen in two runs is printed in both, and it's up to payroll to pay each date once.
+Without a ledger, nothing is remembered between runs, so a date that's chosen in two runs is printed in both.
+
+### The ledger
+`--ledger FILE` keeps a record of what's been paid. It needs exactly one of these:
+
+| Option | Does |
+|-|-|
+| `--pay` | Records the next batch for `--from` to `--to`, even an empty one, and then prints it in place of statements |
+| `--preview` | Answers as `--pay` would, and records nothing |
+| `--batch N` | Prints that batch again. It takes no input or dates |
+| `--totals` | Prints the top-ups, paid and overpaid of each rider that any batch listed. It takes no input or dates |
+
+**The input is taken as the whole truth about its riders on the chosen dates.** If a rider is in the file but their records for a chosen date aren't, that day's top-up becomes ₹0, and what was paid for it comes out of their later top-ups. So never give it just the late records. Give it all of those riders' records, with the day on either side as above, and `--preview` first. Riders who aren't in the file, and other dates, are left alone.
+
+The first payment starts the ledger, with `--new`:
+
+    $ tmp/main --ledger paid.ledger --new --pay --from 2027-01-05 --to 2027-01-05 examples/tuesday.json
+    Batch 1, 2027-01-05 to 2027-01-05: ₹514.50 to pay
+    asha: pay ₹374.50
+      2027-01-05: top-up ₹374.50, was ₹0.00
+    imran: pay ₹140.00
+      2027-01-05: top-up ₹140.00, was ₹0.00
+
+To correct a day, pay it again. Here one of Imran's deliveries turns out to have paid ₹45 more. Nothing is taken back, so that's carried as overpaid, and comes out of what he's next owed:
+
+    $ sed 's/"pay": 190/"pay": 235/' examples/tuesday.json > corrected.json
+    $ tmp/main --ledger paid.ledger --pay --from 2027-01-05 --to 2027-01-05 corrected.json
+    Batch 2, 2027-01-05 to 2027-01-05: ₹0.00 to pay
+    imran: pay ₹0.00, overpaid ₹45.00
+      2027-01-05: top-up ₹95.00, was ₹140.00
+    $ tmp/main --ledger paid.ledger --totals
+    asha: top-ups ₹374.50, paid ₹374.50, overpaid ₹0.00
+    imran: top-ups ₹95.00, paid ₹140.00, overpaid ₹45.00
+
+A reprint is the batch as it was recorded:
+
+    $ tmp/main --ledger paid.ledger --batch 1
+    Batch 1, 2027-01-05 to 2027-01-05: ₹514.50 to pay
+    asha: pay ₹374.50
+      2027-01-05: top-up ₹374.50, was ₹0.00
+    imran: pay ₹140.00
+      2027-01-05: top-up ₹140.00, was ₹0.00
+
+With `--json`, a batch is a line for each listed rider, with `batch`, `rider`, `pay`, `overpaid_before`, `overpaid` and `days`, each of which has `date`, `top_up` and `was`. So an empty batch prints nothing. A line of totals has `rider`, `top_ups`, `paid` and `overpaid`.
+
+- **Exit 1** also means that a late record has moved minutes into a chosen day's top-up, which already support one outside the chosen dates. The message names every such rider and both dates. Widen the dates to cover both.
+- **Exit 2** also means a missing ledger without `--new`, an existing one with it, a damaged one, an unknown batch or a wrong mix of options.
+- **Exit 3** also means that the ledger couldn't be written. Its folder has to be writable too.
+
+A batch is recorded before it's printed. So after a `--pay` that was killed, or that exits with 3 or 141, try `--batch` with the next number. If the batch is there, pay from that, since running it again would pay nothing.
+
+The ledger is one binary file with a checksum. Back it up, but only ever pay from the latest copy, since an older one would pay the later batches again.
 
 ### Speed
 A week of 10,000 riders (270 MB) takes about a second and 420 MB of memory. One rider's time grows with the square of their history, from 0.3 seconds for ten years to 40 for a hundred.
+
+Each `--pay` reads and rewrites the whole ledger, so its cost grows with the ledger. With three months of 10,000 riders, and ten separate stretches of qualifying time in every day, the file is 110 MB, and a daily run takes about a second and 600 MB. With 80 stretches in every day, that's 750 MB, 8 seconds and 3 GB.
 
 ## The library
 Add it to a project with `stet add DIR acme/guarantees`, using any scope in place of `acme`. [guarantees.stet](guarantees.stet) lists what it offers. `settle(scheme, rider)` returns a `Statement` for each working day. `minutes_touched` and `minutes_filled` turn real times into spans of minutes, or `parse` reads the JSON above, and refuses the same files as the command does when it reads them:
@@ -56,6 +109,14 @@ fn main() {
     }
   }
 }
+```
+
+A `Ledger` does the same reckoning as `--ledger`, with no files. `pay` returns the new ledger and its batch, and to preview, keep the ledger that you had. It fails with `MinutesShared` or `TooLarge` where the command exits with 1. Store `to_bytes()` before you pay anyone, and read it with `Ledger.from_bytes`. It's up to you to keep two callers from paying from the same copy.
+
+```stet
+(ledger, batch) = guarantees.Ledger.new().pay(given, guarantees.Dates { from, to })
+for payment in batch.payments { Console.print("pay {payment.rider} {payment.pay}") }
+for id, account in ledger.accounts { Console.print("{id} is overpaid {account.overpaid()}") }
 ```
 
 ## Which minutes qualify
@@ -91,10 +152,20 @@ These hold for reading a file, from the values that Stet's JSON reader finds in 
 - A connection, a delivery or a suspension has just the minutes that it touches, and a slot or a peak isn't rounded. A minute is in a break just when all of it is, in however many records.
 - So, to the microsecond, all the time of a delivery is in minutes that qualify. So is booked time in a suspension. So is booked time outside a break, between two connections that are no further apart than the limit, unless that day's whole allowance was used. Leaving a break out of a loss is proved in whole minutes, so a minute that's only partly in a break is part of the loss.
 
+These hold for a ledger that began as `Ledger.new()`, after any calls of `pay`:
+- For each rider in the input, the top-ups and qualifying minutes on the chosen dates become those that `settle` gives now. Other riders and dates are left alone.
+- A batch lists a rider once if a top-up changed, and otherwise not at all, with just the changed days, earliest first. They're paid the differences less what they were overpaid, or else nothing, and the rest is carried. The batch's total adds up its payments.
+- What a rider's batches have paid is exactly their recorded top-ups plus what they're overpaid. No batch takes money from them, or pays them and leaves them overpaid, and repeating a run pays nothing.
+- No minute supports two of a rider's recorded top-ups. A run is refused for sharing minutes only if it does, and the refusal holds every such rider and pair of dates, and no other.
+- A run adds one batch, with the next number, and leaves the earlier ones as they were.
+- A ledger reads back from its bytes as it was.
+
 And these hold for the command:
-- A run that succeeds prints each rider's statements for the chosen dates once, in order, and nothing else. Invalid input prints none.
-- The dates have no say in what a statement says, or in whether the input is refused.
-- A line of `--json` reads back with the statement's own rider, date, minute counts, tier, guarantee, earnings and top-up, and each higher tier's name, guarantee, counts and labels.
+- Only `--pay` writes a file, and it prints a batch only once the save has succeeded.
+- A batch's or a total's line of `--json` reads back with its own rider and amounts.
+- Without a ledger, a run that succeeds prints each rider's statements for the chosen dates once, in order, and nothing else. Invalid input prints none.
+- Without a ledger, the dates have no say in what a statement says, or in whether the input is refused.
+- A statement's line of `--json` reads back with its own rider, date, minute counts, tier, guarantee, earnings and top-up, and each higher tier's name, guarantee, counts and labels.
 - A day's text has the statement's own earnings and top-up.
 
 It's also proved that no sum or index in this project's code goes out of range.
@@ -105,8 +176,11 @@ These are only tested:
 - Which of two tiers that pay the same is named, the order of higher tiers and of absences, and that no absence is listed twice.
 - Reading the options and their dates, which file is read, the exit codes and the wording of messages.
 - That daily runs, each with the day on either side, print the same statements as one run of the whole history.
+- That the command saves the ledger that `pay` returned and prints all of its batch, the text of batches and totals, and the order of their riders.
+- That a run is refused as too large only when it is, and that a missing, existing or damaged ledger is refused.
+- That a batch is recorded whole or not at all through a kill, a power cut or a failing disk, that a refused run records nothing, and that two runs at once take turns.
 - That the functions in [guarantees.stet](guarantees.stet) pass each call on to the proved ones.
 
-The tests compare `settle` with a separate minute-by-minute model, in the hour around a midnight, with a signal that comes and goes, and over several days. They also write those records as files with odd seconds, and compare what the command prints with the model.
+The tests compare `settle` with a separate minute-by-minute model, in the hour around a midnight, with a signal that comes and goes, and over several days. They also write those records as files with odd seconds, and compare what the command prints with the model. A second model keeps a ledger while records come and go.
 
-Nothing checks across runs that a day is paid or a minute is counted only once, or that two ids aren't the same person.
+Without a ledger, nothing checks across runs that a day is paid or a minute is counted only once. Nothing checks that two ids aren't the same person.

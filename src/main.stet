@@ -26,8 +26,8 @@ import ./text_report
 data Options {
   file: cli.File?,
   as_json: Bool,      // print lines of JSON in place of text
-  from: time.Date?,   // print no statement dated before this, as in 2027-01-05
-  to: time.Date?,     // print no statement dated after this
+  from: time.Date?,   // print or pay no day before this, as in 2027-01-05
+  to: time.Date?,     // print or pay no day after this
   ledger: cli.File?,  // the record of what's been paid, for one of the next four options
   pay: Bool,          // record and print the next batch, for the dates --from and --to
   preview: Bool,      // print what --pay would, and record nothing
