@@ -1,7 +1,7 @@
 # Notes
 
 ## Open questions about the spec
-None.
+- **Should a suspension waive all of a tier's `min_deliveries`?** Here it does, on a day with any booked minute under suspension. The ticket makes no exception, but a suspension stops deliveries, so holding the rider to the number would break rule 2. Nothing says how many it stopped, and orders can be batched, so asking for a share of the number could break that rule too. The cost is that one suspended minute in a slot lets a rider who turned down every order earn that day's tier on minutes alone. To ask for a share, rule 2 would have to promise less.
 
 ## Rules that must always hold
 1. Every minute that I spend on a delivery counts, even with no signal, and even past the end of my slot.
@@ -16,6 +16,9 @@ None.
 10. No batch takes money from me, or pays me and leaves me overpaid, and repeating a run pays nothing.
 11. A batch is recorded whole or not at all, even if the run is killed, and never changes afterwards.
 12. A refused run records nothing, and two runs at once never both pay for a day.
+13. Each of my deliveries is counted for exactly one day.
+14. When I'm told how many more deliveries a tier needed, that many would have met its condition on deliveries, and one fewer wouldn't.
+15. A tier that asks for no deliveries is earned and explained by its minutes alone.
 
 ## Other rules
 - One guarantee covers one rider's working day, with all of that day's slots together.
@@ -25,6 +28,9 @@ None.
 - A working day runs for 24 hours from `day_starts_at`, by the clock in India. It stays open for a slot that started in it, and then for an unbroken run of deliveries, until they stop or another slot begins. That run may start in the minute that the slot ends.
 - A minute that's booked twice counts once, for the earlier day. What's left of the later slot goes to the date on which that earlier day ends.
 - A delivery's whole pay goes to the day that it starts in. Each listed delivery is paid, even if two have the same times, since orders can be batched.
+- A delivery counts toward `min_deliveries` on the day that gets its pay. Each listed one counts as one, even if it pays ₹0, lies outside a slot or has the same times as another.
+- On a day with a booked minute under suspension, no tier asks for deliveries, or is said to have lacked any. A suspension outside the rider's slots waives nothing.
+- A higher tier that lacked deliveries has no absences listed, since making them up wouldn't have earned it. If the slots couldn't have given it its minutes, the text says only that it was out of reach, though `--json` still has `deliveries_short`.
 - A rider gets a statement for each day that has a slot or a delivery. `--from` and `--to` go by the statement's own date, even if its day runs into the next.
 - A signal loss is forgiven only if the rider is connected, delivering or under suspension on both sides of it. So coming late or leaving early isn't forgiven. A loss that's over the limit is lost whole.
 - A break's minutes are left out when a signal loss is measured, and the rest, before and after the break, is one loss. A break is no signal, but a connection during one is.
