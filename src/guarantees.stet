@@ -43,6 +43,8 @@ pub data Statement {
   // The qualifying minutes that were in a brief signal loss, and used the day's allowance.
   forgiven: Minutes,
   missed: Missed,
+  // How many deliveries the earnings are for.
+  deliveries: Size,
   tier: Tier?,
   earnings: Amount,
   top_up: Amount,
@@ -123,8 +125,9 @@ pub fn settle(scheme: Scheme, rider: Rider) -> List<Statement> fails EarningsOve
   outright = activity.outright()
   forgivable = activity.forgivable(scheme.forgiven_gap)
   working_days(scheme, rider).map(day => {
-    earnings = earnings_in(day.span, rider.deliveries) else fail EarningsOverflow { date: day.date }
-    statement_for(day, scheme, activity, outright, forgivable, earnings)
+    (deliveries, earnings) = deliveries_in(day.span, rider.deliveries)
+      else fail EarningsOverflow { date: day.date }
+    statement_for(day, scheme, activity, outright, forgivable, deliveries, earnings)
   })
 }
 
@@ -165,6 +168,7 @@ pub spec fn has_right_forgiveness(
 
 pub spec fn has_right_money(statement: Statement, scheme: Scheme, rider: Rider) -> Bool {
   is_best(statement.tier, scheme.tiers, statement.tally())
+    and statement.deliveries == deliveries_begun(statement.day.span, rider.deliveries)
     and statement.earnings.units == paise_earned(statement.day.span, rider.deliveries)
     and if statement.tier is some(tier) and statement.earnings < tier.guarantee {
       statement.earnings + statement.top_up == tier.guarantee
@@ -197,6 +201,10 @@ pub spec fn paise_earned(day: Span, deliveries: [Delivery]) -> Int {
   deliveries.sum(delivery => if day.has(delivery.span.start) { delivery.pay.units } else { 0 })
 }
 
+pub spec fn deliveries_begun(span: Span, deliveries: [Delivery]) -> Int {
+  deliveries.count(delivery => span.start <= delivery.span.start < span.end)
+}
+
 fn activity_of(scheme: Scheme, rider: Rider) -> Activity {
   claim every minute: Int {
     result.booked.has(minute) == covers(rider.slots, minute)
@@ -225,20 +233,23 @@ fn working_days(scheme: Scheme, rider: Rider) -> List<WorkingDay> {
   days.split(rider.slots, rider.delivering(), scheme.day_start)
 }
 
-// A delivery's pay goes to the day that it starts in. Returns none if the total overflows.
-fn earnings_in(day: Span, deliveries: [Delivery]) -> Amount? {
-  claim if result is some(total) {
-    total.units == paise_earned(day, deliveries)
+// Returns how many deliveries start in the day and what they pay, or none if the total overflows.
+fn deliveries_in(day: Span, deliveries: [Delivery]) -> (Size, Amount)? {
+  claim if result is some((count, total)) {
+    count == deliveries_begun(day, deliveries) and total.units == paise_earned(day, deliveries)
   } else {
     paise_earned(day, deliveries) > Int.max_value()
   }
 
-  var total: Amount = 0
+  var count: Size = 0, total: Amount = 0
   for delivery in deliveries {
-    if day.has(delivery.span.start) { total = try total.checked_add(delivery.pay) }
+    if day.has(delivery.span.start) {
+      count += 1
+      total = try total.checked_add(delivery.pay)
+    }
   }
 
-  total
+  (count, total)
 }
 
 fn statement_for(
@@ -247,6 +258,7 @@ fn statement_for(
   activity: Activity,
   outright: Minutes,
   forgivable: Minutes,
+  deliveries: Size,
   earnings: Amount,
 ) -> Statement {
   proved require every minute: Int {
@@ -254,7 +266,7 @@ fn statement_for(
       and forgivable.has(minute) == activity.is_forgivable(minute, scheme.forgiven_gap)
   }
 
-  claim result.day == day, result.earnings == earnings
+  claim result.day == day, result.deliveries == deliveries, result.earnings == earnings
   claim has_minutes_of(result, scheme, activity), has_right_reasons(result, scheme)
   claim is_best(result.tier, scheme.tiers, result.tally())
   claim result.top_up == top_up(result.guarantee(), earnings)
@@ -291,6 +303,7 @@ fn statement_for(
     qualifying_peak,
     forgiven,
     missed,
+    deliveries,
     tier,
     earnings,
     top_up: top_up(guarantee, earnings),

@@ -99,6 +99,30 @@ test "a delivery that runs into the next day's slot counts once, and is paid onc
     == [(250, 70, 230), (240, 0, 300)]
 }
 
+test "each listed delivery counts, even if it's unpaid, batched or outside a slot" {
+  deliveries: List<Delivery> = [
+    delivery(at(5, 16), at(5, 16, 20), 55),
+    delivery(at(5, 12), at(5, 12, 30), 0),
+    delivery(at(5, 12), at(5, 12, 30), 0),
+  ]
+  expect only_statement(usual_scheme(), Rider { ..reliable_rider(), deliveries }).deliveries == 3
+  expect only_statement(usual_scheme(), reliable_rider()).deliveries == 0
+}
+
+test "a delivery counts for the day that gets its pay, whatever the clock says" {
+  rider = Rider {
+    slots: [span(at(5, 21), at(6, 1)), span(at(6, 1), at(6, 5))],
+    deliveries: [
+      delivery(at(6, 0, 10), at(6, 0, 30), 50),
+      delivery(at(6, 0, 59), at(6, 1, 10), 60),
+      delivery(at(6, 1), at(6, 1, 10), 40),
+    ],
+  }
+
+  expect settle(usual_scheme(), rider).map(day => (day.deliveries, day.earnings))
+    == [(2, 110), (1, 40)]
+}
+
 test "a slot that's booked twice counts once" {
   slot = span(at(5, 8), at(5, 10))
   statement =
