@@ -7,7 +7,7 @@ import ./days { DayStart, WorkingDay, is_whole_day }
 import ./minutes { Minutes, Span, covers }
 import ./shortfalls {
   Absence, Missed, Shortfall, blames_fairly, counts_exactly, explain, is_absent, is_labeled_truly,
-  would_earn,
+  judges_reach_truly, would_earn,
 }
 import ./tiers { Amount, Tally, Tier, best_earned, earns, is_best, tiers_above, top_up }
 
@@ -53,7 +53,12 @@ pub data Statement {
 }
 
 pub fn Statement.tally(self) -> Tally {
-  Tally { booked: @booked.count(), qualifying: @qualifying.count(), peak: @qualifying_peak.count() }
+  Tally {
+    booked: @booked.count(),
+    qualifying: @qualifying.count(),
+    peak: @qualifying_peak.count(),
+    deliveries: @deliveries,
+  }
 }
 
 // The guaranteed minimum, which is 0 if no tier was earned.
@@ -187,6 +192,7 @@ pub spec fn has_right_reasons(statement: Statement, scheme: Scheme) -> Bool {
       == tiers_above(statement.guarantee(), scheme.tiers)
     and every shortfall in statement.higher_tiers {
       blames_fairly(shortfall, statement.tally(), statement.missed)
+        and judges_reach_truly(shortfall, statement.tally(), statement.missed)
     }
 }
 
@@ -285,6 +291,7 @@ fn statement_for(
     booked: booked.count(),
     qualifying: qualifying.count(),
     peak: qualifying_peak.count(),
+    deliveries,
   }
 
   tier = best_earned(scheme.tiers, tally)

@@ -31,7 +31,7 @@ test "a full day is topped up to the highest guarantee" {
     delivery(at(5, 12), at(5, 13), 40),
   ]
   statement = only_statement(usual_scheme(), Rider { ..reliable_rider(), deliveries })
-  expect statement.tally() == Tally { booked: 480, qualifying: 480, peak: 300 }
+  expect statement.tally() == Tally { booked: 480, qualifying: 480, peak: 300, deliveries: 2 }
   expect (statement.tier, statement.earnings, statement.top_up) == (gold(), 350.25, 449.75)
 }
 
@@ -159,11 +159,13 @@ test "each higher tier is explained, smallest first" {
     Shortfall {
       tier: silver(),
       needed: Needed { minutes: 60, peak_minutes: 0 },
+      was_in_reach: true,
       absences: [dinner],
     },
     Shortfall {
       tier: gold(),
       needed: Needed { minutes: 180, peak_minutes: 120 },
+      was_in_reach: true,
       absences: [dinner],
     },
   ]
@@ -251,7 +253,11 @@ test "each day has its own allowance, which a loss before the slot doesn't use" 
   }
 
   expect settle(strict_scheme(6), rider).map(summary) == [
-    (Tally { booked: 240, qualifying: 236, peak: 120 }, 460, [span(at(5, 11, 11), at(5, 11, 15))]),
+    (
+      Tally { booked: 240, qualifying: 236, peak: 120, deliveries: 1 },
+      460,
+      [span(at(5, 11, 11), at(5, 11, 15))],
+    ),
     (Tally { booked: 240, qualifying: 240, peak: 120 }, 800, []),
   ]
 }

@@ -9,7 +9,7 @@ const every_field = `
     "day_starts_at": "04:30",
     "tiers": [
       {"name": "Bronze", "guarantee": 300, "min_minutes": 240},
-      {"name": "Gold", "guarantee": 800.00, "min_minutes": 480, "min_peak_minutes": 240, "min_booked_percent": 90}
+      {"name": "Gold", "guarantee": 800.00, "min_minutes": 480, "min_peak_minutes": 240, "min_booked_percent": 90, "min_deliveries": 7}
     ],
     "peaks": [{"start": "2027-01-05T12:00:00+05:30", "end": "2027-01-05T14:00:00+05:30"}],
     "suspensions": [{"start": "2027-01-05T10:30:30Z", "end": "2027-01-05T11:30:30Z"}],
@@ -29,7 +29,7 @@ const every_field = `
 test "every field is read, and seconds are rounded in the rider's favor" {
   input = parse(every_field)
   expect input.scheme == Scheme {
-    tiers: [bronze(), gold()],
+    tiers: [bronze(), Tier { ..gold(), min_deliveries: 7 }],
     peaks: set([(at(5, 12), at(5, 14))]),
     suspensions: set([(at(5, 16), at(5, 17, 1))]),
     forgiven_gap: 3,
@@ -107,6 +107,8 @@ test "a mistake is refused, with where it is" {
     == "line 12: suspension isn't allowed here. Did you mean suspensions?"
   expect refusal("04:30", "04:30:01") == `"day_starts_at": must be a whole minute`
   expect refusal(": 90", ": 101") == `"tiers[1].min_booked_percent": must be 0 to 100`
+  expect refusal(": 7}", ": -1}") == `"tiers[1].min_deliveries": must be at least 0`
+  expect refusal(": 7}", ": 2.5}") == `"tiers[1].min_deliveries": must be a whole number`
   expect refusal(": 3,", ": -1,") == `"forgiven_gap_minutes": must be at least 0`
   expect refusal(": 12,", ": -1,") == `"forgiven_minutes_per_day": must be at least 0`
   expect refusal(": 19,", ": 0,") == `"longest_delivery_minutes": must be at least 1`

@@ -50,8 +50,7 @@ pub proof fn listed_minutes_earn_the_tier(scheme: Scheme, rider: Rider, retry: R
 }
 
 pub spec fn comes_true(shortfall: Shortfall, rider: Rider, retry: Rider, after: Statement) -> Bool {
-  tally = after.tally()
-  is_earned = earns(shortfall.tier, tally.booked, tally.qualifying, tally.peak)
+  is_earned = earns(shortfall.tier, after.tally())
   if shortfall.absences.size == 0 { return not is_earned }
   if not makes_up(shortfall.absences, rider, retry) { return true }
   is_earned and after.guarantee() >= shortfall.tier.guarantee
@@ -86,7 +85,7 @@ proof fn shortfall_comes_true(
   spec tally = before.tally()
   spec nothing = Minutes.of([])
   prove tiers_above(before.guarantee(), scheme.tiers).has(tier)
-  prove not earns(tier, tally.booked, tally.qualifying, tally.peak)
+  prove not earns(tier, tally)
   prove blames_fairly(shortfall, tally, missed)
   minutes.subset_is_no_larger(before.booked, after.booked)
   minutes.subset_is_no_larger(after.booked, before.booked)

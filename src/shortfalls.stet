@@ -1,6 +1,6 @@
 // Explains why a day didn't earn a tier.
 import ./minutes { Minutes, Span }
-import ./tiers { Tally, Threshold, Tier, earns }
+import ./tiers { Tally, Threshold, Tier, has_deliveries_for, has_minutes_for }
 
 pub type Reason = on_break | offline
 
@@ -17,8 +17,12 @@ pub data Shortfall {
   tier: Tier,
   // This is none on a day with nothing booked, since no number of minutes earns a tier then.
   needed: Needed?,
-  // The absences that cost the tier, earliest first. There are none if the slots were too few to
-  // earn it, even with every booked minute.
+  // How many more deliveries the tier needed.
+  deliveries_short: Threshold = 0,
+  // Whether the slots would have given the tier its minutes, if every booked minute had qualified.
+  was_in_reach: Bool,
+  // The absences that cost the tier, earliest first. There are none if it was out of reach or
+  // lacked deliveries, since making them up wouldn't have earned it.
   absences: List<Absence>,
 }
 
@@ -26,9 +30,14 @@ pub spec fn is_absent(absences: [Absence], minute: Int) -> Bool {
   any absence in absences { absence.span.has(minute) }
 }
 
-// Whether the day would earn the tier, if this many of its missed minutes had qualified.
+// Whether the day would have the tier's minutes, if this many of its missed ones had qualified.
+pub spec fn would_reach(tier: Tier, tally: Tally, peak: Int, off_peak: Int) -> Bool {
+  has_minutes_for(tier, tally.booked, tally.qualifying + peak + off_peak, tally.peak + peak)
+}
+
+// Whether those minutes would earn the tier, with the deliveries that the day had.
 pub spec fn would_earn(tier: Tier, tally: Tally, peak: Int, off_peak: Int) -> Bool {
-  earns(tier, tally.booked, tally.qualifying + peak + off_peak, tally.peak + peak)
+  would_reach(tier, tally, peak, off_peak) and has_deliveries_for(tier, tally.deliveries)
 }
 
 // Whether the shortfall names just the missed minutes that mattered. If it leaves out the off-peak
@@ -46,17 +55,24 @@ pub spec fn blames_fairly(shortfall: Shortfall, tally: Tally, missed: Missed) ->
   }
 }
 
-// Whether the two counts are just what the day lacked. With that many more minutes, and that many
-// more at peak, it would earn the tier, and with fewer of either it wouldn't. If there are no
-// counts, no number of minutes would.
+pub spec fn judges_reach_truly(shortfall: Shortfall, tally: Tally, missed: Missed) -> Bool {
+  shortfall.was_in_reach
+    == would_reach(shortfall.tier, tally, missed.peak.count(), missed.off_peak.count())
+}
+
+// Whether the counts are just what the day lacked. With that many more deliveries it would have the
+// tier's deliveries, and with fewer it wouldn't. The same goes for its minutes, in all and at peak.
+// If there are no counts of minutes, no number of them would do.
 pub spec fn counts_exactly(shortfall: Shortfall, tally: Tally) -> Bool {
+  tier = shortfall.tier
   every more: Size {
-    every more_at_peak: Size {
-      earns(shortfall.tier, tally.booked, tally.qualifying + more, tally.peak + more_at_peak)
-        == (shortfall.needed is some(needed)
-          and more >= needed.minutes
-          and more_at_peak >= needed.peak_minutes)
-    }
+    has_deliveries_for(tier, tally.deliveries + more) == (more >= shortfall.deliveries_short)
+      and every more_at_peak: Size {
+        has_minutes_for(tier, tally.booked, tally.qualifying + more, tally.peak + more_at_peak)
+          == (shortfall.needed is some(needed)
+            and more >= needed.minutes
+            and more_at_peak >= needed.peak_minutes)
+      }
   }
 }
 
@@ -70,10 +86,13 @@ pub spec fn is_labeled_truly(absence: Absence, missed: Missed, on_break: Minutes
 
 pub fn explain(tier: Tier, tally: Tally, missed: Missed, on_break: Minutes) -> Shortfall {
   claim result.tier == tier and blames_fairly(result, tally, missed)
-  claim counts_exactly(result, tally)
+  claim counts_exactly(result, tally), judges_reach_truly(result, tally, missed)
   claim every absence in result.absences { is_labeled_truly(absence, missed, on_break) }
 
-  if tally.booked == 0 { return Shortfall { tier, needed: none, absences: [] } }
+  deliveries_short = tier.deliveries_short(tally)
+  if tally.booked == 0 {
+    return Shortfall { tier, needed: none, deliveries_short, was_in_reach: false, absences: [] }
+  }
 
   needed = Needed {
     minutes: tier.minutes_short(tally),
@@ -84,7 +103,7 @@ pub fn explain(tier: Tier, tally: Tally, missed: Missed, on_break: Minutes) -> S
     and needed.minutes <= missed.peak.count() + missed.off_peak.count()
 
   var absences = List<Absence>()
-  if was_in_reach {
+  if was_in_reach and deliveries_short == 0 {
     absences = absences_in(missed.peak, on_break, is_peak: true)
 
     // Peak minutes count toward the total too, so making them up may leave nothing else to make up.
@@ -94,7 +113,7 @@ pub fn explain(tier: Tier, tally: Tally, missed: Missed, on_break: Minutes) -> S
   }
 
   absences.sort_by(absence => absence.span.start)
-  Shortfall { tier, needed, absences }
+  Shortfall { tier, needed, deliveries_short, was_in_reach, absences }
 }
 
 fn absences_in(missed: Minutes, on_break: Minutes, is_peak: Bool) -> List<Absence> {

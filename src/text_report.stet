@@ -30,13 +30,24 @@ pub fn describe(rider_id: Str, statement: Statement) -> Text {
 
 fn describe_shortfall(shortfall: Shortfall, today: time.Date) -> Text {
   name = title(shortfall.tier)
-  if shortfall.needed is some(needed) and not shortfall.absences.is_empty() {
+  if shortfall.needed is some(needed) and shortfall.was_in_reach {
+    if shortfall.deliveries_short > 0 {
+      return "  {name} needed {deliveries_needed(shortfall.deliveries_short, needed)}\n"
+    }
+
     var text = "  {name} needed {minutes_needed(needed)}. It was lost in:\n"
     for absence in shortfall.absences { text.add("    {describe_absence(absence, today)}\n") }
     return text
   }
 
   "  {name} was out of reach of the slots booked\n"
+}
+
+// Any minutes that were needed too follow the deliveries.
+fn deliveries_needed(count: Int, needed: Needed) -> Text {
+  deliveries = if count == 1 { "1 more delivery" } else { "{count} more deliveries" }
+  if needed.minutes == 0 and needed.peak_minutes == 0 { return deliveries }
+  "{deliveries} and {minutes_needed(needed)}"
 }
 
 // Peak minutes count toward the total too, so the two shortfalls aren't added.

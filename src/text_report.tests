@@ -5,6 +5,7 @@ fn late_night(minutes: Int, peak_minutes: Int) -> Text {
   shortfall = Shortfall {
     tier: gold(),
     needed: Needed { minutes, peak_minutes },
+    was_in_reach: true,
     absences: [absence],
   }
 
@@ -23,6 +24,26 @@ test "peak minutes that are needed aren't added to the total" {
   expect late_night(30, 10).contains("needed 30 min more, 10 of them at peak.")
   expect late_night(30, 30).contains("needed 30 min more at peak.")
   expect late_night(10, 30).contains("needed 30 min more at peak.")
+}
+
+fn lacking(
+  deliveries_short: Int,
+  minutes: Int,
+  peak_minutes: Int,
+  was_in_reach: Bool = true,
+) -> Text {
+  needed = Needed { minutes, peak_minutes }
+  shortfall = Shortfall { tier: gold(), needed, deliveries_short, was_in_reach, absences: [] }
+  describe_shortfall(shortfall, clock.date(at(5, 12)))
+}
+
+test "a tier that lacked deliveries gets one line" {
+  expect lacking(1, 0, 0) == "  Gold (₹800.00) needed 1 more delivery\n"
+  expect lacking(1000, 0, 0) == "  Gold (₹800.00) needed 1000 more deliveries\n"
+  expect lacking(2, 5, 0) == "  Gold (₹800.00) needed 2 more deliveries and 5 min more\n"
+  expect lacking(3, 0, 15) == "  Gold (₹800.00) needed 3 more deliveries and 15 min more at peak\n"
+  expect lacking(3, 0, 15, was_in_reach: false)
+    == "  Gold (₹800.00) was out of reach of the slots booked\n"
 }
 
 test "a name can't forge a line" {

@@ -6,7 +6,7 @@ pub type Amount = Rupees where it >= 0
 pub type Threshold = Int where it >= 0
 pub type Percent = Int where 0 <= it <= 100
 
-// A guarantee, and what a day needs in order to earn it. All three conditions have to be met.
+// A guarantee, and what a day needs in order to earn it. All four conditions have to be met.
 pub data Tier is Json {
   name: Text,
   guarantee: Amount,
@@ -14,17 +14,28 @@ pub data Tier is Json {
   min_peak_minutes: Threshold = 0,
   // Qualifying minutes, as a share of the minutes that were booked.
   min_booked_percent: Percent = 0,
+  min_deliveries: Threshold = 0,
 }
 
-// A day's minutes. `peak` counts the qualifying ones that are in a peak period.
-pub data Tally { booked: Size, qualifying: Size, peak: Size }
+// A day's minutes and deliveries. `peak` counts the qualifying minutes that are in a peak period.
+pub data Tally { booked: Size, qualifying: Size, peak: Size, deliveries: Size = 0 }
 
-// The rule for earning a tier. A day with nothing booked was promised nothing.
-pub spec fn earns(tier: Tier, booked: Int, qualifying: Int, peak: Int) -> Bool {
+// The rule for earning a tier.
+pub spec fn earns(tier: Tier, tally: Tally) -> Bool {
+  has_minutes_for(tier, tally.booked, tally.qualifying, tally.peak)
+    and has_deliveries_for(tier, tally.deliveries)
+}
+
+// A day with nothing booked was promised nothing.
+pub spec fn has_minutes_for(tier: Tier, booked: Int, qualifying: Int, peak: Int) -> Bool {
   booked > 0
     and qualifying >= tier.min_minutes
     and peak >= tier.min_peak_minutes
     and qualifying * 100 >= tier.min_booked_percent * booked
+}
+
+pub spec fn has_deliveries_for(tier: Tier, deliveries: Int) -> Bool {
+  deliveries >= tier.min_deliveries
 }
 
 // How many more qualifying minutes the tier needs.
@@ -35,24 +46,26 @@ pub fn Tier.minutes_short(self, tally: Tally) -> Int {
 
 pub fn Tier.peak_minutes_short(self, tally: Tally) -> Int { max(@min_peak_minutes - tally.peak, 0) }
 
-pub fn Tier.is_earned(self, tally: Tally) -> Bool {
-  claim result == earns(self, tally.booked, tally.qualifying, tally.peak)
+pub fn Tier.deliveries_short(self, tally: Tally) -> Int {
+  max(@min_deliveries - tally.deliveries, 0)
+}
 
-  tally.booked > 0 and @minutes_short(tally) == 0 and @peak_minutes_short(tally) == 0
+pub fn Tier.is_earned(self, tally: Tally) -> Bool {
+  claim result == earns(self, tally)
+
+  tally.booked > 0
+    and @minutes_short(tally) == 0
+    and @peak_minutes_short(tally) == 0
+    and @deliveries_short(tally) == 0
 }
 
 // Whether `choice` is an earned tier that no earned tier beats, or is none because none was earned.
 pub spec fn is_best(choice: Tier?, tiers: [Tier], tally: Tally) -> Bool {
-  chosen = choice
-    else return every tier in tiers { not earns(tier, tally.booked, tally.qualifying, tally.peak) }
+  chosen = choice else return every tier in tiers { not earns(tier, tally) }
 
-  tiers.has(chosen)
-    and earns(chosen, tally.booked, tally.qualifying, tally.peak)
-    and every tier in tiers {
-      if earns(tier, tally.booked, tally.qualifying, tally.peak) {
-        tier.guarantee <= chosen.guarantee
-      }
-    }
+  tiers.has(chosen) and earns(chosen, tally) and every tier in tiers {
+    if earns(tier, tally) { tier.guarantee <= chosen.guarantee }
+  }
 }
 
 // The tiers may be in any order. Of two that pay the same, the one that's listed first wins.

@@ -12,6 +12,14 @@ test "a tier is earned at its thresholds, and lost a minute below either" {
   expect best_of(480, 239, 239) is none
 }
 
+test "a tier needs its deliveries as well as its minutes" {
+  busy = Tier { ..gold(), min_deliveries: 4 }
+  day = Tally { booked: 480, qualifying: 480, peak: 240, deliveries: 4 }
+  expect best_earned([silver(), busy], day) == busy
+  expect best_earned([silver(), busy], Tally { ..day, deliveries: 3 }) == silver()
+  expect best_earned([silver(), busy], Tally { ..day, qualifying: 479, deliveries: 9 }) == silver()
+}
+
 test "a share of the booking is rounded up to a whole minute" {
   expect best_of(600, 540, 240) == gold()
   expect best_of(601, 540, 240) == silver()
