@@ -23,15 +23,15 @@ data DayRecord {
 
 DayRecord is Json { writes_null = true }
 
-data ShortfallRecord {
+// A none is left out, and a some(none) is written as null.
+data ShortfallRecord is Json {
   tier: Text,
   guarantee: Amount,
-  minutes_short: Int?,
-  peak_minutes_short: Int?,
+  minutes_short: Int??,
+  peak_minutes_short: Int??,
+  deliveries_short: Int?,
   absences: List<AbsenceRecord>,
 }
-
-ShortfallRecord is Json { writes_null = true }
 
 data AbsenceRecord is Json { start: Text, end: Text, reason: Reason, is_peak: Bool }
 
@@ -79,8 +79,10 @@ spec fn is_record_for(record: DayRecord, statement: Statement) -> Bool {
 spec fn is_shortfall_record_for(record: ShortfallRecord, shortfall: Shortfall) -> Bool {
   record.tier == shortfall.tier.name
     and record.guarantee == shortfall.tier.guarantee
-    and record.minutes_short == shortfall.needed?.minutes
-    and record.peak_minutes_short == shortfall.needed?.peak_minutes
+    and record.minutes_short == some(shortfall.needed?.minutes)
+    and record.peak_minutes_short == some(shortfall.needed?.peak_minutes)
+    and (record.deliveries_short else 0) == shortfall.deliveries_short
+    and record.deliveries_short != 0
     and record.absences.size == shortfall.absences.size
     and every i, absence in shortfall.absences {
       record.absences[i].reason == absence.reason and record.absences[i].is_peak == absence.is_peak
@@ -91,8 +93,13 @@ fn shortfall_record(shortfall: Shortfall) -> ShortfallRecord {
   ShortfallRecord {
     tier: shortfall.tier.name,
     guarantee: shortfall.tier.guarantee,
-    minutes_short: shortfall.needed?.minutes,
-    peak_minutes_short: shortfall.needed?.peak_minutes,
+    minutes_short: some(shortfall.needed?.minutes),
+    peak_minutes_short: some(shortfall.needed?.peak_minutes),
+    deliveries_short: if shortfall.deliveries_short > 0 {
+      shortfall.deliveries_short
+    } else {
+      none
+    },
     absences: shortfall.absences.map(absence_record),
   }
 }

@@ -189,6 +189,224 @@ test "daily runs pay for a delivery that crosses midnight only once" with scenar
   })
 }
 
+// Bronze asks for no deliveries, Silver for two and Gold for four.
+fn asking_for_deliveries(riders: [Text]) -> Text {
+  """
+    \{"tiers": [
+        \{"name": "Bronze", "guarantee": 300, "min_minutes": 240, "min_deliveries": 0},
+        \{"name": "Silver", "guarantee": 550, "min_minutes": 360, "min_peak_minutes": 120,
+          "min_deliveries": 2},
+        \{"name": "Gold", "guarantee": 800, "min_minutes": 450, "min_peak_minutes": 280,
+          "min_deliveries": 4}],
+      "peaks": [{on_tuesday("12:00", "14:00")}, {on_tuesday("19:00", "22:00")}],
+      "riders": [{riders.join(",")}]}
+    """
+}
+
+fn on_tuesday(start: Str, end: Str) -> Text { span_json("05T{start}:00", "05T{end}:00") }
+
+fn both_meals() -> Text {
+  "{on_tuesday("11:00", "15:00")}, {on_tuesday("18:00", "22:00")}"
+}
+
+// A rider who made the first `count` of four deliveries. By default they're connected in their
+// slots.
+fn rider_with(
+  id: Str,
+  count: Size,
+  slots: Str,
+  connections: Str? = none,
+  breaks: Str = "",
+) -> Text {
+  deliveries = [
+    delivery_json("05T11:10:00", "05T11:30:00", 50),
+    delivery_json("05T13:00:00", "05T13:30:00", 60),
+    delivery_json("05T18:10:00", "05T18:40:00", 45.5),
+    delivery_json("05T21:00:00", "05T21:20:00", 70),
+  ]
+  """
+    \{"id": "{id}", "slots": [{slots}], "connections": [{connections else slots}],
+      "deliveries": [{deliveries[..count].join(",")}], "breaks": [{breaks}]}
+    """
+}
+
+test "staying connected all day earns only the tiers whose deliveries were made" with scenarios {
+  source = asking_for_deliveries([
+    rider_with("asha", 4, both_meals()),
+    rider_with("imran", 3, both_meals()),
+    rider_with("meena", 1, both_meals()),
+    rider_with("ravi", 0, both_meals()),
+  ])
+  stdout = """
+    asha, 2027-01-05: Gold (₹800.00), earned ₹225.50, top-up ₹574.50
+      480 min booked, 480 min qualified, 300 of them at peak
+    imran, 2027-01-05: Silver (₹550.00), earned ₹155.50, top-up ₹394.50
+      480 min booked, 480 min qualified, 300 of them at peak
+      Gold (₹800.00) needed 1 more delivery
+    meena, 2027-01-05: Bronze (₹300.00), earned ₹50.00, top-up ₹250.00
+      480 min booked, 480 min qualified, 300 of them at peak
+      Silver (₹550.00) needed 1 more delivery
+      Gold (₹800.00) needed 3 more deliveries
+    ravi, 2027-01-05: Bronze (₹300.00), earned ₹0.00, top-up ₹300.00
+      480 min booked, 480 min qualified, 300 of them at peak
+      Silver (₹550.00) needed 2 more deliveries
+      Gold (₹800.00) needed 4 more deliveries
+
+    """
+  with_tool(() => {
+    expect run_command("", input: source) == CommandResult { stdout }
+  })
+}
+
+test "every listed delivery counts toward a tier, on the day that gets its pay" with scenarios {
+  lunch = on_tuesday("11:00", "15:00")
+  night = "{span_json("05T21:00:00", "06T01:00:00")}, {span_json("06T01:00:00", "06T05:00:00")}"
+  source = """
+    \{"tiers": [\{"name": "Bronze", "guarantee": 300, "min_minutes": 240, "min_deliveries": 3}],
+      "peaks": [], "riders": [
+      \{"id": "asha", "slots": [{lunch}], "connections": [{lunch}], "deliveries": [
+        {delivery_json("05T12:00:00", "05T12:30:00", 40)},
+        {delivery_json("05T12:00:00", "05T12:30:00", 0)},
+        {delivery_json("05T16:00:00", "05T16:20:00", 55)}]},
+      \{"id": "meena", "slots": [{night}], "connections": [{night}], "deliveries": [
+        {delivery_json("05T22:00:00", "05T22:30:00", 50)},
+        {delivery_json("06T00:10:00", "06T00:30:00", 50)},
+        {delivery_json("06T00:50:00", "06T01:10:00", 60)},
+        {delivery_json("06T02:00:00", "06T02:20:00", 40)},
+        {delivery_json("06T03:00:00", "06T03:20:00", 40)}]}]}
+    """
+  stdout = """
+    asha, 2027-01-05: Bronze (₹300.00), earned ₹95.00, top-up ₹205.00
+      240 min booked, 260 min qualified, 0 of them at peak
+    meena, 2027-01-05: Bronze (₹300.00), earned ₹160.00, top-up ₹140.00
+      240 min booked, 240 min qualified, 0 of them at peak
+    meena, 2027-01-06: no guarantee, earned ₹80.00, top-up ₹0.00
+      240 min booked, 240 min qualified, 0 of them at peak
+      Bronze (₹300.00) needed 1 more delivery
+
+    """
+  with_tool(() => {
+    expect run_command("", input: source) == CommandResult { stdout }
+  })
+}
+
+fn short_in_each_way() -> Text {
+  rest = on_tuesday("20:00", "20:35")
+  left_early = "{on_tuesday("11:00", "14:00")}, {on_tuesday("18:00", "21:30")}"
+  asking_for_deliveries([
+    rider_with("asha", 1, both_meals(), breaks: rest),
+    rider_with("imran", 4, both_meals(), breaks: rest),
+    rider_with("meena", 3, both_meals(), connections: left_early),
+    rider_with("ravi", 1, on_tuesday("11:00", "15:00")),
+    rider_with("kiran", 1, slots: ""),
+  ])
+}
+
+test "a higher tier may have lacked deliveries, minutes or both, or been out of reach"
+    with scenarios {
+  stdout = """
+    asha, 2027-01-05: Bronze (₹300.00), earned ₹50.00, top-up ₹250.00
+      480 min booked, 445 min qualified, 265 of them at peak
+      Silver (₹550.00) needed 1 more delivery
+      Gold (₹800.00) needed 3 more deliveries and 15 min more at peak
+    imran, 2027-01-05: Silver (₹550.00), earned ₹225.50, top-up ₹324.50
+      480 min booked, 445 min qualified, 265 of them at peak
+      Gold (₹800.00) needed 15 min more at peak. It was lost in:
+        20:00 to 20:35, 35 min on a break at peak
+    meena, 2027-01-05: Silver (₹550.00), earned ₹155.50, top-up ₹394.50
+      480 min booked, 390 min qualified, 270 of them at peak
+      Gold (₹800.00) needed 1 more delivery and 60 min more, 10 of them at peak
+    ravi, 2027-01-05: Bronze (₹300.00), earned ₹50.00, top-up ₹250.00
+      240 min booked, 240 min qualified, 120 of them at peak
+      Silver (₹550.00) was out of reach of the slots booked
+      Gold (₹800.00) was out of reach of the slots booked
+    kiran, 2027-01-05: no guarantee, earned ₹50.00, top-up ₹0.00
+      0 min booked, 20 min qualified, 0 of them at peak
+      Bronze (₹300.00) was out of reach of the slots booked
+      Silver (₹550.00) was out of reach of the slots booked
+      Gold (₹800.00) was out of reach of the slots booked
+
+    """
+  with_tool(() => {
+    expect run_command("", input: short_in_each_way()) == CommandResult { stdout }
+  })
+}
+
+test "--json has deliveries_short for just the tiers that lacked deliveries" with scenarios {
+  lines = [
+    `{"rider":"asha","date":"2027-01-05","booked_minutes":480,"qualifying_minutes":445,`
+      + `"peak_minutes":265,"tier":"Bronze","guarantee":300.00,"earnings":50.00,"top_up":250.00,`
+      + `"higher_tiers":[`
+      + `{"tier":"Silver","guarantee":550.00,"minutes_short":0,"peak_minutes_short":0,`
+      + `"deliveries_short":1,"absences":[]},`
+      + `{"tier":"Gold","guarantee":800.00,"minutes_short":5,"peak_minutes_short":15,`
+      + `"deliveries_short":3,"absences":[]}]}`,
+    `{"rider":"imran","date":"2027-01-05","booked_minutes":480,"qualifying_minutes":445,`
+      + `"peak_minutes":265,"tier":"Silver","guarantee":550.00,"earnings":225.50,"top_up":324.50,`
+      + `"higher_tiers":[`
+      + `{"tier":"Gold","guarantee":800.00,"minutes_short":5,"peak_minutes_short":15,`
+      + `"absences":[{"start":"2027-01-05T20:00:00+05:30","end":"2027-01-05T20:35:00+05:30",`
+      + `"reason":"on_break","is_peak":true}]}]}`,
+    `{"rider":"meena","date":"2027-01-05","booked_minutes":480,"qualifying_minutes":390,`
+      + `"peak_minutes":270,"tier":"Silver","guarantee":550.00,"earnings":155.50,"top_up":394.50,`
+      + `"higher_tiers":[`
+      + `{"tier":"Gold","guarantee":800.00,"minutes_short":60,"peak_minutes_short":10,`
+      + `"deliveries_short":1,"absences":[]}]}`,
+    `{"rider":"ravi","date":"2027-01-05","booked_minutes":240,"qualifying_minutes":240,`
+      + `"peak_minutes":120,"tier":"Bronze","guarantee":300.00,"earnings":50.00,"top_up":250.00,`
+      + `"higher_tiers":[`
+      + `{"tier":"Silver","guarantee":550.00,"minutes_short":120,"peak_minutes_short":0,`
+      + `"deliveries_short":1,"absences":[]},`
+      + `{"tier":"Gold","guarantee":800.00,"minutes_short":210,"peak_minutes_short":160,`
+      + `"deliveries_short":3,"absences":[]}]}`,
+    `{"rider":"kiran","date":"2027-01-05","booked_minutes":0,"qualifying_minutes":20,`
+      + `"peak_minutes":0,"tier":null,"guarantee":0.00,"earnings":50.00,"top_up":0.00,`
+      + `"higher_tiers":[`
+      + `{"tier":"Bronze","guarantee":300.00,"minutes_short":null,"peak_minutes_short":null,`
+      + `"absences":[]},`
+      + `{"tier":"Silver","guarantee":550.00,"minutes_short":null,"peak_minutes_short":null,`
+      + `"deliveries_short":1,"absences":[]},`
+      + `{"tier":"Gold","guarantee":800.00,"minutes_short":null,"peak_minutes_short":null,`
+      + `"deliveries_short":3,"absences":[]}]}`,
+  ]
+  with_tool(() => {
+    expect run_command("--json", input: short_in_each_way())
+      == CommandResult { stdout: lines.join("\n") + "\n" }
+  })
+}
+
+test "a negative or fractional min_deliveries is invalid input" with scenarios {
+  source = asking_for_deliveries([rider_with("asha", 4, both_meals())])
+    .replace(`"min_deliveries": 0`, `"min_deliveries": ` + each("-1", "2.5"))
+  with_tool(() => {
+    refused = run_command("", input: source)
+    expect (refused.exit_code, refused.stdout) == (1, "")
+      and refused.stderr.contains("min_deliveries")
+  })
+}
+
+test "a delivery that's entered late lifts a paid day to a higher tier" with scenarios {
+  pay = "--ledger paid.ledger --pay --from 2027-01-05 --to 2027-01-05"
+  early = asking_for_deliveries([rider_with("meena", 1, both_meals())])
+  late = asking_for_deliveries([rider_with("meena", 2, both_meals())])
+  first = """
+    Batch 1, 2027-01-05 to 2027-01-05: ₹250.00 to pay
+    meena: pay ₹250.00
+      2027-01-05: top-up ₹250.00, was ₹0.00
+
+    """
+  second = """
+    Batch 2, 2027-01-05 to 2027-01-05: ₹190.00 to pay
+    meena: pay ₹190.00
+      2027-01-05: top-up ₹440.00, was ₹250.00
+
+    """
+  with_tool(() => {
+    expect run_command("{pay} --new", input: early) == CommandResult { stdout: first }
+    expect run_command(pay, input: late) == CommandResult { stdout: second }
+  })
+}
+
 test "dates with no statement print nothing" with scenarios {
   dates = each("--from 2027-01-07", "--to 2027-01-03", "--json --from 2027-01-07")
   with_tool(() => {

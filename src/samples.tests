@@ -3,7 +3,7 @@ import time
 import ./accounts { Change, Dates, Payment }
 import ./ledger { Batch }
 import ./minutes { Minute, Minutes, Span }
-import ./tiers { Tier }
+import ./tiers { Amount, Tier }
 
 pub fn span(start: Minute, end: Minute) -> Span { Span { start, end } }
 
@@ -37,7 +37,7 @@ pub fn span_json(start: Str, end: Str) -> Text {
   "\{\"start\": \"2027-01-{start}+05:30\", \"end\": \"2027-01-{end}+05:30\"}"
 }
 
-pub fn delivery_json(start: Str, end: Str, pay: Int) -> Text {
+pub fn delivery_json(start: Str, end: Str, pay: Amount) -> Text {
   span_json(start, end).replace("}", ", \"pay\": {pay}}")
 }
 
