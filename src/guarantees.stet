@@ -43,6 +43,8 @@ pub data Statement {
   // The qualifying minutes that were in a brief signal loss, and used the day's allowance.
   forgiven: Minutes,
   missed: Missed,
+  // Whether work was suspended in any booked minute, in which case no tier asks for deliveries.
+  was_suspended: Bool,
   // How many deliveries the earnings are for.
   deliveries: Size,
   tier: Tier?,
@@ -58,6 +60,7 @@ pub fn Statement.tally(self) -> Tally {
     qualifying: @qualifying.count(),
     peak: @qualifying_peak.count(),
     deliveries: @deliveries,
+    was_suspended: @was_suspended,
   }
 }
 
@@ -145,13 +148,21 @@ pub spec fn has_right_minutes(statement: Statement, scheme: Scheme, rider: Rider
 }
 
 pub spec fn has_minutes_of(statement: Statement, scheme: Scheme, activity: Activity) -> Bool {
-  has_right_forgiveness(statement, scheme, activity) and every minute: Int {
-    is_today = statement.day.span.has(minute)
-    statement.booked.has(minute) == (is_today and activity.booked.has(minute))
-      and statement.qualifying.has(minute)
-        == (statement.forgiven.has(minute) or (is_today and activity.qualifies_outright(minute)))
-      and statement.qualifying_peak.has(minute)
-        == (statement.qualifying.has(minute) and scheme.peaks.has(minute))
+  has_right_forgiveness(statement, scheme, activity)
+    and has_right_waiver(statement, scheme)
+    and every minute: Int {
+      is_today = statement.day.span.has(minute)
+      statement.booked.has(minute) == (is_today and activity.booked.has(minute))
+        and statement.qualifying.has(minute)
+          == (statement.forgiven.has(minute) or (is_today and activity.qualifies_outright(minute)))
+        and statement.qualifying_peak.has(minute)
+          == (statement.qualifying.has(minute) and scheme.peaks.has(minute))
+    }
+}
+
+pub spec fn has_right_waiver(statement: Statement, scheme: Scheme) -> Bool {
+  statement.was_suspended == any minute: Int {
+    statement.booked.has(minute) and scheme.suspensions.has(minute)
   }
 }
 
@@ -287,11 +298,13 @@ fn statement_for(
   forgiven = forgive(forgivable.inside(day.span), peaks, scheme.forgiven_per_day)
   qualifying = outright.inside(day.span).union(forgiven)
   qualifying_peak = qualifying.intersection(peaks)
+  was_suspended = not scheme.suspensions.inside(day.span).intersection(booked).runs.is_empty()
   tally = Tally {
     booked: booked.count(),
     qualifying: qualifying.count(),
     peak: qualifying_peak.count(),
     deliveries,
+    was_suspended,
   }
 
   tier = best_earned(scheme.tiers, tally)
@@ -310,6 +323,7 @@ fn statement_for(
     qualifying_peak,
     forgiven,
     missed,
+    was_suspended,
     deliveries,
     tier,
     earnings,

@@ -72,6 +72,35 @@ test "deliveries that the rain stopped don't cost the guarantee" {
   expect (statement.tier, statement.top_up) == (gold(), 800)
 }
 
+// Only Gold asks for deliveries.
+fn busy_scheme(min_deliveries: Int, suspensions: [Span] = []) -> Scheme {
+  tiers: List<Tier> = [silver(), Tier { ..gold(), min_deliveries }]
+  Scheme { ..usual_scheme(), tiers, suspensions: Minutes.of(suspensions) }
+}
+
+test "deliveries that the rain stopped don't cost a tier that asks for them" {
+  rain = span(at(5, 19), at(5, 19) + each(1, 180))
+  batch = List.filled(4, Delivery { span: rain, pay: 40 })
+  expect only_statement(busy_scheme(4), Rider { ..reliable_rider(), deliveries: batch }).top_up
+    == 640
+  expect only_statement(busy_scheme(4), reliable_rider()).top_up == 550
+  expect only_statement(busy_scheme(4, [rain]), reliable_rider()).top_up == 800
+}
+
+test "rain outside a day's slots doesn't waive its deliveries" {
+  slots = reliable_rider().slots + [span(at(6, 11), at(6, 15))]
+  rain = each(span(at(5, 15), at(5, 18)), span(at(5, 22), at(6, 12)))
+  tuesday = settle(busy_scheme(4, [rain]), Rider { slots, connections: slots })[0]
+  expect tuesday.tier == silver() and tuesday.higher_tiers[0].deliveries_short == 4
+}
+
+test "on a day with rain in a slot, a higher tier is explained by its minutes alone" {
+  rest = span(at(5, 14), at(5, 14, 20))
+  scheme = busy_scheme(4, [span(at(5, 19), at(5, 20))])
+  shortfall = only_statement(scheme, Rider { ..reliable_rider(), breaks: [rest] }).higher_tiers[0]
+  expect shortfall.deliveries_short == 0 and shortfall.absences.map(it => it.span) == [rest]
+}
+
 test "rain at the end of a night's slot doesn't cost the delivery that follows it" {
   end = each(at(6, 0), at(6, 1))
   last = delivery(end - 30, end, 40)
@@ -277,7 +306,7 @@ test "rain that makes a long loss brief doesn't take the allowance from the peak
   rain = Scheme { ..strict_scheme(5), suspensions: set([(at(5, 11, 14), at(5, 11, 26))]) }
   expect summary(only_statement(rain, rider))
     == (
-      Tally { booked: 240, qualifying: 232, peak: 120 },
+      Tally { booked: 240, qualifying: 232, peak: 120, was_suspended: true },
       550,
       [span(at(5, 11, 10), at(5, 11, 14)), span(at(5, 11, 26), at(5, 11, 30))],
     )

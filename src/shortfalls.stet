@@ -37,7 +37,8 @@ pub spec fn would_reach(tier: Tier, tally: Tally, peak: Int, off_peak: Int) -> B
 
 // Whether those minutes would earn the tier, with the deliveries that the day had.
 pub spec fn would_earn(tier: Tier, tally: Tally, peak: Int, off_peak: Int) -> Bool {
-  would_reach(tier, tally, peak, off_peak) and has_deliveries_for(tier, tally.deliveries)
+  would_reach(tier, tally, peak, off_peak)
+    and has_deliveries_for(tier, tally.deliveries, tally.was_suspended)
 }
 
 // Whether the shortfall names just the missed minutes that mattered. If it leaves out the off-peak
@@ -66,7 +67,8 @@ pub spec fn judges_reach_truly(shortfall: Shortfall, tally: Tally, missed: Misse
 pub spec fn counts_exactly(shortfall: Shortfall, tally: Tally) -> Bool {
   tier = shortfall.tier
   every more: Size {
-    has_deliveries_for(tier, tally.deliveries + more) == (more >= shortfall.deliveries_short)
+    has_deliveries_for(tier, tally.deliveries + more, tally.was_suspended)
+        == (more >= shortfall.deliveries_short)
       and every more_at_peak: Size {
         has_minutes_for(tier, tally.booked, tally.qualifying + more, tally.peak + more_at_peak)
           == (shortfall.needed is some(needed)

@@ -14,16 +14,24 @@ pub data Tier is Json {
   min_peak_minutes: Threshold = 0,
   // Qualifying minutes, as a share of the minutes that were booked.
   min_booked_percent: Percent = 0,
+  // This is waived on a day with a booked minute under suspension.
   min_deliveries: Threshold = 0,
 }
 
 // A day's minutes and deliveries. `peak` counts the qualifying minutes that are in a peak period.
-pub data Tally { booked: Size, qualifying: Size, peak: Size, deliveries: Size = 0 }
+pub data Tally {
+  booked: Size,
+  qualifying: Size,
+  peak: Size,
+  deliveries: Size = 0,
+  // Whether work was suspended in any of the booked minutes.
+  was_suspended: Bool = false,
+}
 
 // The rule for earning a tier.
 pub spec fn earns(tier: Tier, tally: Tally) -> Bool {
   has_minutes_for(tier, tally.booked, tally.qualifying, tally.peak)
-    and has_deliveries_for(tier, tally.deliveries)
+    and has_deliveries_for(tier, tally.deliveries, tally.was_suspended)
 }
 
 // A day with nothing booked was promised nothing.
@@ -34,8 +42,10 @@ pub spec fn has_minutes_for(tier: Tier, booked: Int, qualifying: Int, peak: Int)
     and qualifying * 100 >= tier.min_booked_percent * booked
 }
 
-pub spec fn has_deliveries_for(tier: Tier, deliveries: Int) -> Bool {
-  deliveries >= tier.min_deliveries
+// A suspension mustn't cost a guarantee, and even a short one may have stopped any number of
+// deliveries, since orders can be batched. So it waives them all.
+pub spec fn has_deliveries_for(tier: Tier, deliveries: Int, was_suspended: Bool) -> Bool {
+  was_suspended or deliveries >= tier.min_deliveries
 }
 
 // How many more qualifying minutes the tier needs.
@@ -47,7 +57,7 @@ pub fn Tier.minutes_short(self, tally: Tally) -> Int {
 pub fn Tier.peak_minutes_short(self, tally: Tally) -> Int { max(@min_peak_minutes - tally.peak, 0) }
 
 pub fn Tier.deliveries_short(self, tally: Tally) -> Int {
-  max(@min_deliveries - tally.deliveries, 0)
+  if tally.was_suspended { 0 } else { max(@min_deliveries - tally.deliveries, 0) }
 }
 
 pub fn Tier.is_earned(self, tally: Tally) -> Bool {
