@@ -3,7 +3,9 @@ import random
 import time
 import server/scenarios { CommandResult, run_command, start_command }
 import ./clock { time_text }
-import ./model { Outcome, World, draw_busy_hour, draw_long_weekend, draw_poor_signal }
+import ./model {
+  Outcome, World, draw_busy_hour, draw_long_weekend, draw_min_deliveries, draw_poor_signal,
+}
 import ./payroll { expect_json_line, input_for, summary_of }
 import ./samples { delivery_json, span_json }
 
@@ -500,6 +502,16 @@ test "what's printed for a file with odd seconds agrees with the model" with sce
     for _ in 0..20 {
       expect_payroll_to_agree(draw_long_weekend(edit rng), edit rng)
       expect_payroll_to_agree(draw_poor_signal(edit rng), edit rng)
+    }
+  })
+}
+
+test "what's printed when tiers ask for deliveries agrees with the model" with scenarios {
+  with_tool(() => {
+    var rng = random.new(9)
+    for _ in 0..100 {
+      world = draw_busy_hour(edit rng)
+      expect_payroll_to_agree(draw_min_deliveries(world, edit rng), edit rng)
     }
   })
 }

@@ -10,7 +10,7 @@ pub type Few = Int where 0 <= it <= 20
 pub type Percent = Int where 0 <= it <= 100
 pub type Kind = slot | connection | delivery(pay: Few) | rest | peak | suspension
 pub data Record { kind: Kind, start: Int, length: Int }
-pub data Terms { guarantee: Few, minutes: Int, peak: Int, percent: Percent }
+pub data Terms { guarantee: Few, minutes: Int, peak: Int, percent: Percent, deliveries: Int = 0 }
 
 pub data World {
   records: List<Record>,
@@ -39,6 +39,7 @@ pub data Cost {
   guarantee: Amount,
   minutes_short: Int?,
   peak_minutes_short: Int?,
+  deliveries_short: Int,
   // The minutes that cost it, with whether they were in a break and a peak.
   minutes: List<(Int, Bool, Bool)>,
 }
@@ -118,6 +119,16 @@ fn Terms.are_met(self, booked: Int, total: Int, peak: Int) -> Bool {
   booked > 0 and @has_enough_minutes(booked, total) and peak >= @peak
 }
 
+fn World.deliveries_paid(self, work: [Int]) -> Int {
+  @records.count(record => record.kind is :delivery(_) and work.has(record.start))
+}
+
+// Whether the day meets the condition on deliveries, if it's given `more` of them.
+fn World.has_enough_deliveries(self, terms: Terms, work: [Int], more: Int = 0) -> Bool {
+  @deliveries_paid(work) + more >= terms.deliveries
+    or work.any(m => @has(:slot, m) and @has(:suspension, m))
+}
+
 fn fewest(is_enough: fn(Int) -> Bool) -> Int {
   var count = 0
   while not is_enough(count) { count += 1 }
@@ -128,6 +139,8 @@ fn fewest(is_enough: fn(Int) -> Bool) -> Int {
 // have decided whether the tier was earned. Minutes of one kind, peak or not, are alike. So one of
 // them decides if the tier is earned with all of them, and isn't with none.
 fn World.decisive_minutes(self, terms: Terms, work: [Int]) -> List<(Int, Bool, Bool)> {
+  if not @has_enough_deliveries(terms, work) { return [] }
+
   qualifying = Set.of(@qualifying(work))
   missed = work.filter(m => not qualifying.has(m)).map(m => (m, @has(:rest, m), @has(:peak, m)))
   at_peak = missed.count(it => it.2)
@@ -161,6 +174,7 @@ fn World.expected(self, day: Int, work: [Int]) -> Outcome {
   var tier: Text? = none, guarantee = 0, earnings = 0
   for index, terms in @terms {
     if terms.are_met(booked, qualifying.size, peak)
+        and @has_enough_deliveries(terms, work)
         and (tier is none or terms.guarantee > guarantee) {
       tier = "{index}"
       guarantee = terms.guarantee
@@ -183,6 +197,7 @@ fn World.expected(self, day: Int, work: [Int]) -> Outcome {
         guarantee: Amount(amount),
         minutes_short: if would_do { minutes_short } else { none },
         peak_minutes_short: if would_do { peak_minutes_short } else { none },
+        deliveries_short: fewest(more => @has_enough_deliveries(terms, work, more)),
         minutes: @decisive_minutes(terms, work),
       })
     }
@@ -219,6 +234,7 @@ fn World.scheme(self) -> Scheme {
       min_minutes: terms.minutes,
       min_peak_minutes: terms.peak,
       min_booked_percent: terms.percent,
+      min_deliveries: terms.deliveries,
     })
   }
 
@@ -269,6 +285,7 @@ fn outcome_of(statement: Statement) -> Outcome {
       guarantee: shortfall.tier.guarantee,
       minutes_short: shortfall.needed?.minutes,
       peak_minutes_short: shortfall.needed?.peak_minutes,
+      deliveries_short: shortfall.deliveries_short,
       minutes: shortfall.absences.flat_map(
         it => minutes_in(it.span).map(m => (m, it.reason == :on_break, it.is_peak))
       ),
@@ -416,6 +433,27 @@ test "settling agrees with the model over several days" {
   expect records.count(it => it.kind is :delivery(_)) >= 20
 }
 
+// The same records, with tiers that each ask for up to three deliveries.
+pub fn draw_min_deliveries(world: World, edit rng: random.Rng) -> World {
+  World { ..world, terms: world.terms.map(terms => Terms { ..terms, deliveries: rng.below(4) }) }
+}
+
+test "settling agrees with the model when tiers ask for deliveries" {
+  var rng = random.new(8)
+  drawn = List.filled_by(1000, _ => draw_busy_hour(edit rng))
+    + List.filled_by(200, _ => draw_poor_signal(edit rng))
+    + List.filled_by(50, _ => draw_long_weekend(edit rng))
+  worlds = drawn.map(world => draw_min_deliveries(world, edit rng))
+  for world in worlds { expect_agreement(world) }
+
+  // Many days have to make a tier's deliveries, have them waived, or lack them.
+  days = worlds.flat_map(world => world.settled())
+  expect days.count(day => 0 < (day.tier?.min_deliveries else 0) <= day.deliveries) >= 100
+  expect days.count(day => (day.tier?.min_deliveries else 0) > day.deliveries) >= 100
+  expect days.count(day => day.higher_tiers.any(it => it.was_in_reach and it.deliveries_short > 0))
+    >= 100
+}
+
 // Settles each day again for each higher tier, with the rider online and off their break through
 // the minutes that were listed. Returns how many tiers had minutes listed.
 fn expect_making_up_to_earn(scheme: Scheme, rider: Rider) -> Int {
@@ -449,6 +487,7 @@ test "the listed minutes earn the tier, and if none are listed the whole booking
       draw_poor_signal(edit rng),
     ] {
       tried += expect_making_up_to_earn(world.scheme(), world.rider())
+      _ = expect_making_up_to_earn(draw_min_deliveries(world, edit rng).scheme(), world.rider())
     }
   }
 

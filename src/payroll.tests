@@ -55,7 +55,8 @@ pub fn input_for(riders: [(Text, World)], edit rng: random.Rng) -> Text {
   for index, terms in world.terms {
     tiers.push("""
       \{"name": "{index}", "guarantee": {terms.guarantee}, "min_minutes": {terms.minutes},
-        "min_peak_minutes": {terms.peak}, "min_booked_percent": {terms.percent}}
+        "min_peak_minutes": {terms.peak}, "min_booked_percent": {terms.percent},
+        "min_deliveries": {terms.deliveries}}
       """)
   }
 
@@ -96,6 +97,7 @@ fn cost_at(node: json.Node) -> Cost {
     guarantee: node.at("guarantee").decode<Amount>(),
     minutes_short: node.at("minutes_short").opt_int(),
     peak_minutes_short: node.at("peak_minutes_short").opt_int(),
+    deliveries_short: node.at("deliveries_short").opt_int(min: 1) else 0,
     minutes,
   }
 }
