@@ -37,6 +37,13 @@ sed 's/"deliveries":\[[^]]*\]/"deliveries":[]/g' in | "$PROGRAM" --from 2027-01-
 [ "$(grep -c '600 min booked, 570 min qualified, 240 of them at peak$' out)" = 2000 ]
 [ "$(grep -c '^r' out)" = 2000 ]
 
+# Each day has 20 deliveries, one fewer than Gold now asks for. Rain on the 5th waives that.
+rain='{"start":"2027-01-05T16:00:00+05:30","end":"2027-01-05T17:00:00+05:30"}'
+sed 's/"min_minutes":600/&,"min_deliveries":21/; s/^{/{"suspensions":['"$rain"'],/' in | "$PROGRAM" > out
+[ "$(grep -c 'Gold (₹800.00) needed 1 more delivery$' out)" = 12000 ]
+[ "$(grep -c '2027-01-05: Gold (₹800.00), earned ₹600.00, top-up ₹200.00$' out)" = 2000 ]
+[ "$(wc -l < out)" -eq 40000 ]
+
 # A limit that every delivery is over has all 280,000 of them named.
 code=0
 sed 's/^{/{"longest_delivery_minutes":19,/' in | "$PROGRAM" > out 2> err || code=$?

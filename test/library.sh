@@ -48,6 +48,11 @@ fn main() {
   absence = statement.higher_tiers[0].absences[0].span
   Console.print("{statement.qualifying.count()} min, away at {guarantees.timestamp(absence.start)}")
 
+  // A tier can ask for deliveries too.
+  busy = Tier { name: "Busy", guarantee: 300, min_minutes: 200, min_deliveries: 3 }
+  shortfall = guarantees.settle(Scheme { ..scheme, tiers: [busy] }, rider)[0].higher_tiers[0]
+  Console.print("{statement.deliveries} delivery, {shortfall.deliveries_short} short")
+
   // It keeps a ledger with no files. Imran's tier turns out to guarantee less.
   day = statement.day.date
   (paid, first) = Ledger.new().pay(given, Dates { from: day, to: day })
@@ -65,6 +70,7 @@ imran is owed 140.00 for 2027-01-05
 meena is owed 0.00 for 2027-01-05
 meena's delivery is too long
 225 min, away at 2027-01-05T12:00:00+05:30
+1 delivery, 2 short
 batches pay 514.50 and 0.00
 asha is overpaid 0.00
 imran is overpaid 45.00
