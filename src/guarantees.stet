@@ -1,13 +1,13 @@
 // Turns a rider's records into a statement for each working day.
-part day_rules, forgiveness, making_up, suspensions
+part day_rules, delivery_rules, forgiveness, making_up, suspensions
 
 import time
 import ./availability { Activity, Allowance, GapLimit, forgive, is_spent_before }
 import ./days { DayStart, WorkingDay, is_whole_day }
 import ./minutes { Minutes, Span, covers }
 import ./shortfalls {
-  Absence, Missed, Shortfall, blames_fairly, counts_exactly, explain, is_absent, is_labeled_truly,
-  judges_reach_truly, would_earn,
+  Absence, Missed, Shortfall, blames_fairly, counts_deliveries_exactly, counts_exactly, explain,
+  is_absent, is_labeled_truly, judges_reach_truly, would_earn,
 }
 import ./tiers { Amount, Tally, Tier, best_earned, earns, is_best, tiers_above, top_up }
 
@@ -203,6 +203,7 @@ pub spec fn has_right_reasons(statement: Statement, scheme: Scheme) -> Bool {
       == tiers_above(statement.guarantee(), scheme.tiers)
     and every shortfall in statement.higher_tiers {
       blames_fairly(shortfall, statement.tally(), statement.missed)
+        and counts_deliveries_exactly(shortfall, statement.tally())
         and judges_reach_truly(shortfall, statement.tally(), statement.missed)
     }
 }
@@ -298,7 +299,7 @@ fn statement_for(
   forgiven = forgive(forgivable.inside(day.span), peaks, scheme.forgiven_per_day)
   qualifying = outright.inside(day.span).union(forgiven)
   qualifying_peak = qualifying.intersection(peaks)
-  was_suspended = not scheme.suspensions.inside(day.span).intersection(booked).runs.is_empty()
+  was_suspended = scheme.suspensions.inside(day.span).overlaps(booked)
   tally = Tally {
     booked: booked.count(),
     qualifying: qualifying.count(),

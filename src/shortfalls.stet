@@ -61,21 +61,27 @@ pub spec fn judges_reach_truly(shortfall: Shortfall, tally: Tally, missed: Misse
     == would_reach(shortfall.tier, tally, missed.peak.count(), missed.off_peak.count())
 }
 
-// Whether the counts are just what the day lacked. With that many more deliveries it would have the
-// tier's deliveries, and with fewer it wouldn't. The same goes for its minutes, in all and at peak.
-// If there are no counts of minutes, no number of them would do.
+// Whether the two counts are just what the day lacked. With that many more minutes, and that many
+// more at peak, it would have the tier's minutes, and with fewer of either it wouldn't. If there
+// are no counts, no number of minutes would do.
 pub spec fn counts_exactly(shortfall: Shortfall, tally: Tally) -> Bool {
   tier = shortfall.tier
   every more: Size {
-    has_deliveries_for(tier, tally.deliveries + more, tally.was_suspended)
-        == (more >= shortfall.deliveries_short)
-      and every more_at_peak: Size {
-        has_minutes_for(tier, tally.booked, tally.qualifying + more, tally.peak + more_at_peak)
-          == (shortfall.needed is some(needed)
-            and more >= needed.minutes
-            and more_at_peak >= needed.peak_minutes)
-      }
+    every more_at_peak: Size {
+      has_minutes_for(tier, tally.booked, tally.qualifying + more, tally.peak + more_at_peak)
+        == (shortfall.needed is some(needed)
+          and more >= needed.minutes
+          and more_at_peak >= needed.peak_minutes)
+    }
   }
+}
+
+// Whether that many more deliveries would meet the tier's condition, and one fewer wouldn't.
+pub spec fn counts_deliveries_exactly(shortfall: Shortfall, tally: Tally) -> Bool {
+  enough = tally.deliveries + shortfall.deliveries_short
+  has_deliveries_for(shortfall.tier, enough, tally.was_suspended)
+    and (shortfall.deliveries_short == 0
+      or not has_deliveries_for(shortfall.tier, enough - 1, tally.was_suspended))
 }
 
 // Whether each of the absence's minutes has the reason that's given, and is at peak if it says so.
@@ -88,7 +94,8 @@ pub spec fn is_labeled_truly(absence: Absence, missed: Missed, on_break: Minutes
 
 pub fn explain(tier: Tier, tally: Tally, missed: Missed, on_break: Minutes) -> Shortfall {
   claim result.tier == tier and blames_fairly(result, tally, missed)
-  claim counts_exactly(result, tally), judges_reach_truly(result, tally, missed)
+  claim counts_exactly(result, tally), counts_deliveries_exactly(result, tally)
+  claim judges_reach_truly(result, tally, missed)
   claim every absence in result.absences { is_labeled_truly(absence, missed, on_break) }
 
   deliveries_short = tier.deliveries_short(tally)

@@ -56,16 +56,20 @@ proof fn day_is_no_worse(
   require has_right_minutes(after, wet, left), has_right_money(after, wet, left)
   claim after.guarantee() >= before.guarantee() and after.top_up >= before.top_up
 
+  prove after.was_suspended or not before.was_suspended
+  prove after.deliveries == before.deliveries
+
   minutes.subset_is_no_larger(before.booked, after.booked)
   spec nothing = Minutes.of([])
   better_records_count_no_less(dry, stayed, before, wet, left, after, nothing, nothing)
+  tiers.better_day_earns_no_less(wet.tiers, before.tally(), after.tally(), before.tier, after.tier)
 }
 
 // Rain also stops deliveries. So here the two worlds may differ in those too, in any minute that's
 // booked and suspended. Every day still has the same times, and keeps its guarantee.
 pub proof fn lost_deliveries_never_cost(dry: Scheme, wet: Scheme, stayed: Rider, left: Rider) {
   require differ_by_suspensions(dry, wet, stayed, Rider { ..left, deliveries: stayed.deliveries })
-  require deliver_alike_in_dry_time(wet, stayed, left)
+  require deliver_alike_in_dry_time(wet, stayed, left), keeps_dry_orders(wet, stayed, left)
 
   claim if settle(dry, stayed) returns before {
     if settle(wet, left) returns after {
@@ -100,6 +104,21 @@ pub spec fn deliver_alike_in_dry_time(wet: Scheme, stayed: Rider, left: Rider) -
   }
 }
 
+// Whether as many deliveries begin in any span that has no booked minute under suspension. The same
+// minutes can hold fewer orders, which only matters if a tier asks for deliveries.
+pub spec fn keeps_dry_orders(wet: Scheme, stayed: Rider, left: Rider) -> Bool {
+  every tier in wet.tiers { tier.min_deliveries == 0 } or every span: Span {
+    deliveries_begun(span, left.deliveries) >= deliveries_begun(span, stayed.deliveries)
+      or has_suspended_slot(span, wet, stayed)
+  }
+}
+
+pub spec fn has_suspended_slot(span: Span, scheme: Scheme, rider: Rider) -> Bool {
+  any minute in span.start..span.end {
+    scheme.suspensions.has(minute) and covers(rider.slots, minute)
+  }
+}
+
 proof fn guarantee_is_no_worse(
   dry: Scheme,
   wet: Scheme,
@@ -110,11 +129,19 @@ proof fn guarantee_is_no_worse(
 ) {
   require differ_by_suspensions(dry, wet, stayed, Rider { ..left, deliveries: stayed.deliveries })
   require deliver_alike_in_dry_time(wet, stayed, left), after.day.span == before.day.span
+  require keeps_dry_orders(wet, stayed, left)
   require has_right_minutes(before, dry, stayed), has_right_money(before, dry, stayed)
   require has_right_minutes(after, wet, left), has_right_money(after, wet, left)
   claim after.guarantee() >= before.guarantee()
 
+  prove after.was_suspended or not before.was_suspended
+  prove after.was_suspended == has_suspended_slot(before.day.span, wet, stayed)
+  prove every tier in wet.tiers {
+    tier.min_deliveries == 0 or after.was_suspended or after.deliveries >= before.deliveries
+  }
+
   minutes.subset_is_no_larger(before.booked, after.booked)
   spec nothing = Minutes.of([])
   better_records_count_no_less(dry, stayed, before, wet, left, after, nothing, nothing)
+  tiers.better_day_earns_no_less(wet.tiers, before.tally(), after.tally(), before.tier, after.tier)
 }

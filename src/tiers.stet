@@ -85,6 +85,24 @@ pub fn best_earned(tiers: [Tier], tally: Tally) -> Tier? {
   tiers.filter(tier => tier.is_earned(tally)).max_by(tier => tier.guarantee)
 }
 
+// With the same booking, a day that's no worse on any condition gets no smaller a guarantee.
+pub proof fn better_day_earns_no_less(
+  tiers: [Tier],
+  worse: Tally,
+  better: Tally,
+  was: Tier?,
+  now: Tier?,
+) {
+  require is_best(was, tiers, worse), is_best(now, tiers, better), better.booked == worse.booked
+  require better.qualifying >= worse.qualifying, better.peak >= worse.peak
+  require better.was_suspended or not worse.was_suspended
+  require every tier in tiers {
+    tier.min_deliveries == 0 or better.was_suspended or better.deliveries >= worse.deliveries
+  }
+
+  claim (now?.guarantee else 0) >= (was?.guarantee else 0)
+}
+
 // Returns the tiers with a larger guarantee than this, smallest first.
 pub fn tiers_above(guarantee: Amount, tiers: [Tier]) -> List<Tier> {
   claim every tier: Tier {
