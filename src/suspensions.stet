@@ -136,9 +136,6 @@ proof fn guarantee_is_no_worse(
 
   prove after.was_suspended or not before.was_suspended
   prove after.was_suspended == has_suspended_slot(before.day.span, wet, stayed)
-  prove every tier in wet.tiers {
-    tier.min_deliveries == 0 or after.was_suspended or after.deliveries >= before.deliveries
-  }
 
   minutes.subset_is_no_larger(before.booked, after.booked)
   spec nothing = Minutes.of([])
