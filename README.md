@@ -20,7 +20,7 @@ The input is one JSON object, as in [examples/tuesday.json](examples/tuesday.jso
 
 | Field | Holds |
 |-|-|
-| `tiers` | Each has a `name`, a `guarantee` in rupees and `min_minutes`. It may also have `min_peak_minutes`, and `min_booked_percent`, which asks for qualifying minutes as a share of those booked |
+| `tiers` | Each has a `name`, a `guarantee` in rupees and `min_minutes`. It may also have `min_peak_minutes`, `min_deliveries`, and `min_booked_percent`, which asks for qualifying minutes as a share of those booked. Those three are whole numbers, and 0 by default |
 | `peaks` | The spans of the meal-time peaks |
 | `suspensions` | Optional. The spans in which the company stopped work, for every rider in the file |
 | `forgiven_gap_minutes` | Optional. The longest signal loss that's forgiven, not counting any break in it. It's 5 by default |
@@ -28,6 +28,16 @@ The input is one JSON object, as in [examples/tuesday.json](examples/tuesday.jso
 | `longest_delivery_minutes`, `longest_slot_minutes` | Optional. They're 180 and 960 by default, and at least 1. A file with a longer delivery or slot is invalid, and the message names every such record by its rider, kind and start |
 | `day_starts_at` | Optional. When a working day starts in India, which is `"00:00"` by default |
 | `riders` | Each has an `id`, and spans for `slots`, `connections`, `deliveries` and optionally `breaks`. A delivery also has its `pay` |
+
+### Asking for deliveries
+A day needs at least a tier's `min_deliveries` to earn it, along with its minutes. Each listed delivery counts as one, for the day that gets its pay, so one that's entered late may lift a day to a higher tier. A higher tier that lacked deliveries gets one line, with no absences under it:
+
+    Silver (₹550.00) needed 1 more delivery
+    Gold (₹800.00) needed 3 more deliveries and 15 min more at peak
+
+With `--json`, such a tier has `deliveries_short`, and its `absences` are empty. The field is left out otherwise.
+
+**`min_deliveries` is waived on a day with any booked minute under suspension,** since a suspension must never cost a guarantee, and nothing says how many deliveries it stopped.
 
 ### A daily run
 `--from` and `--to` print only the statements dated within them, inclusive, and either may be left out. The whole file is still checked and used. If no statement is left, the run prints nothing and exits with 0. To pay Tuesday, give it every record that touches Monday, Tuesday or Wednesday, including the slots that were rained off:
@@ -135,16 +145,18 @@ These hold for every call of `settle` that returns. It refuses a rider only if t
 - No minute qualifies on two of a rider's days.
 
 **Money**
-- The tier is one that the day earned, and no tier that it earned pays more.
+- The tier is one that the day earned, and no tier that it earned pays more. No day gets a tier with fewer deliveries than it asks for, unless a booked minute was suspended. A tier that asks for none is earned by its minutes alone.
+- Each delivery is counted for exactly one day, which is the one that gets its pay.
 - A day's earnings are the pay of the deliveries that start in it, and the days' earnings add up to all the pay. If they fall short of the guarantee, the top-up brings them to exactly that. Otherwise it's 0.
 - With the same slots and deliveries, adding a suspension never lowers a day's guarantee or top-up, whether or not the rider stays online through it.
-- If the suspension also stops deliveries in the booked minutes that it covers, every day still has the same times and keeps its guarantee. This says nothing of deliveries that were stopped outside those minutes, which aren't credited.
+- If the suspension also stops deliveries in the booked minutes that it covers, every day still has the same times and keeps its guarantee, even one that asks for deliveries. This says nothing of deliveries that were stopped, or would have begun, outside those minutes, which aren't credited.
 
 **Higher tiers**
-- Every tier with a larger guarantee is explained. If the booking could have earned it, the minutes listed are the missed peak minutes, and the other missed minutes too unless making up the peak would have been enough.
+- Every tier with a larger guarantee is explained. It's marked as in reach just when the booking could have given it its minutes. If it was, and lacked no deliveries, the minutes listed are the missed peak minutes, and the other missed minutes too unless making up the peak would have been enough. Otherwise none are listed.
 - Each listed minute was booked and didn't qualify, and is rightly called a break or offline, and at peak or not.
 - Settling again, with the rider connected and off their break in the listed minutes, earns the tier. If none are listed, no connections or breaks would have earned it with those slots and deliveries.
-- The minutes short, in all and at peak, are exact. That many more qualifying minutes would earn the tier, and one fewer of either wouldn't. They're left out just when no number would do, which is on a day with no booking.
+- The minutes short, in all and at peak, are exact. That many more qualifying minutes would meet the tier's conditions on minutes, and one fewer of either wouldn't. They're left out just when no number would do, which is on a day with no booking.
+- The deliveries short are exact too. That many more would meet the tier's condition on deliveries, and one fewer wouldn't. A day with a booked minute under suspension is never short of any.
 
 These hold for reading a file, from the values that Stet's JSON reader finds in it:
 - A well-formed file is refused by `parse` just when it has a slot or a delivery that's over its limit, to the microsecond, or lists a rider twice. Otherwise every rider, tier and pay is kept, and so is each setting that `settle` uses.
@@ -165,14 +177,14 @@ And these hold for the command:
 - A batch's or a total's line of `--json` reads back with its own rider and amounts.
 - Without a ledger, a run that succeeds prints each rider's statements for the chosen dates once, in order, and nothing else. Invalid input prints none.
 - Without a ledger, the dates have no say in what a statement says, or in whether the input is refused.
-- A statement's line of `--json` reads back with its own rider, date, minute counts, tier, guarantee, earnings and top-up, and each higher tier's name, guarantee, counts and labels.
+- A statement's line of `--json` reads back with its own rider, date, minute counts, tier, guarantee, earnings and top-up, and each higher tier's name, guarantee, counts and labels. It has `deliveries_short` just when that isn't 0.
 - A day's text has the statement's own earnings and top-up.
 
 It's also proved that no sum or index in this project's code goes out of range.
 
 These are only tested:
 - The JSON fields' names and defaults, which files are malformed, and that India is five and a half hours ahead of UTC.
-- The times printed for an absence, and the rest of the text report.
+- The times printed for an absence, and the rest of the text report, including what a higher tier needed.
 - Which of two tiers that pay the same is named, the order of higher tiers and of absences, and that no absence is listed twice.
 - Reading the options and their dates, which file is read, the exit codes and the wording of messages.
 - That daily runs, each with the day on either side, print the same statements as one run of the whole history.
