@@ -133,7 +133,7 @@ for id, account in ledger.accounts { Console.print("{id} is overpaid {account.ov
 Every minute of a delivery qualifies. Any other minute has to be booked, and then qualifies if work was suspended, or if the rider wasn't on a break and was connected, or in a brief signal loss that the day's allowance covers. [NOTES.md](NOTES.md) has the finer points.
 
 ## What's proved
-These hold for every call of `settle` that returns. It refuses a rider only if their pay is too large to add up.
+These hold for every call of `settle` that returns. It refuses a rider only if their pay is too large to add up. Time is counted in whole minutes, so even a second of a connection, a delivery or a suspension counts as all of that minute.
 
 **Days**
 - Each statement is for one whole working day. It begins with a slot or a delivery, has the date of that minute, and ends just where [NOTES.md](NOTES.md) says. No date is repeated, and every booked minute is on a statement.
@@ -141,7 +141,7 @@ These hold for every call of `settle` that returns. It refuses a rider only if t
 
 **Minutes**
 - A day's qualifying minutes are exactly those of the rule above. Every minute of a delivery, and every booked minute of a suspension, qualifies on some day. So does every booked minute of a brief signal loss, unless it's in a break or that day's whole allowance was used. A loss is measured without the minutes on a break.
-- On no day do more minutes than the allowance qualify while the rider isn't connected, delivering or under suspension. The allowance goes only to booked minutes that wouldn't otherwise qualify, at peak first and then earliest first.
+- Of a day's minutes with no connection, delivery or suspension at all, no more than the allowance qualify. The allowance goes only to booked minutes that wouldn't otherwise qualify, at peak first and then earliest first.
 - No minute qualifies on two of a rider's days.
 
 **Money**
@@ -149,25 +149,28 @@ These hold for every call of `settle` that returns. It refuses a rider only if t
 - Each delivery is counted for exactly one day, which is the one that gets its pay.
 - A day's earnings are the pay of the deliveries that start in it, and the days' earnings add up to all the pay. If they fall short of the guarantee, the top-up brings them to exactly that. Otherwise it's 0.
 - With the same slots and deliveries, adding a suspension never lowers a day's guarantee or top-up, whether or not the rider stays online through it.
-- If the suspension also stops deliveries in the booked minutes that it covers, every day still has the same times and keeps its guarantee, even one that asks for deliveries. This says nothing of deliveries that were stopped, or would have begun, outside those minutes, which aren't credited.
+- If the suspension also stops deliveries, every day still has the same times and keeps its guarantee, even one that asks for deliveries. That's proved only for deliveries that lie wholly in booked, suspended minutes. Losing any other can cost a guarantee, as when it would have run past the end of the slot.
 
 **Higher tiers**
-- Every tier with a larger guarantee is explained. It's marked as in reach just when the booking could have given it its minutes. If it was, and lacked no deliveries, the minutes listed are the missed peak minutes, and the other missed minutes too unless making up the peak would have been enough. Otherwise none are listed.
+- Every tier with a larger guarantee is explained. It's marked as in reach just when the booking could have given it its minutes.
+- Minutes are listed only for a tier that was in reach and lacked no deliveries. They're all the missed peak minutes. If the day was more minutes short in all than at peak, they're all the other missed minutes too.
 - Each listed minute was booked and didn't qualify, and is rightly called a break or offline, and at peak or not.
 - Settling again, with the rider connected and off their break in the listed minutes, earns the tier. If none are listed, no connections or breaks would have earned it with those slots and deliveries.
-- The minutes short, in all and at peak, are exact. That many more qualifying minutes would meet the tier's conditions on minutes, and one fewer of either wouldn't. They're left out just when no number would do, which is on a day with no booking.
+- The minutes short, in all and at peak, are exact. That many more qualifying minutes would meet the tier's conditions on minutes, and one fewer of either wouldn't. Less time online might have done, since a shorter signal loss may be forgiven. A day with no booking has no counts, since no number would do.
 - The deliveries short are exact too. That many more would meet the tier's condition on deliveries, and one fewer wouldn't. A day with a booked minute under suspension is never short of any.
 
 These hold for reading a file, from the values that Stet's JSON reader finds in it:
 - A well-formed file is refused by `parse` just when it has a slot or a delivery that's over its limit, to the microsecond, or lists a rider twice. Otherwise every rider, tier and pay is kept, and so is each setting that `settle` uses.
 - The refusal holds the rider, kind and start of every record that's over its limit, and of no other.
 - A connection, a delivery or a suspension has just the minutes that it touches, and a slot or a peak isn't rounded. A minute is in a break just when all of it is, in however many records.
-- So, to the microsecond, all the time of a delivery is in minutes that qualify. So is booked time in a suspension. So is booked time outside a break, between two connections that are no further apart than the limit, unless that day's whole allowance was used. Leaving a break out of a loss is proved in whole minutes, so a minute that's only partly in a break is part of the loss.
+- Rounding takes no time from a delivery, or from a suspension in a slot. Every microsecond of them is in a minute that qualifies.
+- The same goes for booked time outside a break, between two connections that are no further apart than `forgiven_gap_minutes`, unless that day's whole allowance was used. Leaving a break out of a loss is proved in whole minutes, so a minute that's only partly in a break is part of the loss.
 
 These hold for a ledger that began as `Ledger.new()`, after any calls of `pay`:
-- For each rider in the input, the top-ups and qualifying minutes on the chosen dates become those that `settle` gives now. Other riders and dates are left alone.
+- For each rider in the input, the top-ups on the chosen dates, and the minutes that support them, become those that `settle` gives now, on that input's tiers, peaks and suspensions. Other riders and dates are left alone.
 - A batch lists a rider once if a top-up changed, and otherwise not at all, with just the changed days, earliest first. They're paid the differences less what they were overpaid, or else nothing, and the rest is carried. The batch's total adds up its payments.
-- What a rider's batches have paid is exactly their recorded top-ups plus what they're overpaid. No batch takes money from them, or pays them and leaves them overpaid, and repeating a run pays nothing.
+- What a rider's batches have paid is exactly their recorded top-ups plus what they're overpaid. No batch takes money from them, or pays them and leaves them overpaid.
+- Repeating the latest run pays nothing. An older run may pay again, since it undoes any later corrections to its days.
 - No minute supports two of a rider's recorded top-ups. A run is refused for sharing minutes only if it does, and the refusal holds every such rider and pair of dates, and no other.
 - A run adds one batch, with the next number, and leaves the earlier ones as they were.
 - A ledger reads back from its bytes as it was.
@@ -187,7 +190,7 @@ These are only tested:
 - The times printed for an absence, and the rest of the text report, including what a higher tier needed.
 - Which of two tiers that pay the same is named, the order of higher tiers and of absences, and that no absence is listed twice.
 - Reading the options and their dates, which file is read, the exit codes and the wording of messages.
-- That daily runs, each with the day on either side, print the same statements as one run of the whole history.
+- That daily runs, each with the working day on either side, print the same statements as one run of the whole history.
 - That the command saves the ledger that `pay` returned and prints all of its batch, the text of batches and totals, and the order of their riders.
 - That a run is refused as too large only when it is, and that a missing, existing or damaged ledger is refused.
 - That a batch is recorded whole or not at all through a kill, a power cut or a failing disk, that a refused run records nothing, and that two runs at once take turns.
@@ -195,4 +198,4 @@ These are only tested:
 
 The tests compare `settle` with a separate minute-by-minute model, in the hour around a midnight, with a signal that comes and goes, and over several days. They also write those records as files with odd seconds, and compare what the command prints with the model. A second model keeps a ledger while records come and go.
 
-Without a ledger, nothing checks across runs that a day is paid or a minute is counted only once. Nothing checks that two ids aren't the same person.
+Without a ledger, nothing checks across runs that a day is paid or a minute is counted only once. Nothing checks that two ids aren't the same person, or that a ledger is the latest copy. A hard link to a ledger becomes an older copy at the next `--pay`.
