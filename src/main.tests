@@ -141,6 +141,36 @@ test "a delivery left open all night, and a slot with a mistyped year, are refus
   })
 }
 
+test "a suspension with a mistyped year is refused, and pays nobody who never came" with scenarios {
+  source = """
+    \{{bronze_only},
+      "suspensions": [\{"start": "2027-01-05T13:00:00+05:30", "end": "2028-01-05T15:00:00+05:30"}],
+      "riders": [\{"id": "asha", "connections": [], "deliveries": [], "slots": [
+        {span_json("06T11:00:00", "06T15:00:00")}, {span_json("07T11:00:00", "07T15:00:00")}]}]}
+    """
+  stderr = "guarantees: there's a suspension from 2027-01-05T13:00:00+05:30 that's over 1440 min\n"
+  with_tool(() => {
+    expect run_command("", input: source) == CommandResult { exit_code: 1, stderr }
+  })
+}
+
+test "a peak, a connection and a break that are a moment too long are named together"
+    with scenarios {
+  source = """
+    \{"tiers": [], "peaks": [{span_json("05T12:00:00", "05T20:01:00")}],
+      "riders": [\{"id": "asha", "slots": [], "deliveries": [],
+        "connections": [{span_json("04T15:00:00", "05T15:00:00.000001")}],
+        "breaks": [{span_json("05T15:00:30", "05T23:00:31")}]}]}
+    """
+  stderr = "guarantees: there's a peak from 2027-01-05T12:00:00+05:30 that's over 480 min; "
+    + `"asha" has a connection from 2027-01-04T15:00:00+05:30 that's over 1440 min; `
+    + `"asha" has a break from 2027-01-05T15:00:30+05:30 that's over 480 min`
+    + "\n"
+  with_tool(() => {
+    expect run_command("", input: source) == CommandResult { exit_code: 1, stderr }
+  })
+}
+
 test "exactly the longest slot and delivery are accepted, though rounding adds a minute"
     with scenarios {
   source = """
