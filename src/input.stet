@@ -52,6 +52,10 @@ data File is Json {
   forgiven_minutes_per_day: Allowance = default_forgiven_per_day,
   longest_delivery_minutes: LengthLimit = 180,
   longest_slot_minutes: LengthLimit = 960,
+  longest_connection_minutes: LengthLimit = 1440,
+  longest_break_minutes: LengthLimit = 480,
+  longest_peak_minutes: LengthLimit = 480,
+  longest_suspension_minutes: LengthLimit = 1440,
   day_starts_at: DayStartTime = time.TimeOfDay { hour: 0, minute: 0, second: 0, ms: 0 },
   riders: List<RiderRecord>,
 }
@@ -80,7 +84,7 @@ data DeliveryRecord is Json { start: Instant, end: Instant, pay: Amount }
 
 // An unknown field is refused, since a misspelled "suspensions" would cost riders their guarantees.
 pub fn parse(source: [u8]) -> Input fails json.Error | RecordsTooLong | RepeatedRider {
-  // A file is accepted unless it's malformed, has a slot or a delivery that's over its limit, or
+  // A file is accepted unless it's malformed, has a record of any kind that's over its limit, or
   // repeats a rider, and then nothing in it is lost or cut short. Every record that's over its
   // limit is named, and no other.
   claim if json.decode_strict<File>(source) returns file {
@@ -117,12 +121,20 @@ spec fn has_distinct_ids(records: [RiderRecord]) -> Bool {
 }
 
 spec fn has_possible_lengths(file: File) -> Bool {
-  every rider in file.riders {
-    every it in rider.slots { lasts_at_most(it.start, it.end, file.longest_slot_minutes) }
-      and every it in rider.deliveries {
-        lasts_at_most(it.start, it.end, file.longest_delivery_minutes)
-      }
-  }
+  every it in file.peaks { lasts_at_most(it.start, it.end, file.longest_peak_minutes) }
+    and every it in file.suspensions {
+      lasts_at_most(it.start, it.end, file.longest_suspension_minutes)
+    }
+    and every rider in file.riders {
+      every it in rider.slots { lasts_at_most(it.start, it.end, file.longest_slot_minutes) }
+        and every it in rider.deliveries {
+          lasts_at_most(it.start, it.end, file.longest_delivery_minutes)
+        }
+        and every it in rider.connections {
+          lasts_at_most(it.start, it.end, file.longest_connection_minutes)
+        }
+        and every it in rider.breaks { lasts_at_most(it.start, it.end, file.longest_break_minutes) }
+    }
 }
 
 // Whether these are just the file's slots and deliveries that are over their limits.

@@ -6,6 +6,10 @@ const every_field = `
     "forgiven_minutes_per_day": 12,
     "longest_delivery_minutes": 19,
     "longest_slot_minutes": 240,
+    "longest_connection_minutes": 232,
+    "longest_break_minutes": 10,
+    "longest_peak_minutes": 120,
+    "longest_suspension_minutes": 60,
     "day_starts_at": "04:30",
     "tiers": [
       {"name": "Bronze", "guarantee": 300, "min_minutes": 240},
@@ -104,7 +108,7 @@ test "a mistake is refused, with where it is" {
   expect refusal("2027-01-05T11:00", "0000-01-01T00:00")
     == `"riders[0].slots[0].start": must be from 0001-01-01 to 9999-12-30`
   expect refusal("suspensions", "suspension")
-    == "line 12: suspension isn't allowed here. Did you mean suspensions?"
+    == "line 16: suspension isn't allowed here. Did you mean suspensions?"
   expect refusal("04:30", "04:30:01") == `"day_starts_at": must be a whole minute`
   expect refusal(": 90", ": 101") == `"tiers[1].min_booked_percent": must be 0 to 100`
   expect refusal(": 7}", ": -1}") == `"tiers[1].min_deliveries": must be at least 0`
@@ -114,6 +118,14 @@ test "a mistake is refused, with where it is" {
   expect refusal(": 19,", ": 0,") == `"longest_delivery_minutes": must be at least 1`
   expect refusal(": 240,\n", ": 0,\n") == `"longest_slot_minutes": must be at least 1`
   expect refusal("asha", " ") == `"riders[0].id": can't be blank`
+}
+
+// This finds the times by their year, so it also covers any kind of record that's added later.
+test "a mistyped year in any one time is refused" {
+  pieces = every_field.split_text("2027-").list()
+  slip = each(1..pieces.size)
+  source = pieces[..slip].join("2027-") + each("2026-", "2028-") + pieces[slip..].join("2027-")
+  expect parse(source) fails _
 }
 
 test "a limit may be as large as any number" {
