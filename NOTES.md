@@ -37,7 +37,7 @@
 - Only booked minutes that wouldn't otherwise qualify use a day's allowance. It goes to peak minutes first, earliest first, and then to the others, earliest first, so a loss may be forgiven in part. What's left over is offline, like any other absence.
 - Seconds are rounded in the rider's favor. A connection, a delivery or a suspension has every minute that it touches, and breaks only those that they fill, in one record or several. A signal loss is measured in the whole minutes that are left, so a minute that's only partly in a break is part of the loss.
 - Slots and peaks have to be on whole minutes. A slot, a peak or a delivery that takes no time is refused, and any other such span is ignored.
-- A slot or a delivery is held to its longest length one record at a time, by its exact times. Exactly the limit is accepted, and nothing is ever cut short. `settle` doesn't check the records that a library caller builds without `parse`.
+- Every kind of span is held to its longest length one record at a time, by its exact times, so a longer suspension can be given as several. Exactly the limit is accepted, and nothing is ever cut short. `settle` doesn't check the records that a library caller builds without `parse`.
 - A delivery's minutes outside a slot count toward the peak and the share of the booking too. That share is rounded up to a whole minute.
 - A tier doesn't need the ones below it. Of two earned tiers that pay the same, the first listed is named.
 - The minutes listed for a higher tier are all those that could have made the difference by qualifying, so they may add up to more than the rider was short. Neither they nor the minutes short allow for a shorter absence being forgiven, or for a forgiven minute's allowance going to another, so less time online might have done.

@@ -26,6 +26,8 @@ The input is one JSON object, as in [examples/tuesday.json](examples/tuesday.jso
 | `forgiven_gap_minutes` | Optional. The longest signal loss that's forgiven, not counting any break in it. It's 5 by default |
 | `forgiven_minutes_per_day` | Optional. The allowance, which is the most minutes of brief signal loss that are forgiven on one rider's working day. It's 30 by default, and may be 0 |
 | `longest_delivery_minutes`, `longest_slot_minutes` | Optional. They're 180 and 960 by default, and at least 1. A file with a longer delivery or slot is invalid, and the message names every such record by its rider, kind and start |
+| `longest_connection_minutes`, `longest_break_minutes` | Optional. The same for a connection and a break. They're 1440 and 480 by default |
+| `longest_suspension_minutes`, `longest_peak_minutes` | Optional. The same for a suspension and a peak, which are named by kind and start. They're 1440 and 480 by default |
 | `day_starts_at` | Optional. When a working day starts in India, which is `"00:00"` by default |
 | `riders` | Each has an `id`, and spans for `slots`, `connections`, `deliveries` and optionally `breaks`. A delivery also has its `pay` |
 
@@ -160,8 +162,8 @@ These hold for every call of `settle` that returns. It refuses a rider only if t
 - The deliveries short are exact too. That many more would meet the tier's condition on deliveries, and one fewer wouldn't. A day with a booked minute under suspension is never short of any.
 
 These hold for reading a file, from the values that Stet's JSON reader finds in it:
-- A well-formed file is refused by `parse` just when it has a slot or a delivery that's over its limit, to the microsecond, or lists a rider twice. Otherwise every rider, tier and pay is kept, and so is each setting that `settle` uses.
-- The refusal holds the rider, kind and start of every record that's over its limit, and of no other.
+- A well-formed file is refused by `parse` just when it has a record of any kind that's over its limit, to the microsecond, or lists a rider twice. Otherwise every rider, tier and pay is kept, and so is each setting that `settle` uses.
+- The refusal holds the kind, the start and any rider of every record that's over its limit, and of no other.
 - A connection, a delivery or a suspension has just the minutes that it touches, and a slot or a peak isn't rounded. A minute is in a break just when all of it is, in however many records.
 - Rounding takes no time from a delivery, or from a suspension in a slot. Every microsecond of them is in a minute that qualifies.
 - The same goes for booked time outside a break, between two connections that are no further apart than `forgiven_gap_minutes`, unless that day's whole allowance was used. Leaving a break out of a loss is proved in whole minutes, so a minute that's only partly in a break is part of the loss.

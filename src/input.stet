@@ -24,15 +24,17 @@ RepeatedRider is Shown {
 
 // The longest that a record may last, in minutes.
 pub type LengthLimit = Int where it >= 1
-pub type RecordKind = slot | delivery
+pub type RecordKind = slot | delivery | connection | break | peak | suspension
 
-// A record that lasts longer than its kind may, which is `limit` minutes.
-pub data LongRecord { rider: Text, kind: RecordKind, start: Instant, limit: LengthLimit }
+// A record that lasts longer than its kind may, which is `limit` minutes. A peak or a suspension
+// has no rider.
+pub data LongRecord { rider: Text?, kind: RecordKind, start: Instant, limit: LengthLimit }
 
 LongRecord is Shown {
   fn text(self) -> Text {
     start = clock.exact_timestamp(@start)
-    "{json.quote(@rider)} has a {@kind.name} from {start} that's over {@limit} min"
+    subject = if @rider is some(id) { "{json.quote(id)} has" } else { "there's" }
+    "{subject} a {@kind.name} from {start} that's over {@limit} min"
   }
 }
 
@@ -137,22 +139,44 @@ spec fn has_possible_lengths(file: File) -> Bool {
     }
 }
 
-// Whether these are just the file's slots and deliveries that are over their limits.
+// Whether these are just the file's records that are over their limits.
 spec fn are_all_long_records(records: [LongRecord], file: File) -> Bool {
   every record: LongRecord {
-    records.has(record) == any rider in file.riders { is_long_record_of(record, rider, file) }
+    records.has(record)
+      == (is_long_record_of_scheme(record, file)
+        or any rider in file.riders { is_long_record_of(record, rider, file) })
+  }
+}
+
+spec fn is_long_record_of_scheme(record: LongRecord, file: File) -> Bool {
+  record.rider is none and match record.kind {
+    :peak => any it in file.peaks { is_over(record, it.start, it.end, file.longest_peak_minutes) }
+    :suspension => any it in file.suspensions {
+      is_over(record, it.start, it.end, file.longest_suspension_minutes)
+    }
+    :slot | :delivery | :connection | :break => false
   }
 }
 
 spec fn is_long_record_of(record: LongRecord, rider: RiderRecord, file: File) -> Bool {
   record.rider == rider.id and match record.kind {
-    :slot => record.limit == file.longest_slot_minutes and any it in rider.slots {
-      it.start == record.start and not lasts_at_most(it.start, it.end, record.limit)
+    :slot => any it in rider.slots { is_over(record, it.start, it.end, file.longest_slot_minutes) }
+    :delivery => any it in rider.deliveries {
+      is_over(record, it.start, it.end, file.longest_delivery_minutes)
     }
-    :delivery => record.limit == file.longest_delivery_minutes and any it in rider.deliveries {
-      it.start == record.start and not lasts_at_most(it.start, it.end, record.limit)
+    :connection => any it in rider.connections {
+      is_over(record, it.start, it.end, file.longest_connection_minutes)
     }
+    :break => any it in rider.breaks {
+      is_over(record, it.start, it.end, file.longest_break_minutes)
+    }
+    :peak | :suspension => false
   }
+}
+
+// Whether these times are over the limit, and the record gives their start and that limit.
+spec fn is_over(record: LongRecord, start: Instant, end: Instant, limit: Int) -> Bool {
+  record.start == start and record.limit == limit and not lasts_at_most(start, end, limit)
 }
 
 spec fn lasts_at_most(start: Instant, end: Instant, minutes: Int) -> Bool {
@@ -220,7 +244,16 @@ fn File.long_records(self) -> List<LongRecord> {
   claim result.is_empty() == has_possible_lengths(self)
   claim are_all_long_records(result, self)
 
-  @riders.flat_map(rider => @long_records_of(rider))
+  @long_records_of_scheme() + @riders.flat_map(rider => @long_records_of(rider))
+}
+
+fn File.long_records_of_scheme(self) -> List<LongRecord> {
+  claim every record: LongRecord { result.has(record) == is_long_record_of_scheme(record, self) }
+
+  @peaks.filter_map(it => if_too_long(none, :peak, it.start, it.end, @longest_peak_minutes))
+    + @suspensions.filter_map(
+      it => if_too_long(none, :suspension, it.start, it.end, @longest_suspension_minutes)
+    )
 }
 
 fn File.long_records_of(self, rider: RiderRecord) -> List<LongRecord> {
@@ -232,10 +265,16 @@ fn File.long_records_of(self, rider: RiderRecord) -> List<LongRecord> {
     + rider.deliveries.filter_map(
       it => if_too_long(rider.id, :delivery, it.start, it.end, @longest_delivery_minutes)
     )
+    + rider.connections.filter_map(
+      it => if_too_long(rider.id, :connection, it.start, it.end, @longest_connection_minutes)
+    )
+    + rider.breaks.filter_map(
+      it => if_too_long(rider.id, :break, it.start, it.end, @longest_break_minutes)
+    )
 }
 
 fn if_too_long(
-  rider: Str,
+  rider: Str?,
   kind: RecordKind,
   start: Instant,
   end: Instant,

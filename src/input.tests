@@ -117,6 +117,10 @@ test "a mistake is refused, with where it is" {
   expect refusal(": 12,", ": -1,") == `"forgiven_minutes_per_day": must be at least 0`
   expect refusal(": 19,", ": 0,") == `"longest_delivery_minutes": must be at least 1`
   expect refusal(": 240,\n", ": 0,\n") == `"longest_slot_minutes": must be at least 1`
+  expect refusal(": 232,", ": 0,") == `"longest_connection_minutes": must be at least 1`
+  expect refusal(": 10,", ": 0,") == `"longest_break_minutes": must be at least 1`
+  expect refusal(": 120,", ": 0,") == `"longest_peak_minutes": must be at least 1`
+  expect refusal(": 60,", ": 0,") == `"longest_suspension_minutes": must be at least 1`
   expect refusal("asha", " ") == `"riders[0].id": can't be blank`
 }
 
@@ -129,10 +133,11 @@ test "a mistyped year in any one time is refused" {
 }
 
 test "a limit may be as large as any number" {
-  expect refusal(": 19,", ": {Int.max_value()},") == "accepted"
+  limit = each(19, 232, 10, 120, 60)
+  expect refusal(": {limit},", ": {Int.max_value()},") == "accepted"
 }
 
-// A record's length is this many minutes, and a delivery's may be a microsecond more or less.
+// A record's length is this many minutes, and a logged one's may be a microsecond more or less.
 type Length = Int where 1 <= it <= 6
 type Nudge = Int where -1 <= it <= 1
 
@@ -145,42 +150,71 @@ fn record_json(start: Int, length: Int, rest: Str = "") -> Text {
   "\{\"start\": \"{noon_plus(start)}\", \"end\": \"{noon_plus(start + length)}\"{rest}}"
 }
 
+// Each record's minute and length.
+type Plans = List<(Length, Length)>
+type Logs = List<(Length, Length, Nudge)>
+
+// These two return the records as JSON, and add to `named` what's said of each that's too long.
+fn plans_json(records: Plans, limit: Int, subject: Str, edit named: List<Text>) -> Text {
+  var listed = List<Text>()
+  for (minute, length) in records {
+    start = minute * 60_000_000
+    listed.push(record_json(start, length * 60_000_000))
+    if length > limit {
+      named.push("{subject} from {noon_plus(start)} that's over {limit} min")
+    }
+  }
+
+  "[{listed.join(",")}]"
+}
+
+fn logs_json(
+  records: Logs,
+  limit: Int,
+  subject: Str,
+  edit named: List<Text>,
+  rest: Str = "",
+) -> Text {
+  var listed = List<Text>()
+  for (minute, length, nudge) in records {
+    start = minute * 60_000_000 + 30_000_001
+    listed.push(record_json(start, length * 60_000_000 + nudge, rest))
+    if (length, nudge) > (limit, 0) {
+      named.push("{subject} from {noon_plus(start)} that's over {limit} min")
+    }
+  }
+
+  "[{listed.join(",")}]"
+}
+
 test "a file is refused just when it has records that are too long, and each is named" (
-  riders: List<(List<(Length, Length)>, List<(Length, Length, Nudge)>)>,
-  longest_slot: Length,
-  longest_delivery: Length,
+  peaks: Plans,
+  suspensions: Logs,
+  riders: List<(Plans, Logs, Logs, Logs)>,
+  limits: [Length; 6],
 ) {
-  var listed = List<Text>(), named = List<Text>()
-  for id, (slots, deliveries) in riders {
-    var slots_json = List<Text>(), deliveries_json = List<Text>()
-    for (minute, length) in slots {
-      start = minute * 60_000_000
-      slots_json.push(record_json(start, length * 60_000_000))
-      if length > longest_slot {
-        named.push("\"{id}\" has a slot from {noon_plus(start)} that's over {longest_slot} min")
-      }
-    }
-
-    for (minute, length, nudge) in deliveries {
-      start = minute * 60_000_000 + 30_000_001
-      deliveries_json.push(record_json(start, length * 60_000_000 + nudge, `, "pay": 1`))
-      if (length, nudge) > (longest_delivery, 0) {
-        named.push(
-          "\"{id}\" has a delivery from {noon_plus(start)} that's over {longest_delivery} min"
-        )
-      }
-    }
-
+  [peak, suspension, slot, delivery, connection, rest] = limits
+  var named = List<Text>()
+  scheme = """
+    "longest_peak_minutes": {peak}, "longest_suspension_minutes": {suspension},
+    "longest_slot_minutes": {slot}, "longest_delivery_minutes": {delivery},
+    "longest_connection_minutes": {connection}, "longest_break_minutes": {rest},
+    "peaks": {plans_json(peaks, peak, "there's a peak", edit named)},
+    "suspensions": {logs_json(suspensions, suspension, "there's a suspension", edit named)}
+    """
+  var listed = List<Text>()
+  for id, (slots, deliveries, connections, breaks) in riders {
+    has = "\"{id}\" has"
     listed.push("""
-      \{"id": "{id}", "connections": [],
-        "slots": [{slots_json.join(",")}], "deliveries": [{deliveries_json.join(",")}]}
+      \{"id": "{id}",
+        "slots": {plans_json(slots, slot, "{has} a slot", edit named)},
+        "deliveries": {logs_json(deliveries, delivery, "{has} a delivery", edit named, `, "pay": 1`)},
+        "connections": {logs_json(connections, connection, "{has} a connection", edit named)},
+        "breaks": {logs_json(breaks, rest, "{has} a break", edit named)}}
       """)
   }
 
-  source = """
-    \{"tiers": [], "peaks": [], "riders": [{listed.join(",")}],
-      "longest_slot_minutes": {longest_slot}, "longest_delivery_minutes": {longest_delivery}}
-    """
+  source = "\{\"tiers\": [], {scheme}, \"riders\": [{listed.join(",")}]}"
   expect verdict_on(source) == if named.is_empty() { "accepted" } else { named.join("; ") }
 }
 

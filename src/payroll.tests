@@ -47,7 +47,8 @@ fn records_json(world: World, edit rng: random.Rng, is_wanted: fn(Kind) -> Bool)
   "[" + wanted.map(record => record_json(record, wanted, edit rng)).join(",") + "]"
 }
 
-// The scheme is that of the first rider's world, and its limits allow the longest record.
+// The scheme is that of the first rider's world, and its limits allow the longest record. A break's
+// ends are moved outward, so it may be up to two minutes longer.
 pub fn input_for(riders: [(Text, World)], edit rng: random.Rng) -> Text {
   world = riders[0].1
   longest = riders.flat_map(((_, own)) => own.records.map(record => record.length)).max() else 1
@@ -77,6 +78,8 @@ pub fn input_for(riders: [(Text, World)], edit rng: random.Rng) -> Text {
       "forgiven_gap_minutes": {world.gap},
       "forgiven_minutes_per_day": {world.allowance},
       "longest_slot_minutes": {longest}, "longest_delivery_minutes": {longest},
+      "longest_peak_minutes": {longest}, "longest_suspension_minutes": {longest},
+      "longest_connection_minutes": {longest}, "longest_break_minutes": {longest + 2},
       "day_starts_at": "{(world.day_start / 60).zero_pad(2)}:{(world.day_start % 60).zero_pad(2)}",
       "riders": [{records.join(",")}]}
     """

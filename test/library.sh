@@ -29,7 +29,9 @@ fn main() {
   // It refuses the same files as the command.
   _ = guarantees.parse(tuesday.replace("06T01:10", "06T08:00")) catch e {
     guarantees.RecordsTooLong(refused) = e else fail e
-    for record in refused.records { Console.print("{record.rider}'s {record.kind.name} is too long") }
+    for record in refused.records {
+      Console.print("{record.rider else "the company"}'s {record.kind.name} is too long")
+    }
   }
 
   // A caller can also build the records without any JSON.
