@@ -233,6 +233,57 @@ test "a refused run records nothing, even for the other riders" with scenarios {
   })
 }
 
+// Asha works these evenings until midnight, and perhaps on into Tuesday the 5th.
+fn evenings(days: [Int], has_late_slot: Bool) -> Text {
+  var slots = days.map(day => span_json("0{day}T20:00:00", "0{day + 1}T00:00:00"))
+  if has_late_slot { slots.push(span_json("05T00:00:00", "05T04:00:00")) }
+  deliveries = [
+    delivery_json("04T00:00:00", "04T00:30:00", 100),
+    delivery_json("04T23:50:00", "05T00:30:00", 50),
+  ]
+  file_json([rider_json("asha", slots, slots, deliveries)])
+}
+
+const sunday_and_monday = "--from 2027-01-03 --to 2027-01-04"
+
+fn with_sunday_paid(scene: fn()) {
+  with_machine(() => {
+    expect_output("--new --pay {sunday_and_monday}", evenings([3, 4], false), [
+      "Batch 1, 2027-01-03 to 2027-01-04: ₹450.00 to pay",
+      "asha: pay ₹450.00",
+      "  2027-01-03: top-up ₹200.00, was ₹0.00",
+      "  2027-01-04: top-up ₹250.00, was ₹0.00",
+    ])
+    scene()
+  })
+}
+
+test "widening the dates without the records takes back no guarantee" with scenarios {
+  with_sunday_paid(() => {
+    command = each("--pay", "--preview")
+    expect_refusal(
+      "{command} --from 2027-01-03 --to 2027-01-05",
+      evenings([4], true),
+      1,
+      `"asha" would lose the whole guarantee for 2027-01-03. `,
+    )
+  })
+}
+
+test "nor does a mistyped year in --from, or a tier that's been tightened" with scenarios {
+  (from, source) = each(
+    ("2026-01-06", file_json([imran([lunch("06")], false), rider_json("asha", [], [], [])])),
+    ("2027-01-05", first_records().replace(`"min_minutes": 240`, `"min_minutes": 241`)),
+  )
+  stderr = `guarantees: "imran" would lose the whole guarantee for 2027-01-05; `
+    + `"asha" would lose the whole guarantee for 2027-01-05. `
+    + "Check the dates, the records and the tiers. If they're right, add --withdraw\n"
+  with_first_batch(() => {
+    expect with_ledger("--pay --from {from} --to 2027-01-06", source)
+      == CommandResult { exit_code: 1, stderr }
+  })
+}
+
 test "a ledger that can't be written prints no batch" with scenarios {
   with_first_batch(() => {
     for path in ["missing/ledger", "paid.ledger/ledger"] {
