@@ -145,3 +145,22 @@ pub proof fn a_repeat_pays_nothing(ledger: Ledger, given: Input, dates: Dates) {
     prove payment.days.size > 0 and payment.days[0].was == payment.days[0].top_up
   }
 }
+
+// A day that's been topped up never loses its whole guarantee. Its top-up only goes if the rider's
+// own earnings now reach the guarantee.
+pub proof fn guarantees_are_kept(
+  ledger: Ledger,
+  given: Input,
+  dates: Dates,
+  id: Str,
+  date: time.Date,
+) {
+  require is_sound(ledger), paise_on(account_in(ledger.accounts, id).days, date) > 0
+
+  claim if ledger.pay(given, dates) returns (after, _) {
+    paise_on(account_in(after.accounts, id).days, date) > 0
+      or (given.riders.get(id) is some(rider)
+        and settle(given.scheme, rider) returns statements
+        and any it in statements { it.day.date == date and 0 < it.guarantee() <= it.earnings })
+  }
+}
