@@ -19,6 +19,7 @@
 13. Each of my deliveries is counted for exactly one day.
 14. When I'm told how many more deliveries a tier needed, that many would have met its condition on deliveries, and one fewer wouldn't.
 15. A tier that asks for no deliveries is earned and explained by its minutes alone.
+16. A day that I've been topped up for never loses its whole guarantee unless payroll asks to withdraw it.
 
 ## Other rules
 - One guarantee covers one rider's working day, with all of that day's slots together.
@@ -46,6 +47,9 @@
 - Settling one rider may take time that grows with the square of their history, which is fast enough for decades.
 - A rider whose changes cancel out is still listed in the batch. One with no change isn't, even if they're overpaid.
 - A day whose top-up falls to ₹0 gives up its minutes, even while the rider is still overpaid for it.
+- A top-up that falls to ₹0 because the earnings now reach the guarantee needs no `--withdraw`. That day then has no recorded top-up, so a later run that drops it isn't refused, and takes nothing more.
+- A guarantee that moves to another date needs `--withdraw` for the date that it left, even if the rider loses nothing in all.
+- `--withdraw` covers every rider and chosen date of its run, and changes nothing where it isn't needed.
 - A run is refused as invalid input if a rider's recorded top-ups, or the batch's total, would be too large to add up.
 - `--preview` needs both dates too. With `--new` it makes no file, and it doesn't find out whether the ledger could be written.
 - A refused run with `--new` starts no ledger. An empty file counts as an existing ledger, and a damaged one.

@@ -60,7 +60,11 @@ Without a ledger, nothing is remembered between runs, so a date that's chosen in
 | `--batch N` | Prints that batch again. It takes no input or dates |
 | `--totals` | Prints the top-ups, paid and overpaid of each rider that any batch listed. It takes no input or dates |
 
-**The input is taken as the whole truth about its riders on the chosen dates.** If a rider is in the file but their records for a chosen date aren't, that day's top-up becomes ₹0, and what was paid for it comes out of their later top-ups. So never give it just the late records. Give it all of those riders' records, with the day on either side as above, and `--preview` first. Riders who aren't in the file, and other dates, are left alone.
+**The input is taken as the whole truth about its riders on the chosen dates.** So never give it just the late records. Give it all of those riders' records, with the day on either side as above, and `--preview` first. Riders who aren't in the file, and other dates, are left alone.
+
+If a rider in the file has a recorded top-up on a chosen date, and now has no statement for it or a guarantee of ₹0, `--pay` and `--preview` refuse the run, and name every such rider and date. If that's what you mean, add `--withdraw`, which goes only with those two. Those days' top-ups then become ₹0, and what was paid for them comes out of the riders' later top-ups.
+
+**That check has a limit.** A correction is settled on its own file's tiers, peaks, suspensions and settings, and not on those that the day was first paid on. A guarantee that's only reduced isn't refused, so a slip can still take a day from Gold to Bronze.
 
 The first payment starts the ledger, with `--new`:
 
@@ -93,7 +97,7 @@ A reprint is the batch as it was recorded:
 
 With `--json`, a batch is a line for each listed rider, with `batch`, `rider`, `pay`, `overpaid_before`, `overpaid` and `days`, each of which has `date`, `top_up` and `was`. So an empty batch prints nothing. A line of totals has `rider`, `top_ups`, `paid` and `overpaid`.
 
-- **Exit 1** also means that a late record has moved minutes into a chosen day's top-up, which already support one outside the chosen dates. The message names every such rider and both dates. Widen the dates to cover both.
+- **Exit 1** also means that a paid day would lose its whole guarantee, as above. Or it means that a late record has moved minutes into a chosen day's top-up, which already support one outside the chosen dates. The message names every such rider and both dates. Widen the dates to cover both. That's checked first, and `--withdraw` doesn't lift it.
 - **Exit 2** also means a missing ledger without `--new`, an existing one with it, a damaged one, an unknown batch or a wrong mix of options.
 - **Exit 3** also means that the ledger couldn't be written. Its folder has to be writable too.
 
@@ -123,7 +127,7 @@ fn main() {
 }
 ```
 
-A `Ledger` does the same reckoning as `--ledger`, with no files. `pay` returns the new ledger and its batch, and to preview, keep the ledger that you had. It fails with `MinutesShared` or `TooLarge` where the command exits with 1. Store `to_bytes()` before you pay anyone, and read it with `Ledger.from_bytes`. It's up to you to keep two callers from paying from the same copy.
+A `Ledger` does the same reckoning as `--ledger`, with no files. `pay` returns the new ledger and its batch, and to preview, keep the ledger that you had. It fails with `MinutesShared`, `GuaranteesLost` or `TooLarge` where the command exits with 1, and `pay(given, dates, withdraw: true)` is `--withdraw`. Store `to_bytes()` before you pay anyone, and read it with `Ledger.from_bytes`. It's up to you to keep two callers from paying from the same copy.
 
 ```stet
 (ledger, batch) = guarantees.Ledger.new().pay(given, guarantees.Dates { from, to })
@@ -174,11 +178,14 @@ These hold for a ledger that began as `Ledger.new()`, after any calls of `pay`:
 - What a rider's batches have paid is exactly their recorded top-ups plus what they're overpaid. No batch takes money from them, or pays them and leaves them overpaid.
 - Repeating the latest run pays nothing. An older run may pay again, since it undoes any later corrections to its days.
 - No minute supports two of a rider's recorded top-ups. A run is refused for sharing minutes only if it does, and the refusal holds every such rider and pair of dates, and no other.
+- Without `withdraw`, a day that has a recorded top-up keeps one, unless it still has a guarantee and the rider's earnings now reach it.
+- A run is refused for losing a guarantee only without `withdraw`, and only if it shares no minutes. The refusal holds every rider in the input and chosen date with a recorded top-up and now no guarantee, and no other.
 - A run adds one batch, with the next number, and leaves the earlier ones as they were.
 - A ledger reads back from its bytes as it was.
 
 And these hold for the command:
 - Only `--pay` writes a file, and it prints a batch only once the save has succeeded.
+- It asks the ledger to withdraw just when it's given `--withdraw`.
 - A batch's or a total's line of `--json` reads back with its own rider and amounts.
 - Without a ledger, a run that succeeds prints each rider's statements for the chosen dates once, in order, and nothing else. Invalid input prints none.
 - Without a ledger, the dates have no say in what a statement says, or in whether the input is refused.

@@ -65,6 +65,8 @@ pub type LengthLimit = input.LengthLimit
 pub type RepeatedRider = input.RepeatedRider
 pub type MinutesShared = ledger.MinutesShared
 pub type Overlap = accounts.Overlap
+pub type GuaranteesLost = ledger.GuaranteesLost
+pub type LostDay = accounts.LostDay
 pub type TooLarge = ledger.TooLarge
 
 // Returns a statement for each day on which the rider has a slot or a delivery, earliest first.

@@ -71,6 +71,44 @@ pub spec fn is_chosen(date: time.Date, dates: Dates) -> Bool {
   dates.from.day_number() <= date.day_number() <= dates.to.day_number()
 }
 
+// Returns the dates that have a guarantee, even if the earnings leave nothing to top up.
+pub fn guaranteed_dates(statements: [Statement]) -> Set<time.Date> {
+  claim every date: time.Date { result.has(date) == has_guarantee(statements, date) }
+
+  Set.of(statements.filter_map(it => if it.guarantee() > 0 { it.day.date } else { none }))
+}
+
+pub spec fn has_guarantee(statements: [Statement], date: time.Date) -> Bool {
+  any it in statements {
+    it.day.date == date and it.tier is some(tier) and tier.guarantee > 0
+  }
+}
+
+// A chosen day that has a recorded top-up, and now has no guarantee at all.
+pub data LostDay { rider: Text, date: time.Date }
+
+// They're earliest first.
+pub fn Account.lost_days(
+  self,
+  rider: Str,
+  guaranteed: Set<time.Date>,
+  dates: Dates,
+) -> List<LostDay> {
+  claim every it: LostDay {
+    result.has(it)
+      == (it.rider == rider
+        and is_chosen(it.date, dates)
+        and @days.has(it.date)
+        and not guaranteed.has(it.date))
+  }
+
+  @days
+    .filter_map((date, _) => {
+      if dates.has(date) and not guaranteed.has(date) { LostDay { rider, date } } else { none }
+    })
+    .sorted_by(it => it.date)
+}
+
 // A chosen day that shares a minute with a recorded day outside the chosen dates.
 pub data Overlap { rider: Text, chosen: time.Date, recorded: time.Date }
 

@@ -6,8 +6,9 @@ import crc
 import json
 import time
 import ./accounts {
-  Account, Dates, Days, Overlap, Payment, adds_up, are_changes, are_topped_up, is_chosen, is_clear,
-  is_fair, is_overlap, is_replaced, paise_in, paise_on, topped_up,
+  Account, Dates, Days, LostDay, Overlap, Payment, adds_up, are_changes, are_topped_up,
+  guaranteed_dates, has_guarantee, is_chosen, is_clear, is_fair, is_overlap, is_replaced, paise_in,
+  paise_on, topped_up,
 }
 import ./guarantees { EarningsOverflow, Rider, Scheme, settle }
 import ./input { Input }
@@ -64,6 +65,17 @@ MinutesShared is Shown {
   }
 }
 
+// It has all the days that a run would take the whole guarantee from, in the input's order of
+// riders.
+pub data GuaranteesLost { days: List<LostDay> }
+
+GuaranteesLost is Shown {
+  fn text(self) -> Text {
+    named = @days.map(it => "{json.quote(it.rider)} would lose the whole guarantee for {it.date}")
+    "{named.join("; ")}. Check the dates, the records and the tiers"
+  }
+}
+
 // What adds up to more than an Amount holds.
 pub type TooLarge = earnings(rider: Text, EarningsOverflow) | top_ups(rider: Text) | batch
 
@@ -79,8 +91,9 @@ TooLarge is Shown {
 
 // Settles the input's riders for these dates. Returns the ledger with the batch that pays the
 // difference added to it, and that batch. To preview a batch, keep the ledger that you had.
-pub fn Ledger.pay(take self, given: Input, dates: Dates) -> (Ledger, Batch)
-    fails MinutesShared | TooLarge {
+// Only `withdraw` lets a day that's been topped up lose its whole guarantee.
+pub fn Ledger.pay(take self, given: Input, dates: Dates, withdraw: Bool = false) -> (Ledger, Batch)
+    fails MinutesShared | GuaranteesLost | TooLarge {
   spec before = old self
 
   // The earlier batches stay as they were, and this one comes next.
@@ -109,12 +122,23 @@ pub fn Ledger.pay(take self, given: Input, dates: Dates) -> (Ledger, Batch)
     }
   }
 
-  claim if succeeds {
+  claim if succeeds or fails GuaranteesLost(_) {
     every it: Overlap { not is_overlap_in(it, given, before.accounts, dates) }
   }
 
+  // Or it names every day that would lose its guarantee, and no other.
+  claim if fails GuaranteesLost(refusal) {
+    not withdraw and refusal.days.size > 0 and every it: LostDay {
+      refusal.days.has(it) == is_lost_in(it, given, before.accounts, dates)
+    }
+  }
+
+  claim if succeeds and not withdraw {
+    every it: LostDay { not is_lost_in(it, given, before.accounts, dates) }
+  }
+
   var accounts = take @accounts, batches = take @batches
-  var payments = List<Payment>(), overlaps = List<Overlap>()
+  var payments = List<Payment>(), overlaps = List<Overlap>(), lost = List<LostDay>()
   for id, rider in given.riders {
     invariant every other: Text {
       if _rest.has(other) or not given.riders.has(other) {
@@ -124,7 +148,7 @@ pub fn Ledger.pay(take self, given: Input, dates: Dates) -> (Ledger, Batch)
 
     invariant every other, done in given.riders {
       _rest.has(other)
-        or (settled_days(given.scheme, done, dates) returns days
+        or (settled_days(given.scheme, done, dates) returns (days, _)
           and if is_sound(before) {
             is_paid(other, accounts, before.accounts, payments, days, dates)
           })
@@ -133,6 +157,10 @@ pub fn Ledger.pay(take self, given: Input, dates: Dates) -> (Ledger, Batch)
     invariant every it: Overlap {
       overlaps.has(it)
         == (not _rest.has(it.rider) and is_overlap_in(it, given, before.accounts, dates))
+    }
+
+    invariant every it: LostDay {
+      lost.has(it) == (not _rest.has(it.rider) and is_lost_in(it, given, before.accounts, dates))
     }
 
     invariant if is_sound(before) {
@@ -148,12 +176,20 @@ pub fn Ledger.pay(take self, given: Input, dates: Dates) -> (Ledger, Batch)
       every other: Text { uses_minutes_once(account_in(accounts, other).days) }
     }
 
-    settled = settled_days(given.scheme, rider, dates) catch e { fail TooLarge.earnings(id, e) }
-    if accounts.get(id) is some(account) { overlaps.append(account.overlaps(id, settled, dates)) }
+    (settled, guaranteed) = settled_days(given.scheme, rider, dates) catch e {
+      fail TooLarge.earnings(id, e)
+    }
+
+    if accounts.get(id) is some(account) {
+      overlaps.append(account.overlaps(id, settled, dates))
+      lost.append(account.lost_days(id, guaranteed, dates))
+    }
+
     if revise(edit accounts, id, settled, dates) is some(payment) { payments.push(payment) }
   }
 
   if not overlaps.is_empty() { fail MinutesShared { overlaps } }
+  if not withdraw and not lost.is_empty() { fail GuaranteesLost { days: lost } }
 
   total = total_of(payments) else fail TooLarge.batch
   batch = Batch { number: batches.size + 1, dates, total, payments }
@@ -161,15 +197,21 @@ pub fn Ledger.pay(take self, given: Input, dates: Dates) -> (Ledger, Batch)
   (Ledger { accounts, batches }, batch)
 }
 
-// Returns the rider's top-ups for these dates, as settled now.
-fn settled_days(scheme: Scheme, rider: Rider, dates: Dates) -> Days fails EarningsOverflow {
+// Returns the rider's top-ups for these dates, as settled now, and all their dates with a
+// guarantee.
+fn settled_days(scheme: Scheme, rider: Rider, dates: Dates) -> (Days, Set<time.Date>)
+    fails EarningsOverflow {
   claim if settle(scheme, rider) returns statements {
-    succeeds and are_topped_up(result, statements, dates)
+    succeeds
+      and are_topped_up(result.0, statements, dates)
+      and every date: time.Date { result.1.has(date) == has_guarantee(statements, date) }
   }
 
-  claim if succeeds { are_settled(result, dates) }
+  claim if settle(scheme, rider) fails { fails }
+  claim if succeeds { are_settled(result.0, dates) }
 
-  topped_up(settle(scheme, rider), dates)
+  statements = settle(scheme, rider)
+  (topped_up(statements, dates), guaranteed_dates(statements))
 }
 
 // Brings one rider's account up to date. Returns none if no top-up changed.

@@ -14,8 +14,8 @@ fn given(riders: [(Text, Rider)], guarantee: Amount = 300) -> Input {
   Input { scheme, riders: Map.of_pairs(riders) }
 }
 
-fn Ledger.run(edit self, input: Input, from: Int, to: Int) -> Batch {
-  (after, batch) = @pay(input, dates(from, to))
+fn Ledger.run(edit self, input: Input, from: Int, to: Int, withdraw: Bool = false) -> Batch {
+  (after, batch) = @pay(input, dates(from, to), withdraw)
   self = after
   batch
 }
@@ -30,10 +30,10 @@ test "a repeated run records an empty batch" {
   expect ledger.batch(each(0, 3, -1, Int.min_value())) is none
 }
 
-test "a rider with no statement now loses the top-up, and one who's left out keeps it" {
+test "withdrawing takes a top-up with no statement now, and a rider who's left out keeps theirs" {
   var ledger = Ledger()
   _ = ledger.run(given([("imran", rider([5])), ("asha", rider([5]))]), 5, 5)
-  expect ledger.run(given([("asha", rider([]))]), 5, 5).payments == [
+  expect ledger.run(given([("asha", rider([]))]), 5, 5, withdraw: true).payments == [
     Payment {
       rider: "asha",
       pay: 0,
@@ -43,6 +43,40 @@ test "a rider with no statement now loses the top-up, and one who's left out kee
     },
   ]
   expect ledger.accounts["imran"].top_ups == 300
+}
+
+fn lost(id: Str, day: Int) -> LostDay { LostDay { rider: id, date: january(day) } }
+
+test "a refusal names each chosen day that would lose its guarantee, earliest first" {
+  all_week: List<(Text, Rider)> = [("imran", rider([4, 5, 6, 7, 8])), ("asha", rider([5, 6]))]
+  var ledger = Ledger()
+  _ = ledger.run(given(all_week), 7, 8)
+  _ = ledger.run(given(all_week), 4, 6)
+  expect ledger.pay(
+    given([("asha", rider([5])), ("imran", rider([6]))]),
+    dates(5, 7),
+  ) fails GuaranteesLost { days: [lost("asha", 6), lost("imran", 5), lost("imran", 7)] }
+
+  // A tier that guarantees ₹0 is no better than none.
+  expect ledger.pay(given(all_week, 0), dates(8, 9)) fails GuaranteesLost {
+    days: [lost("imran", 8)],
+  }
+}
+
+test "a guarantee that's only reduced, or that the earnings now reach, needs no withdrawing" {
+  var ledger = Ledger()
+  _ = ledger.run(given([("asha", rider([5]))]), 5, 5)
+  expect ledger.run(given([("asha", rider([5]))], 0.01), 5, 5).payments[0].overpaid == 299.99
+
+  busy = Rider {
+    ..rider([5]),
+    deliveries: [Delivery { span: span(at(5, 12), at(5, 13)), pay: 300 }],
+  }
+
+  expect ledger.run(given([("asha", busy)]), 5, 5).payments[0].overpaid == 300
+
+  // The day has no top-up left to lose.
+  expect ledger.run(given([("asha", rider([]))]), 5, 5).payments.is_empty()
 }
 
 test "accounts are in the order first listed, and not first seen" {
@@ -84,7 +118,7 @@ test "minutes that move to another day are refused, until the dates cover both" 
     overlaps: [overlap("asha", 5, 6), overlap("imran", 5, 6)],
   }
 
-  widened = ledger.run(starting_at(5, early), 5, 6)
+  widened = ledger.run(starting_at(5, early), 5, 6, withdraw: true)
   expect widened.total == 0 and widened.payments.map(it => it.days.size) == [2, 2]
 }
 
@@ -103,7 +137,7 @@ test "a day with no top-up, or another rider's day, holds no minutes" {
   expect ledger.run(starting_at(5, given([("ravi", rider([6], 1))])), 5, 5).total == 300
   expect ledger.run(starting_at(5, given([("asha", rider([6], 1))], 0)), 5, 5).total == 0
 
-  _ = ledger.run(given([("asha", rider([6], 1))], 0), 6, 6)
+  _ = ledger.run(given([("asha", rider([6], 1))], 0), 6, 6, withdraw: true)
   expect ledger.run(starting_at(5, given([("asha", rider([6], 1))])), 5, 5).payments.size == 1
 }
 
@@ -121,7 +155,7 @@ test "an empty batch still remembers where a day's minutes are now" {
 fn corrected_ledger() -> Ledger {
   var ledger = Ledger()
   _ = ledger.run(given([("ravi", rider([5, 6])), ("asha", rider([6]))]), 5, 6)
-  _ = ledger.run(given([("ravi", rider([6], 12))]), 5, 6)
+  _ = ledger.run(given([("ravi", rider([6], 12))]), 5, 6, withdraw: true)
   ledger
 }
 

@@ -7,6 +7,10 @@ type Command = pay(Dates) | preview(Dates) | reprint(Int) | totals
 // Returns none if there's no ledger. Fails for a wrong mix of options.
 fn Options.command(self) -> Command? fails cli.Error {
   chosen = [@pay, @preview, @batch is not none, @totals].count(is_given => is_given)
+  if @withdraw and not (@pay or @preview) {
+    fail wrong_mix("--withdraw goes only with --pay or --preview")
+  }
+
   if @ledger is none {
     if chosen == 0 and not @is_new { return none }
     fail wrong_mix("--pay, --preview, --batch, --totals and --new need --ledger")
@@ -36,6 +40,7 @@ fn run_with_ledger(path: Path, command: Command, options: Options) fails Failure
     fail match e {
       Failure(failure) => failure
       MinutesShared(shared) => Failure.invalid_input("{shared}")
+      GuaranteesLost(lost) => Failure.invalid_input("{lost}. If they're right, add --withdraw")
       TooLarge(amount) => Failure.invalid_input("{amount}")
       Problem(problem) => failure_for(problem, json.quote(path.display()))
     }
@@ -47,12 +52,16 @@ fn carry_out(path: Path, command: Command, options: Options) {
   claim never uses files except [files.read, ledger_file.record]
   claim if command is not :pay(_) { ledger_file.record never called }
   claim before print_batch(printed, _) {
-    command is not :pay(_) or any ledger_file.record(_, _, _, _) returned batch { batch == printed }
+    command is not :pay(_)
+      or any ledger_file.record(_, _, _, _, _) returned batch { batch == printed }
   }
+
+  // A guarantee may be withdrawn just when payroll asks.
+  claim before Ledger.pay(_, _, _, withdraw) { withdraw == options.withdraw }
 
   match command {
     :pay(dates) => {
-      batch = ledger_file.record(path, options.is_new, read_input(options), dates)
+      batch = ledger_file.record(path, options.is_new, read_input(options), dates, options.withdraw)
       print_batch(batch, options) catch Failure.write_failed(message) {
         // Running it again would pay nothing, so this is the only way to get the batch.
         fail Failure.write_failed(
@@ -62,7 +71,7 @@ fn carry_out(path: Path, command: Command, options: Options) {
     }
     :preview(dates) => {
       given = read_input(options)
-      (_, batch) = ledger_file.load(path, options.is_new).pay(given, dates)
+      (_, batch) = ledger_file.load(path, options.is_new).pay(given, dates, options.withdraw)
       print_batch(batch, options)
     }
     :reprint(number) => {

@@ -106,7 +106,7 @@ test "a payment, a repeat, corrections, a refusal, a preview, a reprint and tota
         + "Widen the dates to cover both\n",
     }
 
-    expect_output("--preview --json {on_both}", next_day_records(), [
+    expect_output("--preview --json {on_both} --withdraw", next_day_records(), [
       `{"batch":4,"rider":"asha","pay":40.00,"overpaid_before":0.00,"overpaid":0.00,"days":[`
         + `{"date":"2027-01-05","top_up":0.00,"was":260.00},`
         + `{"date":"2027-01-06","top_up":300.00,"was":0.00}]}`,
@@ -115,7 +115,7 @@ test "a payment, a repeat, corrections, a refusal, a preview, a reprint and tota
       `{"batch":4,"rider":"meena","pay":0.00,"overpaid_before":0.00,"overpaid":180.00,"days":[`
         + `{"date":"2027-01-05","top_up":0.00,"was":180.00}]}`,
     ])
-    expect_output("--pay {on_both}", next_day_records(), [
+    expect_output("--pay {on_both} --withdraw", next_day_records(), [
       "Batch 4, 2027-01-05 to 2027-01-06: ₹295.00 to pay",
       "asha: pay ₹40.00",
       "  2027-01-05: top-up ₹0.00, was ₹260.00",
@@ -172,6 +172,10 @@ test "a wrong mix of options is refused" with scenarios {
       "--totals --new",
       "--totals --to 2027-01-05",
       "--totals in",
+      "--withdraw",
+      "--withdraw {on_the_5th}",
+      "--batch 1 --withdraw",
+      "--totals --withdraw",
     ] {
       expect_refusal(arguments, late_records(), 2, "see --help")
     }
@@ -179,6 +183,11 @@ test "a wrong mix of options is refused" with scenarios {
     for option in ["--pay", "--preview", "--batch 1", "--totals", "--new"] {
       refused = run_command("{option} {on_the_5th}", input: late_records())
       expect (refused.exit_code, refused.stdout) == (2, "") and refused.stderr.contains("--ledger")
+    }
+
+    expect run_command("--withdraw", input: late_records()) == CommandResult {
+      exit_code: 2,
+      stderr: "guarantees: --withdraw goes only with --pay or --preview (see --help)\n",
     }
   })
 }
@@ -270,6 +279,9 @@ test "widening the dates without the records takes back no guarantee" with scena
   })
 }
 
+const how_to_withdraw =
+  "Check the dates, the records and the tiers. If they're right, add --withdraw\n"
+
 test "nor does a mistyped year in --from, or a tier that's been tightened" with scenarios {
   (from, source) = each(
     ("2026-01-06", file_json([imran([lunch("06")], false), rider_json("asha", [], [], [])])),
@@ -277,7 +289,7 @@ test "nor does a mistyped year in --from, or a tier that's been tightened" with 
   )
   stderr = `guarantees: "imran" would lose the whole guarantee for 2027-01-05; `
     + `"asha" would lose the whole guarantee for 2027-01-05. `
-    + "Check the dates, the records and the tiers. If they're right, add --withdraw\n"
+    + how_to_withdraw
   with_first_batch(() => {
     expect with_ledger("--pay --from {from} --to 2027-01-06", source)
       == CommandResult { exit_code: 1, stderr }
@@ -349,26 +361,47 @@ test "whatever fails, a ledger is started whole or not at all" with scenarios {
   )
 }
 
-// Makes a dozen runs on a new ledger, each for one or both sides of a change of day. Returns how
-// many were refused.
-fn expect_model_to_agree(name: Str, edit rng: random.Rng) -> Int {
+// Previews a run and then makes it, and expects the same answer from both.
+fn preview_and_pay(arguments: Str, source: Str) -> CommandResult {
+  preview = run_command("{arguments} --preview", input: source)
+  expect run_command("{arguments} --pay", input: source) == preview
+  preview
+}
+
+// How many runs were refused for each reason.
+data Refusals { shared: Int = 0, lost: Int = 0 }
+
+// Makes a dozen runs on a new ledger, each for one or both sides of a change of day. One that would
+// lose a guarantee is tried first without --withdraw.
+fn expect_model_to_agree(name: Str, edit refusals: Refusals, edit rng: random.Rng) {
   world = draw_history(edit rng)
-  var book = Book(), refusals = 0
-  for _ in 0..12 {
+  var book = Book()
+  for turn in 0..12 {
     riders = draw_riders(world, edit rng)
     source = input_for(riders, edit rng)
     (from, to) = [(-1, -1), (0, 0), (-1, 0)][rng.below(3)]
-    arguments = "--ledger {name} --from {date_of(from)} --to {date_of(to)}"
     start = if book.batches.is_empty() { "--new" } else { "" }
-    preview = run_command("{arguments} {start} --preview", input: source)
-    paid = run_command("{arguments} {start} --pay", input: source)
-    expect paid == preview
-
+    arguments = "--ledger {name} {start} --from {date_of(from)} --to {date_of(to)}"
     clashes = book.clashes(riders, from, to)
+    losses = book.losses(riders, from, to)
+    must_withdraw = clashes.is_empty() and not losses.is_empty()
+    if must_withdraw {
+      refusals.lost += 1
+      named = losses.map(((rider, day)) => {
+        "\"{rider}\" would lose the whole guarantee for {date_of(day)}"
+      })
+
+      stderr = "guarantees: {named.join("; ")}. {how_to_withdraw}"
+      expect preview_and_pay(arguments, source) == CommandResult { exit_code: 1, stderr }
+    }
+
+    // Where it isn't needed, it mustn't change the answer.
+    withdraw = if must_withdraw or turn % 3 == 0 { "--withdraw" } else { "" }
+    paid = preview_and_pay("{arguments} {withdraw}", source)
     if clashes.is_empty() {
       expect paid == CommandResult { stdout: book.pay(riders, from, to) }
     } else {
-      refusals += 1
+      refusals.shared += 1
       expect (paid.exit_code, paid.stdout, paid.stderr.count("has minutes"))
         == (1, "", clashes.size)
       for (rider, chosen, recorded) in clashes {
@@ -384,14 +417,15 @@ fn expect_model_to_agree(name: Str, edit rng: random.Rng) -> Int {
   for index, stdout in book.batches {
     expect run_command("--ledger {name} --batch {index + 1}") == CommandResult { stdout }
   }
-
-  refusals
 }
 
 test "runs whose records come and go agree with the model" with scenarios {
   with_machine(() => {
-    var rng = random.new(14), refusals = 0
-    for round in 0..60 { refusals += expect_model_to_agree("ledger{round}", edit rng) }
-    expect refusals >= 20
+    var rng = random.new(14), refusals = Refusals {}
+    for round in 0..60 {
+      expect_model_to_agree("ledger{round}", edit refusals, edit rng)
+    }
+
+    expect refusals.shared >= 20 and refusals.lost >= 20
   })
 }

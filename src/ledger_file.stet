@@ -15,12 +15,12 @@ pub fn load(path: Path, is_new: Bool = false) -> Ledger {
 
 // Records the next batch and returns it. Runs take turns from the read to the save, so each one
 // sees what the last has paid.
-pub fn record(path: Path, is_new: Bool, given: Input, dates: Dates) -> Batch {
+pub fn record(path: Path, is_new: Bool, given: Input, dates: Dates, withdraw: Bool) -> Batch {
   claim if succeeds { io.update returned _ }
 
   var recorded: Batch? = none
   io.update(path, saved => {
-    (paid, batch) = opened(saved, is_new).pay(given, dates)
+    (paid, batch) = opened(saved, is_new).pay(given, dates, withdraw)
     recorded = batch
     paid.to_bytes()
   }) catch io.Error(e) {

@@ -42,6 +42,20 @@ pub fn Book.clashes(self, riders: [(Text, World)], from: Int, to: Int) -> List<(
   })
 }
 
+// Each rider and chosen day with a recorded top-up, that now has no statement or a guarantee of ₹0.
+pub fn Book.losses(self, riders: [(Text, World)], from: Int, to: Int) -> List<(Text, Int)> {
+  var losses = List<(Text, Int)>()
+  for (rider, world) in riders {
+    outcomes = world.outcomes()
+    for day in from..=to {
+      guarantee = outcomes.first_where(it => it.day == day)?.guarantee else 0
+      if top_up_in(@entries, rider, day) > 0 and guarantee == 0 { losses.push((rider, day)) }
+    }
+  }
+
+  losses
+}
+
 // Returns the batch's text.
 pub fn Book.pay(edit self, riders: [(Text, World)], from: Int, to: Int) -> Text {
   settled = entries_for(riders, from, to)

@@ -63,7 +63,7 @@ spec fn is_run_for(
   dates: Dates,
 ) -> Bool {
   rider = given.riders.get(id) else return is_left_alone(id, after, before, payments)
-  settled_days(given.scheme, rider, dates) returns settled
+  settled_days(given.scheme, rider, dates) returns (settled, _)
     and is_paid(id, after, before, payments, settled, dates)
 }
 
@@ -97,8 +97,18 @@ spec fn is_overlap_in(
   dates: Dates,
 ) -> Bool {
   given.riders.get(it.rider) is some(rider)
-    and settled_days(given.scheme, rider, dates) returns settled
+    and settled_days(given.scheme, rider, dates) returns (settled, _)
     and is_overlap(it, settled, account_in(accounts, it.rider).days, dates)
+}
+
+// Whether it's a chosen day with a recorded top-up, which now has no statement or a guarantee of
+// ₹0.
+spec fn is_lost_in(it: LostDay, given: Input, accounts: Map<Text, Account>, dates: Dates) -> Bool {
+  given.riders.get(it.rider) is some(rider)
+    and is_chosen(it.date, dates)
+    and account_in(accounts, it.rider).days.has(it.date)
+    and settle(given.scheme, rider) returns statements
+    and not has_guarantee(statements, it.date)
 }
 
 proof fn minutes_stay_apart(after: Days, before: Days, settled: Days, dates: Dates) {
@@ -109,8 +119,8 @@ proof fn minutes_stay_apart(after: Days, before: Days, settled: Days, dates: Dat
 }
 
 // No batch takes money from a rider, or pays them and leaves them overpaid.
-pub proof fn batches_do_no_harm(ledger: Ledger, given: Input, dates: Dates) {
-  claim if is_sound(ledger) and ledger.pay(given, dates) returns (after, _) {
+pub proof fn batches_do_no_harm(ledger: Ledger, given: Input, dates: Dates, withdraw: Bool) {
+  claim if is_sound(ledger) and ledger.pay(given, dates, withdraw) returns (after, _) {
     every id: Text {
       was = account_in(ledger.accounts, id)
       now = account_in(after.accounts, id)
@@ -122,16 +132,22 @@ pub proof fn batches_do_no_harm(ledger: Ledger, given: Input, dates: Dates) {
 }
 
 // Repeating a run lists nobody, and pays nothing.
-pub proof fn a_repeat_pays_nothing(ledger: Ledger, given: Input, dates: Dates) {
+pub proof fn a_repeat_pays_nothing(
+  ledger: Ledger,
+  given: Input,
+  dates: Dates,
+  withdraw: Bool,
+  withdraw_again: Bool,
+) {
   claim if is_sound(ledger)
-      and ledger.pay(given, dates) returns (after, _)
-      and after.pay(given, dates) returns (_, again) {
+      and ledger.pay(given, dates, withdraw) returns (after, _)
+      and after.pay(given, dates, withdraw_again) returns (_, again) {
     again.payments.is_empty() and again.total == 0
   }
 
   if is_sound(ledger)
-      and ledger.pay(given, dates) returns (after, batch)
-      and after.pay(given, dates) returns (last, again)
+      and ledger.pay(given, dates, withdraw) returns (after, batch)
+      and after.pay(given, dates, withdraw_again) returns (last, again)
       and again.payments.first() is some(payment) {
     spec id = payment.rider
     prove is_run_for(id, after.accounts, ledger.accounts, batch.payments, given, dates)
@@ -146,21 +162,29 @@ pub proof fn a_repeat_pays_nothing(ledger: Ledger, given: Input, dates: Dates) {
   }
 }
 
-// A day that's been topped up never loses its whole guarantee. Its top-up only goes if the rider's
-// own earnings now reach the guarantee.
+// Unless it's withdrawn, a day that's been topped up never loses its whole guarantee. Its top-up
+// only goes if the rider's own earnings now reach the guarantee. The claim may suppose that
+// settling returns, since `pay` has done it.
 pub proof fn guarantees_are_kept(
   ledger: Ledger,
   given: Input,
   dates: Dates,
-  id: Str,
+  id: Text,
   date: time.Date,
 ) {
   require is_sound(ledger), paise_on(account_in(ledger.accounts, id).days, date) > 0
 
-  claim if ledger.pay(given, dates) returns (after, _) {
+  claim if ledger.pay(given, dates, withdraw: false) returns (after, _) {
     paise_on(account_in(after.accounts, id).days, date) > 0
       or (given.riders.get(id) is some(rider)
-        and settle(given.scheme, rider) returns statements
-        and any it in statements { it.day.date == date and 0 < it.guarantee() <= it.earnings })
+        and if settle(given.scheme, rider) returns statements
+            and settled_days(given.scheme, rider, dates) returns _ {
+              any it in statements { it.day.date == date and 0 < it.guarantee() <= it.earnings }
+            })
+  }
+
+  if ledger.pay(given, dates, withdraw: false) returns (after, batch) {
+    prove is_run_for(id, after.accounts, ledger.accounts, batch.payments, given, dates)
+    prove not is_lost_in(LostDay { rider: id, date }, given, ledger.accounts, dates)
   }
 }

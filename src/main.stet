@@ -1,5 +1,6 @@
 // guarantees [--json] [--from DATE] [--to DATE] [FILE]
-// guarantees [--json] --ledger FILE [--new] (--pay | --preview) --from DATE --to DATE [FILE]
+// guarantees [--json] --ledger FILE [--new] (--pay | --preview) [--withdraw]
+//            --from DATE --to DATE [FILE]
 // guarantees [--json] --ledger FILE (--batch N | --totals)
 //
 // Reads a scheme and its riders' records, and prints a statement for each rider's working day. With
@@ -18,7 +19,7 @@ import ./accounts { Dates }
 import ./guarantees
 import ./input { Input }
 import ./json_report
-import ./ledger { Batch, Ledger, MinutesShared, TooLarge }
+import ./ledger { Batch, GuaranteesLost, Ledger, MinutesShared, TooLarge }
 import ./ledger_file { Problem }
 import ./text_report
 
@@ -34,6 +35,7 @@ data Options {
   batch: Int?,        // print this batch again
   totals: Bool,       // print each rider's top-ups, and what they've been paid
   is_new: Bool,       // start the ledger, with --pay or --preview
+  withdraw: Bool,     // let --pay or --preview take a paid day's whole guarantee back
 } where not is_later(from, to), "--from is later than --to"
 
 Options is cli.Cli {
