@@ -97,7 +97,7 @@ A reprint is the batch as it was recorded:
 
 With `--json`, a batch is a line for each listed rider, with `batch`, `rider`, `pay`, `overpaid_before`, `overpaid` and `days`, each of which has `date`, `top_up` and `was`. So an empty batch prints nothing. A line of totals has `rider`, `top_ups`, `paid` and `overpaid`.
 
-- **Exit 1** also means that a paid day would lose its whole guarantee, as above. Or it means that a late record has moved minutes into a chosen day's top-up, which already support one outside the chosen dates. The message names every such rider and both dates. Widen the dates to cover both. That's checked first, and `--withdraw` doesn't lift it.
+- **Exit 1** also means that a paid day would lose its whole guarantee, as above. Or it means that a late record has moved minutes into a chosen day's top-up, which already support one outside the chosen dates. The message names every such rider and both dates. Widen the dates to cover both, and widen the records too, with the day on either side. That's checked first, and `--withdraw` doesn't lift it.
 - **Exit 2** also means a missing ledger without `--new`, an existing one with it, a damaged one, an unknown batch or a wrong mix of options.
 - **Exit 3** also means that the ledger couldn't be written. Its folder has to be writable too.
 

@@ -61,7 +61,7 @@ MinutesShared is Shown {
       "{json.quote(it.rider)} has minutes on {it.chosen} that support the top-up for {it.recorded}"
     })
 
-    "{named.join("; ")}. Widen the dates to cover both"
+    "{named.join("; ")}. Widen the dates to cover both, and widen the records too"
   }
 }
 

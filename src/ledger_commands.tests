@@ -103,7 +103,7 @@ test "a payment, a repeat, corrections, a refusal, a preview, a reprint and tota
     expect with_ledger("--pay {on_the_6th}", next_day_records()) == CommandResult {
       exit_code: 1,
       stderr: `guarantees: "asha" has minutes on 2027-01-06 that support the top-up for 2027-01-05. `
-        + "Widen the dates to cover both\n",
+        + "Widen the dates to cover both, and widen the records too\n",
     }
 
     expect_output("--preview --json {on_both} --withdraw", next_day_records(), [
@@ -276,6 +276,28 @@ test "widening the dates without the records takes back no guarantee" with scena
       1,
       `"asha" would lose the whole guarantee for 2027-01-03. `,
     )
+  })
+}
+
+test "widening the records too, as the message says, pays just the late slot" with scenarios {
+  with_sunday_paid(() => {
+    expect_refusal("--pay {on_the_5th}", evenings([4], true), 1, "widen the records too")
+    expect_output("--pay --from 2027-01-03 --to 2027-01-05", evenings([3, 4], true), [
+      "Batch 2, 2027-01-03 to 2027-01-05: ₹300.00 to pay",
+      "asha: pay ₹300.00",
+      "  2027-01-05: top-up ₹300.00, was ₹0.00",
+    ])
+  })
+}
+
+test "shared minutes are refused ahead of a lost guarantee, with or without --withdraw"
+    with scenarios {
+  withdraw = each("", "--withdraw")
+  with_first_batch(() => {
+    expect with_ledger("--pay {on_the_6th}", file_json([imran([lunch("06")], false)])).exit_code
+      == 0
+    source = file_json([rider_json("imran", [], [], []), asha(true)])
+    expect_refusal("--pay {on_the_6th} {withdraw}", source, 1, `guarantees: "asha" has minutes on`)
   })
 }
 

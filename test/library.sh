@@ -63,6 +63,15 @@ fn main() {
   (after, second) = kept.pay(corrected, first.dates)
   Console.print("batches pay {first.total} and {second.total}")
   for id, account in after.accounts { Console.print("{id} is overpaid {account.overpaid()}") }
+
+  // With no tiers, both would lose their guarantees, which the caller has to ask for.
+  emptied = guarantees.Input { ..given, scheme: Scheme { ..given.scheme, tiers: [] } }
+  _ = after.pay(emptied, first.dates) catch guarantees.GuaranteesLost(refused) {
+    for lost in refused.days { Console.print("{lost.rider} would lose {lost.date}") }
+  }
+
+  (_, third) = after.pay(emptied, first.dates, withdraw: true)
+  Console.print("withdrawing leaves {third.payments.map(it => it.overpaid)} overpaid")
 }
 END
 
@@ -76,6 +85,9 @@ meena's delivery is too long
 batches pay 514.50 and 0.00
 asha is overpaid 0.00
 imran is overpaid 45.00
+asha would lose 2027-01-05
+imran would lose 2027-01-05
+withdrawing leaves [374.50, 140.00] overpaid
 END
 stet run src/main.stet > out
 diff expected out
