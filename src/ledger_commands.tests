@@ -2,7 +2,7 @@
 import random
 import server/scenarios {
   CommandResult, check_all_or_nothing, check_concurrent, main_host, read_file_bytes, run_command,
-  write_file,
+  start_command, write_file,
 }
 import ./ledger_model { Book, date_of, draw_history, draw_riders }
 import ./payroll { input_for }
@@ -330,6 +330,27 @@ test "a ledger that can't be written prints no batch" with scenarios {
 
     main_host().edit_disk((edit disk) => disk.free_bytes = 0)
     expect_refusal("--pay {on_the_5th}", late_records(), 3, "can't be written")
+  })
+}
+
+test "a batch that went to a closed pipe is found in the list, after an empty one" with scenarios {
+  with_first_batch(() => {
+    expect with_ledger("--pay --json {on_the_5th}", first_records()) == CommandResult {}
+    write_file("in", file_json([rider_json("ravi", [lunch("06")], [lunch("06")], [])]))
+    lost = start_command("--ledger paid.ledger --pay --json {on_the_6th} in")
+    lost.close_output()
+    expect lost.wait_for_exit(1m) == 141
+
+    expect_output("--batches", "", [
+      "Batch 1, 2027-01-05 to 2027-01-05: ₹460.00 to pay",
+      "Batch 2, 2027-01-05 to 2027-01-05: ₹0.00 to pay",
+      "Batch 3, 2027-01-06 to 2027-01-06: ₹300.00 to pay",
+    ])
+    expect_output("--batches --json", "", [
+      `{"batch":1,"from":"2027-01-05","to":"2027-01-05","total":460.00}`,
+      `{"batch":2,"from":"2027-01-05","to":"2027-01-05","total":0.00}`,
+      `{"batch":3,"from":"2027-01-06","to":"2027-01-06","total":300.00}`,
+    ])
   })
 }
 
