@@ -355,7 +355,9 @@ test "a batch that went to a closed pipe is found in the list, after an empty on
 }
 
 fn state_reads() -> List<Text> {
-  ["--totals", "--batch 1", "--batch 2", "--batch 3"].map(it => "--ledger paid.ledger {it}")
+  ["--totals", "--batches", "--batch 1", "--batch 2", "--batch 3"].map(
+    it => "--ledger paid.ledger {it}"
+  )
 }
 
 test "two runs at once act as if one ran after the other" with scenarios {
@@ -455,8 +457,11 @@ fn expect_model_to_agree(name: Str, edit refusals: Refusals, edit rng: random.Rn
     }
 
     expect run_command("--ledger {name} --totals") == CommandResult { stdout: book.totals() }
+    expect run_command("--ledger {name} --batches") == CommandResult { stdout: book.headings }
   }
 
+  expect run_command("--ledger {name} --batches --json")
+    == CommandResult { stdout: book.json_headings }
   for index, stdout in book.batches {
     expect run_command("--ledger {name} --batch {index + 1}") == CommandResult { stdout }
   }

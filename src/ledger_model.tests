@@ -11,6 +11,9 @@ pub type Book {
   entries: List<Entry> = [],
   balances: Map<Text, Balance> = Map(),
   pub readonly batches: List<Text> = [],
+  // What --batches should print, and the same with --json.
+  pub readonly headings: Text = "",
+  pub readonly json_headings: Text = "",
 }
 
 pub fn Book.new() -> Book { Book {} }
@@ -87,7 +90,12 @@ pub fn Book.pay(edit self, riders: [(Text, World)], from: Int, to: Int) -> Text 
 
   @entries.extend(settled)
   number = @batches.size + 1
-  text = "Batch {number}, {date_of(from)} to {date_of(to)}: ₹{total}.00 to pay\n{lines}"
+  heading = "Batch {number}, {date_of(from)} to {date_of(to)}: ₹{total}.00 to pay\n"
+  @headings.add(heading)
+  @json_headings.add(
+    "\{\"batch\":{number},\"from\":\"{date_of(from)}\",\"to\":\"{date_of(to)}\",\"total\":{total}.00}\n"
+  )
+  text = heading + lines
   @batches.push(text)
   text
 }
