@@ -20,6 +20,7 @@
 14. When I'm told how many more deliveries a tier needed, that many would have met its condition on deliveries, and one fewer wouldn't.
 15. A tier that asks for no deliveries is earned and explained by its minutes alone.
 16. A day that I've been topped up for never loses its whole guarantee unless payroll asks to withdraw it.
+17. Every recorded batch is listed once, with its own dates and total.
 
 ## Other rules
 - One guarantee covers one rider's working day, with all of that day's slots together.

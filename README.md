@@ -58,6 +58,7 @@ Without a ledger, nothing is remembered between runs, so a date that's chosen in
 | `--pay` | Records the next batch for `--from` to `--to`, even an empty one, and then prints it in place of statements |
 | `--preview` | Answers as `--pay` would, and records nothing |
 | `--batch N` | Prints that batch again. It takes no input or dates |
+| `--batches` | Prints the heading line of every batch, empty ones too, in order. It takes no input or dates |
 | `--totals` | Prints the top-ups, paid and overpaid of each rider that any batch listed. It takes no input or dates |
 
 **The input is taken as the whole truth about its riders on the chosen dates.** So never give it just the late records. Give it all of those riders' records, with the day on either side as above, and `--preview` first. Riders who aren't in the file, and other dates, are left alone.
@@ -95,13 +96,19 @@ A reprint is the batch as it was recorded:
     imran: pay ₹140.00
       2027-01-05: top-up ₹140.00, was ₹0.00
 
-With `--json`, a batch is a line for each listed rider, with `batch`, `rider`, `pay`, `overpaid_before`, `overpaid` and `days`, each of which has `date`, `top_up` and `was`. So an empty batch prints nothing. A line of totals has `rider`, `top_ups`, `paid` and `overpaid`.
+With `--json`, a batch is a line for each listed rider, with `batch`, `rider`, `pay`, `overpaid_before`, `overpaid` and `days`, each of which has `date`, `top_up` and `was`. So an empty batch prints nothing. A line of `--batches` is like `{"batch":2,"from":"2027-01-05","to":"2027-01-05","total":0.00}`. A line of totals has `rider`, `top_ups`, `paid` and `overpaid`.
 
 - **Exit 1** also means that a paid day would lose its whole guarantee, as above. Or it means that a late record has moved minutes into a chosen day's top-up, which already support one outside the chosen dates. The message names every such rider and both dates. Widen the dates to cover both, and widen the records too, with the day on either side. That's checked first, and `--withdraw` doesn't lift it.
 - **Exit 2** also means a missing ledger without `--new`, an existing one with it, a damaged one, an unknown batch or a wrong mix of options.
 - **Exit 3** also means that the ledger couldn't be written. Its folder has to be writable too.
 
-A batch is recorded before it's printed. So after a `--pay` that was killed, or that exits with 3 or 141, try `--batch` with the next number. If the batch is there, pay from that, since running it again would pay nothing.
+**Pay each batch number once,** and keep track of the numbers that you've paid. A batch is recorded before it's printed, so a `--pay` that was killed, or that exits with 3 or 141, may have recorded one that nobody saw, and running it again would pay nothing. Find lost batches from the list:
+
+    $ tmp/main --ledger paid.ledger --batches
+    Batch 1, 2027-01-05 to 2027-01-05: ₹514.50 to pay
+    Batch 2, 2027-01-05 to 2027-01-05: ₹0.00 to pay
+
+Print any that nobody has paid with `--batch N`, and pay from that. Don't guess the number, since an empty batch uses one, and so does anyone else's run.
 
 The ledger is one binary file with a checksum. Back it up, but only ever pay from the latest copy, since an older one would pay the later batches again.
 
@@ -187,6 +194,7 @@ And these hold for the command:
 - Only `--pay` writes a file, and it prints a batch only once the save has succeeded.
 - It asks the ledger to withdraw just when it's given `--withdraw`.
 - A batch's or a total's line of `--json` reads back with its own rider and amounts.
+- The list of batches has a heading for each one that it's given, once and in order, and nothing else. A heading's line of `--json` reads back with that batch's number, dates and total.
 - Without a ledger, a run that succeeds prints each rider's statements for the chosen dates once, in order, and nothing else. Invalid input prints none.
 - Without a ledger, the dates have no say in what a statement says, or in whether the input is refused.
 - A statement's line of `--json` reads back with its own rider, date, minute counts, tier, guarantee, earnings and top-up, and each higher tier's name, guarantee, counts and labels. It has `deliveries_short` just when that isn't 0.
@@ -200,7 +208,7 @@ These are only tested:
 - Which of two tiers that pay the same is named, the order of higher tiers and of absences, and that no absence is listed twice.
 - Reading the options and their dates, which file is read, the exit codes and the wording of messages.
 - That daily runs, each with the working day on either side, print the same statements as one run of the whole history.
-- That the command saves the ledger that `pay` returned and prints all of its batch, the text of batches and totals, and the order of their riders.
+- That the command saves the ledger that `pay` returned and prints all of its batch, that `--batches` lists the ledger that it read, the text of batches, headings and totals, and the order of their riders.
 - That a run is refused as too large only when it is, and that a missing, existing or damaged ledger is refused.
 - That a batch is recorded whole or not at all through a kill, a power cut or a failing disk, that a refused run records nothing, and that two runs at once take turns.
 - That the functions in [guarantees.stet](guarantees.stet) pass each call on to the proved ones.

@@ -122,6 +122,7 @@ data PaymentRecord is Json {
   days: List<Change>,
 }
 
+data HeadingRecord is Json { batch: Int, from: time.Date, to: time.Date, total: Amount }
 data TotalsRecord is Json { rider: Text, top_ups: Amount, paid: Amount, overpaid: Amount }
 
 // A line for each listed rider, so an empty batch has none.
@@ -142,6 +143,20 @@ fn describe_payment(batch: Int, payment: Payment) -> Text {
     overpaid_before: payment.overpaid_before,
     overpaid: payment.overpaid,
     days: payment.days,
+  }) + "\n"
+}
+
+// One line for the whole batch, even an empty one.
+pub fn describe_heading(batch: Batch) -> Text {
+  claim json.try_decode<HeadingRecord>(result) is some(line)
+    and (line.batch, line.total) == (batch.number, batch.total)
+    and (line.from, line.to) == (batch.dates.from, batch.dates.to)
+
+  json.encode(HeadingRecord {
+    batch: batch.number,
+    from: batch.dates.from,
+    to: batch.dates.to,
+    total: batch.total,
   }) + "\n"
 }
 

@@ -1,23 +1,25 @@
-// Carries out --pay, --preview, --batch and --totals.
+// Carries out --pay, --preview, --batch, --batches and --totals.
 part of main
 
 // What to do with the ledger.
-type Command = pay(Dates) | preview(Dates) | reprint(Int) | totals
+type Command = pay(Dates) | preview(Dates) | reprint(Int) | batches | totals
 
 // Returns none if there's no ledger. Fails for a wrong mix of options.
 fn Options.command(self) -> Command? fails cli.Error {
-  chosen = [@pay, @preview, @batch is not none, @totals].count(is_given => is_given)
+  chosen = [@pay, @preview, @batch is not none, @batches, @totals].count(is_given => is_given)
   if @withdraw and not (@pay or @preview) {
     fail wrong_mix("--withdraw goes only with --pay or --preview")
   }
 
   if @ledger is none {
     if chosen == 0 and not @is_new { return none }
-    fail wrong_mix("--pay, --preview, --batch, --totals and --new need --ledger")
+    fail wrong_mix("--pay, --preview, --batch, --batches, --totals and --new need --ledger")
   }
 
   if chosen != 1 {
-    fail wrong_mix("--ledger needs exactly one of --pay, --preview, --batch and --totals")
+    fail wrong_mix(
+      "--ledger needs exactly one of --pay, --preview, --batch, --batches and --totals"
+    )
   }
 
   if @pay or @preview {
@@ -27,10 +29,10 @@ fn Options.command(self) -> Command? fails cli.Error {
   }
 
   if @file is not none or @from is not none or @to is not none or @is_new {
-    fail wrong_mix("--batch and --totals take no input, dates or --new")
+    fail wrong_mix("--batch, --batches and --totals take no input, dates or --new")
   }
 
-  if @batch is some(number) { :reprint(number) } else { :totals }
+  if @batch is some(number) { :reprint(number) } else if @batches { :batches } else { :totals }
 }
 
 fn wrong_mix(message: LogLine) -> cli.Error { cli.invalid("guarantees", message) }
@@ -81,6 +83,14 @@ fn carry_out(path: Path, command: Command, options: Options) {
       )
       print_batch(batch, options)
     }
+    :batches => {
+      batches = ledger_file.load(path).batches
+      if options.as_json {
+        print_headings(batches, json_report.describe_heading)
+      } else {
+        print_headings(batches, text_report.describe_heading)
+      }
+    }
     :totals => print_totals(ledger_file.load(path), options)
   }
 }
@@ -98,6 +108,17 @@ fn print_batch(batch: Batch, options: Options) {
       text_report.describe_batch(batch)
     }
   )
+}
+
+fn print_headings(batches: [Batch], describe: fn(Batch) -> Text) {
+  // Every batch is listed once and in order, even an empty one, and nothing else is printed.
+  claim if succeeds {
+    io.printed() == batches.flat_map(batch => describe(batch).bytes)
+  }
+
+  var text = ""
+  for batch in batches { text.add(describe(batch)) }
+  print_all(text)
 }
 
 fn print_totals(recorded: Ledger, options: Options) {
@@ -118,7 +139,7 @@ fn failure_for(problem: Problem, name: Str) -> Failure {
     :unreadable(e) => :read_failed("the ledger can't be read: {e}")
     // A disk can fail after the new file has taken the old one's place.
     :unwritable(e) => :write_failed(
-      "the ledger can't be written: {e}. Use --batch to see if the batch was recorded"
+      "the ledger can't be written: {e}. Use --batches to see if the batch was recorded"
     )
   }
 }

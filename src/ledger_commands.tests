@@ -172,6 +172,13 @@ test "a wrong mix of options is refused" with scenarios {
       "--totals --new",
       "--totals --to 2027-01-05",
       "--totals in",
+      "--batches --totals",
+      "--batches --batch 1",
+      "--batches --pay {on_the_5th}",
+      "--batches --new",
+      "--batches --from 2027-01-05",
+      "--batches in",
+      "--batches --withdraw",
       "--withdraw",
       "--withdraw {on_the_5th}",
       "--batch 1 --withdraw",
@@ -180,7 +187,7 @@ test "a wrong mix of options is refused" with scenarios {
       expect_refusal(arguments, late_records(), 2, "see --help")
     }
 
-    for option in ["--pay", "--preview", "--batch 1", "--totals", "--new"] {
+    for option in ["--pay", "--preview", "--batch 1", "--batches", "--totals", "--new"] {
       refused = run_command("{option} {on_the_5th}", input: late_records())
       expect (refused.exit_code, refused.stdout) == (2, "") and refused.stderr.contains("--ledger")
     }
@@ -193,7 +200,7 @@ test "a wrong mix of options is refused" with scenarios {
 }
 
 fn reading_commands() -> List<Text> {
-  ["--pay {on_the_5th}", "--preview {on_the_5th}", "--batch 1", "--totals"]
+  ["--pay {on_the_5th}", "--preview {on_the_5th}", "--batch 1", "--batches", "--totals"]
 }
 
 test "a missing ledger is only started by --new --pay, and a run that isn't refused"
@@ -330,6 +337,7 @@ test "a ledger that can't be written prints no batch" with scenarios {
 
     main_host().edit_disk((edit disk) => disk.free_bytes = 0)
     expect_refusal("--pay {on_the_5th}", late_records(), 3, "can't be written")
+    expect_refusal("--pay {on_the_5th}", late_records(), 3, "Use --batches to see")
   })
 }
 

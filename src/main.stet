@@ -1,7 +1,7 @@
 // guarantees [--json] [--from DATE] [--to DATE] [FILE]
 // guarantees [--json] --ledger FILE [--new] (--pay | --preview) [--withdraw]
 //            --from DATE --to DATE [FILE]
-// guarantees [--json] --ledger FILE (--batch N | --totals)
+// guarantees [--json] --ledger FILE (--batch N | --batches | --totals)
 //
 // Reads a scheme and its riders' records, and prints a statement for each rider's working day. With
 // a ledger, it prints a batch that pays only what hasn't been paid.
@@ -29,10 +29,11 @@ data Options {
   as_json: Bool,      // print lines of JSON in place of text
   from: time.Date?,   // print or pay no day before this, as in 2027-01-05
   to: time.Date?,     // print or pay no day after this
-  ledger: cli.File?,  // the record of what's been paid, for one of the next four options
+  ledger: cli.File?,  // the record of what's been paid, for one of the next five options
   pay: Bool,          // record and print the next batch, for the dates --from and --to
   preview: Bool,      // print what --pay would, and record nothing
   batch: Int?,        // print this batch again
+  batches: Bool,      // print every batch's number, dates and total
   totals: Bool,       // print each rider's top-ups, and what they've been paid
   is_new: Bool,       // start the ledger, with --pay or --preview
   withdraw: Bool,     // let --pay or --preview take a paid day's whole guarantee back

@@ -76,8 +76,11 @@ fn time_on(today: time.Date, minute: Minute) -> Text {
 }
 
 pub fn describe_batch(batch: Batch) -> Text {
+  describe_heading(batch) + batch.payments.map(describe_payment).join("")
+}
+
+pub fn describe_heading(batch: Batch) -> Text {
   "Batch {batch.number}, {batch.dates.from} to {batch.dates.to}: {rupees(batch.total)} to pay\n"
-    + batch.payments.map(describe_payment).join("")
 }
 
 fn describe_payment(payment: Payment) -> Text {

@@ -50,6 +50,8 @@ Batch 3, 2027-04-01 to 2027-04-01: ₹0.00 to pay
 Batch 4, 2027-04-01 to 2027-04-01: ₹0.00 to pay
 END
 cat a b c | grep '^Batch' | sort | diff expected -
+"$PROGRAM" --ledger paid --batches > listed
+head -n 1 first | cat - expected | diff - listed
 
 "$PROGRAM" --ledger paid --batch 1 | cmp first -
 "$PROGRAM" --ledger paid --totals > out
