@@ -189,6 +189,26 @@ test "exactly the longest slot and delivery are accepted, though rounding adds a
   })
 }
 
+fn with_id(id: Str, delivery: Str) -> Text { delivery.replace("}", ", \"id\": \"{id}\"}") }
+
+test "a delivery that's sent twice is refused, and doesn't cut the top-up" with scenarios {
+  delivery = with_id("A17", delivery_json("05T12:00:00", "05T12:20:00", 100))
+  lunch = span_json("05T11:00:00", "05T15:00:00")
+  twice = """
+    \{{bronze_only}, "riders": [
+      \{"id": "asha", "slots": [{lunch}], "connections": [{lunch}], "deliveries": [{delivery}, {delivery}]}]}
+    """
+  with_tool(() => {
+    expect run_command("", input: twice) == CommandResult {
+      exit_code: 1,
+      stderr: `guarantees: "asha" has more than one delivery with the id "A17"` + "\n",
+    }
+
+    once = twice.replace("{delivery}, ", "")
+    expect run_command("", input: once).stdout.contains("earned ₹100.00, top-up ₹200.00\n")
+  })
+}
+
 // The delivery runs from Tuesday's slot into Wednesday's.
 fn night_shift() -> Text {
   monday = span_json("04T11:00:00", "04T15:00:00")
