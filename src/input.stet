@@ -63,14 +63,14 @@ data File is Json {
 }
 
 data RiderRecord is Json {
-  id: RiderId,
+  id: Id,
   slots: List<Planned>,
   connections: List<Logged>,
   deliveries: List<DeliveryRecord>,
   breaks: List<Logged> = [],
 }
 
-type RiderId = Text where not it.is_blank(), "can't be blank"
+type Id = Text where not it.is_blank(), "can't be blank"
 type DayStartTime = time.TimeOfDay where it.second == 0 and it.ms == 0, "must be a whole minute"
 type WholeMinute = Instant where is_whole_minute(it), "must be a whole minute"
 
@@ -81,8 +81,11 @@ data Planned is Json { start: WholeMinute, end: WholeMinute }
 data Logged is Json { start: Instant, end: Instant }
   where start <= end, "can't end before it starts"
 
-data DeliveryRecord is Json { start: Instant, end: Instant, pay: Amount }
+data DeliveryRecord { start: Instant, end: Instant, pay: Amount, id: Id? }
   where start < end, "must end after it starts"
+
+// A null is refused, as in any other field, so an export that lost its ids can't pass unnoticed.
+DeliveryRecord is Json { null_is_none = false }
 
 // An unknown field is refused, since a misspelled "suspensions" would cost riders their guarantees.
 pub fn parse(source: [u8]) -> Input fails json.Error | RecordsTooLong | RepeatedRider {
@@ -96,6 +99,13 @@ pub fn parse(source: [u8]) -> Input fails json.Error | RecordsTooLong | Repeated
       succeeds and is_input_for(result, file)
     } else {
       fails RepeatedRider
+    }
+  }
+
+  // No delivery that has an id is counted twice for its rider.
+  claim if succeeds and json.decode_strict<File>(source) returns file {
+    every rider in file.riders {
+      every id: Text { not is_sent_twice(id, rider.deliveries) }
     }
   }
 
@@ -119,6 +129,12 @@ pub fn parse(source: [u8]) -> Input fails json.Error | RecordsTooLong | Repeated
 spec fn has_distinct_ids(records: [RiderRecord]) -> Bool {
   every j in 0..records.size {
     every i in 0..j { records[i].id != records[j].id }
+  }
+}
+
+spec fn is_sent_twice(id: Str, deliveries: [DeliveryRecord]) -> Bool {
+  any j in 0..deliveries.size {
+    any i in 0..j { deliveries[i].id == id and deliveries[j].id == id }
   }
 }
 

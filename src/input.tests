@@ -24,7 +24,7 @@ const every_field = `
         {"start": "2027-01-05T10:58:20+05:30", "end": "2027-01-05T14:50:10+05:30"},
         {"start": "2027-01-05T14:55:10+05:30", "end": "2027-01-05T14:55:10+05:30"}
       ],
-      "deliveries": [{"start": "2027-01-05T12:01:30+05:30", "end": "2027-01-05T12:20:30+05:30", "pay": 42.5}],
+      "deliveries": [{"start": "2027-01-05T12:01:30+05:30", "end": "2027-01-05T12:20:30+05:30", "pay": 42.5, "id": "A17"}],
       "breaks": [{"start": "2027-01-05T14:10:30+05:30", "end": "2027-01-05T14:20:30+05:30"}]
     }]
   }
@@ -122,6 +122,9 @@ test "a mistake is refused, with where it is" {
   expect refusal(": 120,", ": 0,") == `"longest_peak_minutes": must be at least 1`
   expect refusal(": 60,", ": 0,") == `"longest_suspension_minutes": must be at least 1`
   expect refusal("asha", " ") == `"riders[0].id": can't be blank`
+  expect refusal("A17", each("", " ")) == `"riders[0].deliveries[0].id": can't be blank`
+  expect refusal(`"A17"`, "17").starts_with(`"riders[0].deliveries[0].id": must be`)
+  expect refusal(`"A17"`, "null") == `"riders[0].deliveries[0].id": is null`
 }
 
 // This finds the times by their year, so it also covers any kind of record that's added later.
@@ -221,4 +224,38 @@ test "a file is refused just when it has records that are too long, and each is 
 test "a rider who's listed twice is refused" {
   rider = `{"id": "asha", "slots": [], "connections": [], "deliveries": []},`
   expect refusal(`"riders": [`, `"riders": [` + rider) == `the rider "asha" is listed twice`
+}
+
+// Ids that differ only in their case or spaces are different ids.
+table SampleId | text: Str {
+  upper        | "A17"
+  lower        | "a17"
+  spaced       | "A17 "
+}
+
+test "a file is refused just when a rider repeats a delivery's id, and each is named once" (
+  riders: List<List<(SampleId?, Length)>>,
+) {
+  var listed = List<Text>(), named = List<Text>()
+  for rider, deliveries in riders {
+    var deliveries_json = List<Text>()
+    for index, (sample, length) in deliveries {
+      var rest = ", \"pay\": {length}"
+      if sample is some(id) {
+        rest.add(", \"id\": \"{id.text}\"")
+        if deliveries[..index].count(it => it.0 == id) == 1 {
+          named.push("\"{rider}\" has more than one delivery with the id \"{id.text}\"")
+        }
+      }
+
+      deliveries_json.push(record_json(0, length * 60_000_000, rest))
+    }
+
+    listed.push("""
+      \{"id": "{rider}", "slots": [], "connections": [], "deliveries": [{deliveries_json.join(",")}]}
+      """)
+  }
+
+  source = "\{\"tiers\": [], \"peaks\": [], \"riders\": [{listed.join(",")}]}"
+  expect verdict_on(source) == if named.is_empty() { "accepted" } else { named.join("; ") }
 }
