@@ -29,7 +29,7 @@
 - Breaks are unpaid. A tier allows for them by asking for less than the whole booking.
 - A working day runs for 24 hours from `day_starts_at`, by the clock in India. It stays open for a slot that started in it, and then for an unbroken run of deliveries, until they stop or another slot begins. That run may start in the minute that the slot ends.
 - A minute that's booked twice counts once, for the earlier day. What's left of the later slot goes to the date on which that earlier day ends.
-- A delivery's whole pay goes to the day that it starts in. Each listed delivery is paid, even if two have the same times, since orders can be batched.
+- A delivery's whole pay goes to the day that it starts in. Each listed delivery is paid, even if two have the same times, since orders can be batched. Only a repeated `id` is refused.
 - A delivery counts toward `min_deliveries` on the day that gets its pay. Each listed one counts as one, even if it pays ₹0, lies outside a slot or has the same times as another.
 - On a day with a booked minute under suspension, no tier asks for deliveries, or is said to have lacked any. A suspension outside the rider's slots waives nothing.
 - A higher tier that lacked deliveries has no absences listed, since making them up wouldn't have earned it. If the slots couldn't have given it its minutes, the text says only that it was out of reach, though `--json` still has `deliveries_short`.
@@ -45,6 +45,8 @@
 - The minutes listed for a higher tier are all those that could have made the difference by qualifying, so they may add up to more than the rider was short. Neither they nor the minutes short allow for a shorter absence being forgiven, or for a forgiven minute's allowance going to another, so less time online might have done.
 - The minutes short of a tier are given as two counts, in all and at peak, and a peak minute goes toward both. On a day with nothing booked no number of minutes earns a tier, so there are no counts, and `--json` shows both as null.
 - An unknown field, or a rider's id that's listed twice, is refused. Ids are compared exactly as they're written.
+- A delivery's `id` has to be unique in all of that rider's records in the file, whatever their dates, times and pay. A null is refused. Ids aren't compared between runs, and a `Delivery` that a library caller builds has none.
+- A file with several kinds of fault is refused for one: first for being malformed, then for long records, then for a repeated rider, and then for repeated deliveries.
 - Settling one rider may take time that grows with the square of their history, which is fast enough for decades.
 - A rider whose changes cancel out is still listed in the batch. One with no change isn't, even if they're overpaid.
 - A day whose top-up falls to ₹0 gives up its minutes, even while the rider is still overpaid for it.

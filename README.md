@@ -29,7 +29,9 @@ The input is one JSON object, as in [examples/tuesday.json](examples/tuesday.jso
 | `longest_connection_minutes`, `longest_break_minutes` | Optional. The same for a connection and a break. They're 1440 and 480 by default |
 | `longest_suspension_minutes`, `longest_peak_minutes` | Optional. The same for a suspension and a peak, which are named by kind and start. They're 1440 and 480 by default |
 | `day_starts_at` | Optional. When a working day starts in India, which is `"00:00"` by default |
-| `riders` | Each has an `id`, and spans for `slots`, `connections`, `deliveries` and optionally `breaks`. A delivery also has its `pay` |
+| `riders` | Each has an `id`, and spans for `slots`, `connections`, `deliveries` and optionally `breaks`. A delivery also has its `pay`, and may have an `id` |
+
+A delivery's `id` is text that isn't blank, and is compared exactly. If one rider has two deliveries with the same id, the file is invalid, and the message names every such rider and id. Different riders may share one. **Deliveries without ids are still each believed,** so one that's sent twice is counted twice.
 
 ### Asking for deliveries
 A day needs at least a tier's `min_deliveries` to earn it, along with its minutes. Each listed delivery counts as one, for the day that gets its pay, so one that's entered late may lift a day to a higher tier. A higher tier that lacked deliveries gets one line, with no absences under it:
@@ -173,8 +175,8 @@ These hold for every call of `settle` that returns. It refuses a rider only if t
 - The deliveries short are exact too. That many more would meet the tier's condition on deliveries, and one fewer wouldn't. A day with a booked minute under suspension is never short of any.
 
 These hold for reading a file, from the values that Stet's JSON reader finds in it:
-- A well-formed file is refused by `parse` just when it has a record of any kind that's over its limit, to the microsecond, or lists a rider twice. Otherwise every rider, tier and pay is kept, and so is each setting that `settle` uses.
-- The refusal holds the kind, the start and any rider of every record that's over its limit, and of no other.
+- A well-formed file is refused by `parse` just when it has a record of any kind that's over its limit, to the microsecond, lists a rider twice, or gives two of a rider's deliveries the same id. Otherwise every rider, tier and pay is kept, and so is each setting that `settle` uses.
+- The refusal holds the kind, the start and any rider of every record that's over its limit, and of no other. A refusal for repeated deliveries holds every such rider and id, and no other.
 - A connection, a delivery or a suspension has just the minutes that it touches, and a slot or a peak isn't rounded. A minute is in a break just when all of it is, in however many records.
 - Rounding takes no time from a delivery, or from a suspension in a slot. Every microsecond of them is in a minute that qualifies.
 - The same goes for booked time outside a break, between two connections that are no further apart than `forgiven_gap_minutes`, unless that day's whole allowance was used. Leaving a break out of a loss is proved in whole minutes, so a minute that's only partly in a break is part of the loss.
@@ -205,7 +207,7 @@ It's also proved that no sum or index in this project's code goes out of range.
 These are only tested:
 - The JSON fields' names and defaults, which files are malformed, and that India is five and a half hours ahead of UTC.
 - The times printed for an absence, and the rest of the text report, including what a higher tier needed.
-- Which of two tiers that pay the same is named, the order of higher tiers and of absences, and that no absence is listed twice.
+- Which of two tiers that pay the same is named, the order of higher tiers and of absences, and that no absence or repeated id is listed twice.
 - Reading the options and their dates, which file is read, the exit codes and the wording of messages.
 - That daily runs, each with the working day on either side, print the same statements as one run of the whole history.
 - That the command saves the ledger that `pay` returned and prints all of its batch, that `--batches` lists the ledger that it read, the text of batches, headings and totals, and the order of their riders.

@@ -63,6 +63,8 @@ pub type LongRecord = input.LongRecord
 pub type RecordKind = input.RecordKind
 pub type LengthLimit = input.LengthLimit
 pub type RepeatedRider = input.RepeatedRider
+pub type DeliveriesRepeated = input.DeliveriesRepeated
+pub type RepeatedDelivery = input.RepeatedDelivery
 pub type MinutesShared = ledger.MinutesShared
 pub type Overlap = accounts.Overlap
 pub type GuaranteesLost = ledger.GuaranteesLost
@@ -75,7 +77,8 @@ pub fn settle(scheme: Scheme, rider: Rider) -> List<Statement> fails EarningsOve
 }
 
 // Reads a scheme and its riders from the JSON that the command takes.
-pub fn parse(source: [u8]) -> Input fails json.Error | RecordsTooLong | RepeatedRider {
+pub fn parse(source: [u8]) -> Input
+    fails json.Error | RecordsTooLong | RepeatedRider | DeliveriesRepeated {
   input.parse(source)
 }
 

@@ -22,6 +22,22 @@ RepeatedRider is Shown {
   fn text(self) -> Text { "the rider {json.quote(@id)} is listed twice" }
 }
 
+// An id that's on more than one of a rider's deliveries.
+pub data RepeatedDelivery { rider: Text, id: Text }
+
+RepeatedDelivery is Shown {
+  fn text(self) -> Text {
+    "{json.quote(@rider)} has more than one delivery with the id {json.quote(@id)}"
+  }
+}
+
+// Counting a delivery twice would cut a top-up. This has each of a file's repeated ids once.
+pub data DeliveriesRepeated { deliveries: List<RepeatedDelivery> }
+
+DeliveriesRepeated is Shown {
+  fn text(self) -> Text { @deliveries.map(delivery => "{delivery}").join("; ") }
+}
+
 // The longest that a record may last, in minutes.
 pub type LengthLimit = Int where it >= 1
 pub type RecordKind = slot | delivery | connection | break | peak | suspension
@@ -88,24 +104,20 @@ data DeliveryRecord { start: Instant, end: Instant, pay: Amount, id: Id? }
 DeliveryRecord is Json { null_is_none = false }
 
 // An unknown field is refused, since a misspelled "suspensions" would cost riders their guarantees.
-pub fn parse(source: [u8]) -> Input fails json.Error | RecordsTooLong | RepeatedRider {
+pub fn parse(source: [u8]) -> Input
+    fails json.Error | RecordsTooLong | RepeatedRider | DeliveriesRepeated {
   // A file is accepted unless it's malformed, has a record of any kind that's over its limit, or
-  // repeats a rider, and then nothing in it is lost or cut short. Every record that's over its
-  // limit is named, and no other.
+  // repeats a rider or a rider's delivery, and then nothing in it is lost or cut short. Every
+  // record that's over its limit is named, and no other, and the same goes for repeated deliveries.
   claim if json.decode_strict<File>(source) returns file {
     if not has_possible_lengths(file) {
       fails RecordsTooLong(refusal) and are_all_long_records(refusal.records, file)
-    } else if has_distinct_ids(file.riders) {
+    } else if not has_distinct_ids(file.riders) {
+      fails RepeatedRider
+    } else if has_distinct_deliveries(file) {
       succeeds and is_input_for(result, file)
     } else {
-      fails RepeatedRider
-    }
-  }
-
-  // No delivery that has an id is counted twice for its rider.
-  claim if succeeds and json.decode_strict<File>(source) returns file {
-    every rider in file.riders {
-      every id: Text { not is_sent_twice(id, rider.deliveries) }
+      fails DeliveriesRepeated(refusal) and are_all_repeats(refusal.deliveries, file)
     }
   }
 
@@ -123,12 +135,30 @@ pub fn parse(source: [u8]) -> Input fails json.Error | RecordsTooLong | Repeated
     riders[record.id] = record.rider()
   }
 
+  deliveries = file.repeated_deliveries()
+  if not deliveries.is_empty() { fail DeliveriesRepeated { deliveries } }
+
   Input { scheme: file.scheme(), riders }
 }
 
 spec fn has_distinct_ids(records: [RiderRecord]) -> Bool {
   every j in 0..records.size {
     every i in 0..j { records[i].id != records[j].id }
+  }
+}
+
+// No delivery that has an id is counted twice for its rider.
+spec fn has_distinct_deliveries(file: File) -> Bool {
+  every rider in file.riders {
+    every id: Text { not is_sent_twice(id, rider.deliveries) }
+  }
+}
+
+spec fn are_all_repeats(repeats: [RepeatedDelivery], file: File) -> Bool {
+  every it: RepeatedDelivery {
+    repeats.has(it) == any rider in file.riders {
+      rider.id == it.rider and is_sent_twice(it.id, rider.deliveries)
+    }
   }
 }
 
@@ -301,6 +331,33 @@ fn if_too_long(
   } else {
     none
   }
+}
+
+fn File.repeated_deliveries(self) -> List<RepeatedDelivery> {
+  claim result.is_empty() == has_distinct_deliveries(self)
+  claim are_all_repeats(result, self)
+
+  @riders.flat_map(rider => rider.repeated_deliveries())
+}
+
+fn RiderRecord.repeated_deliveries(self) -> List<RepeatedDelivery> {
+  claim result.is_empty() == every id: Text { not is_sent_twice(id, @deliveries) }
+  claim every it: RepeatedDelivery {
+    result.has(it) == (it.rider == @id and is_sent_twice(it.id, @deliveries))
+  }
+
+  var seen = Set<Text>(), repeated = Set<Text>()
+  for at, delivery in @deliveries {
+    invariant every id: Text {
+      seen.has(id) == any it in @deliveries[..at] { it.id == id }
+        and repeated.has(id) == is_sent_twice(id, @deliveries[..at])
+    }
+
+    id = delivery.id else continue
+    if seen.has(id) { repeated.add(id) } else { seen.add(id) }
+  }
+
+  repeated.map(id => RepeatedDelivery { rider: @id, id })
 }
 
 fn File.scheme(self) -> Scheme {

@@ -34,6 +34,11 @@ fn main() {
     }
   }
 
+  _ = guarantees.parse(tuesday.replace(`"pay": 1`, `"id": "A17", "pay": 1`)) catch e {
+    guarantees.DeliveriesRepeated(refused) = e else fail e
+    for repeat in refused.deliveries { Console.print("{repeat.rider} repeats {repeat.id}") }
+  }
+
   // A caller can also build the records without any JSON.
   slot = guarantees.minutes_touched(at("11:00:00"), at("15:00:00")) else panic("it takes time")
   trip = guarantees.minutes_touched(at("14:40:30"), at("15:04:30")) else panic("it takes time")
@@ -80,6 +85,8 @@ asha is owed 374.50 for 2027-01-05
 imran is owed 140.00 for 2027-01-05
 meena is owed 0.00 for 2027-01-05
 meena's delivery is too long
+asha repeats A17
+meena repeats A17
 225 min, away at 2027-01-05T12:00:00+05:30
 1 delivery, 2 short
 batches pay 514.50 and 0.00
