@@ -427,6 +427,75 @@ test "--json has deliveries_short for just the tiers that lacked deliveries" wit
   })
 }
 
+fn asking_for_four(peaks: Str, suspension: Str, riders: [Text]) -> Text {
+  """
+    \{"tiers": [\{"name": "Bronze", "guarantee": 300, "min_minutes": 240, "min_deliveries": 4}],
+      "peaks": [{peaks}], "suspensions": [{suspension}], "riders": [{riders.join(",")}]}
+    """
+}
+
+// The peak, the suspension, and Asha's connection and break are each exactly as long as they may
+// be.
+test "a day says how many deliveries were waived for a suspension" with scenarios {
+  wednesday = span_json("06T11:00:00", "06T15:00:00")
+  asha = """
+    \{"id": "asha", "slots": [{on_tuesday("11:00", "15:00")}],
+      "connections": [{span_json("04T15:00:00", "05T15:00:00")}],
+      "breaks": [{on_tuesday("15:00", "23:00")}], "deliveries": [
+        {with_id("A17", delivery_json("05T12:00:00", "05T12:20:00", 40))},
+        {with_id("A18", delivery_json("05T12:00:00", "05T12:20:00", 40))},
+        {delivery_json("05T13:00:00", "05T13:20:00", 50)}]}
+    """
+  meena = """
+    \{"id": "meena", "slots": [{wednesday}], "connections": [{wednesday}], "deliveries": [
+      {with_id("A17", delivery_json("06T11:00:00", "06T11:20:00", 30))},
+      {with_id("B2", delivery_json("06T11:00:00", "06T11:20:00", 30))},
+      {delivery_json("06T11:20:00", "06T11:40:00", 45)}]}
+    """
+  source = asking_for_four(on_tuesday("12:00", "20:00"), span_json("06T11:00:00", "07T11:00:00"), [
+    asha,
+    rider_with("imran", 0, wednesday, connections: ""),
+    meena,
+  ])
+  stdout = """
+    asha, 2027-01-05: no guarantee, earned ₹130.00, top-up ₹0.00
+      240 min booked, 240 min qualified, 180 of them at peak
+      Bronze (₹300.00) needed 1 more delivery
+    imran, 2027-01-06: Bronze (₹300.00), earned ₹0.00, top-up ₹300.00
+      240 min booked, 240 min qualified, 0 of them at peak
+      4 deliveries waived for a suspension
+    meena, 2027-01-06: Bronze (₹300.00), earned ₹105.00, top-up ₹195.00
+      240 min booked, 240 min qualified, 0 of them at peak
+      1 delivery waived for a suspension
+
+    """
+  with_tool(() => {
+    expect run_command("", input: source) == CommandResult { stdout }
+  })
+}
+
+test "--json has deliveries_waived just after top_up, and only if any were" with scenarios {
+  lunch = on_tuesday("11:00", "15:00")
+  trips =
+    ["11", "12", "13", "14"].map(hour => delivery_json("05T{hour}:00:00", "05T{hour}:20:00", 50))
+  imran = """
+    \{"id": "imran", "slots": [{lunch}], "connections": [{lunch}], "deliveries": [{trips.join(",")}]}
+    """
+  rain = span_json("05T10:00:00", "05T11:00:01")
+  source = asking_for_four("", rain, [rider_with("asha", 0, lunch), imran])
+  day = `"date":"2027-01-05","booked_minutes":240,"qualifying_minutes":240,"peak_minutes":0,`
+    + `"tier":"Bronze","guarantee":300.00,`
+  lines = [
+    `{"rider":"asha",`
+      + day
+      + `"earnings":0.00,"top_up":300.00,"deliveries_waived":4,"higher_tiers":[]}`,
+    `{"rider":"imran",` + day + `"earnings":200.00,"top_up":100.00,"higher_tiers":[]}`,
+  ]
+  with_tool(() => {
+    expect run_command("--json", input: source) == CommandResult { stdout: lines.join("\n") + "\n" }
+  })
+}
+
 test "a negative or fractional min_deliveries is invalid input" with scenarios {
   source = asking_for_deliveries([rider_with("asha", 4, both_meals())])
     .replace(`"min_deliveries": 0`, `"min_deliveries": ` + each("-1", "2.5"))
