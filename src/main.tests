@@ -608,10 +608,14 @@ fn expect_payroll_to_agree(world: World, edit rng: random.Rng) {
 
   as_text = run_command("", input: source)
   expect (as_text.exit_code, as_text.stderr) == (0, "")
-  summaries =
-    as_text.stdout.lines().filter(line => not line.starts_with(" ") or line.contains("min booked"))
+  summaries = as_text.stdout.lines().filter(
+    line => not line.starts_with(" ") or line.contains("min booked") or line.contains("waived")
+  )
   expect summaries.map(line => copy line)
     == days.flat_map(((id, outcome)) => summary_of(id, outcome))
+  for (id, outcome) in days {
+    expect as_text.stdout.contains(summary_of(id, outcome).join("\n"))
+  }
 }
 
 test "what's printed for a file with odd seconds agrees with the model" with scenarios {

@@ -30,6 +30,7 @@ pub data Outcome {
   guarantee: Amount,
   earnings: Amount,
   top_up: Amount,
+  deliveries_waived: Int,
   costs: List<Cost>,
 }
 
@@ -171,13 +172,14 @@ fn World.expected(self, day: Int, work: [Int]) -> Outcome {
   booked = work.count(m => @has(:slot, m))
   qualifying = @qualifying(work)
   peak = qualifying.count(m => @has(:peak, m))
-  var tier: Text? = none, guarantee = 0, earnings = 0
+  var tier: Text? = none, guarantee = 0, earnings = 0, deliveries_waived = 0
   for index, terms in @terms {
     if terms.are_met(booked, qualifying.size, peak)
         and @has_enough_deliveries(terms, work)
         and (tier is none or terms.guarantee > guarantee) {
       tier = "{index}"
       guarantee = terms.guarantee
+      deliveries_waived = fewest(more => @deliveries_paid(work) + more >= terms.deliveries)
     }
   }
 
@@ -213,6 +215,7 @@ fn World.expected(self, day: Int, work: [Int]) -> Outcome {
     guarantee: Amount(guarantee),
     earnings: Amount(earnings),
     top_up,
+    deliveries_waived,
     costs,
   }
 }
@@ -280,6 +283,7 @@ fn outcome_of(statement: Statement) -> Outcome {
     guarantee: statement.guarantee(),
     earnings: statement.earnings,
     top_up: statement.top_up,
+    deliveries_waived: max((statement.tier?.min_deliveries else 0) - statement.deliveries, 0),
     costs: statement.higher_tiers.map(shortfall => Cost {
       tier: shortfall.tier.name,
       guarantee: shortfall.tier.guarantee,

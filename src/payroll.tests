@@ -116,16 +116,24 @@ pub fn expect_json_line(line: Str, id: Str, outcome: Outcome) {
   expect printed.at("guarantee").decode<Amount>() == outcome.guarantee
   expect printed.at("earnings").decode<Amount>() == outcome.earnings
   expect printed.at("top_up").decode<Amount>() == outcome.top_up
+  expect (printed.at("deliveries_waived").opt_int(min: 1) else 0) == outcome.deliveries_waived
   expect printed.at("higher_tiers").list(f: cost_at) == outcome.costs
 }
 
-// The first two lines of a day's text.
+// The lines of a day's text that come before its higher tiers.
 pub fn summary_of(id: Str, outcome: Outcome) -> List<Text> {
   date = time.Date.from_day_number(outcome.day)
   earned = if outcome.tier is some(name) { "{name} (₹{outcome.guarantee})" } else { "no guarantee" }
   counted = outcome.qualifying.size
-  [
+  var lines: List<Text> = [
     "{id}, {date}: {earned}, earned ₹{outcome.earnings}, top-up ₹{outcome.top_up}",
     "  {outcome.booked} min booked, {counted} min qualified, {outcome.peak} of them at peak",
   ]
+  match outcome.deliveries_waived {
+    0 => {}
+    1 => lines.push("  1 delivery waived for a suspension")
+    else => lines.push("  {outcome.deliveries_waived} deliveries waived for a suspension")
+  }
+
+  lines
 }
