@@ -1,7 +1,7 @@
 # Notes
 
 ## Open questions about the spec
-- **Should a suspension waive all of a tier's `min_deliveries`?** Here it does, on a day with any booked minute under suspension. The ticket makes no exception, but a suspension stops deliveries, so holding the rider to the number would break rule 2. Nothing says how many it stopped, and orders can be batched, so asking for a share of the number could break that rule too. The cost is that one suspended minute in a slot lets a rider who turned down every order earn that day's tier on minutes alone. To ask for a share, rule 2 would have to promise less.
+None.
 
 ## Rules that must always hold
 1. Every minute that I spend on a delivery counts, even with no signal, and even past the end of my slot.

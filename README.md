@@ -41,7 +41,11 @@ A day needs at least a tier's `min_deliveries` to earn it, along with its minute
 
 With `--json`, such a tier has `deliveries_short`, and its `absences` are empty. The field is left out otherwise.
 
-**`min_deliveries` is waived on a day with any booked minute under suspension,** since a suspension must never cost a guarantee, and nothing says how many deliveries it stopped.
+**`min_deliveries` is waived on a day with any booked minute under suspension,** since a suspension must never cost a guarantee, and nothing says how many deliveries it stopped. If the day's tier asks for more than were made, the difference is given just under the line of minutes:
+
+    4 deliveries waived for a suspension
+
+With `--json`, it's `deliveries_waived`, which is left out if there were none. In the library, it's a statement's `deliveries_waived()`.
 
 ### A daily run
 `--from` and `--to` print only the statements dated within them, inclusive, and either may be left out. The whole file is still checked and used. If no statement is left, the run prints nothing and exits with 0. To pay Tuesday, give it every record that touches Monday, Tuesday or Wednesday, including the slots that were rained off:
@@ -161,6 +165,7 @@ These hold for every call of `settle` that returns. It refuses a rider only if t
 
 **Money**
 - The tier is one that the day earned, and no tier that it earned pays more. No day gets a tier with fewer deliveries than it asks for, unless a booked minute was suspended. A tier that asks for none is earned by its minutes alone.
+- The deliveries waived are just those that the day's tier asks for beyond the ones made, so there are some only on a day with a booked minute under suspension.
 - Each delivery is counted for exactly one day, which is the one that gets its pay.
 - A day's earnings are the pay of the deliveries that start in it, and the days' earnings add up to all the pay. If they fall short of the guarantee, the top-up brings them to exactly that. Otherwise it's 0.
 - With the same slots and deliveries, adding a suspension never lowers a day's guarantee or top-up, whether or not the rider stays online through it.
@@ -199,14 +204,14 @@ And these hold for the command:
 - The list of batches has a heading for each one that it's given, once and in order, and nothing else. A heading's line of `--json` reads back with that batch's number, dates and total.
 - Without a ledger, a run that succeeds prints each rider's statements for the chosen dates once, in order, and nothing else. Invalid input prints none.
 - Without a ledger, the dates have no say in what a statement says, or in whether the input is refused.
-- A statement's line of `--json` reads back with its own rider, date, minute counts, tier, guarantee, earnings and top-up, and each higher tier's name, guarantee, counts and labels. It has `deliveries_short` just when that isn't 0.
+- A statement's line of `--json` reads back with its own rider, date, minute counts, tier, guarantee, earnings and top-up, and each higher tier's name, guarantee, counts and labels. It has `deliveries_waived` and `deliveries_short` just when they aren't 0.
 - A day's text has the statement's own earnings and top-up.
 
 It's also proved that no sum or index in this project's code goes out of range.
 
 These are only tested:
 - The JSON fields' names and defaults, which files are malformed, and that India is five and a half hours ahead of UTC.
-- The times printed for an absence, and the rest of the text report, including what a higher tier needed.
+- The times printed for an absence, and the rest of the text report, including the deliveries waived and what a higher tier needed.
 - Which of two tiers that pay the same is named, the order of higher tiers and of absences, and that no absence or repeated id is listed twice.
 - Reading the options and their dates, which file is read, the exit codes and the wording of messages.
 - That daily runs, each with the working day on either side, print the same statements as one run of the whole history.

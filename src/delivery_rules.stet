@@ -49,6 +49,22 @@ pub proof fn idle_days_earn_no_busy_tier(scheme: Scheme, rider: Rider) {
   }
 }
 
+// The deliveries that are said to be waived are just those that the day's tier went without, and
+// there was a suspension in one of its slots to waive them.
+pub proof fn waivers_are_explained(scheme: Scheme, rider: Rider) {
+  claim if settle(scheme, rider) returns statements {
+    every statement in statements {
+      made = deliveries_begun(statement.day.span, rider.deliveries)
+      if statement.tier is some(tier) and made < tier.min_deliveries {
+        made + statement.deliveries_waived() == tier.min_deliveries
+          and has_suspended_slot(statement.day.span, scheme, rider)
+      } else {
+        statement.deliveries_waived() == 0
+      }
+    }
+  }
+}
+
 // The deliveries that a rider is told they lacked would bring them to exactly the tier's number.
 // They're never told so on a day with a suspension in a slot, and no absence is blamed as well.
 pub proof fn deliveries_short_are_exact(scheme: Scheme, rider: Rider) {

@@ -67,6 +67,11 @@ pub fn Statement.tally(self) -> Tally {
 // The guaranteed minimum, which is 0 if no tier was earned.
 pub fn Statement.guarantee(self) -> Amount { @tier?.guarantee else 0 }
 
+// How many of its tier's deliveries the day went without, which only a suspension allows.
+pub fn Statement.deliveries_waived(self) -> Int {
+  max((@tier?.min_deliveries else 0) - @deliveries, 0)
+}
+
 // A day's pay adds up to more than an Amount holds.
 pub data EarningsOverflow { date: time.Date }
 

@@ -8,22 +8,21 @@ import ./ledger { Batch }
 import ./shortfalls { Absence, Reason, Shortfall }
 import ./tiers { Amount }
 
-data DayRecord {
+// In these two, a none is left out, and a some(none) is written as null.
+data DayRecord is Json {
   rider: Text,
   date: time.Date,
   booked_minutes: Int,
   qualifying_minutes: Int,
   peak_minutes: Int,
-  tier: Text?,
+  tier: Text??,
   guarantee: Amount,
   earnings: Amount,
   top_up: Amount,
+  deliveries_waived: Int?,
   higher_tiers: List<ShortfallRecord>,
 }
 
-DayRecord is Json { writes_null = true }
-
-// A none is left out, and a some(none) is written as null.
 data ShortfallRecord is Json {
   tier: Text,
   guarantee: Amount,
@@ -50,10 +49,11 @@ pub fn describe(rider_id: Str, statement: Statement) -> Text {
     booked_minutes: tally.booked,
     qualifying_minutes: tally.qualifying,
     peak_minutes: tally.peak,
-    tier: statement.tier?.name,
+    tier: some(statement.tier?.name),
     guarantee: statement.guarantee(),
     earnings: statement.earnings,
     top_up: statement.top_up,
+    deliveries_waived: unless_zero(statement.deliveries_waived()),
     higher_tiers: statement.higher_tiers.map(shortfall_record),
   }) + "\n"
 }
@@ -64,12 +64,14 @@ spec fn is_record_for(record: DayRecord, statement: Statement) -> Bool {
     and record.qualifying_minutes == statement.qualifying.count()
     and record.peak_minutes == statement.qualifying_peak.count()
     and if statement.tier is some(tier) {
-      record.tier == tier.name and record.guarantee == tier.guarantee
+      record.tier == some(some(tier.name)) and record.guarantee == tier.guarantee
     } else {
-      record.tier is none and record.guarantee == 0
+      record.tier is some(none) and record.guarantee == 0
     }
     and record.earnings == statement.earnings
     and record.top_up == statement.top_up
+    and (record.deliveries_waived else 0) == statement.deliveries_waived()
+    and record.deliveries_waived != 0
     and record.higher_tiers.size == statement.higher_tiers.size
     and every i, shortfall in statement.higher_tiers {
       is_shortfall_record_for(record.higher_tiers[i], shortfall)
@@ -95,13 +97,13 @@ fn shortfall_record(shortfall: Shortfall) -> ShortfallRecord {
     guarantee: shortfall.tier.guarantee,
     minutes_short: some(shortfall.needed?.minutes),
     peak_minutes_short: some(shortfall.needed?.peak_minutes),
-    deliveries_short: if shortfall.deliveries_short > 0 {
-      shortfall.deliveries_short
-    } else {
-      none
-    },
+    deliveries_short: unless_zero(shortfall.deliveries_short),
     absences: shortfall.absences.map(absence_record),
   }
+}
+
+fn unless_zero(count: Int) -> Int? {
+  if count > 0 { count } else { none }
 }
 
 fn absence_record(absence: Absence) -> AbsenceRecord {

@@ -283,7 +283,7 @@ fn outcome_of(statement: Statement) -> Outcome {
     guarantee: statement.guarantee(),
     earnings: statement.earnings,
     top_up: statement.top_up,
-    deliveries_waived: max((statement.tier?.min_deliveries else 0) - statement.deliveries, 0),
+    deliveries_waived: statement.deliveries_waived(),
     costs: statement.higher_tiers.map(shortfall => Cost {
       tier: shortfall.tier.name,
       guarantee: shortfall.tier.guarantee,

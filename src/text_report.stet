@@ -21,11 +21,20 @@ pub fn describe(rider_id: Str, statement: Statement) -> Text {
   text.add(
     "  {tally.booked} min booked, {tally.qualifying} min qualified, {tally.peak} of them at peak\n"
   )
+  text.add(describe_waiver(statement.deliveries_waived()))
   for shortfall in statement.higher_tiers {
     text.add(describe_shortfall(shortfall, statement.day.date))
   }
 
   text
+}
+
+fn describe_waiver(count: Int) -> Text {
+  match count {
+    0 => ""
+    1 => "  1 delivery waived for a suspension\n"
+    else => "  {count} deliveries waived for a suspension\n"
+  }
 }
 
 fn describe_shortfall(shortfall: Shortfall, today: time.Date) -> Text {

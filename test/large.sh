@@ -42,7 +42,8 @@ rain='{"start":"2027-01-05T16:00:00+05:30","end":"2027-01-05T17:00:00+05:30"}'
 sed 's/"min_minutes":600/&,"min_deliveries":21/; s/^{/{"suspensions":['"$rain"'],/' in | "$PROGRAM" > out
 [ "$(grep -c 'Gold (₹800.00) needed 1 more delivery$' out)" = 12000 ]
 [ "$(grep -c '2027-01-05: Gold (₹800.00), earned ₹600.00, top-up ₹200.00$' out)" = 2000 ]
-[ "$(wc -l < out)" -eq 40000 ]
+[ "$(grep -c '^  1 delivery waived for a suspension$' out)" = 2000 ]
+[ "$(wc -l < out)" -eq 42000 ]
 
 # A limit that every delivery is over has all 280,000 of them named.
 code=0
