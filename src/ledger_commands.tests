@@ -231,6 +231,17 @@ test "--new never replaces a file, and a damaged ledger is left as it is" with s
   })
 }
 
+test "a ledger that's a folder is called one" with scenarios {
+  with_machine(() => {
+    for command in reading_commands() {
+      expect run_command("--ledger . {command}", input: first_records()) == CommandResult {
+        exit_code: 2,
+        stderr: `guarantees: the ledger can't be read: ".": it's a folder` + "\n",
+      }
+    }
+  })
+}
+
 test "an unknown batch is refused" with scenarios {
   with_first_batch(() => {
     for number in [2, 0, -1] {
