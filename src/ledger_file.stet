@@ -35,6 +35,7 @@ pub fn record(path: Path, is_new: Bool, given: Input, dates: Dates, withdraw: Bo
 // Returns none if it's missing. A device or a pipe is refused, since it might never end.
 fn contents_of(path: Path) -> List<u8>? {
   found = try io.stat(path)
+  if found.kind == :folder { fail io.error(path, :is_folder) }
   if found.kind != :file { fail io.error(path, :not_file) }
   io.read(path)
 }

@@ -67,3 +67,8 @@ fi
 
 mkfifo pipe
 expect_exit 2 "$PROGRAM" --ledger pipe --pay --from 2027-01-05 --to 2027-01-05 in
+expect_text err 'a pipe'
+
+mkdir folder
+expect_exit 2 "$PROGRAM" --ledger folder --pay --from 2027-01-05 --to 2027-01-05 in
+expect_text err "it's a folder"
