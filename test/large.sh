@@ -51,3 +51,15 @@ sed 's/^{/{"longest_delivery_minutes":19,/' in | "$PROGRAM" > out 2> err || code
 [ "$code" = 1 ]
 [ ! -s out ]
 [ "$(tr ';' '\n' < err | grep -c 'has a delivery from')" = 280000 ]
+
+# Each delivery's start serves as its id, which all the riders share and none of them repeats.
+sed 's/{"start":\("[^"]*"\),\("end":"[^"]*"\),"pay"/{"id":\1,"start":\1,\2,"pay"/g' in > with_ids
+"$PROGRAM" with_ids > out
+[ "$(grep -c 'Gold (₹800.00), earned ₹600.00, top-up ₹200.00$' out)" = 14000 ]
+
+# Without their dates, each rider has 20 ids seven times, and each is named once.
+code=0
+sed 's/"id":"2027-01-0./"id":"/g' with_ids | "$PROGRAM" > out 2> err || code=$?
+[ "$code" = 1 ]
+[ ! -s out ]
+[ "$(tr ';' '\n' < err | grep -c 'has more than one delivery with the id')" = 40000 ]

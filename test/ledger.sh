@@ -56,3 +56,15 @@ head -n 1 first | cat - expected | diff - listed
 "$PROGRAM" --ledger paid --batch 1 | cmp first -
 "$PROGRAM" --ledger paid --totals > out
 [ "$(grep -c ': top-ups ₹27300.00, paid ₹27300.00, overpaid ₹0.00$' out)" = 10000 ]
+
+# A mistyped year in --from would take back every day before the file's three, and all are named.
+slip='--from 2026-04-01 --to 2027-04-01'
+code=0
+"$PROGRAM" --ledger paid --pay $slip in > out 2> err || code=$?
+[ "$code" = 1 ]
+[ ! -s out ]
+[ "$(tr ';' '\n' < err | grep -c 'would lose the whole guarantee')" = 890000 ]
+"$PROGRAM" --ledger paid --batches | diff listed -
+
+"$PROGRAM" --ledger paid --pay --withdraw $slip in > out
+[ "$(grep -c ': pay ₹0.00, overpaid ₹26700.00$' out)" = 10000 ]
