@@ -71,7 +71,7 @@ Without a ledger, nothing is remembered between runs, so a date that's chosen in
 
 If a rider in the file has a recorded top-up on a chosen date, and now has no statement for it or a guarantee of ₹0, `--pay` and `--preview` refuse the run, and name every such rider and date. If that's what you mean, add `--withdraw`, which goes only with those two. Those days' top-ups then become ₹0, and what was paid for them comes out of the riders' later top-ups.
 
-**That check has a limit.** A correction is settled on its own file's tiers, peaks, suspensions and settings, and not on those that the day was first paid on. A guarantee that's only reduced isn't refused, so a slip can still take a day from Gold to Bronze.
+**That check has a limit.** A correction is settled on its own file's tiers, peaks, suspensions and settings, and not on those that the day was first paid on. A guarantee that's only reduced isn't refused, so a slip can still take a day from Gold to Bronze. Nor is a top-up that falls to ₹0 because the earnings now reach the guarantee.
 
 The first payment starts the ledger, with `--new`:
 
@@ -119,7 +119,7 @@ Print any that nobody has paid with `--batch N`, and pay from that. Don't guess 
 The ledger is one binary file with a checksum. Back it up, but only ever pay from the latest copy, since an older one would pay the later batches again.
 
 ### Speed
-A week of 10,000 riders (270 MB) takes about a second and 420 MB of memory. One rider's time grows with the square of their history, from 0.3 seconds for ten years to 40 for a hundred.
+A week of 10,000 riders (245 MB) takes under a second and 450 MB of memory, or 530 MB with an id on every delivery. One rider's time grows with the square of their history, from 0.3 seconds for ten years to 40 for a hundred.
 
 Each `--pay` reads and rewrites the whole ledger, so its cost grows with the ledger. With three months of 10,000 riders, and ten separate stretches of qualifying time in every day, the file is 110 MB, and a daily run takes about a second and 600 MB. With 80 stretches in every day, that's 750 MB, 8 seconds and 3 GB.
 

@@ -322,7 +322,7 @@ test "shared minutes are refused ahead of a lost guarantee, with or without --wi
 const how_to_withdraw =
   "Check the dates, the records and the tiers. If they're right, add --withdraw\n"
 
-test "nor does a mistyped year in --from, or a tier that's been tightened" with scenarios {
+test "a mistyped year in --from, or a tightened tier, takes back no guarantee" with scenarios {
   (from, source) = each(
     ("2026-01-06", file_json([imran([lunch("06")], false), rider_json("asha", [], [], [])])),
     ("2027-01-05", first_records().replace(`"min_minutes": 240`, `"min_minutes": 241`)),
