@@ -6,27 +6,11 @@ import server/scenarios {
 }
 import ./ledger_model { Book, date_of, draw_history, draw_riders }
 import ./payroll { input_for }
-import ./samples { delivery_json, span_json }
+import ./sample_json { delivery_json, file_json, lunch, on_tuesday, rider_json, span_json }
 
 fn with_machine(scene: fn()) { scenarios.run(main, autostart: false, scene) }
 
-fn rider_json(id: Str, slots: [Text], connections: [Text], deliveries: [Text]) -> Text {
-  """
-    \{"id": "{id}", "slots": [{slots.join(",")}], "connections": [{connections.join(",")}],
-      "deliveries": [{deliveries.join(",")}]}
-    """
-}
-
-fn file_json(riders: [Text], suspensions: Str = "") -> Text {
-  """
-    \{"tiers": [\{"name": "Bronze", "guarantee": 300, "min_minutes": 240}], "peaks": [],
-      "suspensions": [{suspensions}], "riders": [{riders.join(",")}]}
-    """
-}
-
-fn lunch(day: Str = "05") -> Text { span_json("{day}T11:00:00", "{day}T15:00:00") }
-
-fn rain() -> Text { span_json("05T13:00:00", "05T14:00:00") }
+fn rain() -> Text { on_tuesday("13:00", "14:00") }
 
 fn imran(slots: [Text], has_late_delivery: Bool) -> Text {
   var deliveries: List<Text> = [delivery_json("05T12:00:00", "05T12:30:00", 100)]
@@ -34,38 +18,35 @@ fn imran(slots: [Text], has_late_delivery: Bool) -> Text {
     deliveries.push(delivery_json("05T14:00:00", "05T14:20:00", 45))
   }
 
-  rider_json("imran", slots, slots, deliveries)
+  rider_json("imran", slots, deliveries: deliveries)
 }
 
 fn asha(has_late_slot: Bool, id: Str = "asha") -> Text {
   var slots: List<Text> = [span_json("05T20:30:00", "06T00:00:00")]
   if has_late_slot { slots.push(span_json("06T00:00:00", "06T04:00:00")) }
-  rider_json(id, slots, slots, [delivery_json("05T23:50:00", "06T00:30:00", 40)])
+  rider_json(id, slots, deliveries: [delivery_json("05T23:50:00", "06T00:30:00", 40)])
 }
 
 fn meena() -> Text {
-  online = [span_json("05T11:00:00", "05T13:00:00"), span_json("05T14:00:00", "05T15:00:00")]
+  online = [on_tuesday("11:00", "13:00"), on_tuesday("14:00", "15:00")]
   rider_json("meena", [lunch()], online, [delivery_json("05T12:00:00", "05T12:30:00", 120)])
 }
 
 fn ravi() -> Text {
-  rider_json("ravi", [lunch()], [lunch()], [delivery_json("05T12:00:00", "05T13:00:00", 320)])
+  rider_json("ravi", [lunch()], deliveries: [delivery_json("05T12:00:00", "05T13:00:00", 320)])
 }
 
 fn first_records() -> Text {
   file_json([imran([lunch()], false), asha(false), meena(), ravi()])
 }
 
-fn late_records() -> Text { file_json([meena(), imran([lunch()], true)], rain()) }
+fn late_records() -> Text {
+  file_json([meena(), imran([lunch()], true)], suspensions: [rain()])
+}
 
 fn next_day_records() -> Text {
-  riders = [
-    asha(true),
-    imran([lunch(), lunch("06")], true),
-    rider_json("meena", [], [], []),
-    ravi(),
-  ]
-  file_json(riders, rain())
+  riders = [asha(true), imran([lunch(), lunch("06")], true), rider_json("meena"), ravi()]
+  file_json(riders, suspensions: [rain()])
 }
 
 const on_the_5th = "--from 2027-01-05 --to 2027-01-05"
@@ -255,7 +236,12 @@ test "a refused run records nothing, even for the other riders" with scenarios {
   with_first_batch(() => {
     command = each("--pay", "--preview")
     expect_refusal("{command} {on_the_6th}", next_day_records(), 1, "asha")
-    expect_refusal("{command} {on_the_5th}", file_json([meena(), meena()], rain()), 1, "twice")
+    expect_refusal(
+      "{command} {on_the_5th}",
+      file_json([meena(), meena()], suspensions: [rain()]),
+      1,
+      "twice",
+    )
     expect_refusal("{command} {on_the_5th}", huge, 1, "too large to add up")
   })
 }
@@ -268,7 +254,7 @@ fn evenings(days: [Int], has_late_slot: Bool) -> Text {
     delivery_json("04T00:00:00", "04T00:30:00", 100),
     delivery_json("04T23:50:00", "05T00:30:00", 50),
   ]
-  file_json([rider_json("asha", slots, slots, deliveries)])
+  file_json([rider_json("asha", slots, deliveries: deliveries)])
 }
 
 const sunday_and_monday = "--from 2027-01-03 --to 2027-01-04"
@@ -314,7 +300,7 @@ test "shared minutes are refused ahead of a lost guarantee, with or without --wi
   with_first_batch(() => {
     expect with_ledger("--pay {on_the_6th}", file_json([imran([lunch("06")], false)])).exit_code
       == 0
-    source = file_json([rider_json("imran", [], [], []), asha(true)])
+    source = file_json([rider_json("imran"), asha(true)])
     expect_refusal("--pay {on_the_6th} {withdraw}", source, 1, `guarantees: "asha" has minutes on`)
   })
 }
@@ -324,7 +310,7 @@ const how_to_withdraw =
 
 test "a mistyped year in --from, or a tightened tier, takes back no guarantee" with scenarios {
   (from, source) = each(
-    ("2026-01-06", file_json([imran([lunch("06")], false), rider_json("asha", [], [], [])])),
+    ("2026-01-06", file_json([imran([lunch("06")], false), rider_json("asha")])),
     ("2027-01-05", first_records().replace(`"min_minutes": 240`, `"min_minutes": 241`)),
   )
   stderr = `guarantees: "imran" would lose the whole guarantee for 2027-01-05; `
@@ -355,7 +341,7 @@ test "a ledger that can't be written prints no batch" with scenarios {
 test "a batch that went to a closed pipe is found in the list, after an empty one" with scenarios {
   with_first_batch(() => {
     expect with_ledger("--pay --json {on_the_5th}", first_records()) == CommandResult {}
-    write_file("in", file_json([rider_json("ravi", [lunch("06")], [lunch("06")], [])]))
+    write_file("in", file_json([rider_json("ravi", [lunch("06")])]))
     lost = start_command("--ledger paid.ledger --pay --json {on_the_6th} in")
     lost.close_output()
     expect lost.wait_for_exit(1m) == 141

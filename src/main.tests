@@ -7,7 +7,7 @@ import ./model {
   Outcome, World, draw_busy_hour, draw_long_weekend, draw_min_deliveries, draw_poor_signal,
 }
 import ./payroll { expect_json_line, input_for, summary_of }
-import ./samples { delivery_json, span_json }
+import ./sample_json { delivery_json, span_json }
 
 const tuesday: Str = embed "../examples/tuesday.json"
 

@@ -32,15 +32,6 @@ pub fn gold() -> Tier {
   }
 }
 
-// A span in January 2027 as JSON. Each end is a day and a time in India, as in "05T11:00:00".
-pub fn span_json(start: Str, end: Str) -> Text {
-  "\{\"start\": \"2027-01-{start}+05:30\", \"end\": \"2027-01-{end}+05:30\"}"
-}
-
-pub fn delivery_json(start: Str, end: Str, pay: Amount) -> Text {
-  span_json(start, end).replace("}", ", \"pay\": {pay}}")
-}
-
 pub fn january(day: Int) -> time.Date {
   time.Date.of(2027, 1, day) else panic("that's a day in January")
 }
