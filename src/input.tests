@@ -1,3 +1,4 @@
+import ./sample_json { delivery_json, file_json, rider_json, span_json }
 import ./samples { at, bronze, gold, set, span }
 
 const every_field = `
@@ -51,15 +52,8 @@ test "every field is read, and seconds are rounded in the rider's favor" {
 
 // The minutes on a break, for records with these times of day.
 fn minutes_on_break(breaks: [(Str, Str)]) -> Minutes {
-  records = breaks.map(((start, end)) => {
-    "\{\"start\": \"2027-01-05T{start}+05:30\", \"end\": \"2027-01-05T{end}+05:30\"}"
-  })
-
-  source = """
-    \{"tiers": [], "peaks": [], "riders": [
-      \{"id": "asha", "slots": [], "connections": [], "deliveries": [], "breaks": [{records.join(",")}]}
-    ]}
-    """
+  records = breaks.map(((start, end)) => span_json("05T{start}", "05T{end}"))
+  source = file_json([rider_json("asha", breaks: records)])
   Minutes.of(parse(source).riders["asha"].breaks)
 }
 
@@ -145,12 +139,8 @@ type Length = Int where 1 <= it <= 6
 type Nudge = Int where -1 <= it <= 1
 
 fn noon_plus(micros: Int) -> Text {
-  "2027-01-05T12:{(micros / 60_000_000).zero_pad(2)}:{(micros / 1_000_000 % 60).zero_pad(2)}"
-    + if micros % 1_000_000 == 0 { "+05:30" } else { ".{(micros % 1_000_000).zero_pad(6)}+05:30" }
-}
-
-fn record_json(start: Int, length: Int, rest: Str = "") -> Text {
-  "\{\"start\": \"{noon_plus(start)}\", \"end\": \"{noon_plus(start + length)}\"{rest}}"
+  "05T12:{(micros / 60_000_000).zero_pad(2)}:{(micros / 1_000_000 % 60).zero_pad(2)}"
+    + if micros % 1_000_000 == 0 { "" } else { ".{(micros % 1_000_000).zero_pad(6)}" }
 }
 
 // Each record's minute and length.
@@ -158,17 +148,15 @@ type Plans = List<(Length, Length)>
 type Logs = List<(Length, Length, Nudge)>
 
 // These two return the records as JSON, and add to `named` what's said of each that's too long.
-fn plans_json(records: Plans, limit: Int, subject: Str, edit named: List<Text>) -> Text {
+fn plans_json(records: Plans, limit: Int, subject: Str, edit named: List<Text>) -> List<Text> {
   var listed = List<Text>()
   for (minute, length) in records {
     start = minute * 60_000_000
-    listed.push(record_json(start, length * 60_000_000))
-    if length > limit {
-      named.push("{subject} from {noon_plus(start)} that's over {limit} min")
-    }
+    listed.push(span_json(noon_plus(start), noon_plus(start + length * 60_000_000)))
+    if length > limit { named.push(too_long(subject, start, limit)) }
   }
 
-  "[{listed.join(",")}]"
+  listed
 }
 
 fn logs_json(
@@ -176,18 +164,20 @@ fn logs_json(
   limit: Int,
   subject: Str,
   edit named: List<Text>,
-  rest: Str = "",
-) -> Text {
+  write: fn(Str, Str) -> Text = span_json,
+) -> List<Text> {
   var listed = List<Text>()
   for (minute, length, nudge) in records {
     start = minute * 60_000_000 + 30_000_001
-    listed.push(record_json(start, length * 60_000_000 + nudge, rest))
-    if (length, nudge) > (limit, 0) {
-      named.push("{subject} from {noon_plus(start)} that's over {limit} min")
-    }
+    listed.push(write(noon_plus(start), noon_plus(start + length * 60_000_000 + nudge)))
+    if (length, nudge) > (limit, 0) { named.push(too_long(subject, start, limit)) }
   }
 
-  "[{listed.join(",")}]"
+  listed
+}
+
+fn too_long(subject: Str, start: Int, limit: Int) -> Text {
+  "{subject} from 2027-01-{noon_plus(start)}+05:30 that's over {limit} min"
 }
 
 test "a file is refused just when it has records that are too long, and each is named" (
@@ -197,32 +187,42 @@ test "a file is refused just when it has records that are too long, and each is 
   limits: [Length; 6],
 ) {
   [peak, suspension, slot, delivery, connection, rest] = limits
-  var named = List<Text>()
-  scheme = """
+  settings = """
     "longest_peak_minutes": {peak}, "longest_suspension_minutes": {suspension},
     "longest_slot_minutes": {slot}, "longest_delivery_minutes": {delivery},
-    "longest_connection_minutes": {connection}, "longest_break_minutes": {rest},
-    "peaks": {plans_json(peaks, peak, "there's a peak", edit named)},
-    "suspensions": {logs_json(suspensions, suspension, "there's a suspension", edit named)}
+    "longest_connection_minutes": {connection}, "longest_break_minutes": {rest}
     """
-  var listed = List<Text>()
+  var listed = List<Text>(), named = List<Text>()
+  peaks_json = plans_json(peaks, peak, "there's a peak", edit named)
+  suspensions_json = logs_json(suspensions, suspension, "there's a suspension", edit named)
   for id, (slots, deliveries, connections, breaks) in riders {
     has = "\"{id}\" has"
-    listed.push("""
-      \{"id": "{id}",
-        "slots": {plans_json(slots, slot, "{has} a slot", edit named)},
-        "deliveries": {logs_json(deliveries, delivery, "{has} a delivery", edit named, `, "pay": 1`)},
-        "connections": {logs_json(connections, connection, "{has} a connection", edit named)},
-        "breaks": {logs_json(breaks, rest, "{has} a break", edit named)}}
-      """)
+    slots_json = plans_json(slots, slot, "{has} a slot", edit named)
+    deliveries_json = logs_json(
+      deliveries,
+      delivery,
+      "{has} a delivery",
+      edit named,
+      (start, end) => { delivery_json(start, end, 1) },
+    )
+
+    connections_json = logs_json(connections, connection, "{has} a connection", edit named)
+    breaks_json = logs_json(breaks, rest, "{has} a break", edit named)
+    listed.push(rider_json("{id}", slots_json, connections_json, deliveries_json, breaks_json))
   }
 
-  source = "\{\"tiers\": [], {scheme}, \"riders\": [{listed.join(",")}]}"
+  source = file_json(
+    listed,
+    tiers: [],
+    peaks: peaks_json,
+    suspensions: suspensions_json,
+    settings: settings,
+  )
   expect verdict_on(source) == if named.is_empty() { "accepted" } else { named.join("; ") }
 }
 
 test "a rider who's listed twice is refused" {
-  rider = `{"id": "asha", "slots": [], "connections": [], "deliveries": []},`
+  rider = rider_json("asha") + ","
   expect refusal(`"riders": [`, `"riders": [` + rider) == `the rider "asha" is listed twice`
 }
 
@@ -240,22 +240,17 @@ test "a file is refused just when a rider repeats a delivery's id, and each is n
   for rider, deliveries in riders {
     var deliveries_json = List<Text>()
     for index, (sample, length) in deliveries {
-      var rest = ", \"pay\": {length}"
-      if sample is some(id) {
-        rest.add(", \"id\": \"{id.text}\"")
-        if deliveries[..index].count(it => it.0 == id) == 1 {
-          named.push("\"{rider}\" has more than one delivery with the id \"{id.text}\"")
-        }
+      start = noon_plus(0)
+      end = noon_plus(length * 60_000_000)
+      deliveries_json.push(delivery_json(start, end, Amount(length), sample?.text))
+      if sample is some(id) and deliveries[..index].count(it => it.0 == id) == 1 {
+        named.push("\"{rider}\" has more than one delivery with the id \"{id.text}\"")
       }
-
-      deliveries_json.push(record_json(0, length * 60_000_000, rest))
     }
 
-    listed.push("""
-      \{"id": "{rider}", "slots": [], "connections": [], "deliveries": [{deliveries_json.join(",")}]}
-      """)
+    listed.push(rider_json("{rider}", deliveries: deliveries_json))
   }
 
-  source = "\{\"tiers\": [], \"peaks\": [], \"riders\": [{listed.join(",")}]}"
+  source = file_json(listed)
   expect verdict_on(source) == if named.is_empty() { "accepted" } else { named.join("; ") }
 }
