@@ -7,7 +7,12 @@ import ./model {
   Outcome, World, draw_busy_hour, draw_long_weekend, draw_min_deliveries, draw_poor_signal,
 }
 import ./payroll { expect_json_line, input_for, summary_of }
-import ./sample_json { delivery_json, span_json }
+import ./sample_json {
+  both_meals, busy_tiers, delivery_json, file_json, first_deliveries, lunch, meal_peaks, on_tuesday,
+  rider_json, span_json,
+}
+import ./samples { bronze }
+import ./tiers { Tier }
 
 const tuesday: Str = embed "../examples/tuesday.json"
 
@@ -62,16 +67,8 @@ test "a day that earned nothing says so" with scenarios {
 }
 
 test "a day with nothing booked isn't said to be 0 minutes short of a tier" with scenarios {
-  unbooked = `
-    {
-      "tiers": [{"name": "Bronze", "guarantee": 300, "min_minutes": 240}],
-      "peaks": [],
-      "longest_delivery_minutes": 360,
-      "riders": [{"id": "asha", "slots": [], "connections": [], "deliveries": [
-        {"start": "2027-01-05T08:00:00+05:30", "end": "2027-01-05T14:00:00+05:30", "pay": 10}
-      ]}]
-    }
-    `
+  asha = rider_json("asha", deliveries: [delivery_json("05T08:00:00", "05T14:00:00", 10)])
+  unbooked = file_json([asha], settings: `"longest_delivery_minutes": 360`)
   with_tool(() => {
     expect run_command("--json", input: unbooked).stdout
       .contains(`"minutes_short":null,"peak_minutes_short":null,"absences":[]`)
@@ -79,18 +76,12 @@ test "a day with nothing booked isn't said to be 0 minutes short of a tier" with
   })
 }
 
-const bronze_only =
-  `"tiers": [{"name": "Bronze", "guarantee": 300, "min_minutes": 240}], "peaks": []`
-
 test "two seconds of signal in every seven minutes don't earn a guarantee" with scenarios {
   blinks = List.filled_by(36, i => 11 * 60 + 7 * i).map(minute => {
     span_json("05T{time_text(minute - 1)}:59", "05T{time_text(minute)}:01")
   })
 
-  source = """
-    \{{bronze_only}, "riders": [\{"id": "ravi", "deliveries": [],
-      "slots": [{span_json("05T11:00:00", "05T15:00:00")}], "connections": [{blinks.join(",")}]}]}
-    """
+  source = file_json([rider_json("ravi", [lunch()], connections: blinks)])
   var expected = """
     ravi, 2027-01-05: no guarantee, earned ₹0.00, top-up ₹0.00
       240 min booked, 99 min qualified, 0 of them at peak
@@ -109,30 +100,27 @@ test "two seconds of signal in every seven minutes don't earn a guarantee" with 
 
 // A minute that's only partly in a break is part of the loss.
 test "only the minutes that a break fills are left out of a signal loss" with scenarios {
-  (lost, qualified) = each(("05T12:59:00", 226), ("05T12:58:00", 220))
-  source = """
-    \{{bronze_only}, "riders": [\{"id": "imran", "deliveries": [],
-      "slots": [{span_json("05T11:00:00", "05T15:00:00")}],
-      "connections": [{span_json("05T11:00:00", lost)}, {span_json("05T13:18:00", "05T15:00:00")}],
-      "breaks": [{span_json("05T13:00:30", "05T13:15:30")}]}]}
-    """
+  (last_seen, qualified) = each(("12:59", 226), ("12:58", 220))
+  imran = rider_json(
+    "imran",
+    [lunch()],
+    connections: [on_tuesday("11:00", last_seen), on_tuesday("13:18", "15:00")],
+    breaks: [span_json("05T13:00:30", "05T13:15:30")],
+  )
+  source = file_json([imran])
   with_tool(() => {
     expect run_command("", input: source).stdout.contains(" {qualified} min qualified")
   })
 }
 
+fn ending_a_year_late(span: Str) -> Text { span.replace(`"end": "2027`, `"end": "2028`) }
+
 test "a delivery left open all night, and a slot with a mistyped year, are refused" with scenarios {
-  source = """
-    \{{bronze_only}, "riders": [
-      \{"id": "meena",
-        "slots": [{span_json("05T21:00:00", "05T21:30:00")}],
-        "connections": [{span_json("05T21:00:00", "05T21:30:00")}],
-        "deliveries": [{delivery_json("05T21:20:00", "06T08:00:00", 40)}]},
-      \{"id": "naveen",
-        "slots": [\{"start": "2027-01-05T11:00:00+05:30", "end": "2028-01-05T15:00:00+05:30"}],
-        "connections": [{span_json("05T11:00:00", "05T15:00:00")}],
-        "deliveries": []}]}
-    """
+  left_open = delivery_json("05T21:20:00", "06T08:00:00", 40)
+  source = file_json([
+    rider_json("meena", [on_tuesday("21:00", "21:30")], deliveries: [left_open]),
+    rider_json("naveen", [ending_a_year_late(lunch())], connections: [lunch()]),
+  ])
   stderr = `guarantees: "meena" has a delivery from 2027-01-05T21:20:00+05:30 that's over 180 min; `
     + `"naveen" has a slot from 2027-01-05T11:00:00+05:30 that's over 960 min`
     + "\n"
@@ -142,12 +130,8 @@ test "a delivery left open all night, and a slot with a mistyped year, are refus
 }
 
 test "a suspension with a mistyped year is refused, and pays nobody who never came" with scenarios {
-  source = """
-    \{{bronze_only},
-      "suspensions": [\{"start": "2027-01-05T13:00:00+05:30", "end": "2028-01-05T15:00:00+05:30"}],
-      "riders": [\{"id": "asha", "connections": [], "deliveries": [], "slots": [
-        {span_json("06T11:00:00", "06T15:00:00")}, {span_json("07T11:00:00", "07T15:00:00")}]}]}
-    """
+  asha = rider_json("asha", [lunch("06"), lunch("07")], connections: [])
+  source = file_json([asha], suspensions: [ending_a_year_late(on_tuesday("13:00", "15:00"))])
   stderr = "guarantees: there's a suspension from 2027-01-05T13:00:00+05:30 that's over 1440 min\n"
   with_tool(() => {
     expect run_command("", input: source) == CommandResult { exit_code: 1, stderr }
@@ -156,12 +140,10 @@ test "a suspension with a mistyped year is refused, and pays nobody who never ca
 
 test "a peak, a connection and a break that are a moment too long are named together"
     with scenarios {
-  source = """
-    \{"tiers": [], "peaks": [{span_json("05T12:00:00", "05T20:01:00")}],
-      "riders": [\{"id": "asha", "slots": [], "deliveries": [],
-        "connections": [{span_json("04T15:00:00", "05T15:00:00.000001")}],
-        "breaks": [{span_json("05T15:00:30", "05T23:00:31")}]}]}
-    """
+  asha = rider_json("asha", connections: [span_json("04T15:00:00", "05T15:00:00.000001")], breaks: [
+    span_json("05T15:00:30", "05T23:00:31"),
+  ])
+  source = file_json([asha], peaks: [on_tuesday("12:00", "20:01")])
   stderr = "guarantees: there's a peak from 2027-01-05T12:00:00+05:30 that's over 480 min; "
     + `"asha" has a connection from 2027-01-04T15:00:00+05:30 that's over 1440 min; `
     + `"asha" has a break from 2027-01-05T15:00:30+05:30 that's over 480 min`
@@ -173,12 +155,13 @@ test "a peak, a connection and a break that are a moment too long are named toge
 
 test "exactly the longest slot and delivery are accepted, though rounding adds a minute"
     with scenarios {
-  source = """
-    \{{bronze_only}, "riders": [\{"id": "meena",
-      "slots": [{span_json("05T06:00:00", "05T22:00:00")}],
-      "connections": [{span_json("05T06:00:00", "05T07:30:00")}],
-      "deliveries": [{delivery_json("05T07:30:30", "05T10:30:30", 120)}]}]}
-    """
+  meena = rider_json(
+    "meena",
+    [on_tuesday("06:00", "22:00")],
+    connections: [on_tuesday("06:00", "07:30")],
+    deliveries: [delivery_json("05T07:30:30", "05T10:30:30", 120)],
+  )
+  source = file_json([meena])
   stdout = """
     meena, 2027-01-05: Bronze (₹300.00), earned ₹120.00, top-up ₹180.00
       960 min booked, 271 min qualified, 0 of them at peak
@@ -189,36 +172,29 @@ test "exactly the longest slot and delivery are accepted, though rounding adds a
   })
 }
 
-fn with_id(id: Str, delivery: Str) -> Text { delivery.replace("}", ", \"id\": \"{id}\"}") }
-
 test "a delivery that's sent twice is refused, and doesn't cut the top-up" with scenarios {
-  delivery = with_id("A17", delivery_json("05T12:00:00", "05T12:20:00", 100))
-  lunch = span_json("05T11:00:00", "05T15:00:00")
-  twice = """
-    \{{bronze_only}, "riders": [
-      \{"id": "asha", "slots": [{lunch}], "connections": [{lunch}], "deliveries": [{delivery}, {delivery}]}]}
-    """
+  delivery = delivery_json("05T12:00:00", "05T12:20:00", 100, id: "A17")
+  once = file_json([rider_json("asha", [lunch()], deliveries: [delivery])])
+  twice = file_json([rider_json("asha", [lunch()], deliveries: [delivery, delivery])])
   with_tool(() => {
     expect run_command("", input: twice) == CommandResult {
       exit_code: 1,
       stderr: `guarantees: "asha" has more than one delivery with the id "A17"` + "\n",
     }
 
-    once = twice.replace("{delivery}, ", "")
     expect run_command("", input: once).stdout.contains("earned ₹100.00, top-up ₹200.00\n")
   })
 }
 
 // The delivery runs from Tuesday's slot into Wednesday's.
 fn night_shift() -> Text {
-  monday = span_json("04T11:00:00", "04T15:00:00")
-  """
-    \{{bronze_only}, "riders": [\{"id": "farah",
-      "slots": [
-        {span_json("05T20:30:00", "06T00:00:00")}, {span_json("06T00:00:00", "06T04:00:00")}, {monday}],
-      "connections": [{span_json("05T20:30:00", "06T04:00:00")}, {monday}],
-      "deliveries": [{delivery_json("05T23:50:00", "06T00:30:00", 60)}]}]}
-    """
+  farah = rider_json(
+    "farah",
+    [span_json("05T20:30:00", "06T00:00:00"), span_json("06T00:00:00", "06T04:00:00"), lunch("04")],
+    connections: [span_json("05T20:30:00", "06T04:00:00"), lunch("04")],
+    deliveries: [delivery_json("05T23:50:00", "06T00:30:00", 60)],
+  )
+  file_json([farah])
 }
 
 test "daily runs pay for a delivery that crosses midnight only once" with scenarios {
@@ -241,54 +217,14 @@ test "daily runs pay for a delivery that crosses midnight only once" with scenar
   })
 }
 
-// Bronze asks for no deliveries, Silver for two and Gold for four.
-fn asking_for_deliveries(riders: [Text]) -> Text {
-  """
-    \{"tiers": [
-        \{"name": "Bronze", "guarantee": 300, "min_minutes": 240, "min_deliveries": 0},
-        \{"name": "Silver", "guarantee": 550, "min_minutes": 360, "min_peak_minutes": 120,
-          "min_deliveries": 2},
-        \{"name": "Gold", "guarantee": 800, "min_minutes": 450, "min_peak_minutes": 280,
-          "min_deliveries": 4}],
-      "peaks": [{on_tuesday("12:00", "14:00")}, {on_tuesday("19:00", "22:00")}],
-      "riders": [{riders.join(",")}]}
-    """
-}
-
-fn on_tuesday(start: Str, end: Str) -> Text { span_json("05T{start}:00", "05T{end}:00") }
-
-fn both_meals() -> Text {
-  "{on_tuesday("11:00", "15:00")}, {on_tuesday("18:00", "22:00")}"
-}
-
-// A rider who made the first `count` of four deliveries. By default they're connected in their
-// slots.
-fn rider_with(
-  id: Str,
-  count: Size,
-  slots: Str,
-  connections: Str? = none,
-  breaks: Str = "",
-) -> Text {
-  deliveries = [
-    delivery_json("05T11:10:00", "05T11:30:00", 50),
-    delivery_json("05T13:00:00", "05T13:30:00", 60),
-    delivery_json("05T18:10:00", "05T18:40:00", 45.5),
-    delivery_json("05T21:00:00", "05T21:20:00", 70),
-  ]
-  """
-    \{"id": "{id}", "slots": [{slots}], "connections": [{connections else slots}],
-      "deliveries": [{deliveries[..count].join(",")}], "breaks": [{breaks}]}
-    """
-}
-
 test "staying connected all day earns only the tiers whose deliveries were made" with scenarios {
-  source = asking_for_deliveries([
-    rider_with("asha", 4, both_meals()),
-    rider_with("imran", 3, both_meals()),
-    rider_with("meena", 1, both_meals()),
-    rider_with("ravi", 0, both_meals()),
-  ])
+  riders = [
+    rider_json("asha", both_meals(), deliveries: first_deliveries(4)),
+    rider_json("imran", both_meals(), deliveries: first_deliveries(3)),
+    rider_json("meena", both_meals(), deliveries: first_deliveries(1)),
+    rider_json("ravi", both_meals()),
+  ]
+  source = file_json(riders, busy_tiers(), meal_peaks())
   stdout = """
     asha, 2027-01-05: Gold (₹800.00), earned ₹225.50, top-up ₹574.50
       480 min booked, 480 min qualified, 300 of them at peak
@@ -311,22 +247,20 @@ test "staying connected all day earns only the tiers whose deliveries were made"
 }
 
 test "every listed delivery counts toward a tier, on the day that gets its pay" with scenarios {
-  lunch = on_tuesday("11:00", "15:00")
-  night = "{span_json("05T21:00:00", "06T01:00:00")}, {span_json("06T01:00:00", "06T05:00:00")}"
-  source = """
-    \{"tiers": [\{"name": "Bronze", "guarantee": 300, "min_minutes": 240, "min_deliveries": 3}],
-      "peaks": [], "riders": [
-      \{"id": "asha", "slots": [{lunch}], "connections": [{lunch}], "deliveries": [
-        {delivery_json("05T12:00:00", "05T12:30:00", 40)},
-        {delivery_json("05T12:00:00", "05T12:30:00", 0)},
-        {delivery_json("05T16:00:00", "05T16:20:00", 55)}]},
-      \{"id": "meena", "slots": [{night}], "connections": [{night}], "deliveries": [
-        {delivery_json("05T22:00:00", "05T22:30:00", 50)},
-        {delivery_json("06T00:10:00", "06T00:30:00", 50)},
-        {delivery_json("06T00:50:00", "06T01:10:00", 60)},
-        {delivery_json("06T02:00:00", "06T02:20:00", 40)},
-        {delivery_json("06T03:00:00", "06T03:20:00", 40)}]}]}
-    """
+  asha = rider_json("asha", [lunch()], deliveries: [
+    delivery_json("05T12:00:00", "05T12:30:00", 40),
+    delivery_json("05T12:00:00", "05T12:30:00", 0),
+    delivery_json("05T16:00:00", "05T16:20:00", 55),
+  ])
+  night = [span_json("05T21:00:00", "06T01:00:00"), span_json("06T01:00:00", "06T05:00:00")]
+  meena = rider_json("meena", night, deliveries: [
+    delivery_json("05T22:00:00", "05T22:30:00", 50),
+    delivery_json("06T00:10:00", "06T00:30:00", 50),
+    delivery_json("06T00:50:00", "06T01:10:00", 60),
+    delivery_json("06T02:00:00", "06T02:20:00", 40),
+    delivery_json("06T03:00:00", "06T03:20:00", 40),
+  ])
+  source = file_json([asha, meena], [Tier { ..bronze(), min_deliveries: 3 }])
   stdout = """
     asha, 2027-01-05: Bronze (₹300.00), earned ₹95.00, top-up ₹205.00
       240 min booked, 260 min qualified, 0 of them at peak
@@ -344,14 +278,15 @@ test "every listed delivery counts toward a tier, on the day that gets its pay" 
 
 fn short_in_each_way() -> Text {
   rest = on_tuesday("20:00", "20:35")
-  left_early = "{on_tuesday("11:00", "14:00")}, {on_tuesday("18:00", "21:30")}"
-  asking_for_deliveries([
-    rider_with("asha", 1, both_meals(), breaks: rest),
-    rider_with("imran", 4, both_meals(), breaks: rest),
-    rider_with("meena", 3, both_meals(), connections: left_early),
-    rider_with("ravi", 1, on_tuesday("11:00", "15:00")),
-    rider_with("kiran", 1, slots: ""),
-  ])
+  left_early = [on_tuesday("11:00", "14:00"), on_tuesday("18:00", "21:30")]
+  riders = [
+    rider_json("asha", both_meals(), deliveries: first_deliveries(1), breaks: [rest]),
+    rider_json("imran", both_meals(), deliveries: first_deliveries(4), breaks: [rest]),
+    rider_json("meena", both_meals(), connections: left_early, deliveries: first_deliveries(3)),
+    rider_json("ravi", [lunch()], deliveries: first_deliveries(1)),
+    rider_json("kiran", deliveries: first_deliveries(1)),
+  ]
+  file_json(riders, busy_tiers(), meal_peaks())
 }
 
 test "a higher tier may have lacked deliveries, minutes or both, or been out of reach"
@@ -427,36 +362,32 @@ test "--json has deliveries_short for just the tiers that lacked deliveries" wit
   })
 }
 
-fn asking_for_four(peaks: Str, suspension: Str, riders: [Text]) -> Text {
-  """
-    \{"tiers": [\{"name": "Bronze", "guarantee": 300, "min_minutes": 240, "min_deliveries": 4}],
-      "peaks": [{peaks}], "suspensions": [{suspension}], "riders": [{riders.join(",")}]}
-    """
-}
-
 // The peak, the suspension, and Asha's connection and break are each exactly as long as they may
 // be.
 test "a day says how many deliveries were waived for a suspension" with scenarios {
-  wednesday = span_json("06T11:00:00", "06T15:00:00")
-  asha = """
-    \{"id": "asha", "slots": [{on_tuesday("11:00", "15:00")}],
-      "connections": [{span_json("04T15:00:00", "05T15:00:00")}],
-      "breaks": [{on_tuesday("15:00", "23:00")}], "deliveries": [
-        {with_id("A17", delivery_json("05T12:00:00", "05T12:20:00", 40))},
-        {with_id("A18", delivery_json("05T12:00:00", "05T12:20:00", 40))},
-        {delivery_json("05T13:00:00", "05T13:20:00", 50)}]}
-    """
-  meena = """
-    \{"id": "meena", "slots": [{wednesday}], "connections": [{wednesday}], "deliveries": [
-      {with_id("A17", delivery_json("06T11:00:00", "06T11:20:00", 30))},
-      {with_id("B2", delivery_json("06T11:00:00", "06T11:20:00", 30))},
-      {delivery_json("06T11:20:00", "06T11:40:00", 45)}]}
-    """
-  source = asking_for_four(on_tuesday("12:00", "20:00"), span_json("06T11:00:00", "07T11:00:00"), [
-    asha,
-    rider_with("imran", 0, wednesday, connections: ""),
-    meena,
+  asha = rider_json(
+    "asha",
+    [lunch()],
+    connections: [span_json("04T15:00:00", "05T15:00:00")],
+    deliveries: [
+      delivery_json("05T12:00:00", "05T12:20:00", 40, id: "A17"),
+      delivery_json("05T12:00:00", "05T12:20:00", 40, id: "A18"),
+      delivery_json("05T13:00:00", "05T13:20:00", 50),
+    ],
+    breaks: [on_tuesday("15:00", "23:00")],
+  )
+  imran = rider_json("imran", [lunch("06")], connections: [])
+  meena = rider_json("meena", [lunch("06")], deliveries: [
+    delivery_json("06T11:00:00", "06T11:20:00", 30, id: "A17"),
+    delivery_json("06T11:00:00", "06T11:20:00", 30, id: "B2"),
+    delivery_json("06T11:20:00", "06T11:40:00", 45),
   ])
+  source = file_json(
+    [asha, imran, meena],
+    [Tier { ..bronze(), min_deliveries: 4 }],
+    peaks: [on_tuesday("12:00", "20:00")],
+    suspensions: [span_json("06T11:00:00", "07T11:00:00")],
+  )
   stdout = """
     asha, 2027-01-05: no guarantee, earned ₹130.00, top-up ₹0.00
       240 min booked, 240 min qualified, 180 of them at peak
@@ -475,14 +406,13 @@ test "a day says how many deliveries were waived for a suspension" with scenario
 }
 
 test "--json has deliveries_waived just after top_up, and only if any were" with scenarios {
-  lunch = on_tuesday("11:00", "15:00")
   trips =
     ["11", "12", "13", "14"].map(hour => delivery_json("05T{hour}:00:00", "05T{hour}:20:00", 50))
-  imran = """
-    \{"id": "imran", "slots": [{lunch}], "connections": [{lunch}], "deliveries": [{trips.join(",")}]}
-    """
-  rain = span_json("05T10:00:00", "05T11:00:01")
-  source = asking_for_four("", rain, [rider_with("asha", 0, lunch), imran])
+  source = file_json(
+    [rider_json("asha", [lunch()]), rider_json("imran", [lunch()], deliveries: trips)],
+    [Tier { ..bronze(), min_deliveries: 4 }],
+    suspensions: [span_json("05T10:00:00", "05T11:00:01")],
+  )
   day = `"date":"2027-01-05","booked_minutes":240,"qualifying_minutes":240,"peak_minutes":0,`
     + `"tier":"Bronze","guarantee":300.00,`
   lines = [
@@ -497,8 +427,8 @@ test "--json has deliveries_waived just after top_up, and only if any were" with
 }
 
 test "a negative or fractional min_deliveries is invalid input" with scenarios {
-  source = asking_for_deliveries([rider_with("asha", 4, both_meals())])
-    .replace(`"min_deliveries": 0`, `"min_deliveries": ` + each("-1", "2.5"))
+  source = file_json([rider_json("asha", both_meals())], busy_tiers())
+    .replace(`"min_deliveries": 2`, `"min_deliveries": ` + each("-1", "2.5"))
   with_tool(() => {
     refused = run_command("", input: source)
     expect (refused.exit_code, refused.stdout) == (1, "")
@@ -508,8 +438,10 @@ test "a negative or fractional min_deliveries is invalid input" with scenarios {
 
 test "a delivery that's entered late lifts a paid day to a higher tier" with scenarios {
   pay = "--ledger paid.ledger --pay --from 2027-01-05 --to 2027-01-05"
-  early = asking_for_deliveries([rider_with("meena", 1, both_meals())])
-  late = asking_for_deliveries([rider_with("meena", 2, both_meals())])
+  meena =
+    [1, 2].map(count => rider_json("meena", both_meals(), deliveries: first_deliveries(count)))
+  early = file_json([meena[0]], busy_tiers(), meal_peaks())
+  late = file_json([meena[1]], busy_tiers(), meal_peaks())
   first = """
     Batch 1, 2027-01-05 to 2027-01-05: ₹250.00 to pay
     meena: pay ₹250.00

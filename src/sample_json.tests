@@ -1,7 +1,7 @@
 // Writes input files for the tests, so that a test names only what's special about its own. An
 // optional field that a test doesn't ask for is left out of the file.
 import json
-import ./samples { bronze }
+import ./samples { bronze, silver }
 import ./tiers { Amount, Tier }
 
 // `settings` is any other fields, as they're written in JSON.
@@ -57,6 +57,36 @@ pub fn on_tuesday(start: Str, end: Str) -> Text { span_json("05T{start}:00", "05
 
 // These four hours are just enough for Bronze.
 pub fn lunch(day: Str = "05") -> Text { span_json("{day}T11:00:00", "{day}T15:00:00") }
+
+pub fn both_meals() -> List<Text> { [lunch(), on_tuesday("18:00", "22:00")] }
+
+pub fn meal_peaks() -> List<Text> { [on_tuesday("12:00", "14:00"), on_tuesday("19:00", "22:00")] }
+
+// The first `count` of four deliveries, which are all within `both_meals`.
+pub fn first_deliveries(count: Size) -> List<Text> {
+  deliveries = [
+    delivery_json("05T11:10:00", "05T11:30:00", 50),
+    delivery_json("05T13:00:00", "05T13:30:00", 60),
+    delivery_json("05T18:10:00", "05T18:40:00", 45.5),
+    delivery_json("05T21:00:00", "05T21:20:00", 70),
+  ]
+  copy deliveries[..count]
+}
+
+// `both_meals` has the minutes for all of these, so the deliveries decide.
+pub fn busy_tiers() -> List<Tier> {
+  [
+    bronze(),
+    Tier { ..silver(), min_deliveries: 2 },
+    Tier {
+      name: "Gold",
+      guarantee: 800,
+      min_minutes: 450,
+      min_peak_minutes: 280,
+      min_deliveries: 4,
+    },
+  ]
+}
 
 fn tier_json(tier: Tier) -> Text {
   object([
