@@ -5,10 +5,12 @@ import server/scenarios {
   start_command, write_file,
 }
 import ./ledger_model { Book, date_of, draw_history, draw_riders }
+import ./machine { with_machine }
 import ./payroll { input_for }
-import ./sample_json { delivery_json, file_json, lunch, on_tuesday, rider_json, span_json }
-
-fn with_machine(scene: fn()) { scenarios.run(main, autostart: false, scene) }
+import ./sample_json {
+  both_meals, busy_tiers, delivery_json, file_json, first_deliveries, lunch, meal_peaks, on_tuesday,
+  rider_json, span_json,
+}
 
 fn rain() -> Text { on_tuesday("13:00", "14:00") }
 
@@ -112,6 +114,23 @@ test "a payment, a repeat, corrections, a refusal, a preview, a reprint and tota
       "imran: top-ups ₹455.00, paid ₹455.00, overpaid ₹0.00",
       "asha: top-ups ₹300.00, paid ₹300.00, overpaid ₹0.00",
       "meena: top-ups ₹0.00, paid ₹180.00, overpaid ₹180.00",
+    ])
+  })
+}
+
+test "a delivery that's entered late lifts a paid day to a higher tier" with scenarios {
+  early = rider_json("meena", both_meals(), deliveries: first_deliveries(1))
+  late = rider_json("meena", both_meals(), deliveries: first_deliveries(2))
+  with_machine(() => {
+    expect_output("--new --pay {on_the_5th}", file_json([early], busy_tiers(), meal_peaks()), [
+      "Batch 1, 2027-01-05 to 2027-01-05: ₹250.00 to pay",
+      "meena: pay ₹250.00",
+      "  2027-01-05: top-up ₹250.00, was ₹0.00",
+    ])
+    expect_output("--pay {on_the_5th}", file_json([late], busy_tiers(), meal_peaks()), [
+      "Batch 2, 2027-01-05 to 2027-01-05: ₹190.00 to pay",
+      "meena: pay ₹190.00",
+      "  2027-01-05: top-up ₹440.00, was ₹250.00",
     ])
   })
 }

@@ -4,6 +4,8 @@ import json
 import ./samples { bronze, silver }
 import ./tiers { Amount, Tier }
 
+pub const tuesday: Str = embed "../examples/tuesday.json"
+
 // `settings` is any other fields, as they're written in JSON.
 pub fn file_json(
   riders: [Text],
@@ -86,6 +88,17 @@ pub fn busy_tiers() -> List<Tier> {
       min_deliveries: 4,
     },
   ]
+}
+
+// A whole file, whose delivery runs from Tuesday's slot into Wednesday's.
+pub fn night_shift() -> Text {
+  farah = rider_json(
+    "farah",
+    [span_json("05T20:30:00", "06T00:00:00"), span_json("06T00:00:00", "06T04:00:00"), lunch("04")],
+    connections: [span_json("05T20:30:00", "06T04:00:00"), lunch("04")],
+    deliveries: [delivery_json("05T23:50:00", "06T00:30:00", 60)],
+  )
+  file_json([farah])
 }
 
 fn tier_json(tier: Tier) -> Text {
