@@ -11,6 +11,8 @@ import ./sample_json {
   both_meals, busy_tiers, delivery_json, file_json, first_deliveries, lunch, meal_peaks, on_tuesday,
   rider_json, span_json,
 }
+import ./samples { bronze, silver }
+import ./tiers { Amount, Tier }
 
 fn rain() -> Text { on_tuesday("13:00", "14:00") }
 
@@ -338,6 +340,47 @@ test "a mistyped year in --from, or a tightened tier, takes back no guarantee" w
   with_first_batch(() => {
     expect with_ledger("--pay --from {from} --to 2027-01-06", source)
       == CommandResult { exit_code: 1, stderr }
+  })
+}
+
+// Asha earns Silver only if she stays until 17:00. Imran earns Bronze.
+fn long_lunch(asha_leaves: Str, imran_earns: Amount) -> Text {
+  riders = [
+    rider_json(
+      "asha",
+      [on_tuesday("11:00", "17:00")],
+      connections: [on_tuesday("11:00", asha_leaves)],
+      deliveries: [delivery_json("05T12:00:00", "05T12:20:00", 100)],
+    ),
+    rider_json("imran", [lunch()], deliveries: [
+      delivery_json("05T12:00:00", "05T12:20:00", imran_earns),
+    ]),
+  ]
+  file_json(riders, [bronze(), Tier { ..silver(), min_peak_minutes: 0 }])
+}
+
+test "a lower tier, or earnings that now reach the guarantee, need no --withdraw" with scenarios {
+  first = long_lunch(asha_leaves: "17:00", imran_earns: 120.5)
+  corrected = long_lunch(asha_leaves: "16:00", imran_earns: 300)
+  with_machine(() => {
+    expect_output("--new --pay --json {on_the_5th}", first, [
+      `{"batch":1,"rider":"asha","pay":450.00,"overpaid_before":0.00,"overpaid":0.00,"days":[`
+        + `{"date":"2027-01-05","top_up":450.00,"was":0.00}]}`,
+      `{"batch":1,"rider":"imran","pay":179.50,"overpaid_before":0.00,"overpaid":0.00,"days":[`
+        + `{"date":"2027-01-05","top_up":179.50,"was":0.00}]}`,
+    ])
+    expect_output("--pay {on_the_5th}", corrected, [
+      "Batch 2, 2027-01-05 to 2027-01-05: ₹0.00 to pay",
+      "asha: pay ₹0.00, overpaid ₹250.00",
+      "  2027-01-05: top-up ₹200.00, was ₹450.00",
+      "imran: pay ₹0.00, overpaid ₹179.50",
+      "  2027-01-05: top-up ₹0.00, was ₹179.50",
+    ])
+    expect_refusal("--new --pay {on_the_5th}", corrected, 2, "already exists")
+    expect_output("--totals --json", "", [
+      `{"rider":"asha","top_ups":200.00,"paid":450.00,"overpaid":250.00}`,
+      `{"rider":"imran","top_ups":0.00,"paid":179.50,"overpaid":179.50}`,
+    ])
   })
 }
 

@@ -79,6 +79,19 @@ test "a delivery that's sent twice is refused, and doesn't cut the top-up" with 
   })
 }
 
+test "a long record is reported ahead of a repeated rider who's listed before it" with scenarios {
+  riders = [
+    rider_json("asha", [lunch()]),
+    rider_json("asha", [lunch("06")]),
+    rider_json("meena", [lunch()], breaks: [span_json("05T12:00:00", "05T12:30:01")]),
+  ]
+  source = file_json(riders, settings: `"longest_break_minutes": 30`)
+  stderr = "guarantees: \"meena\" has a break from 2027-01-05T12:00:00+05:30 that's over 30 min\n"
+  with_machine(() => {
+    expect run_command("", input: source) == CommandResult { exit_code: 1, stderr }
+  })
+}
+
 test "a negative or fractional min_deliveries is invalid input" with scenarios {
   source = file_json([rider_json("asha", both_meals())], busy_tiers())
     .replace(`"min_deliveries": 2`, `"min_deliveries": ` + each("-1", "2.5"))

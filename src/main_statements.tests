@@ -5,6 +5,8 @@ import ./machine { with_machine }
 import ./sample_json {
   delivery_json, file_json, lunch, night_shift, on_tuesday, rider_json, span_json, tuesday,
 }
+import ./samples { bronze }
+import ./tiers { Tier }
 
 test "a day that earned nothing says so" with scenarios {
   harder = tuesday.replace(`"min_minutes": 240`, `"min_minutes": 251`)
@@ -80,5 +82,89 @@ test "daily runs pay for a delivery that crosses midnight only once" with scenar
       == CommandResult { stdout: first }
     expect run_command("--from 2027-01-06 --to 2027-01-06", input: night_shift())
       == CommandResult { stdout: second }
+  })
+}
+
+test "a later start of day keeps a night's two slots together" with scenarios {
+  night = [span_json("05T22:00:00", "06T00:00:00"), span_json("06T00:00:00", "06T02:00:00")]
+  asha = rider_json(
+    "asha",
+    night,
+    connections: [`{"start": "2027-01-05T16:30:00Z", "end": "2027-01-05T20:30:00Z"}`],
+    deliveries: [delivery_json("06T01:00:00", "06T01:20:00", 70)],
+  )
+  imran = rider_json("imran", night, connections: [
+    span_json("05T22:00:00", "05T23:50:00"),
+    span_json("06T00:10:00", "06T02:00:00"),
+  ])
+  source = file_json([asha, imran], settings: `"day_starts_at": "04:00"`)
+  stdout = """
+    asha, 2027-01-05: Bronze (₹300.00), earned ₹70.00, top-up ₹230.00
+      240 min booked, 240 min qualified, 0 of them at peak
+    imran, 2027-01-05: no guarantee, earned ₹0.00, top-up ₹0.00
+      240 min booked, 220 min qualified, 0 of them at peak
+      Bronze (₹300.00) needed 20 min more. It was lost in:
+        23:50 to 2027-01-06 00:10, 20 min offline
+
+    """
+  with_machine(() => {
+    expect run_command("", input: source) == CommandResult { stdout }
+  })
+}
+
+// 90% of the booking is 216.9 minutes. Asha's loss is exactly the longest that's forgiven.
+test "a share of the booking is rounded up, and a tie names the first tier" with scenarios {
+  tiers = [
+    Tier { name: "Steady", guarantee: 400, min_minutes: 200, min_booked_percent: 90 },
+    Tier { name: "Lunch", guarantee: 300, min_minutes: 180 },
+    Tier { ..bronze(), min_minutes: 200 },
+  ]
+  slot = on_tuesday("11:00", "15:01")
+  asha = rider_json("asha", [slot], [on_tuesday("11:00", "12:00"), on_tuesday("12:10", "14:37")])
+  imran = rider_json("imran", [slot], [on_tuesday("11:00", "12:00"), on_tuesday("12:11", "14:47")])
+  source = file_json([asha, imran], tiers, settings: `"forgiven_gap_minutes": 10`)
+  stdout = """
+    asha, 2027-01-05: Steady (₹400.00), earned ₹0.00, top-up ₹400.00
+      241 min booked, 217 min qualified, 0 of them at peak
+    imran, 2027-01-05: Lunch (₹300.00), earned ₹0.00, top-up ₹300.00
+      241 min booked, 216 min qualified, 0 of them at peak
+      Steady (₹400.00) needed 1 min more. It was lost in:
+        12:00 to 12:11, 11 min offline
+        14:47 to 15:01, 14 min offline
+
+    """
+  with_machine(() => {
+    expect run_command("", input: source) == CommandResult { stdout }
+  })
+}
+
+test "coming late is forgiven only after a signal, and never coming only under suspension"
+    with scenarios {
+  late = on_tuesday("11:05", "15:00")
+  riders = [
+    rider_json("asha", [lunch()], connections: [late]),
+    rider_json("imran", [lunch()], connections: [span_json("05T10:59:00", "05T10:59:01"), late]),
+    rider_json("meena", [lunch("06"), lunch("07")], connections: []),
+  ]
+  source = file_json(
+    riders,
+    suspensions: [span_json("06T00:00:00", "08T00:00:00")],
+    settings: `"longest_suspension_minutes": 2880`,
+  )
+  stdout = """
+    asha, 2027-01-05: no guarantee, earned ₹0.00, top-up ₹0.00
+      240 min booked, 235 min qualified, 0 of them at peak
+      Bronze (₹300.00) needed 5 min more. It was lost in:
+        11:00 to 11:05, 5 min offline
+    imran, 2027-01-05: Bronze (₹300.00), earned ₹0.00, top-up ₹300.00
+      240 min booked, 240 min qualified, 0 of them at peak
+    meena, 2027-01-06: Bronze (₹300.00), earned ₹0.00, top-up ₹300.00
+      240 min booked, 240 min qualified, 0 of them at peak
+    meena, 2027-01-07: Bronze (₹300.00), earned ₹0.00, top-up ₹300.00
+      240 min booked, 240 min qualified, 0 of them at peak
+
+    """
+  with_machine(() => {
+    expect run_command("", input: source) == CommandResult { stdout }
   })
 }
