@@ -122,6 +122,25 @@ test "minutes that move to another day are refused, until the dates cover both" 
   expect widened.total == 0 and widened.payments.map(it => it.days.size) == [2, 2]
 }
 
+test "the first rider with too large an amount is named, ahead of any other refusal" {
+  most: Amount = 90_000_000_000_000_000
+  trip = Delivery { span: span(at(4, 12), at(4, 13)), pay: most }
+  earns_too_much: (Text, Rider) = ("a", Rider { slots: [], deliveries: [trip, trip] })
+  is_owed_too_much: (Text, Rider) = ("b", rider([4, 5]))
+  var ledger = Ledger()
+  _ = ledger.run(given([("asha", rider([6], 1)), ("imran", rider([5]))]), 5, 6)
+
+  // Asha's minutes would be shared, and Imran would lose his guarantee.
+  others: List<(Text, Rider)> = [("asha", rider([6], 1)), ("imran", rider([]))]
+  a_first = starting_at(5, given(others + [earns_too_much, is_owed_too_much], most))
+  b_first = starting_at(5, given(others + [is_owed_too_much, earns_too_much], most))
+  expect ledger.pay(a_first, dates(4, 5)) fails TooLarge.earnings("a", EarningsOverflow {
+    date: january(4),
+  })
+
+  expect ledger.pay(b_first, dates(4, 5)) fails TooLarge.top_ups("b")
+}
+
 test "one minute is enough, whichever days it's on" {
   long = Rider { slots: [span(at(5, 11), at(8, 11, 1))], connections: [span(at(5, 11), at(9, 0))] }
   var ledger = Ledger()
