@@ -1,5 +1,5 @@
 // Reads a scheme and its riders' records from JSON.
-part long_records, real_time
+part long_records, real_time, repeated_ids
 
 import json { Json }
 import time
@@ -14,29 +14,6 @@ import ./tiers { Amount, Tier }
 
 // The riders are by id, in the order that they were listed.
 pub data Input { scheme: Scheme, riders: Map<Text, Rider> }
-
-// Settling a rider twice would let the same minutes support two top-ups.
-pub data RepeatedRider { id: Text }
-
-RepeatedRider is Shown {
-  fn text(self) -> Text { "the rider {json.quote(@id)} is listed twice" }
-}
-
-// An id that's on more than one of a rider's deliveries.
-pub data RepeatedDelivery { rider: Text, id: Text }
-
-RepeatedDelivery is Shown {
-  fn text(self) -> Text {
-    "{json.quote(@rider)} has more than one delivery with the id {json.quote(@id)}"
-  }
-}
-
-// Counting a delivery twice would cut a top-up. This has each of a file's repeated ids once.
-pub data DeliveriesRepeated { deliveries: List<RepeatedDelivery> }
-
-DeliveriesRepeated is Shown {
-  fn text(self) -> Text { @deliveries.map(delivery => "{delivery}").join("; ") }
-}
 
 // A list that decides most of the pay has no default, so that it can't be left out by mistake.
 data File is Json {
@@ -89,7 +66,7 @@ pub fn parse(source: [u8]) -> Input
   claim if json.decode_strict<File>(source) returns file {
     if not has_possible_lengths(file) {
       fails RecordsTooLong(refusal) and are_all_long_records(refusal.records, file)
-    } else if not has_distinct_ids(file.riders) {
+    } else if not has_distinct_riders(file.riders) {
       fails RepeatedRider
     } else if has_distinct_deliveries(file) {
       succeeds and is_input_for(result, file)
@@ -104,45 +81,11 @@ pub fn parse(source: [u8]) -> Input
   records = file.long_records()
   if not records.is_empty() { fail RecordsTooLong { records } }
 
-  var riders = Map<Text, Rider>()
-  for at, record in file.riders {
-    invariant has_distinct_ids(file.riders[..at]), are_riders_for(riders, file.riders[..at])
-
-    if riders.has(record.id) { fail RepeatedRider { id: record.id } }
-    riders[record.id] = record.rider()
-  }
-
+  riders = file.riders_by_id()
   deliveries = file.repeated_deliveries()
   if not deliveries.is_empty() { fail DeliveriesRepeated { deliveries } }
 
   Input { scheme: file.scheme(), riders }
-}
-
-spec fn has_distinct_ids(records: [RiderRecord]) -> Bool {
-  every j in 0..records.size {
-    every i in 0..j { records[i].id != records[j].id }
-  }
-}
-
-// No delivery that has an id is counted twice for its rider.
-spec fn has_distinct_deliveries(file: File) -> Bool {
-  every rider in file.riders {
-    every id: Text { not is_sent_twice(id, rider.deliveries) }
-  }
-}
-
-spec fn are_all_repeats(repeats: [RepeatedDelivery], file: File) -> Bool {
-  every it: RepeatedDelivery {
-    repeats.has(it) == any rider in file.riders {
-      rider.id == it.rider and is_sent_twice(it.id, rider.deliveries)
-    }
-  }
-}
-
-spec fn is_sent_twice(id: Str, deliveries: [DeliveryRecord]) -> Bool {
-  any j in 0..deliveries.size {
-    any i in 0..j { deliveries[i].id == id and deliveries[j].id == id }
-  }
 }
 
 spec fn is_input_for(input: Input, file: File) -> Bool {
@@ -200,33 +143,6 @@ spec fn is_all_logged(records: [Logged], minute: Int) -> Bool {
   every micro in minute * micros_per_minute..(minute + 1) * micros_per_minute {
     is_logged(records, micro)
   }
-}
-
-fn File.repeated_deliveries(self) -> List<RepeatedDelivery> {
-  claim result.is_empty() == has_distinct_deliveries(self)
-  claim are_all_repeats(result, self)
-
-  @riders.flat_map(rider => rider.repeated_deliveries())
-}
-
-fn RiderRecord.repeated_deliveries(self) -> List<RepeatedDelivery> {
-  claim result.is_empty() == every id: Text { not is_sent_twice(id, @deliveries) }
-  claim every it: RepeatedDelivery {
-    result.has(it) == (it.rider == @id and is_sent_twice(it.id, @deliveries))
-  }
-
-  var seen = Set<Text>(), repeated = Set<Text>()
-  for at, delivery in @deliveries {
-    invariant every id: Text {
-      seen.has(id) == any it in @deliveries[..at] { it.id == id }
-        and repeated.has(id) == is_sent_twice(id, @deliveries[..at])
-    }
-
-    id = delivery.id else continue
-    if seen.has(id) { repeated.add(id) } else { seen.add(id) }
-  }
-
-  repeated.map(id => RepeatedDelivery { rider: @id, id })
 }
 
 fn File.scheme(self) -> Scheme {
