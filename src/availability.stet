@@ -23,15 +23,15 @@ pub spec fn Activity.is_present(self, minute: Int) -> Bool {
 }
 
 // Whether this minute adds to a signal loss. A break doesn't, though it's no signal either.
-pub spec fn Activity.is_lost(self, minute: Int) -> Bool {
+pub spec fn Activity.is_offline(self, minute: Int) -> Bool {
   not @is_present(minute) and not @on_break.has(minute)
 }
 
-pub spec fn Activity.lost_between(self, before: Int, after: Int) -> Int {
-  range_list(before + 1, after).count(minute => @is_lost(minute))
+pub spec fn Activity.offline_between(self, before: Int, after: Int) -> Int {
+  range_list(before + 1, after).count(minute => @is_offline(minute))
 }
 
-// Whether the rider is present on both sides of this minute, with at most `limit` minutes lost
+// Whether the rider is present on both sides of this minute, with at most `limit` minutes offline
 // between.
 pub spec fn Activity.is_in_brief_loss(self, minute: Int, limit: Int) -> Bool {
   any before: Int {
@@ -39,7 +39,7 @@ pub spec fn Activity.is_in_brief_loss(self, minute: Int, limit: Int) -> Bool {
       @is_present(before)
         and @is_present(after)
         and before < minute < after
-        and @lost_between(before, after) <= limit
+        and @offline_between(before, after) <= limit
     }
   }
 }
@@ -53,7 +53,7 @@ pub spec fn Activity.qualifies_outright(self, minute: Int) -> Bool {
 
 // The rule for a minute that qualifies only if the day's allowance goes to it.
 pub spec fn Activity.is_forgivable(self, minute: Int, limit: Int) -> Bool {
-  @booked.has(minute) and @is_lost(minute) and @is_in_brief_loss(minute, limit)
+  @booked.has(minute) and @is_offline(minute) and @is_in_brief_loss(minute, limit)
 }
 
 // Whether the allowance goes to one minute before another. Peak minutes come first, and then the
@@ -109,11 +109,11 @@ fn Activity.is_brief(self, gap: Span, limit: GapLimit) -> Bool {
 
   on_break = @on_break.inside(gap)
   proof minutes.count_is_within(on_break, gap)
-  prove @lost_between(gap.start - 1, gap.end) == gap.size() - on_break.count()
+  prove @offline_between(gap.start - 1, gap.end) == gap.size() - on_break.count()
   prove every before: Int {
     every after: Int {
       if before < gap.start and gap.end <= after {
-        @lost_between(before, after) >= @lost_between(gap.start - 1, gap.end)
+        @offline_between(before, after) >= @offline_between(gap.start - 1, gap.end)
       }
     }
   }
@@ -160,7 +160,7 @@ pub spec fn Activity.is_no_worse_than(self, other: Activity) -> Bool {
     @booked.has(minute) == other.booked.has(minute)
       and (@qualifies_outright(minute) or not other.qualifies_outright(minute))
       and (@is_present(minute) or not other.is_present(minute))
-      and (other.is_lost(minute) or not @is_lost(minute))
+      and (other.is_offline(minute) or not @is_offline(minute))
       and (@suspended.has(minute) or other.on_break.has(minute) or not @on_break.has(minute))
   }
 }

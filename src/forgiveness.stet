@@ -43,7 +43,7 @@ pub proof fn brief_loss_is_forgiven(
 
   statements_are_for_work(scheme, rider)
   spec activity = activity_of(scheme, rider)
-  prove activity.lost_between(last_seen, back) <= scheme.forgiven_gap
+  prove activity.offline_between(last_seen, back) <= scheme.forgiven_gap
   prove activity.qualifies_outright(minute) or activity.is_forgivable(minute, scheme.forgiven_gap)
 }
 

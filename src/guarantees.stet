@@ -316,8 +316,8 @@ fn statement_for(
   tier = best_earned(scheme.tiers, tally)
   guarantee = tier?.guarantee else 0
 
-  lost = booked.without(qualifying)
-  missed = Missed { peak: lost.intersection(peaks), off_peak: lost.without(peaks) }
+  unqualified = booked.without(qualifying)
+  missed = Missed { peak: unqualified.intersection(peaks), off_peak: unqualified.without(peaks) }
   on_break = activity.on_break.inside(day.span)
   higher_tiers =
     tiers_above(guarantee, scheme.tiers).map(higher => explain(higher, tally, missed, on_break))

@@ -129,12 +129,12 @@ pub fn Ledger.pay(take self, given: Input, dates: Dates, withdraw: Bool = false)
   // Or it names every day that would lose its guarantee, and no other.
   claim if fails GuaranteesLost(refusal) {
     not withdraw and refusal.days.size > 0 and every it: LostDay {
-      refusal.days.has(it) == is_lost_in(it, given, before.accounts, dates)
+      refusal.days.has(it) == loses_guarantee(it, given, before.accounts, dates)
     }
   }
 
   claim if succeeds and not withdraw {
-    every it: LostDay { not is_lost_in(it, given, before.accounts, dates) }
+    every it: LostDay { not loses_guarantee(it, given, before.accounts, dates) }
   }
 
   var accounts = take @accounts, batches = take @batches
@@ -160,7 +160,8 @@ pub fn Ledger.pay(take self, given: Input, dates: Dates, withdraw: Bool = false)
     }
 
     invariant every it: LostDay {
-      lost.has(it) == (not _rest.has(it.rider) and is_lost_in(it, given, before.accounts, dates))
+      lost.has(it)
+        == (not _rest.has(it.rider) and loses_guarantee(it, given, before.accounts, dates))
     }
 
     invariant if is_sound(before) {

@@ -103,7 +103,12 @@ spec fn is_overlap_in(
 
 // Whether it's a chosen day with a recorded top-up, which now has no statement or a guarantee of
 // ₹0.
-spec fn is_lost_in(it: LostDay, given: Input, accounts: Map<Text, Account>, dates: Dates) -> Bool {
+spec fn loses_guarantee(
+  it: LostDay,
+  given: Input,
+  accounts: Map<Text, Account>,
+  dates: Dates,
+) -> Bool {
   given.riders.get(it.rider) is some(rider)
     and is_chosen(it.date, dates)
     and account_in(accounts, it.rider).days.has(it.date)
@@ -185,6 +190,6 @@ pub proof fn guarantees_are_kept(
 
   if ledger.pay(given, dates, withdraw: false) returns (after, batch) {
     prove is_run_for(id, after.accounts, ledger.accounts, batch.payments, given, dates)
-    prove not is_lost_in(LostDay { rider: id, date }, given, ledger.accounts, dates)
+    prove not loses_guarantee(LostDay { rider: id, date }, given, ledger.accounts, dates)
   }
 }

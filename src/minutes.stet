@@ -308,13 +308,13 @@ pub proof fn traded_parts_are_no_larger(
   b: Minutes,
   c: Minutes,
   gained: Minutes,
-  lost: Minutes,
+  given_up: Minutes,
   whole: Minutes,
 ) {
   require every minute: Int {
     Int(a.has(minute)) + Int(b.has(minute)) + Int(c.has(minute)) + Int(gained.has(minute))
-      <= Int(whole.has(minute)) + Int(lost.has(minute))
+      <= Int(whole.has(minute)) + Int(given_up.has(minute))
   }
 
-  claim a.count() + b.count() + c.count() + gained.count() <= whole.count() + lost.count()
+  claim a.count() + b.count() + c.count() + gained.count() <= whole.count() + given_up.count()
 }

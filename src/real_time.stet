@@ -34,14 +34,14 @@ pub proof fn suspended_time_counts(file: File, record: RiderRecord, now: Instant
 pub proof fn brief_loss_counts(
   file: File,
   record: RiderRecord,
-  lost: Logged,
-  found: Logged,
+  earlier: Logged,
+  later: Logged,
   now: Instant,
 ) {
-  require record.connections.has(lost), lost.start < lost.end
-  require record.connections.has(found), found.start < found.end
-  require found.start.micros() - lost.end.micros() <= file.forgiven_gap_minutes * 60_000_000
-  require lost.start <= now < found.end
+  require record.connections.has(earlier), earlier.start < earlier.end
+  require record.connections.has(later), later.start < later.end
+  require later.start.micros() - earlier.end.micros() <= file.forgiven_gap_minutes * 60_000_000
+  require earlier.start <= now < later.end
   require any it in record.slots { it.start <= now < it.end }
   require not any it in record.breaks { it.start <= now < it.end }
 
@@ -55,8 +55,8 @@ pub proof fn brief_loss_counts(
   spec minute = minute_of(now)
 
   // Rounding leaves no more whole minutes between these two than the loss really lasted.
-  spec last_seen = (clock.local_micros(lost.end) - 1).floor_div(clock.micros_per_minute)
-  spec back = minute_of(found.start)
+  spec last_seen = (clock.local_micros(earlier.end) - 1).floor_div(clock.micros_per_minute)
+  spec back = minute_of(later.start)
   prove not is_logged(record.breaks, local_micros(now))
   guarantees.brief_loss_is_forgiven(file.scheme(), rider, last_seen, back, minute)
 }
