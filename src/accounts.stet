@@ -71,11 +71,15 @@ pub spec fn is_chosen(date: time.Date, dates: Dates) -> Bool {
   dates.from.day_number() <= date.day_number() <= dates.to.day_number()
 }
 
-// Returns the dates that have a guarantee, even if the earnings leave nothing to top up.
-pub fn guaranteed_dates(statements: [Statement]) -> Set<time.Date> {
-  claim every date: time.Date { result.has(date) == has_guarantee(statements, date) }
+// Returns the chosen dates that have a guarantee, even if the earnings leave nothing to top up.
+pub fn guaranteed_dates(statements: [Statement], dates: Dates) -> Set<time.Date> {
+  claim every date: time.Date {
+    result.has(date) == (is_chosen(date, dates) and has_guarantee(statements, date))
+  }
 
-  Set.of(statements.filter_map(it => if it.guarantee() > 0 { it.day.date } else { none }))
+  Set.of(statements.filter_map(it => {
+    if dates.has(it.day.date) and it.guarantee() > 0 { it.day.date } else { none }
+  }))
 }
 
 pub spec fn has_guarantee(statements: [Statement], date: time.Date) -> Bool {

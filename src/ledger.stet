@@ -148,9 +148,9 @@ pub fn Ledger.pay(take self, given: Input, dates: Dates, withdraw: Bool = false)
 
     invariant every other, done in given.riders {
       _rest.has(other)
-        or (settled_days(given.scheme, done, dates) returns (days, _)
+        or (settle_dates(given.scheme, done, dates) returns settlement
           and if is_sound(before) {
-            is_paid(other, accounts, before.accounts, payments, days, dates)
+            is_paid(other, accounts, before.accounts, payments, settlement.topped_up, dates)
           })
     }
 
@@ -177,16 +177,16 @@ pub fn Ledger.pay(take self, given: Input, dates: Dates, withdraw: Bool = false)
       every other: Text { uses_minutes_once(account_in(accounts, other).days) }
     }
 
-    (settled, guaranteed) = settled_days(given.scheme, rider, dates) catch e {
-      fail TooLarge.earnings(id, e)
-    }
+    settlement = settle_dates(given.scheme, rider, dates) catch e { fail TooLarge.earnings(id, e) }
 
     if accounts.get(id) is some(account) {
-      overlaps.append(account.overlaps(id, settled, dates))
-      lost.append(account.lost_days(id, guaranteed, dates))
+      overlaps.append(account.overlaps(id, settlement.topped_up, dates))
+      lost.append(account.lost_days(id, settlement.guaranteed, dates))
     }
 
-    if revise(edit accounts, id, settled, dates) is some(payment) { payments.push(payment) }
+    if revise(edit accounts, id, settlement.topped_up, dates) is some(payment) {
+      payments.push(payment)
+    }
   }
 
   if not overlaps.is_empty() { fail MinutesShared { overlaps } }
@@ -198,21 +198,24 @@ pub fn Ledger.pay(take self, given: Input, dates: Dates, withdraw: Bool = false)
   (Ledger { accounts, batches }, batch)
 }
 
-// Returns the rider's top-ups for these dates, as settled now, and all their dates with a
-// guarantee.
-fn settled_days(scheme: Scheme, rider: Rider, dates: Dates) -> (Days, Set<time.Date>)
-    fails EarningsOverflow {
+// What a rider's chosen dates come to now. A date may have a guarantee and no top-up.
+data Settlement { topped_up: Days, guaranteed: Set<time.Date> }
+
+fn settle_dates(scheme: Scheme, rider: Rider, dates: Dates) -> Settlement fails EarningsOverflow {
   claim if settle(scheme, rider) returns statements {
-    succeeds
-      and are_topped_up(result.0, statements, dates)
-      and every date: time.Date { result.1.has(date) == has_guarantee(statements, date) }
+    succeeds and are_topped_up(result.topped_up, statements, dates) and every date: time.Date {
+      result.guaranteed.has(date) == (is_chosen(date, dates) and has_guarantee(statements, date))
+    }
   }
 
   claim if settle(scheme, rider) fails { fails }
-  claim if succeeds { are_settled(result.0, dates) }
+  claim if succeeds { are_settled(result.topped_up, dates) }
 
   statements = settle(scheme, rider)
-  (topped_up(statements, dates), guaranteed_dates(statements))
+  Settlement {
+    topped_up: topped_up(statements, dates),
+    guaranteed: guaranteed_dates(statements, dates),
+  }
 }
 
 // Brings one rider's account up to date. Returns none if no top-up changed.

@@ -63,8 +63,8 @@ spec fn is_run_for(
   dates: Dates,
 ) -> Bool {
   rider = given.riders.get(id) else return is_left_alone(id, after, before, payments)
-  settled_days(given.scheme, rider, dates) returns (settled, _)
-    and is_paid(id, after, before, payments, settled, dates)
+  settle_dates(given.scheme, rider, dates) returns settlement
+    and is_paid(id, after, before, payments, settlement.topped_up, dates)
 }
 
 // The rider is listed once or not at all, and their account is revised to match.
@@ -97,8 +97,8 @@ spec fn is_overlap_in(
   dates: Dates,
 ) -> Bool {
   given.riders.get(it.rider) is some(rider)
-    and settled_days(given.scheme, rider, dates) returns (settled, _)
-    and is_overlap(it, settled, account_in(accounts, it.rider).days, dates)
+    and settle_dates(given.scheme, rider, dates) returns settlement
+    and is_overlap(it, settlement.topped_up, account_in(accounts, it.rider).days, dates)
 }
 
 // Whether it's a chosen day with a recorded top-up, which now has no statement or a guarantee of
@@ -183,7 +183,7 @@ pub proof fn guarantees_are_kept(
     paise_on(account_in(after.accounts, id).days, date) > 0
       or (given.riders.get(id) is some(rider)
         and if settle(given.scheme, rider) returns statements
-            and settled_days(given.scheme, rider, dates) returns _ {
+            and settle_dates(given.scheme, rider, dates) returns _ {
               any it in statements { it.day.date == date and 0 < it.guarantee() <= it.earnings }
             })
   }
