@@ -90,32 +90,6 @@ spec fn is_left_alone(
   identical(after.get(id), before.get(id)) and payments.filter(it => it.rider == id).size == 0
 }
 
-spec fn is_overlap_in(
-  it: Overlap,
-  given: Input,
-  accounts: Map<Text, Account>,
-  dates: Dates,
-) -> Bool {
-  given.riders.get(it.rider) is some(rider)
-    and settle_dates(given.scheme, rider, dates) returns settlement
-    and is_overlap(it, settlement.topped_up, account_in(accounts, it.rider).days, dates)
-}
-
-// Whether it's a chosen day with a recorded top-up, which now has no statement or a guarantee of
-// ₹0.
-spec fn loses_guarantee(
-  it: LostDay,
-  given: Input,
-  accounts: Map<Text, Account>,
-  dates: Dates,
-) -> Bool {
-  given.riders.get(it.rider) is some(rider)
-    and is_chosen(it.date, dates)
-    and account_in(accounts, it.rider).days.has(it.date)
-    and settle(given.scheme, rider) returns statements
-    and not has_guarantee(statements, it.date)
-}
-
 proof fn minutes_stay_apart(after: Days, before: Days, settled: Days, dates: Dates) {
   require uses_minutes_once(settled), is_replaced(after, before, settled, dates)
   claim if uses_minutes_once(before) and is_clear(settled, before, dates) {
