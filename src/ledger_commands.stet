@@ -37,8 +37,9 @@ fn Options.command(self) -> Command? fails cli.Error {
 
 fn wrong_mix(message: LogLine) -> cli.Error { cli.invalid("guarantees", message) }
 
-fn run_with_ledger(path: Path, command: Command, options: Options) fails Failure {
-  carry_out(path, command, options) catch e {
+fn run_with_ledger(path: Path, command: Command, options: Options, format: any Format)
+    fails Failure {
+  carry_out(path, command, options, format) catch e {
     fail match e {
       Failure(failure) => failure
       MinutesShared(shared) => Failure.invalid_input("{shared}")
@@ -49,7 +50,7 @@ fn run_with_ledger(path: Path, command: Command, options: Options) fails Failure
   }
 }
 
-fn carry_out(path: Path, command: Command, options: Options) {
+fn carry_out(path: Path, command: Command, options: Options, format: any Format) {
   // Only --pay writes, and it prints no batch but the one that it has recorded.
   claim never uses files except [files.read, ledger_file.record]
   claim if command is not :pay(_) { ledger_file.record never called }
@@ -64,7 +65,7 @@ fn carry_out(path: Path, command: Command, options: Options) {
   match command {
     :pay(dates) => {
       batch = ledger_file.record(path, options.is_new, read_input(options), dates, options.withdraw)
-      print_batch(batch, options) catch Failure.write_failed(message) {
+      print_batch(batch, format) catch Failure.write_failed(message) {
         // Running it again would pay nothing, so this is the only way to get the batch.
         fail Failure.write_failed(
           "{message}. It's recorded, so print it with --batch {batch.number}"
@@ -74,24 +75,17 @@ fn carry_out(path: Path, command: Command, options: Options) {
     :preview(dates) => {
       given = read_input(options)
       (_, batch) = ledger_file.load(path, options.is_new).pay(given, dates, options.withdraw)
-      print_batch(batch, options)
+      print_batch(batch, format)
     }
     :reprint(number) => {
       recorded = ledger_file.load(path)
       batch = recorded.batch(number) else fail Failure.read_failed(
         "there's no batch {number}. The last is {recorded.batches.size}"
       )
-      print_batch(batch, options)
+      print_batch(batch, format)
     }
-    :batches => {
-      batches = ledger_file.load(path).batches
-      if options.as_json {
-        print_headings(batches, json_report.describe_heading)
-      } else {
-        print_headings(batches, text_report.describe_heading)
-      }
-    }
-    :totals => print_totals(ledger_file.load(path), options)
+    :batches => print_headings(ledger_file.load(path).batches, format)
+    :totals => print_totals(ledger_file.load(path), format)
   }
 }
 
@@ -100,35 +94,21 @@ fn read_input(options: Options) -> Input {
   input.parse(source) catch e { fail Failure.invalid_input("{e}") }
 }
 
-fn print_batch(batch: Batch, options: Options) {
-  print_all(
-    if options.as_json {
-      json_report.describe_batch(batch)
-    } else {
-      text_report.describe_batch(batch)
-    }
-  )
-}
+fn print_batch(batch: Batch, format: any Format) { print_all(format.batch(batch)) }
 
-fn print_headings(batches: [Batch], describe: fn(Batch) -> Text) {
+fn print_headings(batches: [Batch], format: any Format) {
   // Every batch is listed once and in order, even an empty one, and nothing else is printed.
   claim if succeeds {
-    io.printed() == batches.flat_map(batch => describe(batch).bytes)
+    io.printed() == batches.flat_map(batch => format.heading(batch).bytes)
   }
 
   var text = ""
-  for batch in batches { text.add(describe(batch)) }
+  for batch in batches { text.add(format.heading(batch)) }
   print_all(text)
 }
 
-fn print_totals(recorded: Ledger, options: Options) {
-  lines = if options.as_json {
-    recorded.accounts.map(json_report.describe_totals)
-  } else {
-    recorded.accounts.map(text_report.describe_totals)
-  }
-
-  print_all(lines.join(""))
+fn print_totals(recorded: Ledger, format: any Format) {
+  print_all(recorded.accounts.map((id, account) => format.totals(id, account)).join(""))
 }
 
 fn failure_for(problem: Problem, name: Str) -> Failure {

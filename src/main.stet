@@ -16,12 +16,11 @@ import json
 import system
 import time
 import ./accounts { Dates }
+import ./formats { Format, JsonLines, PlainText }
 import ./guarantees
 import ./input { Input }
-import ./json_report
 import ./ledger { Batch, GuaranteesLost, Ledger, MinutesShared, TooLarge }
 import ./ledger_file { Problem }
-import ./text_report
 
 // Works out riders' guarantees and top-ups from a JSON file, or from standard input.
 data Options {
@@ -63,12 +62,7 @@ type Failure = invalid_input(Text) | read_failed(Text) | write_failed(Text)
 
 // The whole report is made before any is printed, so bad input never leaves part of a payout.
 // Every day is settled, whatever the dates, since one day's work can decide where another begins.
-fn report(
-  source: [u8],
-  from: time.Date?,
-  to: time.Date?,
-  describe: fn(Str, guarantees.Statement) -> Text,
-) -> Text {
+fn report(source: [u8], from: time.Date?, to: time.Date?, format: any Format) -> Text {
   // It has each rider's statements for these dates once, in order, and nothing else. The dates have
   // no say in what a statement says, or in whether the input or a rider is refused.
   claim if input.parse(source) returns given {
@@ -79,7 +73,7 @@ fn report(
           statements = guarantees.settle(given.scheme, rider.value) catch _ { [] }
           statements.flat_map(statement => {
             if is_within(statement.day.date, from, to) {
-              describe(rider.key, statement).bytes
+              format.statement(rider.key, statement).bytes
             } else {
               []
             }
@@ -97,27 +91,40 @@ fn report(
       fail Failure.invalid_input("{id}: {e}")
     }
 
-    for statement in statements {
-      date = statement.day.date
-      if not is_later(from, date) and not is_later(date, to) { text.add(describe(id, statement)) }
+    text.add(describe_days(id, statements, from, to, format))
+  }
+
+  text
+}
+
+fn describe_days(
+  id: Str,
+  statements: [guarantees.Statement],
+  from: time.Date?,
+  to: time.Date?,
+  format: any Format,
+) -> Text {
+  claim result.bytes == statements.flat_map(statement => {
+    if is_within(statement.day.date, from, to) { format.statement(id, statement).bytes } else { [] }
+  })
+
+  var text = ""
+  for statement in statements {
+    date = statement.day.date
+    if not is_later(from, date) and not is_later(date, to) {
+      text.add(format.statement(id, statement))
     }
   }
 
   text
 }
 
-fn run(options: Options) {
+fn run(options: Options, format: any Format) {
   // What's printed is the whole report for the input that was read, once.
   claim if succeeds {
     any io.Reader.read_all(_, _) returned source {
-      if options.as_json {
-        if report(source, options.from, options.to, json_report.describe) returns lines {
-          io.printed() == lines.bytes
-        }
-      } else {
-        if report(source, options.from, options.to, text_report.describe) returns text {
-          io.printed() == text.bytes
-        }
+      if report(source, options.from, options.to, format) returns text {
+        io.printed() == text.bytes
       }
     }
   }
@@ -129,13 +136,7 @@ fn run(options: Options) {
   claim never uses Stdout except [io.with_stdout]
 
   source = read_source(options)
-  output = if options.as_json {
-    report(source, options.from, options.to, json_report.describe)
-  } else {
-    report(source, options.from, options.to, text_report.describe)
-  }
-
-  print_all(output)
+  print_all(report(source, options.from, options.to, format))
 }
 
 fn read_source(options: Options) -> List<u8> {
@@ -153,14 +154,22 @@ fn report_error(exit_code: u8, message: Str) -> u8 {
   io.report(exit_code, "guarantees: {system.unquoted_line(message)}")
 }
 
+fn run_as(format: any Format, command: Command?, options: Options) {
+  if options.ledger is some(file) and command is some(chosen) {
+    run_with_ledger(file.path(), chosen, options, format)
+  } else {
+    run(options, format)
+  }
+}
+
 fn main() -> u8 {
   options = cli.read<Options>("guarantees") catch e { return cli.report(e) }
   command = options.command() catch e { return cli.report(e) }
   {
-    if options.ledger is some(file) and command is some(chosen) {
-      run_with_ledger(file.path(), chosen, options)
+    if options.as_json {
+      run_as(JsonLines {}, command, options)
     } else {
-      run(options)
+      run_as(PlainText {}, command, options)
     }
   } catch failure {
     return match failure {

@@ -82,5 +82,5 @@ test "damaged input is settled or refused, and never panics" (position: u16, new
   var source = copy tuesday.bytes
   index = Int(position) % source.size
   if new_byte is some(byte) { source[index] = byte } else { source.truncate(index) }
-  _ = report(source, none, none, text_report.describe) catch e { expect e is :invalid_input(_) }
+  _ = report(source, none, none, PlainText {}) catch e { expect e is :invalid_input(_) }
 }
