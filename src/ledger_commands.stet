@@ -1,45 +1,8 @@
 // Carries out --pay, --preview, --batch, --batches and --totals.
 part of main
 
-// What to do with the ledger.
-type Command = pay(Dates) | preview(Dates) | reprint(Int) | batches | totals
-
-// Returns none if there's no ledger. Fails for a wrong mix of options.
-fn Options.command(self) -> Command? fails cli.Error {
-  chosen = [@pay, @preview, @batch is not none, @batches, @totals].count(is_given => is_given)
-  if @withdraw and not (@pay or @preview) {
-    fail wrong_mix("--withdraw goes only with --pay or --preview")
-  }
-
-  if @ledger is none {
-    if chosen == 0 and not @is_new { return none }
-    fail wrong_mix("--pay, --preview, --batch, --batches, --totals and --new need --ledger")
-  }
-
-  if chosen != 1 {
-    fail wrong_mix(
-      "--ledger needs exactly one of --pay, --preview, --batch, --batches and --totals"
-    )
-  }
-
-  if @pay or @preview {
-    (some(from), some(to)) =
-      (@from, @to) else fail wrong_mix("--pay and --preview need both --from and --to")
-    return if @pay { :pay(Dates { from, to }) } else { :preview(Dates { from, to }) }
-  }
-
-  if @file is not none or @from is not none or @to is not none or @is_new {
-    fail wrong_mix("--batch, --batches and --totals take no input, dates or --new")
-  }
-
-  if @batch is some(number) { :reprint(number) } else if @batches { :batches } else { :totals }
-}
-
-fn wrong_mix(message: LogLine) -> cli.Error { cli.invalid("guarantees", message) }
-
-fn run_with_ledger(path: Path, command: Command, options: Options, format: any Format)
-    fails Failure {
-  carry_out(path, command, options, format) catch e {
+fn run_with_ledger(path: Path, job: LedgerJob, format: any Format) fails Failure {
+  carry_out(path, job, format) catch e {
     fail match e {
       Failure(failure) => failure
       MinutesShared(shared) => Failure.invalid_input("{shared}")
@@ -50,21 +13,22 @@ fn run_with_ledger(path: Path, command: Command, options: Options, format: any F
   }
 }
 
-fn carry_out(path: Path, command: Command, options: Options, format: any Format) {
+fn carry_out(path: Path, job: LedgerJob, format: any Format) {
   // Only --pay writes, and it prints no batch but the one that it has recorded.
   claim never uses files except [files.read, ledger_file.record]
-  claim if command is not :pay(_) { ledger_file.record never called }
+  claim if job is not :pay(_) { ledger_file.record never called }
   claim before print_batch(printed, _) {
-    command is not :pay(_)
-      or any ledger_file.record(_, _, _, _, _) returned batch { batch == printed }
+    job is not :pay(_) or any ledger_file.record(_, _, _, _, _) returned batch { batch == printed }
   }
 
   // A guarantee may be withdrawn just when payroll asks.
-  claim before Ledger.pay(_, _, _, withdraw) { withdraw == options.withdraw }
+  claim before Ledger.pay(_, _, _, withdraw) {
+    job is :pay(run) | :preview(run) and withdraw == run.withdraw
+  }
 
-  match command {
-    :pay(dates) => {
-      batch = ledger_file.record(path, options.is_new, read_input(options), dates, options.withdraw)
+  match job {
+    :pay(run) => {
+      batch = ledger_file.record(path, run.is_new, read_input(run.file), run.dates, run.withdraw)
       print_batch(batch, format) catch Failure.write_failed(message) {
         // Running it again would pay nothing, so this is the only way to get the batch.
         fail Failure.write_failed(
@@ -72,9 +36,9 @@ fn carry_out(path: Path, command: Command, options: Options, format: any Format)
         )
       }
     }
-    :preview(dates) => {
-      given = read_input(options)
-      (_, batch) = ledger_file.load(path, options.is_new).pay(given, dates, options.withdraw)
+    :preview(run) => {
+      given = read_input(run.file)
+      (_, batch) = ledger_file.load(path, run.is_new).pay(given, run.dates, run.withdraw)
       print_batch(batch, format)
     }
     :reprint(number) => {
@@ -89,8 +53,8 @@ fn carry_out(path: Path, command: Command, options: Options, format: any Format)
   }
 }
 
-fn read_input(options: Options) -> Input {
-  source = read_source(options)
+fn read_input(file: Path?) -> Input {
+  source = read_source(file)
   input.parse(source) catch e { fail Failure.invalid_input("{e}") }
 }
 

@@ -8,7 +8,7 @@
 
 must only panic explicitly
 
-part ledger_commands
+part ledger_commands, options
 
 import cli
 import io
@@ -21,32 +21,6 @@ import ./guarantees
 import ./input { Input }
 import ./ledger { Batch, GuaranteesLost, Ledger, MinutesShared, TooLarge }
 import ./ledger_file { Problem }
-
-// Works out riders' guarantees and top-ups from a JSON file, or from standard input.
-data Options {
-  file: cli.File?,
-  as_json: Bool,      // print lines of JSON in place of text
-  from: time.Date?,   // print or pay no day before this, as in 2027-01-05
-  to: time.Date?,     // print or pay no day after this
-  ledger: cli.File?,  // the record of what's been paid, for one of the next five options
-  pay: Bool,          // record and print the next batch, for the dates --from and --to
-  preview: Bool,      // print what --pay would, and record nothing
-  batch: Int?,        // print this batch again
-  batches: Bool,      // print every batch's number, dates and total
-  totals: Bool,       // print each rider's top-ups, and what they've been paid
-  is_new: Bool,       // start the ledger, with --pay or --preview
-  withdraw: Bool,     // let --pay or --preview take a paid day's whole guarantee back
-} where not is_later(from, to), "--from is later than --to"
-
-Options is cli.Cli {
-  file as "FILE",
-  as_json as "--json",
-  from as "--from DATE",
-  to as "--to DATE",
-  ledger as "--ledger FILE",
-  batch as "--batch N",
-  is_new as "--new"
-}
 
 // This is false if either date is left out.
 fn is_later(date: time.Date?, other: time.Date?) -> Bool {
@@ -119,13 +93,11 @@ fn describe_days(
   text
 }
 
-fn run(options: Options, format: any Format) {
+fn print_statements(run: ReportRun, format: any Format) {
   // What's printed is the whole report for the input that was read, once.
   claim if succeeds {
     any io.Reader.read_all(_, _) returned source {
-      if report(source, options.from, options.to, format) returns text {
-        io.printed() == text.bytes
-      }
+      if report(source, run.from, run.to, format) returns text { io.printed() == text.bytes }
     }
   }
 
@@ -135,12 +107,13 @@ fn run(options: Options, format: any Format) {
   claim before io.with_stdout(_) { report returned _ }
   claim never uses Stdout except [io.with_stdout]
 
-  source = read_source(options)
-  print_all(report(source, options.from, options.to, format))
+  source = read_source(run.file)
+  print_all(report(source, run.from, run.to, format))
 }
 
-fn read_source(options: Options) -> List<u8> {
-  io.reader_or_stdin(options.file?.path()).read_all() catch e { fail Failure.read_failed("{e}") }
+// Reads standard input if there's no file.
+fn read_source(file: Path?) -> List<u8> {
+  io.reader_or_stdin(file).read_all() catch e { fail Failure.read_failed("{e}") }
 }
 
 fn print_all(output: Str) {
@@ -154,22 +127,20 @@ fn report_error(exit_code: u8, message: Str) -> u8 {
   io.report(exit_code, "guarantees: {system.unquoted_line(message)}")
 }
 
-fn run_as(format: any Format, command: Command?, options: Options) {
-  if options.ledger is some(file) and command is some(chosen) {
-    run_with_ledger(file.path(), chosen, options, format)
-  } else {
-    run(options, format)
+fn run_job(job: Job, format: any Format) fails Failure {
+  match job {
+    :report(run) => print_statements(run, format)
+    :with_ledger(path, ledger_job) => run_with_ledger(path, ledger_job, format)
   }
 }
 
 fn main() -> u8 {
-  options = cli.read<Options>("guarantees") catch e { return cli.report(e) }
-  command = options.command() catch e { return cli.report(e) }
+  command = cli.read<Options>("guarantees").command() catch e { return cli.report(e) }
   {
-    if options.as_json {
-      run_as(JsonLines {}, command, options)
+    if command.as_json {
+      run_job(command.job, JsonLines {})
     } else {
-      run_as(PlainText {}, command, options)
+      run_job(command.job, PlainText {})
     }
   } catch failure {
     return match failure {
