@@ -43,7 +43,7 @@ fn carry_out(path: Path, job: LedgerJob, format: any Format) {
     }
     :reprint(number) => {
       recorded = ledger_file.load(path)
-      batch = recorded.batch(number) else fail Failure.read_failed(
+      batch = recorded.batch(number) else fail Failure.wrong_option(
         "there's no batch {number}. The last is {recorded.batches.size}"
       )
       print_batch(batch, format)
@@ -77,8 +77,9 @@ fn print_totals(recorded: Ledger, format: any Format) {
 
 fn failure_for(problem: Problem, name: Str) -> Failure {
   match problem {
-    :missing => :read_failed("there's no ledger at {name}. Check the name, or start one with --new")
-    :exists => :read_failed("{name} already exists, so --new can't start a ledger there")
+    :missing =>
+      :wrong_option("there's no ledger at {name}. Check the name, or start one with --new")
+    :exists => :wrong_option("{name} already exists, so --new can't start a ledger there")
     :damaged => :read_failed("{name} is damaged, or isn't a ledger")
     :unreadable(e) => :read_failed("the ledger can't be read: {e}")
     // A disk can fail after the new file has taken the old one's place.

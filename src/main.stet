@@ -32,7 +32,11 @@ spec fn is_within(date: time.Date, from: time.Date?, to: time.Date?) -> Bool {
 }
 
 // The ways that a run can fail. Each one holds the message for the user.
-type Failure = invalid_input(Text) | read_failed(Text) | write_failed(Text)
+type Failure =
+  | invalid_input(Text)
+  | wrong_option(Text)  // no such ledger or batch, or --new for a ledger that exists
+  | read_failed(Text)
+  | write_failed(Text)
 
 // The whole report is made before any is printed, so bad input never leaves part of a payout.
 // Every day is settled, whatever the dates, since one day's work can decide where another begins.
@@ -145,7 +149,7 @@ fn main() -> u8 {
   } catch failure {
     return match failure {
       :invalid_input(message) => report_error(1, message)
-      :read_failed(message) => report_error(2, message)
+      :wrong_option(message) | :read_failed(message) => report_error(2, message)
       :write_failed(message) => report_error(3, message)
     }
   }
