@@ -25,7 +25,7 @@ pub proof fn suspension_never_costs(dry: Scheme, wet: Scheme, stayed: Rider, lef
           and after[i].guarantee() >= before[i].guarantee()
           and after[i].top_up >= before[i].top_up
       } by {
-        day_is_no_worse(dry, wet, stayed, left, before[i], after[i])
+        guarantee_is_no_worse(dry, wet, stayed, left, before[i], after[i])
       }
     }
   }
@@ -41,28 +41,6 @@ pub spec fn differ_by_suspensions(dry: Scheme, wet: Scheme, stayed: Rider, left:
           and covers(left.connections, minute) == covers(stayed.connections, minute)
           and covers(left.breaks, minute) == covers(stayed.breaks, minute))
     }
-}
-
-proof fn day_is_no_worse(
-  dry: Scheme,
-  wet: Scheme,
-  stayed: Rider,
-  left: Rider,
-  before: Statement,
-  after: Statement,
-) {
-  require differ_by_suspensions(dry, wet, stayed, left), after.day == before.day
-  require has_right_minutes(before, dry, stayed), has_right_money(before, dry, stayed)
-  require has_right_minutes(after, wet, left), has_right_money(after, wet, left)
-  claim after.guarantee() >= before.guarantee() and after.top_up >= before.top_up
-
-  prove after.was_suspended or not before.was_suspended
-  prove after.deliveries == before.deliveries
-
-  minutes.subset_is_no_larger(before.booked, after.booked)
-  spec nothing = Minutes.of([])
-  better_records_count_no_less(dry, stayed, before, wet, left, after, nothing, nothing)
-  tiers.better_day_earns_no_less(wet.tiers, before.tally(), after.tally(), before.tier, after.tier)
 }
 
 // Rain also stops deliveries. So here the two worlds may differ in those too, in any minute that's
@@ -119,6 +97,7 @@ pub spec fn has_suspended_slot(span: Span, scheme: Scheme, rider: Rider) -> Bool
   }
 }
 
+// This is one day of either proof above. With the same deliveries, the top-up follows.
 proof fn guarantee_is_no_worse(
   dry: Scheme,
   wet: Scheme,
