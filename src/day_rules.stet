@@ -72,37 +72,54 @@ pub proof fn pay_is_counted_once(scheme: Scheme, rider: Rider) {
   }
 
   if settle(scheme, rider) returns statements {
-    earnings_add_up(statements, rider.deliveries)
-    prove every delivery in rider.deliveries {
-      is_on_a_statement(statements, delivery.span.start)
-    } by {
-      prove is_delivering(rider, delivery.span.start)
-    }
+    deliveries_are_on_statements(scheme, rider)
+    days_add_up(
+      statements,
+      rider.deliveries,
+      statement => statement.earnings.units,
+      delivery => delivery.pay.units,
+    )
   }
+}
+
+proof fn deliveries_are_on_statements(scheme: Scheme, rider: Rider) {
+  claim if settle(scheme, rider) returns statements {
+    every delivery in rider.deliveries { is_on_a_statement(statements, delivery.span.start) }
+  }
+
+  prove every delivery in rider.deliveries { is_delivering(rider, delivery.span.start) }
 }
 
 spec fn is_on_a_statement(statements: [Statement], minute: Int) -> Bool {
   any statement in statements { statement.day.span.start <= minute < statement.day.span.end }
 }
 
-proof fn earnings_add_up(statements: [Statement], deliveries: [Delivery]) {
+// If each day's total adds up a share for each delivery that starts in it, such as its pay, then no
+// share is in two of the totals.
+proof fn days_add_up(
+  statements: [Statement],
+  deliveries: [Delivery],
+  total: fn(Statement) -> Int,
+  share: fn(Delivery) -> Int,
+) {
   decreases statements.size
   require every j in 0..statements.size {
     every i in 0..j { statements[i].day.span.end <= statements[j].day.span.start }
   }
 
   require every statement in statements {
-    statement.earnings.units == paise_earned(statement.day.span, deliveries)
+    total(statement)
+      == deliveries.sum(it => if statement.day.span.has(it.span.start) { share(it) } else { 0 })
   }
 
-  claim statements.sum(statement => statement.earnings.units)
-    == deliveries.sum(delivery => if is_on_a_statement(statements, delivery.span.start) {
-      delivery.pay.units
+  claim statements.sum(total)
+    == deliveries.sum(it => if is_on_a_statement(statements, it.span.start) {
+      share(it)
     } else {
       0
     })
 
   if statements.size > 0 {
-    earnings_add_up(statements[..statements.size - 1], deliveries)
+    days_add_up(statements[..statements.size - 1], deliveries, total, share)
   }
 }

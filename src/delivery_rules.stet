@@ -10,30 +10,8 @@ pub proof fn deliveries_are_counted_once(scheme: Scheme, rider: Rider) {
   }
 
   if settle(scheme, rider) returns statements {
-    deliveries_add_up(statements, rider.deliveries)
-    prove every delivery in rider.deliveries {
-      is_on_a_statement(statements, delivery.span.start)
-    } by {
-      prove is_delivering(rider, delivery.span.start)
-    }
-  }
-}
-
-proof fn deliveries_add_up(statements: [Statement], deliveries: [Delivery]) {
-  decreases statements.size
-  require every j in 0..statements.size {
-    every i in 0..j { statements[i].day.span.end <= statements[j].day.span.start }
-  }
-
-  require every statement in statements {
-    statement.deliveries == deliveries_begun(statement.day.span, deliveries)
-  }
-
-  claim statements.sum(statement => statement.deliveries)
-    == deliveries.count(delivery => is_on_a_statement(statements, delivery.span.start))
-
-  if statements.size > 0 {
-    deliveries_add_up(statements[..statements.size - 1], deliveries)
+    deliveries_are_on_statements(scheme, rider)
+    days_add_up(statements, rider.deliveries, statement => statement.deliveries, _ => 1)
   }
 }
 
