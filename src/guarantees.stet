@@ -1,5 +1,5 @@
 // Turns a rider's records into a statement for each working day.
-part day_rules, delivery_rules, forgiveness, making_up, suspensions
+part day_rules, delivery_rules, forgiveness, making_up, statement_rules, suspensions
 
 import time
 import ./availability { Activity, Allowance, GapLimit, forgive, is_spent_before }
@@ -144,137 +144,6 @@ pub fn settle(scheme: Scheme, rider: Rider) -> List<Statement> fails EarningsOve
   })
 }
 
-pub spec fn is_delivering(rider: Rider, minute: Int) -> Bool {
-  any delivery in rider.deliveries { delivery.span.start <= minute < delivery.span.end }
-}
-
-pub spec fn has_right_minutes(statement: Statement, scheme: Scheme, rider: Rider) -> Bool {
-  has_minutes_of(statement, scheme, activity_of(scheme, rider))
-}
-
-pub spec fn has_minutes_of(statement: Statement, scheme: Scheme, activity: Activity) -> Bool {
-  has_right_forgiveness(statement, scheme, activity)
-    and has_right_waiver(statement, scheme)
-    and every minute: Int {
-      is_today = statement.day.span.has(minute)
-      statement.booked.has(minute) == (is_today and activity.booked.has(minute))
-        and statement.qualifying.has(minute)
-          == (statement.forgiven.has(minute) or (is_today and activity.qualifies_outright(minute)))
-        and statement.qualifying_peak.has(minute)
-          == (statement.qualifying.has(minute) and scheme.peaks.has(minute))
-    }
-}
-
-pub spec fn has_right_waiver(statement: Statement, scheme: Scheme) -> Bool {
-  statement.was_suspended == any minute: Int {
-    statement.booked.has(minute) and scheme.suspensions.has(minute)
-  }
-}
-
-// The day's forgivable minutes are forgiven in order of priority, until its allowance is spent.
-pub spec fn has_right_forgiveness(
-  statement: Statement,
-  scheme: Scheme,
-  activity: Activity,
-) -> Bool {
-  statement.forgiven.count() <= scheme.forgiven_per_day and every minute: Int {
-    if statement.day.span.has(minute) and activity.is_forgivable(minute, scheme.forgiven_gap) {
-      statement.forgiven.has(minute)
-        or is_spent_before(minute, statement.forgiven, scheme.peaks, scheme.forgiven_per_day)
-    } else {
-      not statement.forgiven.has(minute)
-    }
-  }
-}
-
-pub spec fn has_right_money(statement: Statement, scheme: Scheme, rider: Rider) -> Bool {
-  is_best(statement.tier, scheme.tiers, statement.tally())
-    and statement.deliveries == deliveries_begun(statement.day.span, rider.deliveries)
-    and statement.earnings.units == paise_earned(statement.day.span, rider.deliveries)
-    and if statement.tier is some(tier) and statement.earnings < tier.guarantee {
-      statement.earnings + statement.top_up == tier.guarantee
-    } else {
-      statement.top_up == 0
-    }
-}
-
-pub spec fn has_right_reasons(statement: Statement, scheme: Scheme) -> Bool {
-  every minute: Int {
-    is_missed = statement.booked.has(minute) and not statement.qualifying.has(minute)
-    statement.missed.peak.has(minute) == (is_missed and scheme.peaks.has(minute))
-      and statement.missed.off_peak.has(minute) == (is_missed and not scheme.peaks.has(minute))
-  }
-    and statement.higher_tiers.map(shortfall => shortfall.tier)
-      == tiers_above(statement.guarantee(), scheme.tiers)
-    and every shortfall in statement.higher_tiers {
-      blames_fairly(shortfall, statement.tally(), statement.missed)
-        and counts_deliveries_exactly(shortfall, statement.tally())
-        and judges_reach_truly(shortfall, statement.tally(), statement.missed)
-    }
-}
-
-pub spec fn has_right_labels(absence: Absence, scheme: Scheme, rider: Rider) -> Bool {
-  every minute in absence.span.start..absence.span.end {
-    absence.is_peak == scheme.peaks.has(minute)
-      and (absence.reason == :on_break) == covers(rider.breaks, minute)
-  }
-}
-
-pub spec fn paise_earned(day: Span, deliveries: [Delivery]) -> Int {
-  deliveries.sum(delivery => if day.has(delivery.span.start) { delivery.pay.units } else { 0 })
-}
-
-pub spec fn deliveries_begun(span: Span, deliveries: [Delivery]) -> Int {
-  deliveries.count(delivery => span.start <= delivery.span.start < span.end)
-}
-
-fn activity_of(scheme: Scheme, rider: Rider) -> Activity {
-  claim every minute: Int {
-    result.booked.has(minute) == covers(rider.slots, minute)
-      and result.connected.has(minute) == covers(rider.connections, minute)
-      and result.delivering.has(minute) == is_delivering(rider, minute)
-      and result.on_break.has(minute) == covers(rider.breaks, minute)
-      and result.suspended.has(minute) == scheme.suspensions.has(minute)
-  }
-
-  Activity {
-    booked: Minutes.of(rider.slots),
-    connected: Minutes.of(rider.connections),
-    delivering: rider.delivering(),
-    on_break: Minutes.of(rider.breaks),
-    suspended: scheme.suspensions,
-  }
-}
-
-fn Rider.delivering(self) -> Minutes {
-  claim every minute: Int { result.has(minute) == is_delivering(self, minute) }
-
-  Minutes.of(@deliveries.map(delivery => delivery.span))
-}
-
-fn working_days(scheme: Scheme, rider: Rider) -> List<WorkingDay> {
-  days.split(rider.slots, rider.delivering(), scheme.day_start)
-}
-
-// Returns how many deliveries start in the day and what they pay, or none if the total overflows.
-fn deliveries_in(day: Span, deliveries: [Delivery]) -> (Size, Amount)? {
-  claim if result is some((count, total)) {
-    count == deliveries_begun(day, deliveries) and total.units == paise_earned(day, deliveries)
-  } else {
-    paise_earned(day, deliveries) > Int.max_value()
-  }
-
-  var count: Size = 0, total: Amount = 0
-  for delivery in deliveries {
-    if day.has(delivery.span.start) {
-      count += 1
-      total = try total.checked_add(delivery.pay)
-    }
-  }
-
-  (count, total)
-}
-
 fn statement_for(
   day: WorkingDay,
   scheme: Scheme,
@@ -336,4 +205,51 @@ fn statement_for(
     top_up: top_up(guarantee, earnings),
     higher_tiers,
   }
+}
+
+fn activity_of(scheme: Scheme, rider: Rider) -> Activity {
+  claim every minute: Int {
+    result.booked.has(minute) == covers(rider.slots, minute)
+      and result.connected.has(minute) == covers(rider.connections, minute)
+      and result.delivering.has(minute) == is_delivering(rider, minute)
+      and result.on_break.has(minute) == covers(rider.breaks, minute)
+      and result.suspended.has(minute) == scheme.suspensions.has(minute)
+  }
+
+  Activity {
+    booked: Minutes.of(rider.slots),
+    connected: Minutes.of(rider.connections),
+    delivering: rider.delivering(),
+    on_break: Minutes.of(rider.breaks),
+    suspended: scheme.suspensions,
+  }
+}
+
+fn Rider.delivering(self) -> Minutes {
+  claim every minute: Int { result.has(minute) == is_delivering(self, minute) }
+
+  Minutes.of(@deliveries.map(delivery => delivery.span))
+}
+
+fn working_days(scheme: Scheme, rider: Rider) -> List<WorkingDay> {
+  days.split(rider.slots, rider.delivering(), scheme.day_start)
+}
+
+// Returns how many deliveries start in the day and what they pay, or none if the total overflows.
+fn deliveries_in(day: Span, deliveries: [Delivery]) -> (Size, Amount)? {
+  claim if result is some((count, total)) {
+    count == deliveries_begun(day, deliveries) and total.units == paise_earned(day, deliveries)
+  } else {
+    paise_earned(day, deliveries) > Int.max_value()
+  }
+
+  var count: Size = 0, total: Amount = 0
+  for delivery in deliveries {
+    if day.has(delivery.span.start) {
+      count += 1
+      total = try total.checked_add(delivery.pay)
+    }
+  }
+
+  (count, total)
 }
