@@ -87,9 +87,7 @@ pub fn settle(scheme: Scheme, rider: Rider) -> List<Statement> fails EarningsOve
   // There's a statement for each working day, and it follows the rules.
   claim if succeeds {
     result.map(statement => statement.day) == working_days(scheme, rider)
-      and every statement in result {
-        has_right_minutes(statement, scheme, rider) and has_right_money(statement, scheme, rider)
-      }
+      and every statement in result { is_settled_rightly(statement, scheme, rider) }
   }
 
   claim if succeeds {
@@ -159,7 +157,8 @@ fn statement_for(
   }
 
   claim result.day == day, result.deliveries == deliveries, result.earnings == earnings
-  claim has_minutes_of(result, scheme, activity), has_right_reasons(result, scheme)
+  claim has_minutes_of(result, scheme, activity), has_right_waiver(result, scheme)
+  claim has_right_reasons(result, scheme)
   claim is_best(result.tier, scheme.tiers, result.tally())
   claim result.top_up == top_up(result.guarantee(), earnings)
   claim every shortfall in result.higher_tiers {

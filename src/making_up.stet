@@ -75,8 +75,8 @@ proof fn shortfall_comes_true(
   shortfall: Shortfall,
 ) {
   require retry.slots == rider.slots, retry.deliveries == rider.deliveries, after.day == before.day
-  require has_right_minutes(before, scheme, rider), has_right_money(before, scheme, rider)
-  require has_right_minutes(after, scheme, retry), has_right_money(after, scheme, retry)
+  require is_settled_rightly(before, scheme, rider)
+  require is_settled_rightly(after, scheme, retry)
   require has_right_reasons(before, scheme), before.higher_tiers.has(shortfall)
   claim comes_true(shortfall, rider, retry, after)
 

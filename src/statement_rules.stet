@@ -1,8 +1,11 @@
 // The rules that a statement follows, as `settle` claims. None of this runs.
 part of guarantees
 
-pub spec fn is_delivering(rider: Rider, minute: Int) -> Bool {
-  any delivery in rider.deliveries { delivery.span.start <= minute < delivery.span.end }
+pub spec fn is_settled_rightly(statement: Statement, scheme: Scheme, rider: Rider) -> Bool {
+  has_right_minutes(statement, scheme, rider)
+    and has_right_waiver(statement, scheme)
+    and has_right_delivery_count(statement, rider)
+    and has_right_money(statement, scheme, rider)
 }
 
 pub spec fn has_right_minutes(statement: Statement, scheme: Scheme, rider: Rider) -> Bool {
@@ -10,21 +13,13 @@ pub spec fn has_right_minutes(statement: Statement, scheme: Scheme, rider: Rider
 }
 
 pub spec fn has_minutes_of(statement: Statement, scheme: Scheme, activity: Activity) -> Bool {
-  has_right_forgiveness(statement, scheme, activity)
-    and has_right_waiver(statement, scheme)
-    and every minute: Int {
-      is_today = statement.day.span.has(minute)
-      statement.booked.has(minute) == (is_today and activity.booked.has(minute))
-        and statement.qualifying.has(minute)
-          == (statement.forgiven.has(minute) or (is_today and activity.qualifies_outright(minute)))
-        and statement.qualifying_peak.has(minute)
-          == (statement.qualifying.has(minute) and scheme.peaks.has(minute))
-    }
-}
-
-pub spec fn has_right_waiver(statement: Statement, scheme: Scheme) -> Bool {
-  statement.was_suspended == any minute: Int {
-    statement.booked.has(minute) and scheme.suspensions.has(minute)
+  has_right_forgiveness(statement, scheme, activity) and every minute: Int {
+    is_today = statement.day.span.has(minute)
+    statement.booked.has(minute) == (is_today and activity.booked.has(minute))
+      and statement.qualifying.has(minute)
+        == (statement.forgiven.has(minute) or (is_today and activity.qualifies_outright(minute)))
+      and statement.qualifying_peak.has(minute)
+        == (statement.qualifying.has(minute) and scheme.peaks.has(minute))
   }
 }
 
@@ -44,9 +39,19 @@ pub spec fn has_right_forgiveness(
   }
 }
 
+// A tier's deliveries are waived just when a booked minute was suspended.
+pub spec fn has_right_waiver(statement: Statement, scheme: Scheme) -> Bool {
+  statement.was_suspended == any minute: Int {
+    statement.booked.has(minute) and scheme.suspensions.has(minute)
+  }
+}
+
+pub spec fn has_right_delivery_count(statement: Statement, rider: Rider) -> Bool {
+  statement.deliveries == deliveries_begun(statement.day.span, rider.deliveries)
+}
+
 pub spec fn has_right_money(statement: Statement, scheme: Scheme, rider: Rider) -> Bool {
   is_best(statement.tier, scheme.tiers, statement.tally())
-    and statement.deliveries == deliveries_begun(statement.day.span, rider.deliveries)
     and statement.earnings.units == paise_earned(statement.day.span, rider.deliveries)
     and if statement.tier is some(tier) and statement.earnings < tier.guarantee {
       statement.earnings + statement.top_up == tier.guarantee
@@ -83,4 +88,8 @@ pub spec fn paise_earned(day: Span, deliveries: [Delivery]) -> Int {
 
 pub spec fn deliveries_begun(span: Span, deliveries: [Delivery]) -> Int {
   deliveries.count(delivery => span.start <= delivery.span.start < span.end)
+}
+
+pub spec fn is_delivering(rider: Rider, minute: Int) -> Bool {
+  any delivery in rider.deliveries { delivery.span.start <= minute < delivery.span.end }
 }

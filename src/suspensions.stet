@@ -109,8 +109,8 @@ proof fn guarantee_is_no_worse(
   require differ_by_suspensions(dry, wet, stayed, Rider { ..left, deliveries: stayed.deliveries })
   require deliver_alike_in_dry_time(wet, stayed, left), after.day.span == before.day.span
   require keeps_dry_orders(wet, stayed, left)
-  require has_right_minutes(before, dry, stayed), has_right_money(before, dry, stayed)
-  require has_right_minutes(after, wet, left), has_right_money(after, wet, left)
+  require is_settled_rightly(before, dry, stayed)
+  require is_settled_rightly(after, wet, left)
   claim after.guarantee() >= before.guarantee()
 
   prove after.was_suspended or not before.was_suspended
