@@ -62,6 +62,25 @@ pub spec fn has_priority(minute: Int, other: Int, peaks: Minutes) -> Bool {
   if peaks.has(minute) == peaks.has(other) { minute < other } else { peaks.has(minute) }
 }
 
+// A rider's minutes by how they can qualify. They're found once for all of the days, since a signal
+// loss may run from one into the next.
+pub type Availability {
+  pub readonly activity: Activity,
+  pub readonly gap_limit: GapLimit,
+  pub readonly outright: Minutes,
+  pub readonly forgivable: Minutes,
+}
+  claim every minute: Int {
+    @outright.has(minute) == @activity.qualifies_outright(minute)
+      and @forgivable.has(minute) == @activity.is_forgivable(minute, @gap_limit)
+  }
+
+pub fn Availability.of(take activity: Activity, gap_limit: GapLimit) -> Availability {
+  outright = activity.outright()
+  forgivable = activity.forgivable(gap_limit)
+  Availability { activity, gap_limit, outright, forgivable }
+}
+
 pub fn Activity.outright(self) -> Minutes {
   claim every minute: Int { result.has(minute) == @qualifies_outright(minute) }
 

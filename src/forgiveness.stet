@@ -19,6 +19,15 @@ pub proof fn no_day_is_forgiven_too_much(scheme: Scheme, rider: Rider, unseen: M
       statement.qualifying.intersection(unseen).count() <= scheme.forgiven_per_day
     }
   }
+
+  // Such a minute qualifies only by being forgiven.
+  if settle(scheme, rider) returns statements {
+    prove every statement in statements {
+      statement.qualifying.intersection(unseen).count() <= statement.forgiven.count()
+    } by {
+      minutes.subset_is_no_larger(statement.qualifying.intersection(unseen), statement.forgiven)
+    }
+  }
 }
 
 // A booked minute outside a break counts if the rider is connected in it, or is connected on both

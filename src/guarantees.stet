@@ -2,7 +2,7 @@
 part day_rules, delivery_rules, forgiveness, making_up, statement_rules, suspensions
 
 import time
-import ./availability { Activity, Allowance, GapLimit, forgive, is_spent_before }
+import ./availability { Activity, Allowance, Availability, GapLimit, forgive, is_spent_before }
 import ./days { DayStart, WorkingDay, is_whole_day }
 import ./minutes { Minutes, Span, covers }
 import ./shortfalls {
@@ -132,52 +132,43 @@ pub fn settle(scheme: Scheme, rider: Rider) -> List<Statement> fails EarningsOve
     }
   }
 
-  activity = activity_of(scheme, rider)
-  outright = activity.outright()
-  forgivable = activity.forgivable(scheme.forgiven_gap)
+  available = Availability.of(activity_of(scheme, rider), scheme.forgiven_gap)
   working_days(scheme, rider).map(day => {
-    (deliveries, earnings) = deliveries_in(day.span, rider.deliveries)
+    delivered = deliveries_in(day.span, rider.deliveries)
       else fail EarningsOverflow { date: day.date }
-    statement_for(day, scheme, activity, outright, forgivable, deliveries, earnings)
+    statement_for(day, scheme, available, delivered)
   })
 }
 
 fn statement_for(
   day: WorkingDay,
   scheme: Scheme,
-  activity: Activity,
-  outright: Minutes,
-  forgivable: Minutes,
-  deliveries: Size,
-  earnings: Amount,
+  available: Availability,
+  delivered: Delivered,
 ) -> Statement {
-  proved require every minute: Int {
-    outright.has(minute) == activity.qualifies_outright(minute)
-      and forgivable.has(minute) == activity.is_forgivable(minute, scheme.forgiven_gap)
-  }
-
-  claim result.day == day, result.deliveries == deliveries, result.earnings == earnings
-  claim has_minutes_of(result, scheme, activity), has_right_waiver(result, scheme)
+  proved require available.gap_limit == scheme.forgiven_gap
+  claim result.day == day, result.deliveries == delivered.count, result.earnings == delivered.pay
+  claim has_minutes_of(result, scheme, available.activity), has_right_waiver(result, scheme)
   claim has_right_reasons(result, scheme)
   claim is_best(result.tier, scheme.tiers, result.tally())
-  claim result.top_up == top_up(result.guarantee(), earnings)
+  claim result.top_up == top_up(result.guarantee(), delivered.pay)
   claim every shortfall in result.higher_tiers {
     counts_exactly(shortfall, result.tally()) and every absence in shortfall.absences {
-      is_labeled_truly(absence, result.missed, activity.on_break)
+      is_labeled_truly(absence, result.missed, available.activity.on_break)
     }
   }
 
-  booked = activity.booked.inside(day.span)
+  booked = available.activity.booked.inside(day.span)
   peaks = scheme.peaks.inside(day.span)
-  forgiven = forgive(forgivable.inside(day.span), peaks, scheme.forgiven_per_day)
-  qualifying = outright.inside(day.span).union(forgiven)
+  forgiven = forgive(available.forgivable.inside(day.span), peaks, scheme.forgiven_per_day)
+  qualifying = available.outright.inside(day.span).union(forgiven)
   qualifying_peak = qualifying.intersection(peaks)
   was_suspended = scheme.suspensions.inside(day.span).overlaps(booked)
   tally = Tally {
     booked: booked.count(),
     qualifying: qualifying.count(),
     peak: qualifying_peak.count(),
-    deliveries,
+    deliveries: delivered.count,
     was_suspended,
   }
 
@@ -186,7 +177,7 @@ fn statement_for(
 
   unqualified = booked.without(qualifying)
   missed = Missed { peak: unqualified.intersection(peaks), off_peak: unqualified.without(peaks) }
-  on_break = activity.on_break.inside(day.span)
+  on_break = available.activity.on_break.inside(day.span)
   higher_tiers =
     tiers_above(guarantee, scheme.tiers).map(higher => explain(higher, tally, missed, on_break))
 
@@ -198,10 +189,10 @@ fn statement_for(
     forgiven,
     missed,
     was_suspended,
-    deliveries,
+    deliveries: delivered.count,
     tier,
-    earnings,
-    top_up: top_up(guarantee, earnings),
+    earnings: delivered.pay,
+    top_up: top_up(guarantee, delivered.pay),
     higher_tiers,
   }
 }
@@ -234,21 +225,25 @@ fn working_days(scheme: Scheme, rider: Rider) -> List<WorkingDay> {
   days.split(rider.slots, rider.delivering(), scheme.day_start)
 }
 
-// Returns how many deliveries start in the day and what they pay, or none if the total overflows.
-fn deliveries_in(day: Span, deliveries: [Delivery]) -> (Size, Amount)? {
-  claim if result is some((count, total)) {
-    count == deliveries_begun(day, deliveries) and total.units == paise_earned(day, deliveries)
+// How many deliveries start in a day, and what they pay.
+data Delivered { count: Size, pay: Amount }
+
+// Returns none if the pay is too large to add up.
+fn deliveries_in(day: Span, deliveries: [Delivery]) -> Delivered? {
+  claim if result is some(delivered) {
+    delivered.count == deliveries_begun(day, deliveries)
+      and delivered.pay.units == paise_earned(day, deliveries)
   } else {
     paise_earned(day, deliveries) > Int.max_value()
   }
 
-  var count: Size = 0, total: Amount = 0
+  var count: Size = 0, pay: Amount = 0
   for delivery in deliveries {
     if day.has(delivery.span.start) {
       count += 1
-      total = try total.checked_add(delivery.pay)
+      pay = try pay.checked_add(delivery.pay)
     }
   }
 
-  (count, total)
+  Delivered { count, pay }
 }
