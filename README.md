@@ -1,37 +1,44 @@
 # Rider peak hour guarantees
 
-A library, with a small command, that works out delivery riders' guaranteed minimums. For each rider's working day, it rebuilds the qualifying time, picks the best tier earned, computes the top-up over actual earnings, and lists the minutes that cost each higher tier. It can keep a ledger of what's been paid, and pay only the difference.
+A grocery company promises its delivery riders minimum earnings for a day, if they stay available through the slots that they book. This is a library, with a small command, that works out what that promise comes to.
 
-## The command
-    stet build
-    tmp/main examples/tuesday.json
+The guarantees come in *tiers*, such as ₹300 for four hours. For each rider's working day, the program rebuilds the time that qualifies, picks the best tier earned, and computes the *top-up* that brings the rider's earnings up to its guarantee. That's called *settling* the day, and its *statement* also lists the minutes that cost each higher tier. The program can keep a *ledger* of what's been paid, so that a corrected day pays only the difference.
 
-Among other riders, that prints:
+## Settling a day and paying it
+Run `stet build` in this folder, which writes the command to tmp/main. [examples/tuesday.json](examples/tuesday.json) has a company's tiers and three riders' records for one day. This settles it:
 
+    $ tmp/main examples/tuesday.json
+    asha, 2027-01-05: Gold (₹800.00), earned ₹425.50, top-up ₹374.50
+      480 min booked, 500 min qualified, 300 of them at peak
     imran, 2027-01-05: Silver (₹550.00), earned ₹410.00, top-up ₹140.00
       480 min booked, 435 min qualified, 265 of them at peak
       Gold (₹800.00) needed 15 min more at peak. It was lost in:
         12:30 to 12:50, 20 min offline at peak
         20:00 to 20:15, 15 min on a break at peak
+    meena, 2027-01-05: Bronze (₹300.00), earned ₹320.00, top-up ₹0.00
+      240 min booked, 250 min qualified, 60 of them at peak
+      Silver (₹550.00) was out of reach of the slots booked
+      Gold (₹800.00) was out of reach of the slots booked
 
-With no file, it reads standard input. With `--json`, it prints a line of JSON for each rider's day. It exits with 1 for invalid input, and then prints no statements, with 2 for a wrong option, a bad date, a `--from` that's later than `--to` or a file that can't be read, and with 3 if output was lost, or 141 if it went to a pipe that was closed.
+To pay the day, name a ledger and the dates. The command records a numbered *batch* of payments, and prints it for payroll to send. Only the first payment takes `--new`, which starts the ledger:
 
-The input is one JSON object, as in [examples/tuesday.json](examples/tuesday.json). A span is `{"start": …, "end": …}`, in RFC 3339 with an offset. Spans may overlap, and be in any order.
+    $ tmp/main --ledger tmp/paid.ledger --new --pay --from 2027-01-05 --to 2027-01-05 examples/tuesday.json
+    Batch 1, 2027-01-05 to 2027-01-05: ₹514.50 to pay
+    asha: pay ₹374.50
+      2027-01-05: top-up ₹374.50, was ₹0.00
+    imran: pay ₹140.00
+      2027-01-05: top-up ₹140.00, was ₹0.00
 
-| Field | Holds |
-|-|-|
-| `tiers` | Each has a `name`, a `guarantee` in rupees and `min_minutes`. It may also have `min_peak_minutes`, `min_deliveries`, and `min_booked_percent`, which asks for qualifying minutes as a share of those booked. Those three are whole numbers, and 0 by default |
-| `peaks` | The spans of the meal-time peaks |
-| `suspensions` | Optional. The spans in which the company stopped work, for every rider in the file |
-| `forgiven_gap_minutes` | Optional. The longest signal loss that's forgiven, not counting any break in it. It's 5 by default |
-| `forgiven_minutes_per_day` | Optional. The allowance, which is the most minutes of brief signal loss that are forgiven on one rider's working day. It's 30 by default, and may be 0 |
-| `longest_delivery_minutes`, `longest_slot_minutes` | Optional. They're 180 and 960 by default, and at least 1. A file with a longer delivery or slot is invalid, and the message names every such record by its rider, kind and start |
-| `longest_connection_minutes`, `longest_break_minutes` | Optional. The same for a connection and a break. They're 1440 and 480 by default |
-| `longest_suspension_minutes`, `longest_peak_minutes` | Optional. The same for a suspension and a peak, which are named by kind and start. They're 1440 and 480 by default |
-| `day_starts_at` | Optional. When a working day starts in India, which is `"00:00"` by default |
-| `riders` | Each has an `id`, and spans for `slots`, `connections`, `deliveries` and optionally `breaks`. A delivery also has its `pay`, and may have an `id` |
+Before you pay real riders, read [Paying every day](#paying-every-day). The last two sections say [what's proved](#whats-proved) and [what's only tested](#whats-only-tested).
 
-A delivery's `id` is text that isn't blank, and is compared exactly. If one rider has two deliveries with the same id, the file is invalid, and the message names every such rider and id. Different riders may share one. **Deliveries without ids are still each believed,** so one that's sent twice is counted twice.
+## How a guarantee is earned
+Every minute of a delivery qualifies, even outside a slot. Any other minute has to be booked. It then qualifies if the company had suspended work, even for a rider who never came. Otherwise the rider mustn't be on a break, and has to be either connected or in a brief signal loss that's forgiven.
+
+By default, a signal loss is brief if it lasts no more than 5 minutes, and each day has an *allowance* of 30 forgiven minutes. The allowance goes only to booked minutes that wouldn't otherwise qualify, at peak first and then earliest first.
+
+Time is counted in whole minutes, and seconds are rounded in the rider's favor. Even a second of a connection, a delivery or a suspension counts as all of that minute. A minute is in a break only if all of it is, in one record or several.
+
+A tier asks for a number of qualifying minutes. It may also ask for minutes at a meal-time peak, for a share of the booking and for deliveries. [NOTES.md](NOTES.md) has the finer points, such as where a working day ends.
 
 ### Asking for deliveries
 A day needs at least a tier's `min_deliveries` to earn it, along with its minutes. Each listed delivery counts as one, for the day that gets its pay, so one that's entered late may lift a day to a higher tier. A higher tier that lacked deliveries gets one line, with no absences under it:
@@ -47,76 +54,104 @@ With `--json`, such a tier has `deliveries_short`, and its `absences` are empty.
 
 With `--json`, it's `deliveries_waived`, which is left out if there were none. In the library, it's a statement's `deliveries_waived()`.
 
-### A daily run
-`--from` and `--to` print only the statements dated within them, inclusive, and either may be left out. The whole file is still checked and used. If no statement is left, the run prints nothing and exits with 0. To pay Tuesday, give it every record that touches Monday, Tuesday or Wednesday, including the slots that were rained off:
+## Paying every day
+To pay Tuesday, give its date as both `--from` and `--to`, as above. **The file needs every record that touches that working day or the working day on either side,** including the slots that were rained off. The days on each side decide where Tuesday begins and ends. Without them, a delivery that runs into the next day's slot counts toward both days. If a slot, a break or a run of deliveries lasts over a day, give it the day beyond that too.
 
-    tmp/main --json --from 2027-01-05 --to 2027-01-05 monday-to-wednesday.json
+The program doesn't warn of these three mistakes:
+- **A working day may not be the calendar day.** With `day_starts_at` of `"18:00"`, Tuesday's run needs the records from 18:00 on Monday to 18:00 on Thursday. Those for Monday to Wednesday by the calendar may give a wrong top-up.
+- **After `day_starts_at` changes, pay the day before again,** or a shift may go unpaid. A change from `"00:00"` to `"06:00"` moves Wednesday's slot of 01:00 to 05:00 into Tuesday, so Wednesday's run doesn't pay for it.
+- **List the peaks for every date.** On a date with none, a tier that needs them is called out of reach of the slots booked.
 
-The days on each side decide where Tuesday begins and ends. Without them, a delivery that runs into the next day's slot counts toward both days. If a slot, a break or a run of deliveries lasts over a day, give it the day beyond that too.
-
-Without a ledger, nothing is remembered between runs, so a date that's chosen in two runs is printed in both.
-
-### The ledger
-`--ledger FILE` keeps a record of what's been paid. It needs exactly one of these:
-
-| Option | Does |
-|-|-|
-| `--pay` | Records the next batch for `--from` to `--to`, even an empty one, and then prints it in place of statements |
-| `--preview` | Answers as `--pay` would, and records nothing |
-| `--batch N` | Prints that batch again. It takes no input or dates |
-| `--batches` | Prints the heading line of every batch, empty ones too, in order. It takes no input or dates |
-| `--totals` | Prints the top-ups, paid and overpaid of each rider that any batch listed. It takes no input or dates |
-
-**The input is taken as the whole truth about its riders on the chosen dates.** So never give it just the late records. Give it all of those riders' records, with the day on either side as above, and `--preview` first. Riders who aren't in the file, and other dates, are left alone.
-
-If a rider in the file has a recorded top-up on a chosen date, and now has no statement for it or a guarantee of ₹0, `--pay` and `--preview` refuse the run, and name every such rider and date. If that's what you mean, add `--withdraw`, which goes only with those two. Those days' top-ups then become ₹0, and what was paid for them comes out of the riders' later top-ups.
-
-**That check has a limit.** A correction is settled on its own file's tiers, peaks, suspensions and settings, and not on those that the day was first paid on. A guarantee that's only reduced isn't refused, so a slip can still take a day from Gold to Bronze. Nor is a top-up that falls to ₹0 because the earnings now reach the guarantee.
-
-The first payment starts the ledger, with `--new`:
-
-    $ tmp/main --ledger paid.ledger --new --pay --from 2027-01-05 --to 2027-01-05 examples/tuesday.json
-    Batch 1, 2027-01-05 to 2027-01-05: ₹514.50 to pay
-    asha: pay ₹374.50
-      2027-01-05: top-up ₹374.50, was ₹0.00
-    imran: pay ₹140.00
-      2027-01-05: top-up ₹140.00, was ₹0.00
-
+### Correcting a day
 To correct a day, pay it again. Here one of Imran's deliveries turns out to have paid ₹45 more. Nothing is taken back, so that's carried as overpaid, and comes out of what he's next owed:
 
-    $ sed 's/"pay": 190/"pay": 235/' examples/tuesday.json > corrected.json
-    $ tmp/main --ledger paid.ledger --pay --from 2027-01-05 --to 2027-01-05 corrected.json
+    $ sed 's/"pay": 190/"pay": 235/' examples/tuesday.json > tmp/corrected.json
+    $ tmp/main --ledger tmp/paid.ledger --pay --from 2027-01-05 --to 2027-01-05 tmp/corrected.json
     Batch 2, 2027-01-05 to 2027-01-05: ₹0.00 to pay
     imran: pay ₹0.00, overpaid ₹45.00
       2027-01-05: top-up ₹95.00, was ₹140.00
-    $ tmp/main --ledger paid.ledger --totals
+    $ tmp/main --ledger tmp/paid.ledger --totals
     asha: top-ups ₹374.50, paid ₹374.50, overpaid ₹0.00
     imran: top-ups ₹95.00, paid ₹140.00, overpaid ₹45.00
 
-A reprint is the batch as it was recorded:
+**The input is taken as the whole truth about its riders on the chosen dates.** So never give it just the late records. Give it all of those riders' records, with the day on either side as above, and `--preview` first. Riders who aren't in the file, and other dates, are left alone.
 
-    $ tmp/main --ledger paid.ledger --batch 1
+A run is refused if a late record has moved minutes into a chosen day's top-up, and they already support one outside the chosen dates. The message names every such rider and both dates. Widen the dates to cover both, and widen the records too, with the day on either side.
+
+If a rider in the file has a recorded top-up on a chosen date, and now has no statement for it or a guarantee of ₹0, `--pay` and `--preview` refuse the run, and name every such rider and date. If that's what you mean, add `--withdraw`, which goes only with those two. Those days' top-ups then become ₹0, and what was paid for them comes out of the riders' later top-ups. Shared minutes are checked first, and `--withdraw` doesn't lift that refusal.
+
+**The check on a lost guarantee has a limit.** A correction is settled on its own file's tiers, peaks, suspensions and settings, and not on those that the day was first paid on. A guarantee that's only reduced isn't refused, so a slip can still take a day from Gold to Bronze. Nor is a top-up that falls to ₹0 because the earnings now reach the guarantee.
+
+### Finding a batch again
+**Pay each batch number once,** and keep track of the numbers that you've paid. A batch is recorded before it's printed, so a `--pay` that was killed, or that exits with 3 or 141, may have recorded one that nobody saw, and running it again would pay nothing. Find it in the list, print it as it was recorded, and pay from that:
+
+    $ tmp/main --ledger tmp/paid.ledger --batches
+    Batch 1, 2027-01-05 to 2027-01-05: ₹514.50 to pay
+    Batch 2, 2027-01-05 to 2027-01-05: ₹0.00 to pay
+    $ tmp/main --ledger tmp/paid.ledger --batch 1
     Batch 1, 2027-01-05 to 2027-01-05: ₹514.50 to pay
     asha: pay ₹374.50
       2027-01-05: top-up ₹374.50, was ₹0.00
     imran: pay ₹140.00
       2027-01-05: top-up ₹140.00, was ₹0.00
 
-With `--json`, a batch is a line for each listed rider, with `batch`, `rider`, `pay`, `overpaid_before`, `overpaid` and `days`, each of which has `date`, `top_up` and `was`. So an empty batch prints nothing. A line of `--batches` is like `{"batch":2,"from":"2027-01-05","to":"2027-01-05","total":0.00}`. A line of totals has `rider`, `top_ups`, `paid` and `overpaid`.
+Don't guess the number, since an empty batch uses one, and so does anyone else's run.
 
-- **Exit 1** also means that a paid day would lose its whole guarantee, as above. Or it means that a late record has moved minutes into a chosen day's top-up, which already support one outside the chosen dates. The message names every such rider and both dates. Widen the dates to cover both, and widen the records too, with the day on either side. That's checked first, and `--withdraw` doesn't lift it.
-- **Exit 2** also means a missing ledger without `--new`, an existing one with it, a damaged one, an unknown batch or a wrong mix of options.
-- **Exit 3** also means that the ledger couldn't be written. Its folder has to be writable too.
+### What could pay a day twice
+- The ledger is one binary file with a checksum. Back it up, but only ever pay from the latest copy, since an older one would pay the later batches again. Nothing checks that it's the latest, and a hard link to a ledger becomes an older copy at the next `--pay`.
+- Nothing checks that two riders' ids aren't the same person.
+- Without a ledger, nothing is remembered between runs. A date that's chosen in two runs is printed in both, and nothing checks across them that a minute is counted only once.
 
-**Pay each batch number once,** and keep track of the numbers that you've paid. A batch is recorded before it's printed, so a `--pay` that was killed, or that exits with 3 or 141, may have recorded one that nobody saw, and running it again would pay nothing. Find lost batches from the list:
+## The input
+The input is one JSON object, as in [examples/tuesday.json](examples/tuesday.json). A span is `{"start": …, "end": …}`, in RFC 3339 with an offset. Spans may overlap, and be in any order.
 
-    $ tmp/main --ledger paid.ledger --batches
-    Batch 1, 2027-01-05 to 2027-01-05: ₹514.50 to pay
-    Batch 2, 2027-01-05 to 2027-01-05: ₹0.00 to pay
+| Field | What it holds |
+|-|-|
+| `tiers` | Each tier has a `name`, a `guarantee` in rupees and `min_minutes`. It may also have `min_peak_minutes`, `min_deliveries`, and `min_booked_percent`, which asks for qualifying minutes as a share of those booked. Those three are whole numbers, and 0 by default. |
+| `peaks` | These are the spans of the meal-time peaks, on every date. |
+| `riders` | Each rider has an `id`, which may be listed only once, and spans for `slots`, `connections`, `deliveries` and optionally `breaks`. A delivery also has its `pay`, and may have an `id`. |
 
-Print any that nobody has paid with `--batch N`, and pay from that. Don't guess the number, since an empty batch uses one, and so does anyone else's run.
+The other fields are optional:
 
-The ledger is one binary file with a checksum. Back it up, but only ever pay from the latest copy, since an older one would pay the later batches again.
+| Field | Default | What it holds |
+|-|-|-|
+| `suspensions` | `[]` | These are the spans in which the company stopped work, for every rider in the file. |
+| `day_starts_at` | `"00:00"` | A working day starts at this time in India. |
+| `forgiven_gap_minutes` | 5 | This is the longest signal loss that's forgiven, not counting any break in it. |
+| `forgiven_minutes_per_day` | 30 | This is the allowance for one rider's working day. It may be 0. |
+
+Each kind of span has a longest length, which catches one that was left open or has a mistyped date. A file with a longer one is invalid, and the message names every such record by its kind, its start and any rider. These optional fields set the limits, which have to be at least 1:
+
+| Field | Default |
+|-|-|
+| `longest_delivery_minutes` | 180 |
+| `longest_break_minutes`, `longest_peak_minutes` | 480 |
+| `longest_slot_minutes` | 960 |
+| `longest_connection_minutes`, `longest_suspension_minutes` | 1440 |
+
+A delivery's `id` is text that isn't blank, and is compared exactly. If one rider has two deliveries with the same id, the file is invalid, and the message names every such rider and id. Different riders may share one. **Deliveries without ids are still each believed,** so one that's sent twice is counted twice.
+
+## The command
+The command reads the file that it's given, or else standard input. Without a ledger, it prints statements. `--from` and `--to` keep only those dated within them, inclusive, and either may be left out. The whole file is still checked and used. If no statement is left, the run prints nothing and exits with 0.
+
+`--ledger FILE` needs exactly one of these options. The first two need both dates, and the others take no input or dates.
+
+| Option | What it does |
+|-|-|
+| `--pay` | It records the next batch for `--from` to `--to`, even an empty one, and then prints it. |
+| `--preview` | It answers as `--pay` would, and records nothing. |
+| `--batch N` | It prints that batch again. |
+| `--batches` | It prints the heading line of every batch, empty ones too, in order. |
+| `--totals` | It prints the top-ups, paid and overpaid of each rider that any batch listed. |
+
+With `--json`, each statement is one line of JSON. A batch is a line for each listed rider, with `batch`, `rider`, `pay`, `overpaid_before`, `overpaid` and `days`, each of which has `date`, `top_up` and `was`. So an empty batch prints nothing. A line of `--batches` is like `{"batch":2,"from":"2027-01-05","to":"2027-01-05","total":0.00}`. A line of totals has `rider`, `top_ups`, `paid` and `overpaid`.
+
+| Exit code | What it means |
+|-|-|
+| 1 | The input is invalid, or the run would share minutes or lose a paid day's whole guarantee. No statement or batch is printed. |
+| 2 | An option or a date is wrong, the options don't go together, `--from` is later than `--to`, or a file can't be read. It also means an unknown batch, a damaged ledger, a missing one without `--new` or an existing one with it. |
+| 3 | Output was lost, or the ledger couldn't be written. Its folder has to be writable too. |
+| 141 | The output went to a pipe that was closed. |
 
 ### Speed
 A week of 10,000 riders (245 MB) takes under a second and 450 MB of memory, or 530 MB with an id on every delivery. One rider's time grows with the square of their history, from 0.3 seconds for ten years to 40 for a hundred.
@@ -147,9 +182,6 @@ A `Ledger` does the same reckoning as `--ledger`, with no files. `pay` returns t
 for payment in batch.payments { Console.print("pay {payment.rider} {payment.pay}") }
 for id, account in ledger.accounts { Console.print("{id} is overpaid {account.overpaid()}") }
 ```
-
-## Which minutes qualify
-Every minute of a delivery qualifies. Any other minute has to be booked, and then qualifies if work was suspended, or if the rider wasn't on a break and was connected, or in a brief signal loss that the day's allowance covers. [NOTES.md](NOTES.md) has the finer points.
 
 ## What's proved
 These hold for every call of `settle` that returns. It refuses a rider only if their pay is too large to add up. Time is counted in whole minutes, so even a second of a connection, a delivery or a suspension counts as all of that minute.
@@ -209,7 +241,7 @@ And these hold for the command:
 
 It's also proved that no sum or index in this project's code goes out of range.
 
-These are only tested:
+## What's only tested
 - The JSON fields' names and defaults, which files are malformed, and that India is five and a half hours ahead of UTC.
 - The times printed for an absence, and the rest of the text report, including the deliveries waived and what a higher tier needed.
 - Which of two tiers that pay the same is named, the order of higher tiers and of absences, and that no absence or repeated id is listed twice.
@@ -221,5 +253,3 @@ These are only tested:
 - That the functions in [guarantees.stet](guarantees.stet) pass each call on to the proved ones.
 
 The tests compare `settle` with a separate minute-by-minute model, in the hour around a midnight, with a signal that comes and goes, and over several days. They also write those records as files with odd seconds, and compare what the command prints with the model. A second model keeps a ledger while records come and go.
-
-Without a ledger, nothing checks across runs that a day is paid or a minute is counted only once. Nothing checks that two ids aren't the same person, or that a ledger is the latest copy. A hard link to a ledger becomes an older copy at the next `--pay`.
