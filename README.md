@@ -57,7 +57,7 @@ With `--json`, it's `deliveries_waived`, which is left out if there were none. I
 ## Paying every day
 To pay Tuesday, give its date as both `--from` and `--to`, as above. **The file needs every record that touches that working day or the working day on either side,** including the slots that were rained off. The days on each side decide where Tuesday begins and ends. Without them, a delivery that runs into the next day's slot counts toward both days. If a slot, a break or a run of deliveries lasts over a day, give it the day beyond that too.
 
-The program doesn't warn of these three mistakes:
+Take care over three more things, since the program gives no warning of them:
 - **A working day may not be the calendar day.** With `day_starts_at` of `"18:00"`, Tuesday's run needs the records from 18:00 on Monday to 18:00 on Thursday. Those for Monday to Wednesday by the calendar may give a wrong top-up.
 - **After `day_starts_at` changes, pay the day before again,** or a shift may go unpaid. A change from `"00:00"` to `"06:00"` moves Wednesday's slot of 01:00 to 05:00 into Tuesday, so Wednesday's run doesn't pay for it.
 - **List the peaks for every date.** On a date with none, a tier that needs them is called out of reach of the slots booked.
@@ -184,72 +184,48 @@ for id, account in ledger.accounts { Console.print("{id} is overpaid {account.ov
 ```
 
 ## What's proved
-These hold for every call of `settle` that returns. It refuses a rider only if their pay is too large to add up. Time is counted in whole minutes, so even a second of a connection, a delivery or a suspension counts as all of that minute.
+`stet prove --thorough` proves these for every input. What's said of statements holds for every call of `settle` that returns, and it refuses a rider only if their pay is too large to add up. What's said of a ledger holds for one that began as `Ledger.new()`, after any calls of `pay`.
 
-**Days**
-- Each statement is for one whole working day. It begins with a slot or a delivery, has the date of that minute, and ends just where [NOTES.md](NOTES.md) says. No date is repeated, and every booked minute is on a statement.
-- A day only ends inside a slot where an earlier slot that overlaps it ends, and only ends inside a delivery if the next minute is booked. It only lasts over 24 hours while the rider is booked or delivering.
+### The four promises of [SPEC.md](SPEC.md)
+1. **Time spent on a delivery always qualifies, even with no signal.** Every microsecond of a delivery is in a minute that qualifies on some day.
+2. **A company suspension never costs a rider a guarantee.** Every booked microsecond of one is in a minute that qualifies. With the same slots and deliveries, adding a suspension never lowers a day's guarantee or top-up, whether or not the rider stays online through it. If it also stops deliveries, every day still keeps its guarantee, but that's proved only for deliveries that lie wholly in booked, suspended minutes. Losing any other can cost a guarantee, as when it would have run past the end of the slot.
+3. **No minute supports two top-ups.** No minute qualifies on two of a rider's days in one run, or supports two of their top-ups in a ledger, whichever runs recorded them.
+4. **Earnings plus the top-up reach the guarantee exactly when they fell short.** Otherwise the top-up is 0. A day's earnings are the pay of the deliveries that start in it, and each delivery is counted for exactly one day.
 
-**Minutes**
-- A day's qualifying minutes are exactly those of the rule above. Every minute of a delivery, and every booked minute of a suspension, qualifies on some day. So does every booked minute of a brief signal loss, unless it's in a break or that day's whole allowance was used. A loss is measured without the minutes on a break.
-- Of a day's minutes with no connection, delivery or suspension at all, no more than the allowance qualify. The allowance goes only to booked minutes that wouldn't otherwise qualify, at peak first and then earliest first.
-- No minute qualifies on two of a rider's days.
+### The rest of a statement
+- **Each statement is for one whole working day,** as [NOTES.md](NOTES.md) defines it. No date is repeated, and every booked minute is on a statement. A day lasts over 24 hours only while the rider is booked or delivering.
+- **The qualifying minutes are exactly those of [the rule above](#how-a-guarantee-is-earned).** No day is forgiven more than its allowance. Until that's used up, every booked minute of a brief signal loss qualifies, unless it's in a break.
+- **The tier is the best that the day earned.** No day gets one with fewer deliveries than it asks for, unless a booked minute was suspended, and then the deliveries waived are just those that it went without.
+- **Every higher tier is explained truly.** It's marked as in reach just when the booking could have given it its minutes. Each listed minute was booked and didn't qualify, and is rightly called a break or offline, and at peak or not. Settling again, with the rider connected and off their break in those minutes, earns the tier. If none are listed, no connections or breaks would have earned it.
+- **The listed minutes are the ones that mattered.** They're listed only for a tier that was in reach and lacked no deliveries. They're all the missed peak minutes, and the other missed minutes too if the day was more minutes short in all than at peak.
+- **The minutes and deliveries short are exact.** That many more would meet the tier's conditions, and one fewer wouldn't. Less time online might have done, since a shorter signal loss may be forgiven. A day with no booking has no counts of minutes, since no number would do.
 
-**Money**
-- The tier is one that the day earned, and no tier that it earned pays more. No day gets a tier with fewer deliveries than it asks for, unless a booked minute was suspended. A tier that asks for none is earned by its minutes alone.
-- The deliveries waived are just those that the day's tier asks for beyond the ones made, so there are some only on a day with a booked minute under suspension.
-- Each delivery is counted for exactly one day, which is the one that gets its pay.
-- A day's earnings are the pay of the deliveries that start in it, and the days' earnings add up to all the pay. If they fall short of the guarantee, the top-up brings them to exactly that. Otherwise it's 0.
-- With the same slots and deliveries, adding a suspension never lowers a day's guarantee or top-up, whether or not the rider stays online through it.
-- If the suspension also stops deliveries, every day still has the same times and keeps its guarantee, even one that asks for deliveries. That's proved only for deliveries that lie wholly in booked, suspended minutes. Losing any other can cost a guarantee, as when it would have run past the end of the slot.
+### Reading a file
+These start from the values that Stet's JSON reader finds in the file.
+- **A well-formed file is refused just when it should be,** which is when a record is over its longest length, a rider is listed twice, or two of a rider's deliveries have the same id. A refusal for long records or repeated deliveries holds all of them, and no others. An accepted file keeps every rider, tier and pay, and each setting that `settle` uses.
+- **Seconds are rounded as described above.** Rounding takes no booked time outside a break from between two connections that are no further apart than `forgiven_gap_minutes`, unless that day's whole allowance was used. Leaving a break out of a loss is proved only in whole minutes, so a minute that's only partly in a break is part of the loss.
 
-**Higher tiers**
-- Every tier with a larger guarantee is explained. It's marked as in reach just when the booking could have given it its minutes.
-- Minutes are listed only for a tier that was in reach and lacked no deliveries. They're all the missed peak minutes. If the day was more minutes short in all than at peak, they're all the other missed minutes too.
-- Each listed minute was booked and didn't qualify, and is rightly called a break or offline, and at peak or not.
-- Settling again, with the rider connected and off their break in the listed minutes, earns the tier. If none are listed, no connections or breaks would have earned it with those slots and deliveries.
-- The minutes short, in all and at peak, are exact. That many more qualifying minutes would meet the tier's conditions on minutes, and one fewer of either wouldn't. Less time online might have done, since a shorter signal loss may be forgiven. A day with no booking has no counts, since no number would do.
-- The deliveries short are exact too. That many more would meet the tier's condition on deliveries, and one fewer wouldn't. A day with a booked minute under suspension is never short of any.
+### The ledger
+- **A run brings just its own riders and dates up to date,** with the top-ups and minutes that `settle` gives for its input. It adds one batch, with the next number, and leaves the earlier ones as they were.
+- **A batch pays the differences,** less what the rider was overpaid, or else nothing, and the rest is carried. It lists a rider once if a top-up changed, with just the changed days, and otherwise not at all. Its total adds up its payments.
+- **A rider has been paid exactly their recorded top-ups plus what they're overpaid.** No batch takes money from them, or pays them and leaves them overpaid.
+- **Repeating the latest run pays nothing.** An older run may pay again, since it undoes any later corrections to its days.
+- **A day with a recorded top-up keeps one,** unless the run withdraws, or the day still has a guarantee and the rider's earnings now reach it.
+- **A refusal for shared minutes or a lost guarantee is true.** It holds every such rider and date, and no other.
+- **A ledger reads back from its bytes as it was.**
 
-These hold for reading a file, from the values that Stet's JSON reader finds in it:
-- A well-formed file is refused by `parse` just when it has a record of any kind that's over its limit, to the microsecond, lists a rider twice, or gives two of a rider's deliveries the same id. Otherwise every rider, tier and pay is kept, and so is each setting that `settle` uses.
-- The refusal holds the kind, the start and any rider of every record that's over its limit, and of no other. A refusal for repeated deliveries holds every such rider and id, and no other.
-- A connection, a delivery or a suspension has just the minutes that it touches, and a slot or a peak isn't rounded. A minute is in a break just when all of it is, in however many records.
-- Rounding takes no time from a delivery, or from a suspension in a slot. Every microsecond of them is in a minute that qualifies.
-- The same goes for booked time outside a break, between two connections that are no further apart than `forgiven_gap_minutes`, unless that day's whole allowance was used. Leaving a break out of a loss is proved in whole minutes, so a minute that's only partly in a break is part of the loss.
-
-These hold for a ledger that began as `Ledger.new()`, after any calls of `pay`:
-- For each rider in the input, the top-ups on the chosen dates, and the minutes that support them, become those that `settle` gives now, on that input's tiers, peaks and suspensions. Other riders and dates are left alone.
-- A batch lists a rider once if a top-up changed, and otherwise not at all, with just the changed days, earliest first. They're paid the differences less what they were overpaid, or else nothing, and the rest is carried. The batch's total adds up its payments.
-- What a rider's batches have paid is exactly their recorded top-ups plus what they're overpaid. No batch takes money from them, or pays them and leaves them overpaid.
-- Repeating the latest run pays nothing. An older run may pay again, since it undoes any later corrections to its days.
-- No minute supports two of a rider's recorded top-ups. A run is refused for sharing minutes only if it does, and the refusal holds every such rider and pair of dates, and no other.
-- Without `withdraw`, a day that has a recorded top-up keeps one, unless it still has a guarantee and the rider's earnings now reach it.
-- A run is refused for losing a guarantee only without `withdraw`, and only if it shares no minutes. The refusal holds every rider in the input and chosen date with a recorded top-up and now no guarantee, and no other.
-- A run adds one batch, with the next number, and leaves the earlier ones as they were.
-- A ledger reads back from its bytes as it was.
-
-And these hold for the command:
-- Only `--pay` writes a file, and it prints a batch only once the save has succeeded.
-- It asks the ledger to withdraw just when it's given `--withdraw`.
-- A batch's or a total's line of `--json` reads back with its own rider and amounts.
-- The list of batches has a heading for each one that it's given, once and in order, and nothing else. A heading's line of `--json` reads back with that batch's number, dates and total.
-- Without a ledger, a run that succeeds prints each rider's statements for the chosen dates once, in order, and nothing else. Invalid input prints none.
-- Without a ledger, the dates have no say in what a statement says, or in whether the input is refused.
-- A statement's line of `--json` reads back with its own rider, date, minute counts, tier, guarantee, earnings and top-up, and each higher tier's name, guarantee, counts and labels. It has `deliveries_waived` and `deliveries_short` just when they aren't 0.
-- A day's text has the statement's own earnings and top-up.
+### What the command prints and saves
+- **Only `--pay` writes a file,** and it prints a batch only once the save has succeeded. A run withdraws just when it's given `--withdraw`.
+- **Nothing is left out of a report or the list of batches.** Without a ledger, a run that succeeds prints each statement for the chosen dates once, in order, and nothing else. Invalid input prints none, and the dates have no say in what a statement says or in whether the input is refused. The list has a heading for each batch that it's given, once and in order.
+- **The amounts that are printed are the ones worked out.** Each line of `--json` reads back with its own amounts, and a statement's has its own rider, date, tiers and counts too. A day's text has the statement's own earnings and top-up.
 
 It's also proved that no sum or index in this project's code goes out of range.
 
 ## What's only tested
-- The JSON fields' names and defaults, which files are malformed, and that India is five and a half hours ahead of UTC.
-- The times printed for an absence, and the rest of the text report, including the deliveries waived and what a higher tier needed.
-- Which of two tiers that pay the same is named, the order of higher tiers and of absences, and that no absence or repeated id is listed twice.
-- Reading the options and their dates, which file is read, the exit codes and the wording of messages.
-- That daily runs, each with the working day on either side, print the same statements as one run of the whole history.
-- That the command saves the ledger that `pay` returned and prints all of its batch, that `--batches` lists the ledger that it read, the text of batches, headings and totals, and the order of their riders.
-- That a run is refused as too large only when it is, and that a missing, existing or damaged ledger is refused.
-- That a batch is recorded whole or not at all through a kill, a power cut or a failing disk, that a refused run records nothing, and that two runs at once take turns.
-- That the functions in [guarantees.stet](guarantees.stet) pass each call on to the proved ones.
-
-The tests compare `settle` with a separate minute-by-minute model, in the hour around a midnight, with a signal that comes and goes, and over several days. They also write those records as files with odd seconds, and compare what the command prints with the model. A second model keeps a ledger while records come and go.
+`stet test --thorough --scripts` runs the tests. They compare `settle`, and what the command prints for files with odd seconds, with a separate minute-by-minute model. A second model keeps a ledger while records come and go. The following rest on tests alone.
+- **The input and the options are read rightly.** That covers the JSON fields' names and defaults, which files are malformed, India's offset from UTC, reading the options and their dates, and which file is read.
+- **The output is worded and ordered rightly.** That covers the times of an absence, the rest of the text of statements, batches and totals, the messages and the exit codes. It also covers which of two tiers that pay the same is named, the order of higher tiers, absences and a ledger's riders, and that no absence or repeated id is listed twice.
+- **Daily runs agree with one run of the whole history,** when each has the working day on either side.
+- **A batch is recorded whole or not at all** through a kill, a power cut or a failing disk. A refused run records nothing, and two runs at once take turns.
+- **A missing, existing or damaged ledger is refused** when it should be, and a run is refused as too large only when it is.
+- **The proved parts are joined up rightly.** The command carries out the job that its options ask for, in their format. It saves the ledger that `pay` returned and prints all of its batch, and `--batches` lists the ledger that it read. The functions in [guarantees.stet](guarantees.stet) pass each call on to the proved ones.
