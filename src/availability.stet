@@ -157,6 +157,8 @@ pub fn forgive(forgivable: Minutes, peaks: Minutes, allowance: Allowance) -> Min
   at_peak = forgivable.intersection(peaks).earliest(allowance)
   off_peak = forgivable.without(peaks).earliest(allowance - at_peak.count())
   forgiven = at_peak.union(off_peak)
+
+  // The two share no minute, so their counts add up.
   prove forgiven.count() == at_peak.count() + off_peak.count()
   forgiven
 }

@@ -52,6 +52,8 @@ pub proof fn brief_loss_is_forgiven(
 
   statements_are_for_work(scheme, rider)
   spec activity = activity_of(scheme, rider)
+
+  // An offline minute is never on a break, so the loss is brief.
   prove activity.offline_between(last_seen, back) <= scheme.forgiven_gap
   prove activity.qualifies_outright(minute) or activity.is_forgivable(minute, scheme.forgiven_gap)
 }
