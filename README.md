@@ -29,7 +29,7 @@ To pay the day, name a ledger and the dates. The command records a numbered *bat
     imran: pay ₹140.00
       2027-01-05: top-up ₹140.00, was ₹0.00
 
-Before you pay real riders, read [Paying every day](#paying-every-day). The last two sections say [what's proved](#whats-proved) and [what's only tested](#whats-only-tested).
+Before you pay real riders, read [The daily run](#the-daily-run). The last two sections say [what's proved](#whats-proved) and [what's only tested](#whats-only-tested).
 
 ## How a guarantee is earned
 Every minute of a delivery qualifies, even outside a slot. Any other minute has to be booked. It then qualifies if the company had suspended work, even for a rider who never came. Otherwise the rider mustn't be on a break, and has to be either connected or in a brief signal loss that's forgiven.
@@ -54,7 +54,7 @@ With `--json`, such a tier has `deliveries_short`, and its `absences` are empty.
 
 With `--json`, it's `deliveries_waived`, which is left out if there were none. In the library, it's a statement's `deliveries_waived()`.
 
-## Paying every day
+## The daily run
 To pay Tuesday, give its date as both `--from` and `--to`, as above. **The file needs every record that touches that working day or the working day on either side,** including the slots that were rained off. The days on each side decide where Tuesday begins and ends. Without them, a delivery that runs into the next day's slot counts toward both days. If a slot, a break or a run of deliveries lasts over a day, give it the day beyond that too.
 
 Take care over three more things, since the program gives no warning of them:
